@@ -34,3 +34,5 @@
 .tiles > .card > footer { margin-block-start: auto }
 .points { margin: 0; padding-inline-start: 1.1rem; list-style: disc }
 .points > li::marker { color: var(--gold) }
+.pair { display: grid; grid-template-columns: 1fr 1fr; gap: 1rem }
+.retired { background: var(--muted); color: var(--muted-foreground) }

@@ -23,3 +23,8 @@ pub fn topics(db: State, viewer: Viewer) -> List<(Text, Topic)> {
   viewer.refuse_workers()
   db.topics.all().to_list()
 }
+
+// A topic has nothing private in it, so anyone who has been shown its id may read it.
+pub fn topic(db: State, id: Str) -> Topic {
+  db.topics.get(id) else fail calls.not_found("There's no such topic.")
+}

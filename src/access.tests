@@ -39,7 +39,7 @@ fn set_up_users(name: Str) -> Customer {
   Customer {
     people: [leader],
     staff: [copy manager],  // They may see everything.
-    staff_only: ["/_calls/people/*", "/_calls/topics/add"],
+    staff_only: ["/_calls/people/*", "/_calls/topics/* except /_calls/topics/list"],
     refused: [(signed_out, "/_calls/account/me")],
     leavers: [(leaver, manager.new_call(Server.people.set_disabled(leaver_id, true)))],
   }

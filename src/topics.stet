@@ -1,5 +1,5 @@
 // The topics that crews are taught, and how each one is checked.
-import calls
+import calls { Edit }
 import unicode
 import server/backend { Staff, Tx, User }
 import ../share/departments { Department }
@@ -34,6 +34,19 @@ export mutation add(_: Staff, edit db: State, edit tx: Tx, details: Details) -> 
   id = tx.new_id()
   db.topics.insert(id, checked_topic(db, id, details))
   id
+}
+
+// A check whose names have been drawn keeps the checklist and the limit that it was drawn with.
+export mutation update(_: Staff, edit db: State, id: Text, change: Edit<Details>) -> Details {
+  saved = access.topic(db, id)
+  details = change.over(details_of(saved))
+  db.topics.put(id, Topic { ..checked_topic(db, id, details), is_retired: saved.is_retired })
+  details
+}
+
+// Crews no longer need a retired topic, but its lessons and results are kept.
+export mutation set_retired(_: Staff, edit db: State, id: Text, is_retired: Bool) {
+  db.topics.put(id, Topic { ..access.topic(db, id), is_retired })
 }
 
 // Refuses details that make no sense together, or that clash with another topic's.

@@ -27,3 +27,36 @@ test "a topic needs a title of its own, and a limit that a crew could go over" {
       and e.message.contains("Allow fewer failures")
   })
 }
+
+test "a manager adds a topic, is told of a mistake, edits it and retires it" with test_tabs {
+  play(() => {
+    tab = signed_in("manager").open_tab("/topics")
+    expect tab.is_visible("There are no topics yet.")
+    tab.click("New topic")
+    tab.type("Title", "Beds")
+    tab.type("Who needs it", "Housekeeping")
+    tab.type("Failures allowed", "3")
+    tab.click("Add topic")
+    expect tab.has_text(css("dialog"), "Allow fewer failures") and tab.value("Title") == "Beds"
+    tab.type("Failures allowed", "0")
+    tab.click("Add topic")
+    expect tab.is_visible("3 drawn, all must pass") and tab.is_visible("Housekeeping")
+
+    tab.click("Edit Beds")
+    tab.type("People to draw", "5")
+    tab.click("Save")
+    expect tab.is_visible("5 drawn, all must pass")
+    tab.click("Retire Beds")
+    expect tab.is_visible("Retired")
+  })
+}
+
+test "an edit from a screen that's out of date doesn't undo another" {
+  play(() => {
+    (manager, fire) = (signed_in("manager"), Details { title: "Fire" })
+    id = manager.send(Server.topics.add(fire))
+    _ = manager.send(Server.topics.update(id, Edit.of(fire, Details { ..fire, sample_size: 5 })))
+    late = Edit.of(fire, Details { ..fire, title: "Fire drill" })
+    expect manager.send(Server.topics.update(id, late)) fails e and e.code == "changed_elsewhere"
+  })
+}
