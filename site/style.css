@@ -36,3 +36,5 @@
 .points > li::marker { color: var(--gold) }
 .pair { display: grid; grid-template-columns: 1fr 1fr; gap: 1rem }
 .retired { background: var(--muted); color: var(--muted-foreground) }
+a.card { color: inherit; text-decoration: none }
+a.card:hover { border-color: var(--ring) }

@@ -1,14 +1,18 @@
 // Who may see and do what. Queries and mutations get their rows from these functions, and don't
 // test the user themselves. What's only for managers takes `Staff` in place of `User`.
 import calls
-import server/backend { User }
+import extra/text_order
+import server/backend { Tx, User }
 import ./roles { Role }
-import ./state { State, Topic }
+import ./state { Crew, State, Topic }
 
 // Who is asking. Only this module can make one, so nobody can ask as someone else.
 pub check Viewer { pub readonly id: Text, rank: Int }
 
 pub fn viewer(user: User) -> Viewer { Viewer { id: user.id, rank: user.role } }
+
+// Whoever a change is made for, who is the person that the rules ask about.
+pub fn writer(tx: Tx) -> Viewer { Viewer { id: tx.user_id, rank: tx.role } }
 
 pub fn Viewer.role(self) -> Role { roles.with_rank(@rank) }
 
@@ -17,6 +21,8 @@ fn Viewer.refuse_workers(self) {
     fail calls.forbidden("That's only for crew leaders and managers.")
   }
 }
+
+// ## Topics
 
 // By id, oldest first.
 pub fn topics(db: State, viewer: Viewer) -> List<(Text, Topic)> {
@@ -27,4 +33,23 @@ pub fn topics(db: State, viewer: Viewer) -> List<(Text, Topic)> {
 // A topic has nothing private in it, so anyone who has been shown its id may read it.
 pub fn topic(db: State, id: Str) -> Topic {
   db.topics.get(id) else fail calls.not_found("There's no such topic.")
+}
+
+// ## Crews
+
+fn Viewer.leads(self, crew: Crew) -> Bool { @role() is :leader and crew.leader_id == @id }
+
+fn Viewer.oversees(self, crew: Crew) -> Bool { @role() is :manager or @leads(crew) }
+
+// The crews that the viewer may see, by id, in the order of their names.
+pub fn crews(db: State, viewer: Viewer) -> List<(Text, Crew)> {
+  viewer.refuse_workers()
+  var found = db.crews.all().to_list().filter(((_, crew)) => viewer.oversees(crew))
+  text_order.sort_by(edit found, ((_, crew)) => crew.name)
+  found
+}
+
+pub fn crew(db: State, viewer: Viewer, id: Str) -> Crew {
+  if db.crews.get(id) is some(found) and viewer.oversees(found) { return found }
+  fail calls.not_found("That crew doesn't exist, or isn't one of yours.")
 }

@@ -2,6 +2,7 @@ import server/access_test { Customer }
 import server/scenarios { anonymous }
 import server/two_worlds
 import ./account { signed_in }
+import ./crews
 import ./main { play }
 import ./people { invited }
 
@@ -32,14 +33,19 @@ test "only a manager can tell what someone's email address is" with scenarios {
 
 // This is called for each of two users, on one server.
 fn set_up_users(name: Str) -> Customer {
-  (manager, (leader, _), (signed_out, _)) =
+  (manager, (leader, leader_id), (signed_out, _)) =
     (signed_in("manager"), invited(name, :leader), invited("old-{name}", :leader))
   expect signed_out.post("/_calls/sign_out", "").status() == 204
   (leaver, leaver_id) = invited("left-{name}", :manager)
+  _ = manager.send(Server.crews.add(crews.Details { name: "{name} crew", leader_id }))
   Customer {
     people: [leader],
     staff: [copy manager],  // They may see everything.
-    staff_only: ["/_calls/people/*", "/_calls/topics/* except /_calls/topics/list"],
+    staff_only: [
+      "/_calls/people/*",
+      "/_calls/crews/add /_calls/crews/update",
+      "/_calls/topics/* except /_calls/topics/list",
+    ],
     refused: [(signed_out, "/_calls/account/me")],
     leavers: [(leaver, manager.new_call(Server.people.set_disabled(leaver_id, true)))],
   }

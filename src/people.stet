@@ -8,6 +8,7 @@ import server/members
 import server/password_reset
 import ./account
 import ./account_mail
+import ./crews
 import ./roles
 import ./roles { Role }
 import ./state { database, Name, State }
@@ -46,6 +47,16 @@ export query list(staff: Staff) -> List<Person> {
   })
 }
 
+pub data Leader { key id: Text, name: Text }
+
+// Those who could be given a crew.
+export query leaders(_: Staff) -> List<Leader> {
+  database.members()
+    .list().items
+    .filter(member => roles.with_rank(member.role) is :leader and not member.disabled)
+    .map(member => Leader { id: member.id, name: account.name_of(database.state(), member.id) })
+}
+
 // Adds a member, and mails them a link. Until they've used it, inviting them again sends a new one.
 // Checking the mail settings needs a port, which a transaction can't use. So this returns `After`,
 // and Invitation's `save` is the transaction.
@@ -68,22 +79,25 @@ Invitation is backend.Change {
 export mutation withdraw(staff: Staff, edit db: State, edit tx: Tx, id: Text) {
   members.withdraw_invitation(edit tx, id, members.as_staff(staff), database)
   db.names.remove(id)
+  crews.release(edit db, id)
 }
 
-export mutation set_role(staff: Staff, edit _db: State, edit tx: Tx, id: Text, role: Role) {
+export mutation set_role(staff: Staff, edit db: State, edit tx: Tx, id: Text, role: Role) {
   members.set_role(edit tx, id, role.rank(), members.as_staff(staff), database)
+  if role is not :leader { crews.release(edit db, id) }
 }
 
 // For someone who has left. They're signed out and can't sign in, and their rows stay.
 export mutation set_disabled(
   staff: Staff,
-  edit _db: State,
+  edit db: State,
   edit tx: Tx,
   id: Text,
   is_disabled: Bool,
 ) {
   if is_disabled {
     members.disable(edit tx, id, members.as_staff(staff), database)
+    crews.release(edit db, id)
   } else {
     members.enable(edit tx, id, members.as_staff(staff), database)
   }

@@ -38,9 +38,12 @@ pub fn Topic.points(self) -> List<Text> {
   points
 }
 
+pub data Crew { name: Name, department: Department, leader_id: Text? }
+
 pub type State {
   pub names: store.Table<Text, Name> = store.Table(),  // by account id
   pub topics: store.Table<Text, Topic> = store.Table(),
+  pub crews: store.Table<Text, Crew> = store.Table(),
 }
 
 pub State is store.Tables

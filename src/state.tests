@@ -9,6 +9,8 @@ const fire = Topic {
   failure_limit: 1,
 }
 
+const tower = Crew { name: "Tower", department: :housekeeping, leader_id: "leader" }
+
 table rank_of(user_id: Str) -> Int {
   "manager"           => Role.manager.rank()
   "leader" or "rival" => Role.leader.rank()
@@ -32,6 +34,8 @@ test "only a manager can set someone else's name" {
 test "only a manager can set things up" {
   expect broken_rule(State {}, "manager", db => db.topics.put("fire", fire)) == ""
   expect broken_rule(State {}, each("leader", "ann"), db => db.topics.put("fire", fire))
+    == "only a manager can set things up"
+  expect broken_rule(State {}, "leader", db => db.crews.put("tower", tower))
     == "only a manager can set things up"
 }
 

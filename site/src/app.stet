@@ -5,6 +5,8 @@ import site
 import ./layout { Doorway }
 import ./account_screen
 import ./home_screen
+import ./crews_screen
+import ./crew_screen
 import ./topics_screen
 import ./people_screen
 import ./reset_screens

@@ -3,3 +3,7 @@
 pub fn limit(failures: Int) -> Text {
   if failures == 0 { "all must pass" } else { "{failures} may fail" }
 }
+
+pub fn led_by(leader: Text?) -> Text {
+  if leader is some(name) { "Led by {name}" } else { "No leader yet" }
+}

@@ -1,0 +1,54 @@
+import test_tabs { css }
+import server/scenarios
+import ./account { signed_in }
+import ./main { play }
+import ./people { invited }
+
+with scenarios
+
+test "a manager adds a crew and gives it a leader, who sees only that one" with test_tabs {
+  play(() => {
+    (manager, (layla, _)) = (signed_in("manager"), invited("layla", :leader))
+    other = manager.send(Server.crews.add(Details { name: "Lobby" }))
+    tab = manager.open_tab("/crews")
+    tab.click("New crew")
+    tab.type("Name", "Tower A")
+    tab.click("Add crew")
+    expect tab.is_visible("Housekeeping · No leader yet")
+    tab.click("Edit crew")
+    tab.type("Crew leader", "layla")
+    tab.click("Save")
+    expect tab.is_visible("Housekeeping · Led by layla")
+
+    expect layla.open_tab("/crews").texts(css(".crew h2")) == ["Tower A"]
+    expect layla.send(Server.crews.one(other)) fails e and e.kind is :not_found
+  })
+}
+
+test "a crew needs a name of its own, and only a crew leader can lead it" {
+  play(() => {
+    (manager, (_, worker_id)) = (signed_in("manager"), invited("ali"))
+    _ = manager.send(Server.crews.add(Details { name: "Lobby" }))
+    expect manager.send(Server.crews.add(Details { name: "LOBBY" })) fails e
+      and e.message.contains("already a crew")
+    expect manager.send(Server.crews.add(Details { name: "Roof", leader_id: worker_id })) fails e
+      and e.message.contains("isn't a crew leader")
+  })
+}
+
+test "a leader who is given another role or is disabled no longer leads their crew" {
+  play(() => {
+    (manager, (_, id)) = (signed_in("manager"), invited("layla", :leader))
+    crew = manager.send(Server.crews.add(Details { name: "Lobby", leader_id: id }))
+    manager.send(Server.people.set_role(id, :leader))
+    expect manager.send(Server.crews.one(crew)).leader == "layla"
+    manager.send(
+      each(
+        Server.people.set_role(id, :worker),
+        Server.people.set_role(id, :manager),
+        Server.people.set_disabled(id, true),
+      )
+    )
+    expect manager.send(Server.crews.one(crew)).leader is none
+  })
+}
