@@ -4,7 +4,7 @@ import calls
 import extra/text_order
 import server/backend { Tx, User }
 import ./roles { Role }
-import ./state { Crew, State, Topic }
+import ./state { Crew, State, Topic, Worker }
 
 // Who is asking. Only this module can make one, so nobody can ask as someone else.
 pub check Viewer { pub readonly id: Text, rank: Int }
@@ -52,4 +52,22 @@ pub fn crews(db: State, viewer: Viewer) -> List<(Text, Crew)> {
 pub fn crew(db: State, viewer: Viewer, id: Str) -> Crew {
   if db.crews.get(id) is some(found) and viewer.oversees(found) { return found }
   fail calls.not_found("That crew doesn't exist, or isn't one of yours.")
+}
+
+// ## Workers
+
+fn Viewer.may_see(self, db: State, worker: Worker) -> Bool {
+  @role() is :manager
+    or (worker.crew_id is some(crew_id) and db.crews.get(crew_id) is some(crew) and @leads(crew))
+}
+
+// The workers that the viewer may see, by id.
+pub fn workers(db: State, viewer: Viewer) -> List<(Text, Worker)> {
+  viewer.refuse_workers()
+  db.workers.all().to_list().filter(((_, worker)) => viewer.may_see(db, worker))
+}
+
+pub fn worker(db: State, viewer: Viewer, id: Str) -> Worker {
+  if db.workers.get(id) is some(found) and viewer.may_see(db, found) { return found }
+  fail calls.not_found("That worker doesn't exist, or isn't in one of your crews.")
 }

@@ -5,6 +5,7 @@ import ./account { signed_in }
 import ./crews
 import ./main { play }
 import ./people { invited }
+import ./workers
 
 // This fails if a user can see or change what's another's, or use what's only for managers. It
 // finds each export by itself.
@@ -37,12 +38,14 @@ fn set_up_users(name: Str) -> Customer {
     (signed_in("manager"), invited(name, :leader), invited("old-{name}", :leader))
   expect signed_out.post("/_calls/sign_out", "").status() == 204
   (leaver, leaver_id) = invited("left-{name}", :manager)
-  _ = manager.send(Server.crews.add(crews.Details { name: "{name} crew", leader_id }))
+  crew = manager.send(Server.crews.add(crews.Details { name: "{name} crew", leader_id }))
+  _ = manager.send(Server.workers.add(crew, "{name}-1, {name} first"))
   Customer {
     people: [leader],
     staff: [copy manager],  // They may see everything.
     staff_only: [
       "/_calls/people/*",
+      "/_calls/workers/* except /_calls/workers/list /_calls/workers/one",
       "/_calls/crews/add /_calls/crews/update",
       "/_calls/topics/* except /_calls/topics/list",
     ],

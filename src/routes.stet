@@ -5,6 +5,7 @@ import ./account
 import ./account_mail
 import ./topics
 import ./crews
+import ./workers
 import ./people
 import ./reset
 import ./state { database }
@@ -23,6 +24,7 @@ pub fn add(edit router: backend.Router) {
   reset.add_routes(edit router)
   topics.add_routes(edit router)
   crews.add_routes(edit router)
+  workers.add_routes(edit router)
   backend.add_sign_out(edit router, database)
   router.background(() => account_mail.send_links(database))
 }

@@ -8,7 +8,7 @@ pub State is saved_state.Stored {
   staff_role = Role.manager.rank()
 
   fn rules(before: State, after: State, edit tx: saved_state.Tx) {
-    State { names, topics, crews } = after
+    State { names, topics, crews, workers } = after
     is_manager = tx.role >= Role.manager.rank()
 
     only_own_name = names.all_changes(before.names, (id, _, _) => id == tx.user_id)
@@ -16,6 +16,7 @@ pub State is saved_state.Stored {
 
     is_setup_unchanged = topics.all_changes(before.topics, (_, _, _) => false)
       and crews.all_changes(before.crews, (_, _, _) => false)
+      and workers.all_changes(before.workers, (_, _, _) => false)
     tx.guard_rule("only a manager can set things up", is_manager or is_setup_unchanged)
   }
 }

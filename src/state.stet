@@ -12,6 +12,11 @@ import ./roles { Role }
 pub type Name = Text
   where not it.is_blank() and it.char_count() <= 100, "Enter a name of up to 100 characters."
 
+pub type StaffNumber = Text
+  where 1 <= it.size <= 20
+      and it.bytes.all(byte => byte is 'a'..='z' | 'A'..='Z' | '0'..='9' | '-'),
+    "Use up to 20 letters, digits or hyphens."
+
 // One point to a line.
 pub type Checklist = Text where it.char_count() <= 2_000, "Keep the list to 2,000 characters."
 
@@ -40,10 +45,23 @@ pub fn Topic.points(self) -> List<Text> {
 
 pub data Crew { name: Name, department: Department, leader_id: Text? }
 
+// A worker who has left has no crew, and keeps their record in case they come back.
+pub data Worker { name: Name, staff_number: StaffNumber, crew_id: Text? }
+
+pub data WorkerIndexes { crew: store.Index<Text>, staff_number: store.Index<Text> }
+
+pub WorkerIndexes is store.Indexes<Text, Worker> {
+  fn add_keys(edit self, _id: Text, worker: Worker) {
+    @staff_number.add_unique(worker.staff_number.upper_ascii())
+    if worker.crew_id is some(crew_id) { @crew.add(crew_id) }
+  }
+}
+
 pub type State {
   pub names: store.Table<Text, Name> = store.Table(),  // by account id
   pub topics: store.Table<Text, Topic> = store.Table(),
   pub crews: store.Table<Text, Crew> = store.Table(),
+  pub workers: store.Table<Text, Worker, store.InMemory, WorkerIndexes> = store.Table(),
 }
 
 pub State is store.Tables

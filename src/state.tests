@@ -11,6 +11,10 @@ const fire = Topic {
 
 const tower = Crew { name: "Tower", department: :housekeeping, leader_id: "leader" }
 
+fn worker(id: StaffNumber) -> Worker {
+  Worker { name: "Someone", staff_number: id, crew_id: "tower" }
+}
+
 table rank_of(user_id: Str) -> Int {
   "manager"           => Role.manager.rank()
   "leader" or "rival" => Role.leader.rank()
@@ -36,6 +40,8 @@ test "only a manager can set things up" {
   expect broken_rule(State {}, each("leader", "ann"), db => db.topics.put("fire", fire))
     == "only a manager can set things up"
   expect broken_rule(State {}, "leader", db => db.crews.put("tower", tower))
+    == "only a manager can set things up"
+  expect broken_rule(State {}, "leader", db => db.workers.put("ali", worker("ali")))
     == "only a manager can set things up"
 }
 

@@ -5,6 +5,8 @@ import site
 import ./layout { Doorway }
 import ./account_screen
 import ./home_screen
+import ./workers_screen
+import ./worker_screen
 import ./crews_screen
 import ./crew_screen
 import ./topics_screen

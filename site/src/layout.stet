@@ -59,6 +59,9 @@ view Navigation(is_manager: Bool) {
   <nav>
     <a href="/" aria-current={page_if_in("")}><Icon name={icons.layout_grid}/>"Overview"</a>
     <a href="/crews" aria-current={page_if_in("crews")}><Icon name={icons.users}/>"Crews"</a>
+    <a href="/workers" aria-current={page_if_in("workers")}>
+      <Icon name={icons.id_card}/>"Workers"
+    </a>
     <a href="/topics" aria-current={page_if_in("topics")}><Icon name={icons.book_open}/>"Topics"</a>
     if is_manager {
       <a href="/people" aria-current={page_if_in("people")}>

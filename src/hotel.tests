@@ -1,0 +1,55 @@
+// The small hotel that most scenes start from.
+import calls { Edit }
+import server/scenarios { TestClient }
+import ./account { signed_in }
+import ./crews
+import ./people { invited }
+import ./topics
+import ./workers
+
+// Layla leads the crew Tower, which has five workers. Rashid leads Lobby, which has none. Both
+// crews need the topic Fire, for which three are drawn and one may fail.
+pub type Hotel {
+  pub manager: TestClient,
+  pub layla: TestClient,
+  pub rashid: TestClient,
+  pub tower: Text,
+  pub lobby: Text,
+  pub fire: Text,
+}
+
+pub const everyone: List<Text> = ["Ali", "Bilal", "Citra", "Dewi", "Emad"]
+
+pub const fire_details = topics.Details {
+  title: "Fire",
+  checklist: "Exits\nAlarm",
+  sample_size: 3,
+  failure_limit: 1,
+}
+
+pub fn open_hotel() -> Hotel {
+  manager = signed_in("manager")
+  ((layla, layla_id), (rashid, rashid_id)) = (invited("layla", :leader), invited("rashid", :leader))
+  tower = manager.send(Server.crews.add(crews.Details { name: "Tower", leader_id: layla_id }))
+  lobby = manager.send(Server.crews.add(crews.Details {
+    name: "Lobby",
+    department: :front_desk,
+    leader_id: rashid_id,
+  }))
+
+  _ = manager.send(Server.workers.add(tower, "1, Ali\n2, Bilal\n3, Citra\n4, Dewi\n5, Emad"))
+  fire = manager.send(Server.topics.add(fire_details))
+  Hotel { manager, layla, rashid, tower, lobby, fire }
+}
+
+pub fn Hotel.id_of(self, name: Str) -> Text {
+  all = @manager.send(Server.workers.list())
+  copy (all.first_where(worker => worker.name == name) else panic("no such worker")).id
+}
+
+// With no crew, they have left.
+pub fn Hotel.move(self, name: Str, crew_id: Text?) {
+  id = @id_of(name)
+  was = @manager.send(Server.workers.one(id)).details
+  _ = @manager.send(Server.workers.update(id, Edit.of(was, workers.Details { ..was, crew_id })))
+}

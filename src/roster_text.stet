@@ -1,0 +1,60 @@
+// Reads a list of workers that was typed, or pasted from a spreadsheet.
+import calls
+import unicode
+import ./state { Name, StaffNumber }
+
+pub data Line { number: Int, staff_number: StaffNumber, name: Name }
+
+const max_lines = 200
+
+// Each line has a staff number and a name, with a tab or a comma between them.
+pub fn parse(text: Str) -> List<Line> {
+  var lines = List<Line>()
+  for index, line in text.lines() {
+    if not unicode.trim(line).is_empty() { lines.push(parse_line(index + 1, line)) }
+  }
+
+  if lines.is_empty() {
+    fail calls.invalid("Enter at least one worker.", field: "list")
+  }
+
+  if lines.size > max_lines {
+    fail calls.invalid("Add up to {max_lines} workers at a time.", field: "list")
+  }
+
+  lines
+}
+
+fn parse_line(number: Int, line: Str) -> Line {
+  [first, second] =
+    cells(line) else fail refusal(number, "Write a staff number, a comma and a name.")
+  staff_number = StaffNumber.of(first)
+    else fail refusal(number, "A staff number has up to 20 letters, digits or hyphens.")
+  name = Name.of(second) else fail refusal(number, "A name has up to 100 characters.")
+  Line { number, staff_number, name }
+}
+
+// A spreadsheet puts tabs between its cells, which may then have commas in them. An Arabic keyboard
+// has a comma of its own.
+fn cells(line: Str) -> List<Text> {
+  tabbed = if line.has('\t') { Text(line) } else { line.replace("،", "\t").replace(",", "\t") }
+  tabbed.split('\t')
+    .list()
+    .map(cell => Text(unicode.trim(cell)))
+    .filter(cell => not cell.is_empty())
+}
+
+pub fn refusal(line_number: Int, reason: Str) -> calls.CallError {
+  calls.invalid("Line {line_number}: {reason}", field: "list")
+}
+
+expect parse("101, Ali Khan\n\n A-2\tRahman, Abdul\t\r\n7، سارة") == [
+  Line { number: 1, staff_number: "101", name: "Ali Khan" },
+  Line { number: 3, staff_number: "A-2", name: "Rahman, Abdul" },
+  Line { number: 4, staff_number: "7", name: "سارة" },
+]
+
+expect parse("101, Ali\nOmar") fails e and e.message.starts_with("Line 2: Write")
+expect parse("Ali Khan, 101") fails e and e.message.starts_with("Line 1: A staff number")
+expect parse(" \n") fails e and e.message == "Enter at least one worker."
+expect parse("1, Ali\n".repeat(201)) fails e and e.message.starts_with("Add up to 200")

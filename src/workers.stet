@@ -1,0 +1,82 @@
+// The roster: who works here, and in which crew.
+import calls { Edit }
+import fields
+import server/backend { Staff, Tx, User }
+import ./access
+import ./roster_text
+import ./state { Name, StaffNumber, State, Worker }
+
+// A worker who has left has no crew.
+pub data Details { name: Name, staff_number: StaffNumber, crew_id: Text? }
+
+pub data ListedWorker { key id: Text, name: Text, staff_number: Text, crew: Text }
+
+pub ListedWorker is fields.Fields
+
+pub data WorkerPage { key id: Text, details: Details, crew: Text? }
+
+fn details_of(worker: Worker) -> Details {
+  Details { name: worker.name, staff_number: worker.staff_number, crew_id: worker.crew_id }
+}
+
+pub fn crew_name(db: State, worker: Worker) -> Text? { db.crews.get(try worker.crew_id)?.name }
+
+export query list(user: User, db: State) -> List<ListedWorker> {
+  access.workers(db, access.viewer(user)).map(((id, worker)) => ListedWorker {
+    id,
+    name: worker.name,
+    staff_number: worker.staff_number,
+    crew: crew_name(db, worker) else "Has left",
+  })
+}
+
+export query one(user: User, db: State, id: Text) -> WorkerPage {
+  worker = access.worker(db, access.viewer(user), id)
+  WorkerPage { id, details: details_of(worker), crew: crew_name(db, worker) }
+}
+
+// Adds everyone on the list and returns how many that was, or else adds nobody.
+export mutation add(_: Staff, edit db: State, edit tx: Tx, crew_id: Text, list: Text) -> Int {
+  _ = access.crew(db, access.writer(tx), crew_id)
+  lines = roster_text.parse(list)
+  for line in lines {
+    if holder_of(db, line.staff_number) is some((_, holder)) {
+      fail roster_text.refusal(line.number, already_taken(holder))
+    }
+
+    worker = Worker { name: line.name, staff_number: line.staff_number, crew_id }
+    db.workers.insert(tx.new_id(), worker)
+  }
+
+  lines.size
+}
+
+export mutation update(
+  _: Staff,
+  edit db: State,
+  edit tx: Tx,
+  id: Text,
+  change: Edit<Details>,
+) -> Details {
+  manager = access.writer(tx)
+  saved = access.worker(db, manager, id)
+  details = change.over(details_of(saved))
+  Details { name, staff_number, crew_id } = details
+  if crew_id is some(chosen) { _ = access.crew(db, manager, chosen) }
+  if holder_of(db, staff_number) is some((holder_id, holder)) and holder_id != id {
+    fail calls.invalid(already_taken(holder), field: "staff_number")
+  }
+
+  db.workers.put(id, Worker { ..saved, name, staff_number, crew_id })
+  details
+}
+
+// Many workers share a name, so it's the number that stops someone from being added again with a
+// clean record.
+fn holder_of(db: State, staff_number: StaffNumber) -> (Text, Worker)? {
+  db.workers.find(it => it.staff_number, staff_number.upper_ascii())
+}
+
+fn already_taken(holder: Worker) -> Text {
+  "Staff number {holder.staff_number} already belongs to {holder.name}."
+}

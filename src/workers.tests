@@ -1,0 +1,50 @@
+import test_tabs { css }
+import server/scenarios
+import ./hotel { open_hotel }
+import ./main { play }
+
+with scenarios
+
+test "a pasted list is added whole, or not at all" with test_tabs {
+  play(() => {
+    hotel = open_hotel()
+    tab = hotel.manager.open_tab("/crews/{hotel.lobby}")
+    tab.click("Add workers")
+    tab.type("One worker to a line", "a6, Farid\nA6, Ghada")
+    tab.click("Add to crew")
+    expect tab.is_visible("Line 2: Staff number a6 already belongs to Farid.")
+    expect hotel.rashid.send(Server.workers.list()).is_empty()
+
+    tab.type("One worker to a line", "7\tGhada\n6\tFarid")
+    tab.click("Add to crew")
+    expect tab.is_visible("Added 2 workers.")
+    expect hotel.rashid.open_tab("/workers").texts(css("tbody a")) == ["Farid", "Ghada"]
+  })
+}
+
+test "a worker who changes crew is seen by their new leader, and not their old one" with test_tabs {
+  play(() => {
+    hotel = open_hotel()
+    ali = hotel.id_of("Ali")
+    tab = hotel.manager.open_tab("/workers/{ali}")
+    tab.click("Edit worker")
+    tab.type("Staff number", "2")
+    tab.type("Crew", "Lobby")
+    tab.click("Save")
+    expect tab.is_visible("Staff number 2 already belongs to Bilal.")
+    tab.type("Staff number", "1")
+    tab.click("Save")
+    expect tab.is_visible("No. 1 · Lobby")
+    expect hotel.rashid.send(Server.workers.one(ali)).crew == "Lobby"
+    expect hotel.layla.send(Server.workers.one(ali)) fails e and e.kind is :not_found
+  })
+}
+
+test "only the manager still sees someone who has left" {
+  play(() => {
+    hotel = open_hotel()
+    hotel.move("Ali", none)
+    expect hotel.layla.send(Server.workers.list()).size == 4
+    expect hotel.manager.send(Server.workers.list()).count(it => it.crew == "Has left") == 1
+  })
+}
