@@ -1,0 +1,10 @@
+// The words that the server and the page both use for how training is going.
+
+// A lesson goes from `teaching` to `checking`, and then ends in one of the last two.
+pub type Stage = teaching | ready | checking | cleared | sent_back
+
+// How one worker's spot check went. Not coming counts as a failure.
+pub type Outcome = passed | failed | no_show
+
+// Where a signed-off check has left one worker, on one topic.
+pub type Mark = cleared | needs_lesson | failed

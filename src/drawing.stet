@@ -1,0 +1,29 @@
+// Choosing whom the manager checks.
+must only panic explicitly
+
+import random
+import ./lesson { Draw, Stamp }
+
+pub data Plan { sample_size: Size, failure_limit: Size, points: List<Text> }
+  where failure_limit < sample_size
+
+// Calls a random sample of `pool`, and all of `rechecks`. Those two lists are the attendees who
+// haven't failed before and those who have. Returns none if nobody attended.
+pub fn draw(pool: [Text], rechecks: [Text], plan: Plan, seed: u64, stamp: Stamp) -> Draw? {
+  claim (result is none) == (pool.is_empty() and rechecks.is_empty())
+  claim if result is some(drawn) {
+    drawn.called.size == min(plan.sample_size, pool.size) + rechecks.size
+      and drawn.failure_limit <= plan.failure_limit
+      and every id in drawn.called { pool.has(id) or rechecks.has(id) }
+      and every id in rechecks { drawn.called.has(id) }
+  }
+
+  var rng = random.new(seed)
+  var called = rng.sample(pool, plan.sample_size)
+  called.extend(rechecks)
+  if called.is_empty() { return none }
+
+  // In a very small class, the topic's limit could let everyone fail.
+  failure_limit = min(plan.failure_limit, called.size - 1)
+  Draw { called, rechecks, failure_limit, points: plan.points, stamp }
+}

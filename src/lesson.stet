@@ -1,0 +1,112 @@
+// One lesson that a crew is given on a topic, from its attendance to its verdict. These are plain
+// values, which know nothing of the store or of who is asking.
+must only panic explicitly
+
+import ../share/stages { Mark, Outcome, Stage }
+
+// Who did something, by account id, and when.
+pub data Stamp { by: Text, at: Moment }
+
+// `called` is everyone whom the manager has to check. That includes the `rechecks`, who are called
+// because they have failed before. The limit and the points are the topic's at the time.
+pub data Draw {
+  called: List<Text>,
+  rechecks: List<Text>,
+  failure_limit: Size,
+  points: List<Text>,
+  stamp: Stamp,
+} where failure_limit < called.size
+
+pub type Note = Text where it.char_count() <= 500, "Keep the note to 500 characters."
+
+// `missed` has some of the draw's points.
+pub data Finding { outcome: Outcome, missed: List<Text> = [], note: Note = "" }
+
+pub type Verdict = cleared | sent_back
+
+pub data SignOff { verdict: Verdict, stamp: Stamp }
+
+// Workers go by their ids. `round` counts the crew's lessons on this topic, from 1.
+pub data Lesson {
+  crew_id: Text,
+  topic_id: Text,
+  round: Int,
+  started: Stamp,
+  attendees: List<Text> = [],
+  declared: Stamp? = none,
+  draw: Draw? = none,
+  findings: Map<Text, Finding> = Map(),
+  sign_off: SignOff? = none,
+}
+
+pub fn Lesson.stage(self) -> Stage {
+  match @sign_off?.verdict {
+    some(:cleared) => :cleared
+    some(:sent_back) => :sent_back
+    none if @draw is not none => :checking
+    none if @declared is not none => :ready
+    none => :teaching
+  }
+}
+
+pub fn Lesson.is_open(self) -> Bool { @sign_off is none }
+
+pub fn Lesson.has_passed(self, worker_id: Str) -> Bool {
+  claim result == (@findings.get(worker_id) is some(finding) and finding.outcome is :passed)
+
+  @findings.get(worker_id)?.outcome == :passed
+}
+
+pub fn Lesson.has_failed(self, worker_id: Str) -> Bool {
+  claim result
+    == (@findings.get(worker_id) is some(finding) and finding.outcome is :failed | :no_show)
+
+  @findings.has(worker_id) and not @has_passed(worker_id)
+}
+
+// The verdict that the results so far add up to, or none if it's too early to say. A crew can be
+// sent back before everyone has been checked, since the rest couldn't save it.
+pub fn Lesson.verdict(self) -> Verdict? {
+  claim (result == :cleared) == @has_earned_clearing()
+  claim (result == :sent_back) == @is_over_limit()
+
+  // A crew is never cleared unless somebody in it has passed in person.
+  claim if result == :cleared {
+    @draw is some(drawn) and any id in drawn.called { @has_passed(id) }
+  }
+
+  draw = try @draw
+  if draw.called.count(id => @has_failed(id)) > draw.failure_limit { return :sent_back }
+  if draw.called.all(id => @findings.has(id)) { :cleared } else { none }
+}
+
+// This and the next are the spec's own words, which the claims and the store's rules go by.
+pub fn Lesson.has_earned_clearing(self) -> Bool {
+  @draw is some(draw)
+    and draw.called.all(id => @findings.has(id))
+    and draw.called.count(id => @has_failed(id)) <= draw.failure_limit
+}
+
+pub fn Lesson.is_over_limit(self) -> Bool {
+  @draw is some(draw) and draw.called.count(id => @has_failed(id)) > draw.failure_limit
+}
+
+// Where this lesson leaves someone who attended it, given the mark that they came with.
+pub fn Lesson.mark_for(self, worker_id: Str, earlier: Mark?) -> Mark {
+  claim if @has_failed(worker_id) { result == :failed }
+  claim if earlier == :failed and not @has_passed(worker_id) { result == :failed }
+  claim if result == :cleared { @sign_off?.verdict == :cleared }
+
+  // Nobody is held back by someone else's failure once the crew is cleared.
+  claim if @sign_off?.verdict == :cleared {
+    if @has_passed(worker_id) or (earlier != :failed and not @findings.has(worker_id)) {
+      result == :cleared
+    }
+  }
+
+  match @findings.get(worker_id)?.outcome {
+    some(:failed) | some(:no_show) => :failed
+    none if earlier == :failed => :failed
+    else => if @stage() is :cleared { :cleared } else { :needs_lesson }
+  }
+}

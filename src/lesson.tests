@@ -1,0 +1,54 @@
+pub const stamp = Stamp { by: "manager", at: Moment.epoch() }
+
+// Five attended, of whom a, b and c were drawn, and one may fail. `outcomes` are theirs, in order.
+pub fn checked(outcomes: [Outcome?]) -> Lesson {
+  called: List<Text> = ["a", "b", "c"]
+  var findings = Map<Text, Finding>()
+  for i, outcome in outcomes {
+    if outcome is some(found) { findings[called[i]] = Finding { outcome: found } }
+  }
+
+  Lesson {
+    crew_id: "tower",
+    topic_id: "fire",
+    round: 1,
+    started: Stamp { ..stamp, by: "leader" },
+    attendees: ["a", "b", "c", "d", "e"],
+    declared: Stamp { ..stamp, by: "leader" },
+    draw: Draw { called, rechecks: [], failure_limit: 1, points: [], stamp },
+    findings,
+  }
+}
+
+pub fn signed(lesson: Lesson, verdict: Verdict) -> Lesson {
+  Lesson { ..lesson, sign_off: SignOff { verdict, stamp } }
+}
+
+test "a crew is cleared once everyone has a result, with failures up to the limit" {
+  expect checked([:passed, :passed, :passed]).verdict() == :cleared
+  expect checked([:passed, each(:failed, :no_show), :passed]).verdict() == :cleared
+  expect checked([:passed, :passed, none]).verdict() is none
+  expect checked([]).verdict() is none
+}
+
+test "a crew is sent back as soon as it's over the limit, and not coming counts" {
+  expect checked([:failed, each(:failed, :no_show), none]).verdict() == :sent_back
+  expect checked([:failed, :failed, :passed]).verdict() == :sent_back
+  expect checked([:failed, none, none]).verdict() is none
+}
+
+test "a cleared crew clears everyone but those who failed, now or earlier" {
+  lesson = signed(checked([:passed, each(:failed, :no_show), :passed]), :cleared)
+  expect lesson.mark_for(each("a", "d"), none) == :cleared
+  expect lesson.mark_for("d", :needs_lesson) == :cleared
+  expect lesson.mark_for("b", none) == :failed
+  expect lesson.mark_for("d", :failed) == :failed
+  expect lesson.mark_for("a", :failed) == :cleared
+}
+
+test "a crew that's sent back clears nobody, not even those who passed" {
+  lesson = signed(checked([:passed, :failed, :failed]), :sent_back)
+  expect lesson.mark_for(each("a", "d"), none) == :needs_lesson
+  expect lesson.mark_for("a", :failed) == :needs_lesson
+  expect lesson.mark_for(each("b", "d"), :failed) == :failed
+}
