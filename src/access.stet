@@ -3,6 +3,8 @@
 import calls
 import extra/text_order
 import server/backend { Tx, User }
+import server/private_rows { Private }
+import ./lesson { Lesson }
 import ./roles { Role }
 import ./state { Crew, State, Topic, Worker }
 
@@ -37,7 +39,7 @@ pub fn topic(db: State, id: Str) -> Topic {
 
 // ## Crews
 
-fn Viewer.leads(self, crew: Crew) -> Bool { @role() is :leader and crew.leader_id == @id }
+pub fn Viewer.leads(self, crew: Crew) -> Bool { @role() is :leader and crew.leader_id == @id }
 
 fn Viewer.oversees(self, crew: Crew) -> Bool { @role() is :manager or @leads(crew) }
 
@@ -52,6 +54,15 @@ pub fn crews(db: State, viewer: Viewer) -> List<(Text, Crew)> {
 pub fn crew(db: State, viewer: Viewer, id: Str) -> Crew {
   if db.crews.get(id) is some(found) and viewer.oversees(found) { return found }
   fail calls.not_found("That crew doesn't exist, or isn't one of yours.")
+}
+
+pub fn crew_to_teach(db: State, viewer: Viewer, id: Str) -> Crew {
+  found = crew(db, viewer, id)
+  if not viewer.leads(found) {
+    fail calls.forbidden("Only the crew's own leader can do that.")
+  }
+
+  found
 }
 
 // ## Workers
@@ -70,4 +81,31 @@ pub fn workers(db: State, viewer: Viewer) -> List<(Text, Worker)> {
 pub fn worker(db: State, viewer: Viewer, id: Str) -> Worker {
   if db.workers.get(id) is some(found) and viewer.may_see(db, found) { return found }
   fail calls.not_found("That worker doesn't exist, or isn't in one of your crews.")
+}
+
+// ## Lessons
+
+// Returns none unless the viewer is a manager, or leads the lesson's crew.
+pub fn read_lesson(db: State, viewer: Viewer, stored: Private<Lesson>) -> Lesson? {
+  claim if result is not none {
+    viewer.rank >= Role.manager.rank()
+      or (viewer.rank >= Role.leader.rank() and db.crews.get(stored.owner)?.leader_id == viewer.id)
+  }
+
+  if not viewer.oversees(try db.crews.get(stored.owner)) { return none }
+  stored.read(private_rows.read_as(stored.owner))
+}
+
+pub fn lesson(db: State, viewer: Viewer, id: Str) -> Lesson {
+  if db.lessons.get(id) is some(stored) and read_lesson(db, viewer, stored) is some(found) {
+    return found
+  }
+
+  fail calls.not_found("That lesson has been discarded, or isn't one of yours.")
+}
+
+pub fn lesson_to_teach(db: State, viewer: Viewer, id: Str) -> Lesson {
+  found = lesson(db, viewer, id)
+  _ = crew_to_teach(db, viewer, found.crew_id)
+  found
 }

@@ -6,6 +6,8 @@ import ./crews
 import ./main { play }
 import ./people { invited }
 import ./workers
+import ./topics
+import ./teaching
 
 // This fails if a user can see or change what's another's, or use what's only for managers. It
 // finds each export by itself.
@@ -14,6 +16,7 @@ test "each route keeps users apart" with scenarios {
   access_test.run(play, set_up_users, [
     :shared("/_calls/reset/*"),
     :shared("/_calls/topics/list"),
+    :shared_input("/_calls/teaching/start", "topic_id"),
   ])
 }
 
@@ -40,6 +43,12 @@ fn set_up_users(name: Str) -> Customer {
   (leaver, leaver_id) = invited("left-{name}", :manager)
   crew = manager.send(Server.crews.add(crews.Details { name: "{name} crew", leader_id }))
   _ = manager.send(Server.workers.add(crew, "{name}-1, {name} first"))
+
+  // Topics are for every crew, so this one is kept free of the name that marks a leak.
+  topic = manager.send(Server.topics.add(topics.Details { title: "Topic {name.size}" }))
+  lesson = leader.send(Server.teaching.start(crew, topic))
+  ids = leader.send(Server.workers.list()).map(worker => worker.id)
+  leader.send(Server.teaching.tick(lesson, ids, true))
   Customer {
     people: [leader],
     staff: [copy manager],  // They may see everything.

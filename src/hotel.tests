@@ -1,8 +1,10 @@
 // The small hotel that most scenes start from.
-import calls { Edit }
+import calls { Edit, Seen }
 import server/scenarios { TestClient }
 import ./account { signed_in }
 import ./crews
+import ./lesson_page { LessonPage }
+import ./teaching { Attendance }
 import ./people { invited }
 import ./topics
 import ./workers
@@ -52,4 +54,31 @@ pub fn Hotel.move(self, name: Str, crew_id: Text?) {
   id = @id_of(name)
   was = @manager.send(Server.workers.one(id)).details
   _ = @manager.send(Server.workers.update(id, Edit.of(was, workers.Details { ..was, crew_id })))
+}
+
+// ## Tower's lesson on Fire
+
+pub fn Hotel.page(self, lesson_id: Str) -> LessonPage {
+  @manager.send(Server.lesson_page.show(lesson_id))
+}
+
+pub fn Hotel.seen(self, lesson_id: Str) -> Seen<Attendance> { Seen.of(@page(lesson_id).attendance) }
+
+pub fn Hotel.start(self) -> Text { @layla.send(Server.teaching.start(@tower, @fire)) }
+
+pub fn Hotel.tick(self, lesson_id: Str, names: [Text]) {
+  @layla.send(Server.teaching.tick(lesson_id, names.map(name => @id_of(name)), true))
+}
+
+// Each of these starts a lesson that `names` attend, takes it that far, and returns its id.
+pub fn Hotel.ticked(self, names: [Text]) -> Text {
+  id = @start()
+  @tick(id, names)
+  id
+}
+
+pub fn Hotel.ready(self, names: [Text]) -> Text {
+  id = @ticked(names)
+  @layla.send(Server.teaching.declare_ready(@seen(id)))
+  id
 }

@@ -6,6 +6,8 @@ import ./account_mail
 import ./topics
 import ./crews
 import ./workers
+import ./teaching
+import ./lesson_page
 import ./people
 import ./reset
 import ./state { database }
@@ -25,6 +27,8 @@ pub fn add(edit router: backend.Router) {
   topics.add_routes(edit router)
   crews.add_routes(edit router)
   workers.add_routes(edit router)
+  teaching.add_routes(edit router)
+  lesson_page.add_routes(edit router)
   backend.add_sign_out(edit router, database)
   router.background(() => account_mail.send_links(database))
 }

@@ -8,7 +8,7 @@ pub State is saved_state.Stored {
   staff_role = Role.manager.rank()
 
   fn rules(before: State, after: State, edit tx: saved_state.Tx) {
-    State { names, topics, crews, workers } = after
+    State { names, topics, crews, workers, lessons } = after
     is_manager = tx.role >= Role.manager.rank()
 
     only_own_name = names.all_changes(before.names, (id, _, _) => id == tx.user_id)
@@ -18,5 +18,33 @@ pub State is saved_state.Stored {
       and crews.all_changes(before.crews, (_, _, _) => false)
       and workers.all_changes(before.workers, (_, _, _) => false)
     tx.guard_rule("only a manager can set things up", is_manager or is_setup_unchanged)
+
+    is_taught_by_leader = lessons.all_changes(before.lessons, (_, was, now) => {
+      may_change(before, tx, opened(was), opened(now))
+    })
+
+    tx.guard_rule("only its own leader teaches a crew and declares it ready", is_taught_by_leader)
   }
+}
+
+// Only the rules may call this, as a claim in main.stet makes sure.
+fn opened<T: Copy + Owned>(stored: Private<T>?) -> T? {
+  row = try stored
+  row.read(private_rows.read_as(row.owner))
+}
+
+// A manager may take someone off a list, but can't put them on one or vouch for the crew.
+fn may_change(before: State, tx: saved_state.Tx, was: Lesson?, now: Lesson?) -> Bool {
+  earlier = was else return now is some(added) and leads(before, tx, added.crew_id)
+  later = now else return leads(before, tx, earlier.crew_id)
+  if later.crew_id != earlier.crew_id or later.topic_id != earlier.topic_id { return false }
+  if leads(before, tx, earlier.crew_id) { return true }
+
+  tx.role >= Role.manager.rank()
+    and later.attendees.all(id => earlier.attendees.has(id))
+    and (later.declared is none or later.declared == earlier.declared)
+}
+
+fn leads(db: State, tx: saved_state.Tx, crew_id: Str) -> Bool {
+  roles.with_rank(tx.role) is :leader and db.crews.get(crew_id)?.leader_id == tx.user_id
 }

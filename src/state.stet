@@ -1,11 +1,14 @@
 // What the server saves. rules.stet has the rules that every change has to follow.
+part lookups
 part rules
 
 import unicode
 import server/members
+import server/private_rows { Private }
 import server/saved_state
 import server/store
 import ../share/departments { Department }
+import ./lesson { Lesson }
 import ./roles { Role }
 
 // A form shows the message that follows each `where`.
@@ -45,6 +48,10 @@ pub fn Topic.points(self) -> List<Text> {
 
 pub data Crew { name: Name, department: Department, leader_id: Text? }
 
+pub fn Crew.needs(self, topic: Topic) -> Bool {
+  not topic.is_retired and (topic.department is none or topic.department == @department)
+}
+
 // A worker who has left has no crew, and keeps their record in case they come back.
 pub data Worker { name: Name, staff_number: StaffNumber, crew_id: Text? }
 
@@ -57,11 +64,32 @@ pub WorkerIndexes is store.Indexes<Text, Worker> {
   }
 }
 
+// A course is a crew and a topic. The two unique keys are what limit a crew, and a worker, to one
+// open lesson on a topic.
+pub data LessonIndexes {
+  course: store.Index<(Text, Text)>,
+  open_course: store.Index<(Text, Text)>,
+  open_attendee: store.Index<(Text, Text)>,  // by worker and topic
+}
+
+pub LessonIndexes is store.Indexes<Text, Private<Lesson>> {
+  fn add_keys(edit self, _id: Text, stored: Private<Lesson>) {
+    lesson = stored.read_for_index(@course)
+    @course.add((lesson.crew_id, lesson.topic_id))
+    if not lesson.is_open() { return }
+    @open_course.add_unique((lesson.crew_id, lesson.topic_id))
+    for worker_id in lesson.attendees { @open_attendee.add_unique((worker_id, lesson.topic_id)) }
+  }
+}
+
 pub type State {
   pub names: store.Table<Text, Name> = store.Table(),  // by account id
   pub topics: store.Table<Text, Topic> = store.Table(),
   pub crews: store.Table<Text, Crew> = store.Table(),
   pub workers: store.Table<Text, Worker, store.InMemory, WorkerIndexes> = store.Table(),
+
+  // A lesson has people's results in it, so it's private to its crew.
+  pub lessons: store.Table<Text, Private<Lesson>, store.InMemory, LessonIndexes> = store.Table(),
 }
 
 pub State is store.Tables

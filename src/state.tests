@@ -1,6 +1,8 @@
 // These tests break each rule in rules.stet on purpose. The mutations never do, so nothing else
 // would notice if a rule were weakened or removed.
 
+import ./lesson { checked, stamp }
+
 const fire = Topic {
   title: "Fire",
   department: none,
@@ -48,4 +50,38 @@ test "only a manager can set things up" {
 test "a checklist's points leave out blank lines and repeats" {
   topic = Topic { ..fire, checklist: " Exits \r\n\nAlarm\nExits" }
   expect topic.points() == ["Exits", "Alarm"]
+}
+
+// ## Lessons
+
+// The crew Tower and the topic Fire, with one lesson whose id is "1".
+fn with_lesson(lesson: Lesson) -> State {
+  var db = State {}
+  db.crews.put("tower", tower)
+  db.topics.put("fire", fire)
+  db.add_lesson("1", lesson)
+  db
+}
+
+fn broken_by(user_id: Str, was: Lesson, now: Lesson) -> Text {
+  broken_rule(with_lesson(was), user_id, db => db.put_lesson("1", now))
+}
+
+fn ready() -> Lesson { Lesson { ..checked([]), draw: none } }
+
+test "only its own leader teaches a crew and declares it ready" {
+  rule = "only its own leader teaches a crew and declares it ready"
+  (undeclared, shorter) =
+    (Lesson { ..ready(), declared: none }, Lesson { ..ready(), attendees: ["a"] })
+  expect broken_by("leader", undeclared, ready()) == ""
+  expect broken_by("manager", ready(), shorter) == ""
+  expect broken_by("leader", ready(), Lesson { ..ready(), crew_id: "lobby" }) == rule
+  expect broken_by("rival", ready(), shorter) == rule
+
+  other = each("rival", "manager", "a")
+  expect broken_by(other, undeclared, ready()) == rule
+  expect broken_by(other, shorter, ready()) == rule
+  expect broken_rule(with_lesson(ready()), other, db => db.lessons.remove("1")) == rule
+  on_beds = Lesson { ..ready(), topic_id: "beds" }
+  expect broken_rule(with_lesson(ready()), other, db => db.add_lesson("2", on_beds)) == rule
 }

@@ -5,6 +5,7 @@ import server/backend { Staff, Tx, User }
 import ./access
 import ./roster_text
 import ./state { Name, StaffNumber, State, Worker }
+import ./teaching
 
 // A worker who has left has no crew.
 pub data Details { name: Name, staff_number: StaffNumber, crew_id: Text? }
@@ -67,6 +68,7 @@ export mutation update(
     fail calls.invalid(already_taken(holder), field: "staff_number")
   }
 
+  if crew_id != saved.crew_id { teaching.withdraw(edit db, tx, id) }
   db.workers.put(id, Worker { ..saved, name, staff_number, crew_id })
   details
 }

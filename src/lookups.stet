@@ -1,0 +1,28 @@
+// Finding rows by their indexes, and saving the private ones. Nothing here looks inside those.
+part of state
+
+pub fn State.worker_ids(self, crew_id: Str) -> List<Text> {
+  @workers.all_with_key(it => it.crew, crew_id).keys()
+}
+
+pub fn State.open_lesson_id(self, crew_id: Str, topic_id: Str) -> Text? {
+  @lessons.find(it => it.open_course, (crew_id, topic_id))?.0
+}
+
+// The open lesson on a topic for which this worker is ticked.
+pub fn State.lesson_id_attended(self, worker_id: Str, topic_id: Str) -> Text? {
+  @lessons.find(it => it.open_attendee, (worker_id, topic_id))?.0
+}
+
+// The same, for every topic.
+pub fn State.lesson_ids_attended(self, worker_id: Str) -> List<Text> {
+  @lessons.all_by(it => it.open_attendee).under(worker_id).keys()
+}
+
+pub fn State.add_lesson(edit self, id: Str, lesson: Lesson) {
+  @lessons.insert(id, Private(lesson.crew_id, lesson))
+}
+
+pub fn State.put_lesson(edit self, id: Str, lesson: Lesson) {
+  @lessons.put(id, Private(lesson.crew_id, lesson))
+}

@@ -1,0 +1,105 @@
+// What a crew leader does: start a lesson, tick who attended, and declare the crew ready.
+import calls { Seen }
+import server/backend { Tx }
+import ./access
+import ./lesson { Lesson, Stamp }
+import ./state { State }
+
+// The attendance as someone saw it when they chose to act on it.
+pub data Attendance { lesson_id: Text, attendees: List<Text> }
+
+// Returns the lesson's id. If one is already open, as from another phone, this leads to that one.
+export mutation start(edit db: State, edit tx: Tx, crew_id: Text, topic_id: Text) -> Text {
+  crew = access.crew_to_teach(db, access.writer(tx), crew_id)
+  if db.open_lesson_id(crew_id, topic_id) is some(id) { return id }
+  if not crew.needs(access.topic(db, topic_id)) {
+    fail calls.invalid("This crew no longer needs that topic.")
+  }
+
+  if db.worker_ids(crew_id).is_empty() {
+    fail calls.invalid("There's nobody in this crew to teach.")
+  }
+
+  id = tx.new_id()
+  round = db.lessons.count_by(it => it.course, (crew_id, topic_id)) + 1
+  started = Stamp { by: tx.user_id, at: tx.now }
+  db.add_lesson(id, Lesson { crew_id, topic_id, round, started })
+  id
+}
+
+export mutation tick(
+  edit db: State,
+  edit tx: Tx,
+  lesson_id: Text,
+  worker_ids: List<Text>,
+  is_present: Bool,
+) {
+  lesson = undrawn_lesson(db, tx, lesson_id)
+  if lesson.declared is not none {
+    fail calls.invalid("The crew has been declared ready. Reopen the list to change it.")
+  }
+
+  var attendees = lesson.attendees.filter(id => is_present or not worker_ids.has(id))
+  for id in worker_ids {
+    if is_present and not attendees.has(id) {
+      check_can_attend(db, tx, lesson, id)
+      attendees.push(id)
+    }
+  }
+
+  db.put_lesson(lesson_id, Lesson { ..lesson, attendees })
+}
+
+fn check_can_attend(db: State, tx: Tx, lesson: Lesson, worker_id: Str) {
+  if not db.worker_ids(lesson.crew_id).has(worker_id) {
+    fail calls.invalid("That worker isn't in this crew any more.")
+  }
+
+  worker = access.worker(db, access.writer(tx), worker_id)
+  if db.lesson_id_attended(worker_id, lesson.topic_id) is not none {
+    fail calls.invalid("{worker.name} is waiting for another crew's check on this topic.")
+  }
+}
+
+export mutation declare_ready(edit db: State, edit tx: Tx, seen: Seen<Attendance>) {
+  id = seen.value.lesson_id
+  lesson = undrawn_lesson(db, tx, id)
+  seen.check_unchanged(Attendance { lesson_id: id, attendees: lesson.attendees })
+  if lesson.attendees.is_empty() { fail calls.invalid("Tick who attended first.") }
+  if lesson.declared is none {
+    db.put_lesson(id, Lesson { ..lesson, declared: Stamp { by: tx.user_id, at: tx.now } })
+  }
+}
+
+// Takes back the declaration, so that the list can be corrected.
+export mutation reopen(edit db: State, edit tx: Tx, lesson_id: Text) {
+  db.put_lesson(lesson_id, Lesson { ..undrawn_lesson(db, tx, lesson_id), declared: none })
+}
+
+// For a lesson that was started by mistake.
+export mutation discard(edit db: State, edit tx: Tx, seen: Seen<Attendance>) {
+  id = seen.value.lesson_id
+  lesson = undrawn_lesson(db, tx, id)
+  seen.check_unchanged(Attendance { lesson_id: id, attendees: lesson.attendees })
+  db.lessons.remove(id)
+}
+
+fn undrawn_lesson(db: State, tx: Tx, id: Str) -> Lesson {
+  lesson = access.lesson_to_teach(db, access.writer(tx), id)
+  if lesson.draw is not none {
+    fail calls.invalid("The names have been drawn, so the attendance list is frozen.")
+  }
+
+  lesson
+}
+
+// Takes a worker who is leaving their crew off its lists, but for those that are frozen.
+pub fn withdraw(edit db: State, tx: Tx, worker_id: Str) {
+  for id in db.lesson_ids_attended(worker_id) {
+    lesson = access.lesson(db, access.writer(tx), id)
+    if lesson.draw is not none { continue }
+    attendees = lesson.attendees.filter(other => other != worker_id)
+    declared = if attendees.is_empty() { none } else { lesson.declared }
+    db.put_lesson(id, Lesson { ..lesson, attendees, declared })
+  }
+}

@@ -1,0 +1,87 @@
+import server/scenarios
+import ./hotel { everyone, open_hotel }
+import ./main { play }
+import ./topics
+
+with scenarios
+
+test "a crew has one open lesson on a topic, however often it's started" {
+  play(() => {
+    hotel = open_hotel()
+    expect hotel.start() == hotel.start()
+  })
+}
+
+test "nobody but the crew's own leader can start a lesson, tick or declare" {
+  play(() => {
+    hotel = open_hotel()
+    id = hotel.ticked(["Ali"])
+    for (other, kind) in [
+      (copy hotel.rashid, calls.CallErrorKind.not_found),
+      (copy hotel.manager, calls.CallErrorKind.forbidden),
+    ] {
+      expect other.send(Server.teaching.start(hotel.tower, hotel.fire)) fails e and e.kind == kind
+      expect other.send(Server.teaching.tick(id, [hotel.id_of("Dewi")], true)) fails e
+        and e.kind == kind
+      expect other.send(Server.teaching.declare_ready(hotel.seen(id))) fails e and e.kind == kind
+      expect other.send(Server.teaching.reopen(id)) fails e and e.kind == kind
+      expect other.send(Server.teaching.discard(hotel.seen(id))) fails e and e.kind == kind
+    }
+  })
+}
+
+test "a lesson needs a topic that's in use, and a crew with someone in it" {
+  play(() => {
+    hotel = open_hotel()
+    expect hotel.rashid.send(Server.teaching.start(hotel.lobby, hotel.fire)) fails e
+      and e.message.contains("nobody in this crew")
+    hotel.manager.send(Server.topics.set_retired(hotel.fire, true))
+    expect hotel.start() fails e and e.message.contains("no longer needs")
+  })
+}
+
+test "only the crew's own workers can be ticked, and each just once" {
+  play(() => {
+    hotel = open_hotel()
+    hotel.move("Emad", hotel.lobby)
+    id = hotel.ticked(["Ali", "Ali"])
+    expect hotel.tick(id, ["Bilal", "Emad"]) fails e and e.message.contains("isn't in this crew")
+    expect hotel.page(id).attendance.attendees == [hotel.id_of("Ali")]
+  })
+}
+
+test "a crew isn't declared ready with nobody ticked, or from a list that's out of date" {
+  play(() => {
+    hotel = open_hotel()
+    id = hotel.start()
+    empty = hotel.seen(id)
+    expect hotel.layla.send(Server.teaching.declare_ready(empty)) fails e
+      and e.message == "Tick who attended first."
+    hotel.tick(id, ["Ali"])
+    expect hotel.layla.send(Server.teaching.declare_ready(empty)) fails e
+      and e.code == "changed_elsewhere"
+  })
+}
+
+test "a list that's been declared has to be reopened before it's changed" {
+  play(() => {
+    hotel = open_hotel()
+    id = hotel.ready(["Ali"])
+    expect hotel.tick(id, ["Bilal"]) fails e and e.message.contains("Reopen the list")
+    hotel.layla.send(Server.teaching.reopen(id))
+    hotel.tick(id, ["Bilal"])
+    expect hotel.page(id).stage is :teaching
+  })
+}
+
+test "someone who leaves before the draw comes off the list, and an empty list isn't ready" {
+  play(() => {
+    hotel = open_hotel()
+    id = hotel.ready(everyone[..2])
+    hotel.move("Ali", none)
+    expect hotel.page(id).attendance.attendees == [hotel.id_of("Bilal")]
+    expect hotel.page(id).stage is :ready
+    hotel.move("Bilal", hotel.lobby)
+    expect hotel.page(id).stage is :teaching
+  })
+}
