@@ -3,6 +3,7 @@ import server/scenarios { anonymous }
 import server/two_worlds
 import ./account { signed_in }
 import ./crews
+import ./hotel { fire_details }
 import ./main { play }
 import ./people { invited }
 import ./workers
@@ -13,7 +14,7 @@ import ./teaching
 // finds each export by itself.
 test "each route keeps users apart" with scenarios {
   set_time_limit(5m)
-  access_test.run(play, set_up_users, [
+  access_test.run(play_with_topic, set_up_users, [
     :shared("/_calls/reset/*"),
     :shared("/_calls/topics/list"),
     :shared_input("/_calls/teaching/start", "topic_id"),
@@ -35,6 +36,14 @@ test "only a manager can tell what someone's email address is" with scenarios {
   })
 }
 
+// Topics are for the whole hotel, so they're made once and not for each user.
+fn play_with_topic(scene: fn()) {
+  play(() => {
+    _ = signed_in("manager").send(Server.topics.add(fire_details))
+    scene()
+  })
+}
+
 // This is called for each of two users, on one server.
 fn set_up_users(name: Str) -> Customer {
   (manager, (leader, leader_id), (signed_out, _)) =
@@ -43,9 +52,7 @@ fn set_up_users(name: Str) -> Customer {
   (leaver, leaver_id) = invited("left-{name}", :manager)
   crew = manager.send(Server.crews.add(crews.Details { name: "{name} crew", leader_id }))
   _ = manager.send(Server.workers.add(crew, "{name}-1, {name} first"))
-
-  // Topics are for every crew, so this one is kept free of the name that marks a leak.
-  topic = manager.send(Server.topics.add(topics.Details { title: "Topic {name.size}" }))
+  topic = copy leader.send(Server.topics.list())[0].id
   lesson = leader.send(Server.teaching.start(crew, topic))
   ids = leader.send(Server.workers.list()).map(worker => worker.id)
   leader.send(Server.teaching.tick(lesson, ids, true))

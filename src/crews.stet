@@ -25,10 +25,6 @@ export query list(user: User, db: State) -> List<ListedCrew> {
   access.crews(db, access.viewer(user)).map(((id, crew)) => listed(db, id, crew))
 }
 
-export query one(user: User, db: State, id: Text) -> ListedCrew {
-  listed(db, id, access.crew(db, access.viewer(user), id))
-}
-
 export mutation add(_: Staff, edit db: State, edit tx: Tx, details: Details) -> Text {
   id = tx.new_id()
   db.crews.insert(id, checked_crew(db, tx, id, details))

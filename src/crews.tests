@@ -3,6 +3,7 @@ import server/scenarios
 import ./account { signed_in }
 import ./main { play }
 import ./people { invited }
+import ./progress
 
 with scenarios
 
@@ -21,7 +22,7 @@ test "a manager adds a crew and gives it a leader, who sees only that one" with 
     expect tab.is_visible("Housekeeping · Led by layla")
 
     expect layla.open_tab("/crews").texts(css(".crew h2")) == ["Tower A"]
-    expect layla.send(Server.crews.one(other)) fails e and e.kind is :not_found
+    expect layla.send(Server.progress.of_crew(other)) fails e and e.kind is :not_found
   })
 }
 
@@ -41,7 +42,7 @@ test "a leader who is given another role or is disabled no longer leads their cr
     (manager, (_, id)) = (signed_in("manager"), invited("layla", :leader))
     crew = manager.send(Server.crews.add(Details { name: "Lobby", leader_id: id }))
     manager.send(Server.people.set_role(id, :leader))
-    expect manager.send(Server.crews.one(crew)).leader == "layla"
+    expect manager.send(Server.progress.of_crew(crew)).crew.leader == "layla"
     manager.send(
       each(
         Server.people.set_role(id, :worker),
@@ -49,6 +50,6 @@ test "a leader who is given another role or is disabled no longer leads their cr
         Server.people.set_disabled(id, true),
       )
     )
-    expect manager.send(Server.crews.one(crew)).leader is none
+    expect manager.send(Server.progress.of_crew(crew)).crew.leader is none
   })
 }

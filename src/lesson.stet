@@ -49,6 +49,10 @@ pub fn Lesson.stage(self) -> Stage {
   }
 }
 
+pub fn Lesson.last_step(self) -> Stamp {
+  @sign_off?.stamp else @draw?.stamp else @declared else @started
+}
+
 pub fn Lesson.is_open(self) -> Bool { @sign_off is none }
 
 pub fn Lesson.has_passed(self, worker_id: Str) -> Bool {

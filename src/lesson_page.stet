@@ -15,7 +15,8 @@ pub type Obstacle = in_another_check
 
 pub data RollEntry { person: Person, is_present: Bool, obstacle: Obstacle? }
 
-pub data Event { key what: Text, who: Text, at: Moment }
+// One of a lesson's four steps, with who took it and when, if anyone has yet.
+pub data Event { key what: Text, done: (Text, Moment)? }
 
 pub data LessonPage {
   attendance: Attendance,
@@ -79,8 +80,8 @@ fn events(db: State, lesson: Lesson) -> List<Event> {
     ("Signed off", lesson.sign_off?.stamp),
   ]
 
-  steps.filter_map(((what, done)) => {
-    stamp = try done
-    Event { what, who: account.name_of(db, stamp.by), at: stamp.at }
+  steps.map(((what, step)) => Event {
+    what,
+    done: step.map(stamp => (account.name_of(db, stamp.by), stamp.at)),
   })
 }

@@ -5,6 +5,20 @@ pub fn State.worker_ids(self, crew_id: Str) -> List<Text> {
   @workers.all_with_key(it => it.crew, crew_id).keys()
 }
 
+// The topics that a crew needs, by id, oldest first.
+pub fn State.topics_for(self, crew: Crew) -> List<(Text, Topic)> {
+  @topics.all().to_list().filter(((_, topic)) => crew.needs(topic))
+}
+
+pub fn State.lesson_ids(self, crew_id: Str) -> List<Text> {
+  @lessons.all_by(it => it.course).under(crew_id).keys()
+}
+
+// A later id sorts after an earlier one.
+pub fn State.latest_lesson_id(self, crew_id: Str, topic_id: Str) -> Text? {
+  @lessons.all_with_key(it => it.course, (crew_id, topic_id)).keys().max()
+}
+
 pub fn State.open_lesson_id(self, crew_id: Str, topic_id: Str) -> Text? {
   @lessons.find(it => it.open_course, (crew_id, topic_id))?.0
 }

@@ -8,6 +8,7 @@ import ./crews
 import ./workers
 import ./teaching
 import ./lesson_page
+import ./progress
 import ./people
 import ./reset
 import ./state { database }
@@ -29,6 +30,7 @@ pub fn add(edit router: backend.Router) {
   workers.add_routes(edit router)
   teaching.add_routes(edit router)
   lesson_page.add_routes(edit router)
+  progress.add_routes(edit router)
   backend.add_sign_out(edit router, database)
   router.background(() => account_mail.send_links(database))
 }

@@ -1,4 +1,5 @@
-import server/scenarios
+import test_tabs { css }
+import server/scenarios { wait }
 import ./hotel { everyone, open_hotel }
 import ./main { play }
 import ./topics
@@ -83,5 +84,49 @@ test "someone who leaves before the draw comes off the list, and an empty list i
     expect hotel.page(id).stage is :ready
     hotel.move("Bilal", hotel.lobby)
     expect hotel.page(id).stage is :teaching
+  })
+}
+
+// ## Through the page
+
+test "a leader ticks who came, declares the crew ready, and corrects the list" with test_tabs {
+  play(() => {
+    hotel = open_hotel()
+    tab = hotel.layla.open_tab("/crews/{hotel.tower}")
+    tab.click("Teach Fire")
+    expect tab.is_visible("0 attended") and tab.is_disabled("Declare the crew ready")
+    tab.click("Tick everyone")
+    tab.click("Dewi")
+    expect tab.is_visible("4 attended") and tab.is_checked("Ali") and not tab.is_checked("Dewi")
+    tab.click("Declare the crew ready")
+    expect tab.is_visible("Ready for check") and tab.is_disabled("Dewi")
+    expect tab.texts(css(".timeline .done b")) == ["Started", "Declared ready"]
+
+    tab.click("Reopen the list")
+    tab.click("Dewi")
+    tab.click("Tower")
+    expect tab.has_text(css(".lessons li"), "5 attended")
+  })
+}
+
+test "a tick shows at once, and goes back if it can't be saved" with test_tabs {
+  play(() => {
+    hotel = open_hotel()
+    tab = hotel.layla.open_tab("/lessons/{hotel.ticked(["Ali"])}")
+    tab.set_network(:offline)
+    tab.click("Bilal")
+    expect tab.is_visible("2 attended") and tab.is_disabled("Declare the crew ready")
+    wait(1m)
+    expect tab.is_visible("1 attended") and not tab.is_checked("Bilal")
+  })
+}
+
+test "a lesson that was started by mistake is discarded" with test_tabs {
+  play(() => {
+    hotel = open_hotel()
+    tab = hotel.layla.open_tab("/lessons/{hotel.start()}")
+    tab.click("Discard lesson")
+    tab.click("Discard")
+    expect tab.is_enabled("Teach Fire") and tab.count(css(".lessons li")) == 0
   })
 }

@@ -1,0 +1,47 @@
+// One lesson, from its attendance to its verdict.
+import locale
+import ../../src/lesson_page { Event }
+import ./attendance { Roll }
+import ./badges { StageBadge }
+import ./layout { Shell }
+
+view LessonScreen(id: Text) at "/lessons/{id}" in Shell {
+  live page = await Server.lesson_page.show(id)
+
+  <title>"{@page.topic} · {@page.crew}"</title>
+  <header>
+    <hgroup>
+      <h1><bdi>{@page.topic}</bdi></h1>
+      <p><a href="/crews/{@page.crew_id}"><bdi>{@page.crew}</bdi></a>" · Lesson {@page.round}"</p>
+    </hgroup>
+    <StageBadge stage={@page.stage}/>
+  </header>
+  <Timeline events={@page.events}/>
+  <div class="with-aside">
+    <div class="stack">
+      <Roll page={@page}/>
+    </div>
+    if not @page.points.is_empty() {
+      <aside class="card stack">
+        <h2>"Checklist"</h2>
+        <ul class="points">
+          for point in @page.points { <li dir="auto">{point}</li> }
+        </ul>
+      </aside>
+    }
+  </div>
+}
+
+view Timeline(events: List<Event>) {
+  <ol class="timeline">
+    for event in events {
+      <li class.done={event.done is not none}>
+        <b>{event.what}</b>
+        if event.done is some((who, at)) {
+          <small><bdi>{who}</bdi></small>
+          <small>"{locale.moment_date(at, :month_and_day)}, {locale.moment_time(at)}"</small>
+        }
+      </li>
+    }
+  </ol>
+}
