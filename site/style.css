@@ -39,8 +39,8 @@
 a.card { color: inherit; text-decoration: none }
 a.card:hover { border-color: var(--ring) }
 .badge.waiting { background: var(--warning-soft); color: var(--warning) }
-.with-aside { display: grid; gap: 2rem; align-items: start }
-.with-aside > .stack { --gap: 2rem }
+.with-aside { display: grid; gap: 2rem; margin-block-start: 2rem; align-items: start }
+.parts { display: grid; gap: 2rem }
 
 @media (width >= 68rem) {
   .with-aside { grid-template-columns: minmax(0, 1fr) 18rem }

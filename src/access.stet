@@ -109,3 +109,16 @@ pub fn lesson_to_teach(db: State, viewer: Viewer, id: Str) -> Lesson {
   _ = crew_to_teach(db, viewer, found.crew_id)
   found
 }
+
+pub fn Viewer.may_check(self, lesson: Lesson) -> Bool {
+  @role() is :manager and lesson.declared?.by != @id
+}
+
+pub fn lesson_to_check(db: State, viewer: Viewer, id: Str) -> Lesson {
+  found = lesson(db, viewer, id)
+  if not viewer.may_check(found) {
+    fail calls.forbidden("You declared this crew ready, so another manager has to check it.")
+  }
+
+  found
+}

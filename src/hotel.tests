@@ -8,6 +8,7 @@ import ./teaching { Attendance }
 import ./people { invited }
 import ./topics
 import ./workers
+import ./checking
 
 // Layla leads the crew Tower, which has five workers. Rashid leads Lobby, which has none. Both
 // crews need the topic Fire, for which three are drawn and one may fail.
@@ -81,4 +82,15 @@ pub fn Hotel.ready(self, names: [Text]) -> Text {
   id = @ticked(names)
   @layla.send(Server.teaching.declare_ready(@seen(id)))
   id
+}
+
+pub fn Hotel.drawn(self, names: [Text]) -> Text {
+  id = @ready(names)
+  @manager.send(Server.checking.draw(@seen(id)))
+  id
+}
+
+// The names of those who were drawn.
+pub fn Hotel.called(self, lesson_id: Str) -> List<Text> {
+  (@page(lesson_id).check else panic("not drawn")).called.map(summons => summons.person.name)
 }

@@ -15,6 +15,11 @@ pub type Obstacle = in_another_check
 
 pub data RollEntry { person: Person, is_present: Bool, obstacle: Obstacle? }
 
+// Someone who has been called to the check.
+pub data Summons { person: Person }
+
+pub data Check { called: List<Summons>, failure_limit: Int }
+
 // One of a lesson's four steps, with who took it and when, if anyone has yet.
 pub data Event { key what: Text, done: (Text, Moment)? }
 
@@ -27,8 +32,10 @@ pub data LessonPage {
   stage: Stage,
   points: List<Text>,
   roll: List<RollEntry>,
+  check: Check?,
   events: List<Event>,
   may_teach: Bool,
+  may_check: Bool,
 }
 
 export query show(user: User, db: State, id: Text) -> LessonPage {
@@ -44,8 +51,10 @@ export query show(user: User, db: State, id: Text) -> LessonPage {
     stage: lesson.stage(),
     points: lesson.draw?.points else topic.points(),
     roll: roll(db, lesson),
+    check: check_of(db, lesson),
     events: events(db, lesson),
     may_teach: viewer.leads(crew),
+    may_check: viewer.may_check(lesson) and lesson.is_open(),
   }
 }
 
@@ -64,6 +73,12 @@ fn roll(db: State, lesson: Lesson) -> List<RollEntry> {
 
   text_order.sort_by(edit entries, entry => entry.person.name)
   entries
+}
+
+fn check_of(db: State, lesson: Lesson) -> Check? {
+  draw = try lesson.draw
+  called = draw.called.map(id => Summons { person: person(db, id) })
+  Check { called, failure_limit: draw.failure_limit }
 }
 
 // Whoever may see a lesson may see who was in it, even if they're in another crew by now.

@@ -9,6 +9,7 @@ import ./workers
 import ./teaching
 import ./lesson_page
 import ./progress
+import ./checking
 import ./people
 import ./reset
 import ./state { database }
@@ -31,6 +32,7 @@ pub fn add(edit router: backend.Router) {
   teaching.add_routes(edit router)
   lesson_page.add_routes(edit router)
   progress.add_routes(edit router)
+  checking.add_routes(edit router)
   backend.add_sign_out(edit router, database)
   router.background(() => account_mail.send_links(database))
 }

@@ -24,6 +24,27 @@ pub State is saved_state.Stored {
     })
 
     tx.guard_rule("only its own leader teaches a crew and declares it ready", is_taught_by_leader)
+
+    is_checked_by_manager = lessons.all_changes(before.lessons, (_, _, now) => {
+      lesson = opened(now) else return true
+      lesson.draw is none or (is_manager and lesson.declared?.by != tx.user_id)
+    })
+
+    tx.guard_rule(
+      "only a manager checks a crew, and not one that they declared ready",
+      is_checked_by_manager,
+    )
+
+    is_drawn_fairly = lessons.all_changes(before.lessons, (_, was, now) => {
+      is_fair_draw(opened(was), opened(now))
+    })
+
+    tx.guard_rule("names are drawn from those who attended, once they're ready", is_drawn_fairly)
+
+    is_frozen =
+      lessons.all_changes(before.lessons, (_, was, now) => { keeps_draw(opened(was), opened(now)) })
+
+    tx.guard_rule("the attendance and the names never change after the draw", is_frozen)
   }
 }
 
@@ -47,4 +68,23 @@ fn may_change(before: State, tx: saved_state.Tx, was: Lesson?, now: Lesson?) -> 
 
 fn leads(db: State, tx: saved_state.Tx, crew_id: Str) -> Bool {
   roles.with_rank(tx.role) is :leader and db.crews.get(crew_id)?.leader_id == tx.user_id
+}
+
+fn is_fair_draw(was: Lesson?, now: Lesson?) -> Bool {
+  later = now else return true
+  draw = later.draw else return true
+  earlier = was else return false
+  earlier.draw is not none
+    or (earlier.declared is not none
+      and later.attendees == earlier.attendees
+      and draw.called.all(id => earlier.attendees.has(id)))
+}
+
+fn keeps_draw(was: Lesson?, now: Lesson?) -> Bool {
+  earlier = was else return true
+  earlier.draw is none
+    or (now is some(later)
+      and later.draw == earlier.draw
+      and later.attendees == earlier.attendees
+      and later.declared == earlier.declared)
 }

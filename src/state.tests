@@ -1,7 +1,7 @@
 // These tests break each rule in rules.stet on purpose. The mutations never do, so nothing else
 // would notice if a rule were weakened or removed.
 
-import ./lesson { checked, stamp }
+import ./lesson { checked, Draw, stamp }
 
 const fire = Topic {
   title: "Fire",
@@ -84,4 +84,48 @@ test "only its own leader teaches a crew and declares it ready" {
   expect broken_rule(with_lesson(ready()), other, db => db.lessons.remove("1")) == rule
   on_beds = Lesson { ..ready(), topic_id: "beds" }
   expect broken_rule(with_lesson(ready()), other, db => db.add_lesson("2", on_beds)) == rule
+}
+
+test "only a manager checks a crew, and not one that they declared ready" {
+  rule = "only a manager checks a crew, and not one that they declared ready"
+  expect broken_by("manager", ready(), checked([])) == ""
+  expect broken_by("leader", ready(), checked([])) == rule
+  expect broken_by("leader", checked([]), checked([:passed])) == rule
+  own = Lesson { ..checked([]), declared: stamp }
+  expect broken_by("manager", Lesson { ..own, draw: none }, own) == rule
+}
+
+test "names are drawn from those who attended, once they're ready" {
+  rule = "names are drawn from those who attended, once they're ready"
+  undeclared = Lesson { ..checked([]), declared: none }
+  expect broken_by("manager", Lesson { ..undeclared, draw: none }, undeclared) == rule
+  without_c = Lesson { ..checked([]), attendees: ["a", "b", "d"] }
+  expect broken_by("manager", Lesson { ..without_c, draw: none }, without_c) == rule
+  expect broken_by("manager", ready(), Lesson { ..checked([]), attendees: ["a", "b", "c"] }) == rule
+}
+
+test "the attendance and the names never change after the draw" {
+  rule = "the attendance and the names never change after the draw"
+  drawn = checked([])
+  draw = drawn.draw else panic("it has one")
+  changed = each(
+    Lesson { ..drawn, attendees: ["a", "b", "c"] },
+    Lesson { ..drawn, draw: none },
+    Lesson { ..drawn, draw: Draw { ..draw, called: ["a", "b", "d"] } },
+    Lesson { ..drawn, draw: Draw { ..draw, failure_limit: 2 } },
+  )
+  expect broken_by("manager", drawn, changed) == rule
+  expect broken_rule(with_lesson(drawn), "leader", db => db.lessons.remove("1")) == rule
+}
+
+test "a crew, and a worker, can have only one open lesson on a topic" {
+  db = with_lesson(checked([]))
+  (same_crew, same_workers) =
+    (Lesson { ..ready(), attendees: ["z"] }, Lesson { ..ready(), crew_id: "lobby" })
+  expect db.lessons.has_conflict("2", Private("tower", same_crew))
+  expect db.lessons.has_conflict("2", Private("lobby", same_workers))
+  expect not db.lessons.has_conflict("2", Private("lobby", Lesson {
+    ..same_crew,
+    crew_id: "lobby",
+  }))
 }

@@ -4,6 +4,7 @@ import ../../src/lesson_page { Event }
 import ./attendance { Roll }
 import ./badges { StageBadge }
 import ./layout { Shell }
+import ./spot_check { DrawPanel, SpotCheck }
 
 view LessonScreen(id: Text) at "/lessons/{id}" in Shell {
   live page = await Server.lesson_page.show(id)
@@ -18,7 +19,9 @@ view LessonScreen(id: Text) at "/lessons/{id}" in Shell {
   </header>
   <Timeline events={@page.events}/>
   <div class="with-aside">
-    <div class="stack">
+    <div class="parts">
+      if @page.stage is :ready { <DrawPanel page={@page}/> }
+      if @page.check is some(check) { <SpotCheck page={@page} check={check}/> }
       <Roll page={@page}/>
     </div>
     if not @page.points.is_empty() {
