@@ -4,9 +4,10 @@ import calls
 import extra/text_order
 import server/backend { Tx, User }
 import server/private_rows { Private }
+import ../share/stages { Mark }
 import ./lesson { Lesson }
 import ./roles { Role }
-import ./state { Crew, State, Topic, Worker }
+import ./state { Crew, Standing, State, Topic, Worker }
 
 // Who is asking. Only this module can make one, so nobody can ask as someone else.
 pub check Viewer { pub readonly id: Text, rank: Int }
@@ -121,4 +122,31 @@ pub fn lesson_to_check(db: State, viewer: Viewer, id: Str) -> Lesson {
   }
 
   found
+}
+
+// ## Standings
+
+// Returns none unless the viewer is a manager, or leads the worker's crew.
+pub fn read_standing(db: State, viewer: Viewer, stored: Private<Standing>) -> Standing? {
+  claim if result is not none {
+    viewer.rank >= Role.manager.rank()
+      or (db.workers.get(stored.owner) is some(owner)
+        and owner.crew_id is some(crew_id)
+        and db.crews.get(crew_id)?.leader_id == viewer.id)
+  }
+
+  if not viewer.may_see(db, try db.workers.get(stored.owner)) { return none }
+  stored.read(private_rows.read_as(stored.owner))
+}
+
+// Returns none if no check has covered them yet. One that's hidden is refused, so that a failure is
+// never mistaken for a clean record.
+pub fn standing(db: State, viewer: Viewer, worker_id: Str, topic_id: Str) -> Standing? {
+  stored = try db.standings.get((worker_id, topic_id))
+  found = read_standing(db, viewer, stored) else fail calls.not_found()
+  found
+}
+
+pub fn mark(db: State, viewer: Viewer, worker_id: Str, topic_id: Str) -> Mark? {
+  standing(db, viewer, worker_id, topic_id)?.mark
 }

@@ -1,11 +1,14 @@
-// What the manager does: draw the names for a crew that's ready.
+// What the manager does: draw the names, record each result, and sign off the check.
 import calls { Seen }
 import server/backend { After, Staff, Tx }
-import ./access
+import ../share/stages { Outcome }
+import ./access { Viewer }
 import ./drawing { Plan }
-import ./lesson { Lesson, Stamp }
-import ./state { State }
+import ./lesson { Finding, Lesson, SignOff, Stamp }
+import ./state { Standing, State }
 import ./teaching { Attendance }
+
+// ## The draw
 
 // The seed is made here and is never sent or saved, so nobody can foresee the names or choose them.
 // A transaction can't ask for random bytes, so this returns `After`, and `save` is the transaction.
@@ -18,7 +21,8 @@ type DrawRequest { seen: Seen<Attendance>, seed: u64 }
 DrawRequest is backend.Change {
   fn save(self, _: Staff, edit db: State, edit tx: Tx) {
     id = @seen.value.lesson_id
-    lesson = access.lesson_to_check(db, access.writer(tx), id)
+    manager = access.writer(tx)
+    lesson = access.lesson_to_check(db, manager, id)
     if lesson.draw is not none {
       fail calls.invalid("The names have already been drawn, and can't be drawn again.")
     }
@@ -36,8 +40,80 @@ DrawRequest is backend.Change {
       points: topic.points(),
     }
 
-    drawn = drawing.draw(lesson.attendees, [], plan, @seed, Stamp { by: tx.user_id, at: tx.now })
+    rechecks =
+      lesson.attendees.filter(it => access.mark(db, manager, it, lesson.topic_id) == :failed)
+    pool = lesson.attendees.filter(it => not rechecks.has(it))
+    drawn = drawing.draw(pool, rechecks, plan, @seed, Stamp { by: tx.user_id, at: tx.now })
       else fail calls.invalid("Nobody attended this lesson.")
     db.put_lesson(id, Lesson { ..lesson, draw: drawn })
   }
+}
+
+// ## Results
+
+// One worker's result, as the manager saw it.
+pub data Slot { lesson_id: Text, worker_id: Text, finding: Finding? }
+
+pub fn slot(lesson_id: Str, lesson: Lesson, worker_id: Str) -> Slot {
+  Slot { lesson_id, worker_id, finding: lesson.findings.get(worker_id) }
+}
+
+// Gives a worker their result, or corrects it.
+export mutation record(_: Staff, edit db: State, edit tx: Tx, seen: Seen<Slot>, finding: Finding) {
+  Slot { lesson_id, worker_id, .. } = seen.value
+  lesson = open_lesson(db, access.writer(tx), lesson_id)
+  draw = lesson.draw else fail calls.invalid("The names haven't been drawn yet.")
+  if not draw.called.has(worker_id) { fail calls.invalid("That worker wasn't drawn.") }
+  seen.check_unchanged(slot(lesson_id, lesson, worker_id))
+
+  missed = draw.points.filter(point => finding.outcome is :failed and finding.missed.has(point))
+  var findings = copy lesson.findings
+  findings[worker_id] = Finding { ..finding, missed }
+  db.put_lesson(lesson_id, Lesson { ..lesson, findings })
+}
+
+// ## Signing off
+
+// Every result in a check, in the order of the draw, as the manager saw them.
+pub data Tally { lesson_id: Text, outcomes: List<Outcome?> }
+
+pub fn tally(lesson_id: Str, lesson: Lesson) -> Tally {
+  called = lesson.draw?.called else []
+  Tally { lesson_id, outcomes: called.map(id => lesson.findings.get(id)?.outcome) }
+}
+
+// The manager doesn't choose the verdict. It follows from the results.
+export mutation sign_off(_: Staff, edit db: State, edit tx: Tx, seen: Seen<Tally>) {
+  (id, manager) = (seen.value.lesson_id, access.writer(tx))
+  lesson = open_lesson(db, manager, id)
+  seen.check_unchanged(tally(id, lesson))
+  verdict = lesson.verdict() else fail calls.invalid("Everyone who was drawn needs a result first.")
+  signed = Lesson {
+    ..lesson,
+    sign_off: SignOff { verdict, stamp: Stamp { by: tx.user_id, at: tx.now } },
+  }
+
+  db.put_lesson(id, signed)
+
+  for worker_id in signed.attendees {
+    earlier = access.standing(db, manager, worker_id, signed.topic_id)
+    mark = signed.mark_for(worker_id, earlier?.mark)
+    own = copy signed.findings.get(worker_id)
+    finding = if own is none and mark is :failed { earlier?.finding } else { own }
+    db.put_standing(worker_id, signed.topic_id, Standing {
+      mark,
+      lesson_id: id,
+      at: tx.now,
+      finding,
+    })
+  }
+}
+
+fn open_lesson(db: State, manager: Viewer, id: Str) -> Lesson {
+  lesson = access.lesson_to_check(db, manager, id)
+  if not lesson.is_open() {
+    fail calls.invalid("This check has been signed off, and can't be changed.")
+  }
+
+  lesson
 }

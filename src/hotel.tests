@@ -3,12 +3,15 @@ import calls { Edit, Seen }
 import server/scenarios { TestClient }
 import ./account { signed_in }
 import ./crews
-import ./lesson_page { LessonPage }
+import ./lesson_page { Check, LessonPage }
 import ./teaching { Attendance }
 import ./people { invited }
 import ./topics
 import ./workers
-import ./checking
+import ../share/stages { Outcome }
+import ./checking { Slot }
+import ./lesson { Finding }
+import ./progress
 
 // Layla leads the crew Tower, which has five workers. Rashid leads Lobby, which has none. Both
 // crews need the topic Fire, for which three are drawn and one may fail.
@@ -90,7 +93,38 @@ pub fn Hotel.drawn(self, names: [Text]) -> Text {
   id
 }
 
-// The names of those who were drawn.
+// `outcomes` go to those who were called, in their order.
+pub fn Hotel.checked(self, names: [Text], outcomes: [Outcome]) -> Text {
+  id = @drawn(names)
+  @record(id, outcomes)
+  @sign_off(id)
+  id
+}
+
+pub fn Hotel.check(self, lesson_id: Str) -> Check { @page(lesson_id).check else panic("not drawn") }
+
 pub fn Hotel.called(self, lesson_id: Str) -> List<Text> {
-  (@page(lesson_id).check else panic("not drawn")).called.map(summons => summons.person.name)
+  @check(lesson_id).called.map(it => it.person.name)
+}
+
+pub fn Hotel.slots(self, lesson_id: Str) -> List<Slot> {
+  @check(lesson_id).called.map(it => it.slot)
+}
+
+// Whoever fails has missed the point "Alarm".
+pub fn Hotel.record(self, lesson_id: Str, outcomes: [Outcome]) {
+  slots = @slots(lesson_id)
+  for i, outcome in outcomes {
+    @manager.send(Server.checking.record(Seen.of(slots[i]), Finding { outcome, missed: ["Alarm"] }))
+  }
+}
+
+pub fn Hotel.sign_off(self, lesson_id: Str) {
+  @manager.send(Server.checking.sign_off(Seen.of(@check(lesson_id).tally)))
+}
+
+// The names of those in Tower who are cleared.
+pub fn Hotel.cleared(self) -> List<Text> {
+  ids = copy @manager.send(Server.progress.of_crew(@tower)).courses[0].cleared_ids
+  @manager.send(Server.workers.list()).filter(it => ids.has(it.id)).map(it => it.name).sorted()
 }

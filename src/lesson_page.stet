@@ -1,24 +1,27 @@
 // What the screen of one lesson shows.
 import extra/text_order
 import server/backend { User }
-import ../share/stages { Stage }
-import ./access
+import ../share/stages { Mark, Stage }
+import ./access { Viewer }
 import ./account
-import ./lesson { Lesson, Stamp }
+import ./checking { Slot, Tally }
+import ./lesson { Draw, Lesson, Stamp, Verdict }
 import ./state { State }
 import ./teaching { Attendance }
 
 pub data Person { key id: Text, name: Text, staff_number: Text }
 
 // Why someone can't be ticked.
-pub type Obstacle = in_another_check
+pub type Obstacle = already_cleared | in_another_check
 
-pub data RollEntry { person: Person, is_present: Bool, obstacle: Obstacle? }
+// `mark` is where they stand now until the sign-off, and after that where this lesson left them.
+pub data RollEntry { person: Person, is_present: Bool, mark: Mark?, obstacle: Obstacle? }
 
 // Someone who has been called to the check.
-pub data Summons { person: Person }
+pub data Summons { person: Person, is_recheck: Bool, slot: Slot }
 
-pub data Check { called: List<Summons>, failure_limit: Int }
+// `verdict` is what the results so far add up to.
+pub data Check { called: List<Summons>, failure_limit: Int, tally: Tally, verdict: Verdict? }
 
 // One of a lesson's four steps, with who took it and when, if anyone has yet.
 pub data Event { key what: Text, done: (Text, Moment)? }
@@ -50,8 +53,8 @@ export query show(user: User, db: State, id: Text) -> LessonPage {
     round: lesson.round,
     stage: lesson.stage(),
     points: lesson.draw?.points else topic.points(),
-    roll: roll(db, lesson),
-    check: check_of(db, lesson),
+    roll: roll(db, viewer, lesson),
+    check: check_of(db, id, lesson),
     events: events(db, lesson),
     may_teach: viewer.leads(crew),
     may_check: viewer.may_check(lesson) and lesson.is_open(),
@@ -59,26 +62,48 @@ export query show(user: User, db: State, id: Text) -> LessonPage {
 }
 
 // The whole crew until the draw, and after that the frozen list, whoever has come or gone since.
-fn roll(db: State, lesson: Lesson) -> List<RollEntry> {
-  ids = if lesson.draw is none { db.worker_ids(lesson.crew_id) } else { lesson.attendees }
-  var entries = ids.map(id => {
-    is_present = lesson.attendees.has(id)
-    is_elsewhere = not is_present and db.lesson_id_attended(id, lesson.topic_id) is not none
-    RollEntry {
-      person: person(db, id),
-      is_present,
-      obstacle: if is_elsewhere { :in_another_check } else { none },
-    }
-  })
+fn roll(db: State, viewer: Viewer, lesson: Lesson) -> List<RollEntry> {
+  var entries = if lesson.draw is some(draw) {
+    lesson.attendees.map(id => frozen_entry(db, lesson, draw, id))
+  } else {
+    db.worker_ids(lesson.crew_id).map(id => open_entry(db, viewer, lesson, id))
+  }
 
   text_order.sort_by(edit entries, entry => entry.person.name)
   entries
 }
 
-fn check_of(db: State, lesson: Lesson) -> Check? {
+fn open_entry(db: State, viewer: Viewer, lesson: Lesson, id: Str) -> RollEntry {
+  (is_present, mark) = (lesson.attendees.has(id), access.mark(db, viewer, id, lesson.topic_id))
+  obstacle: Obstacle? = if mark == :cleared {
+    :already_cleared
+  } else if not is_present and db.lesson_id_attended(id, lesson.topic_id) is not none {
+    :in_another_check
+  } else {
+    none
+  }
+
+  RollEntry { person: person(db, id), is_present, mark, obstacle }
+}
+
+fn frozen_entry(db: State, lesson: Lesson, draw: Draw, id: Str) -> RollEntry {
+  earlier: Mark? = if draw.rechecks.has(id) { :failed } else { none }
+  mark = if lesson.is_open() { earlier } else { some(lesson.mark_for(id, earlier)) }
+  RollEntry { person: person(db, id), is_present: true, mark, obstacle: none }
+}
+
+fn check_of(db: State, lesson_id: Str, lesson: Lesson) -> Check? {
   draw = try lesson.draw
-  called = draw.called.map(id => Summons { person: person(db, id) })
-  Check { called, failure_limit: draw.failure_limit }
+  Check {
+    called: draw.called.map(id => Summons {
+      person: person(db, id),
+      is_recheck: draw.rechecks.has(id),
+      slot: checking.slot(lesson_id, lesson, id),
+    }),
+    failure_limit: draw.failure_limit,
+    tally: checking.tally(lesson_id, lesson),
+    verdict: lesson.verdict(),
+  }
 }
 
 // Whoever may see a lesson may see who was in it, even if they're in another crew by now.

@@ -40,3 +40,7 @@ pub fn State.add_lesson(edit self, id: Str, lesson: Lesson) {
 pub fn State.put_lesson(edit self, id: Str, lesson: Lesson) {
   @lessons.put(id, Private(lesson.crew_id, lesson))
 }
+
+pub fn State.put_standing(edit self, worker_id: Str, topic_id: Str, standing: Standing) {
+  @standings.put((worker_id, topic_id), Private(worker_id, standing))
+}

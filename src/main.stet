@@ -18,7 +18,11 @@ import ./routes
 import ./state { database }
 
 // Nothing else can look inside a private row. This doesn't cover what's copied out of one.
-claim never uses private_rows.read_as except [access.read_lesson, state.State.rules]
+claim never uses private_rows.read_as except [
+  access.read_lesson,
+  access.read_standing,
+  state.State.rules,
+]
 
 fn main() {
   system.private_file_modes()  // so that this machine's other users can't read what it saves

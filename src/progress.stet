@@ -15,7 +15,13 @@ pub data LessonSummary {
 }
 
 // One crew and one topic that it needs.
-pub data Course { key topic_id: Text, title: Text, latest: LessonSummary?, may_start: Bool }
+pub data Course {
+  key topic_id: Text,
+  title: Text,
+  cleared_ids: List<Text>,
+  latest: LessonSummary?,
+  may_start: Bool,
+}
 
 pub data CrewPage { crew: ListedCrew, courses: List<Course>, lessons: List<LessonSummary> }
 
@@ -33,10 +39,12 @@ export query of_crew(user: User, db: State, id: Text) -> CrewPage {
 fn courses(db: State, viewer: Viewer, crew_id: Str, crew: Crew) -> List<Course> {
   db.topics_for(crew).map(((topic_id, topic)) => {
     latest = db.latest_lesson_id(crew_id, topic_id).map(id => summary(db, viewer, id))
+    worker_ids = db.worker_ids(crew_id)
+    cleared_ids = worker_ids.filter(id => access.mark(db, viewer, id, topic_id) == :cleared)
     may_start = viewer.leads(crew)
       and db.open_lesson_id(crew_id, topic_id) is none
-      and not db.worker_ids(crew_id).is_empty()
-    Course { topic_id, title: topic.title, latest, may_start }
+      and cleared_ids.size < worker_ids.size
+    Course { topic_id, title: topic.title, cleared_ids, latest, may_start }
   })
 }
 

@@ -8,7 +8,7 @@ pub State is saved_state.Stored {
   staff_role = Role.manager.rank()
 
   fn rules(before: State, after: State, edit tx: saved_state.Tx) {
-    State { names, topics, crews, workers, lessons } = after
+    State { names, topics, crews, workers, lessons, standings: _ } = after
     is_manager = tx.role >= Role.manager.rank()
 
     only_own_name = names.all_changes(before.names, (id, _, _) => id == tx.user_id)

@@ -8,7 +8,8 @@ import server/private_rows { Private }
 import server/saved_state
 import server/store
 import ../share/departments { Department }
-import ./lesson { Lesson }
+import ../share/stages { Mark }
+import ./lesson { Finding, Lesson }
 import ./roles { Role }
 
 // A form shows the message that follows each `where`.
@@ -82,6 +83,10 @@ pub LessonIndexes is store.Indexes<Text, Private<Lesson>> {
   }
 }
 
+// Where one worker stands on one topic, and the signed-off lesson that left them there. `finding`
+// is their own result in it, or the earlier one that still holds them back.
+pub data Standing { mark: Mark, lesson_id: Text, at: Moment, finding: Finding? }
+
 pub type State {
   pub names: store.Table<Text, Name> = store.Table(),  // by account id
   pub topics: store.Table<Text, Topic> = store.Table(),
@@ -90,6 +95,9 @@ pub type State {
 
   // A lesson has people's results in it, so it's private to its crew.
   pub lessons: store.Table<Text, Private<Lesson>, store.InMemory, LessonIndexes> = store.Table(),
+
+  // By worker and topic, and private to the worker.
+  pub standings: store.Table<(Text, Text), Private<Standing>> = store.Table(),
 }
 
 pub State is store.Tables

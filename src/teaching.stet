@@ -10,7 +10,8 @@ pub data Attendance { lesson_id: Text, attendees: List<Text> }
 
 // Returns the lesson's id. If one is already open, as from another phone, this leads to that one.
 export mutation start(edit db: State, edit tx: Tx, crew_id: Text, topic_id: Text) -> Text {
-  crew = access.crew_to_teach(db, access.writer(tx), crew_id)
+  leader = access.writer(tx)
+  crew = access.crew_to_teach(db, leader, crew_id)
   if db.open_lesson_id(crew_id, topic_id) is some(id) { return id }
   if not crew.needs(access.topic(db, topic_id)) {
     fail calls.invalid("This crew no longer needs that topic.")
@@ -18,6 +19,10 @@ export mutation start(edit db: State, edit tx: Tx, crew_id: Text, topic_id: Text
 
   if db.worker_ids(crew_id).is_empty() {
     fail calls.invalid("There's nobody in this crew to teach.")
+  }
+
+  if db.worker_ids(crew_id).all(id => access.mark(db, leader, id, topic_id) == :cleared) {
+    fail calls.invalid("Everyone in this crew is already cleared on that topic.")
   }
 
   id = tx.new_id()
@@ -55,7 +60,14 @@ fn check_can_attend(db: State, tx: Tx, lesson: Lesson, worker_id: Str) {
     fail calls.invalid("That worker isn't in this crew any more.")
   }
 
-  worker = access.worker(db, access.writer(tx), worker_id)
+  leader = access.writer(tx)
+  worker = access.worker(db, leader, worker_id)
+
+  // They would make it less likely that anyone who still has to learn the topic is drawn.
+  if access.mark(db, leader, worker_id, lesson.topic_id) == :cleared {
+    fail calls.invalid("{worker.name} is already cleared on this topic.")
+  }
+
   if db.lesson_id_attended(worker_id, lesson.topic_id) is not none {
     fail calls.invalid("{worker.name} is waiting for another crew's check on this topic.")
   }

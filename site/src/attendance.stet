@@ -46,7 +46,10 @@ fn is_ticked(lesson_id: Str, entry: RollEntry) -> Bool {
   latest?.args.is_present else entry.is_present
 }
 
-table excuse(obstacle: Obstacle) -> Str { :in_another_check => "In another crew's check" }
+table excuse(obstacle: Obstacle) -> Str {
+  :already_cleared  => "Already cleared"
+  :in_another_check => "In another crew's check"
+}
 
 view RollRow(lesson_id: Text, entry: RollEntry, may_tick: Bool) {
   <label class.away={entry.obstacle is not none}>

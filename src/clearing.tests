@@ -1,0 +1,149 @@
+// Results, signing off, and who is cleared by it.
+import calls { Seen }
+import tasks
+import server/scenarios
+import ../share/stages { Outcome }
+import ./checking { Slot }
+import ./hotel { everyone, open_hotel }
+import ./lesson { Finding }
+import ./main { play }
+import ./people { invited }
+import ./teaching
+
+with scenarios
+
+test "a check isn't signed off while a result that matters is missing" {
+  play(() => {
+    hotel = open_hotel()
+    id = hotel.drawn(everyone)
+    hotel.record(id, each([Outcome.passed, :passed], [Outcome.passed, :failed]))
+    expect hotel.sign_off(id) fails e and e.message.contains("needs a result")
+    expect hotel.page(id).stage is :checking
+  })
+}
+
+test "only someone who was drawn gets a result, and only from a manager" {
+  play(() => {
+    hotel = open_hotel()
+    id = hotel.drawn(everyone)
+    spared =
+      everyone.first_where(name => not hotel.called(id).has(name)) else panic("two were spared")
+    slot = Slot { lesson_id: id, worker_id: hotel.id_of(spared), finding: none }
+    pass = Finding { outcome: :passed }
+    expect hotel.manager.send(Server.checking.record(Seen.of(slot), pass)) fails e
+      and e.message.contains("wasn't drawn")
+    expect hotel.layla.send(Server.checking.record(Seen.of(hotel.slots(id)[0]), pass)) fails e
+      and e.kind is :forbidden
+    tally = Seen.of(hotel.check(id).tally)
+    expect hotel.layla.send(Server.checking.sign_off(tally)) fails e and e.kind is :forbidden
+  })
+}
+
+test "only a failure has missed points, and only from the checklist" {
+  play(() => {
+    hotel = open_hotel()
+    id = hotel.drawn(everyone)
+    finding = Finding { outcome: each(:failed, :passed), missed: ["Alarm", "Hats", "Alarm"] }
+    hotel.manager.send(Server.checking.record(Seen.of(hotel.slots(id)[0]), finding))
+    expected: List<Text> = if finding.outcome is :failed { ["Alarm"] } else { [] }
+    expect hotel.slots(id)[0].finding?.missed == expected
+  })
+}
+
+test "a result can be corrected until the sign-off, and not after" {
+  play(() => {
+    hotel = open_hotel()
+    id = hotel.drawn(everyone)
+    hotel.record(id, [:no_show, :failed, :passed])
+    stale = Seen.of(hotel.check(id).tally)
+    hotel.record(id, [:passed])
+    expect hotel.manager.send(Server.checking.sign_off(stale)) fails e
+      and e.code == "changed_elsewhere"
+    hotel.sign_off(id)
+    expect hotel.page(id).stage is :cleared
+    expect hotel.record(id, [:passed, :passed]) fails e and e.message.contains("signed off")
+    expect hotel.sign_off(id) fails e and e.message.contains("signed off")
+  })
+}
+
+test "of two managers who give one worker different results at once, the second is told" {
+  play(() => {
+    simulate(only: [], () => {
+      hotel = open_hotel()
+      id = hotel.drawn(everyone)
+      (managers, seen) =
+        ([copy hotel.manager, invited("noor", :manager).0], Seen.of(hotel.slots(id)[0]))
+      outcomes = [Outcome.passed, Outcome.failed]
+      replies = tasks.map_index(2, i => {
+        managers[i].post_call(Server.checking.record(seen, Finding { outcome: outcomes[i] }))
+      })
+
+      expect replies.count(reply => reply.status() == 200) == 1
+      winner = replies.find_where(reply => reply.status() == 200) else panic("one did")
+      expect hotel.slots(id)[0].finding?.outcome == outcomes[winner]
+    })
+  })
+}
+
+test "someone who failed isn't cleared with their crew, and has to pass in person" {
+  play(() => {
+    hotel = open_hotel()
+    first = hotel.checked(everyone[..4], [:failed, :passed, :passed])
+    failed = copy hotel.called(first)[0]
+    expect hotel.cleared() == everyone[..4].filter(name => name != failed)
+
+    second = hotel.checked([copy failed, "Emad"], [:passed, :no_show])
+    expect hotel.called(second) == ["Emad", failed] and hotel.page(second).stage is :cleared
+    expect hotel.cleared() == everyone.filter(name => name != failed)
+
+    _ = hotel.checked([failed], [:passed])
+    expect hotel.cleared() == everyone
+    expect hotel.start() fails e and e.message.contains("already cleared")
+  })
+}
+
+test "a crew that's sent back is taught again, and those who failed are called on top" {
+  play(() => {
+    hotel = open_hotel()
+    first = hotel.checked(everyone, [:failed, :no_show])
+    expect hotel.page(first).stage is :sent_back and hotel.cleared().is_empty()
+
+    second = hotel.checked(everyone, [:passed, :passed, :passed, :passed, :passed])
+    rechecks = hotel.check(second).called.filter(it => it.is_recheck).map(it => it.person.name)
+    expect rechecks.sorted() == hotel.called(first)[..2].sorted()
+    expect hotel.page(second).round == 2 and hotel.cleared() == everyone
+  })
+}
+
+test "a failure follows a worker to another crew" {
+  play(() => {
+    hotel = open_hotel()
+    _ = hotel.checked(["Ali"], [:failed])
+    hotel.move("Ali", none)
+    hotel.move("Ali", hotel.lobby)
+    id = hotel.rashid.send(Server.teaching.start(hotel.lobby, hotel.fire))
+    expect hotel.page(id).roll[0].mark == :failed
+  })
+}
+
+test "those who are cleared can't be ticked to thin out the draw" {
+  play(() => {
+    hotel = open_hotel()
+    _ = hotel.checked(["Ali"], [:passed])
+    expect hotel.ticked(["Ali", "Bilal"]) fails e
+      and e.message == "Ali is already cleared on this topic."
+  })
+}
+
+test "a sign-off is saved whole and once, even if the server crashes or its disk fails" {
+  play(() => {
+    hotel = open_hotel()
+    id = hotel.drawn(everyone[..3])
+    hotel.record(id, [:passed, :passed, :failed])
+    signing = Server.checking.sign_off(Seen.of(hotel.check(id).tally))
+    same_call = hotel.manager.with_header("idempotency-key", "first-sign-off")
+    _ = simulate(() => same_call.post_call(signing))
+    same_call.send(signing)
+    expect hotel.cleared() == hotel.called(id)[..2].sorted()
+  })
+}
