@@ -45,6 +45,7 @@ DrawRequest is backend.Change {
     pool = lesson.attendees.filter(it => not rechecks.has(it))
     drawn = drawing.draw(pool, rechecks, plan, @seed, Stamp { by: tx.user_id, at: tx.now })
       else fail calls.invalid("Nobody attended this lesson.")
+    prove every called in drawn.called { lesson.attendees.has(called) }
     db.put_lesson(id, Lesson { ..lesson, draw: drawn })
   }
 }
@@ -94,18 +95,33 @@ export mutation sign_off(_: Staff, edit db: State, edit tx: Tx, seen: Seen<Tally
   }
 
   db.put_lesson(id, signed)
+  mark_attendees(edit db, manager, id, signed, tx.now)
+}
 
-  for worker_id in signed.attendees {
-    earlier = access.standing(db, manager, worker_id, signed.topic_id)
+fn mark_attendees(edit db: State, manager: Viewer, lesson_id: Str, signed: Lesson, at: Moment) {
+  topic_id = signed.topic_id
+  for done, worker_id in signed.attendees {
+    invariant every key: (Text, Text) {
+      identical(db.standings.row(key), (old db).standings.row(key))
+        or (key.1 == topic_id
+          and signed.attendees.has(key.0)
+          and db.standing_row(key) is some(now)
+          and now.lesson_id == lesson_id
+          and (now.mark != :cleared or signed.sign_off?.verdict == :cleared)
+          and (now.mark == :failed
+            or (old db).standing_row(key)?.mark != :failed
+            or signed.has_passed(key.0)))
+    }
+
+    invariant every id in signed.attendees[..done] {
+      if signed.has_failed(id) { db.standing_row((id, topic_id))?.mark == :failed }
+    }
+
+    earlier = access.standing(db, manager, worker_id, topic_id)
     mark = signed.mark_for(worker_id, earlier?.mark)
     own = copy signed.findings.get(worker_id)
     finding = if own is none and mark is :failed { earlier?.finding } else { own }
-    db.put_standing(worker_id, signed.topic_id, Standing {
-      mark,
-      lesson_id: id,
-      at: tx.now,
-      finding,
-    })
+    db.put_standing(worker_id, topic_id, Standing { mark, lesson_id, at, finding })
   }
 }
 

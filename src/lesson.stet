@@ -37,7 +37,7 @@ pub data Lesson {
   draw: Draw? = none,
   findings: Map<Text, Finding> = Map(),
   sign_off: SignOff? = none,
-}
+} where sign_off is none or draw is not none
 
 pub fn Lesson.stage(self) -> Stage {
   match @sign_off?.verdict {
@@ -54,6 +54,23 @@ pub fn Lesson.last_step(self) -> Stamp {
 }
 
 pub fn Lesson.is_open(self) -> Bool { @sign_off is none }
+
+// A crew with nobody left on its list is no longer ready.
+pub fn Lesson.without(self, worker_id: Str) -> Lesson {
+  claim if @draw is none { result.is_trimmed_from(self) }
+
+  attendees = @attendees.filter(id => id != worker_id)
+  Lesson { ..self, attendees, declared: if attendees.is_empty() { none } else { @declared } }
+}
+
+pub spec fn Lesson.is_trimmed_from(self, was: Lesson) -> Bool {
+  was.draw is none
+    and @draw is none
+    and @crew_id == was.crew_id
+    and @topic_id == was.topic_id
+    and (@declared is none or @declared == was.declared)
+    and every id in @attendees { was.attendees.has(id) }
+}
 
 pub fn Lesson.has_passed(self, worker_id: Str) -> Bool {
   claim result == (@findings.get(worker_id) is some(finding) and finding.outcome is :passed)

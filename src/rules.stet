@@ -1,5 +1,5 @@
 // The rules that run after every change, whichever mutation made it. If one is broken, nothing is
-// saved. state.tests breaks each of them on purpose.
+// saved, and `stet prove` shows that no mutation can break one. state.tests breaks each on purpose.
 part of state
 
 pub State is saved_state.Stored {
@@ -8,8 +8,10 @@ pub State is saved_state.Stored {
   staff_role = Role.manager.rank()
 
   fn rules(before: State, after: State, edit tx: saved_state.Tx) {
-    State { names, topics, crews, workers, lessons, standings: _ } = after
+    State { names, topics, crews, workers, lessons, standings } = after
     is_manager = tx.role >= Role.manager.rank()
+
+    // ## Who may do what
 
     only_own_name = names.all_changes(before.names, (id, _, _) => id == tx.user_id)
     tx.guard_rule("only a manager can set someone else's name", only_own_name or is_manager)
@@ -17,34 +19,77 @@ pub State is saved_state.Stored {
     is_setup_unchanged = topics.all_changes(before.topics, (_, _, _) => false)
       and crews.all_changes(before.crews, (_, _, _) => false)
       and workers.all_changes(before.workers, (_, _, _) => false)
-    tx.guard_rule("only a manager can set things up", is_manager or is_setup_unchanged)
+    kept_setup = tx.keeps_rule("only a manager can set things up", is_manager or is_setup_unchanged)
+    proved require kept_setup
 
-    is_taught_by_leader = lessons.all_changes(before.lessons, (_, was, now) => {
-      may_change(before, tx, opened(was), opened(now))
-    })
-
-    tx.guard_rule("only its own leader teaches a crew and declares it ready", is_taught_by_leader)
-
-    is_checked_by_manager = lessons.all_changes(before.lessons, (_, _, now) => {
-      lesson = opened(now) else return true
-      lesson.draw is none or (is_manager and lesson.declared?.by != tx.user_id)
-    })
-
-    tx.guard_rule(
-      "only a manager checks a crew, and not one that they declared ready",
-      is_checked_by_manager,
+    kept_teaching = tx.keeps_rule(
+      "only its own leader teaches a crew and declares it ready",
+      lessons.all_changes(
+        before.lessons,
+        (_, was, now) => may_change(before, tx, opened(was), opened(now)),
+      ),
     )
+    proved require kept_teaching
 
-    is_drawn_fairly = lessons.all_changes(before.lessons, (_, was, now) => {
-      is_fair_draw(opened(was), opened(now))
-    })
+    kept_checking = tx.keeps_rule(
+      "only a manager checks a crew, and not one that they declared ready",
+      lessons.all_changes(before.lessons, (_, _, now) => may_check(tx, opened(now))),
+    )
+    proved require kept_checking
 
-    tx.guard_rule("names are drawn from those who attended, once they're ready", is_drawn_fairly)
+    // ## The draw
 
-    is_frozen =
-      lessons.all_changes(before.lessons, (_, was, now) => { keeps_draw(opened(was), opened(now)) })
+    kept_fair = tx.keeps_rule(
+      "names are drawn from those who attended, once they're ready",
+      lessons.all_changes(before.lessons, (_, was, now) => is_fair_draw(opened(was), opened(now))),
+    )
+    proved require kept_fair
 
-    tx.guard_rule("the attendance and the names never change after the draw", is_frozen)
+    kept_frozen = tx.keeps_rule(
+      "the attendance and the names never change after the draw",
+      lessons.all_changes(before.lessons, (_, was, now) => keeps_draw(opened(was), opened(now))),
+    )
+    proved require kept_frozen
+
+    // ## Clearing
+
+    kept_final = tx.keeps_rule(
+      "a check that has been signed off never changes",
+      lessons.all_old_rows(before.lessons, was => opened(was)?.sign_off is none),
+    )
+    proved require kept_final
+
+    kept_verdicts = tx.keeps_rule(
+      "a verdict follows from the results",
+      lessons.all_changes(before.lessons, (_, _, now) => has_just_verdict(opened(now))),
+    )
+    proved require kept_verdicts
+
+    kept_failures = tx.keeps_rule(
+      "signing off marks everyone who failed",
+      lessons.all_changes(before.lessons, (_, _, now) => marks_failures(after, opened(now))),
+    )
+    proved require kept_failures
+
+    kept_clearing = tx.keeps_rule(
+      "a worker is cleared only by attending a lesson whose crew was cleared",
+      standings.all_changes(before.standings, ((worker_id, topic_id), _, now) => {
+        opened(now)?.mark != :cleared
+          or cause(before, after, worker_id, topic_id, opened(now))?.sign_off?.verdict == :cleared
+      }),
+    )
+    proved require kept_clearing
+
+    kept_uncleared = tx.keeps_rule(
+      "anyone who failed stays uncleared until they pass in person",
+      standings.all_changes(before.standings, ((worker_id, topic_id), was, now) => {
+        opened(was)?.mark != :failed
+          or opened(now)?.mark == :failed
+          or (cause(before, after, worker_id, topic_id, opened(now)) is some(lesson)
+            and lesson.has_passed(worker_id))
+      }),
+    )
+    proved require kept_uncleared
   }
 }
 
@@ -67,7 +112,13 @@ fn may_change(before: State, tx: saved_state.Tx, was: Lesson?, now: Lesson?) -> 
 }
 
 fn leads(db: State, tx: saved_state.Tx, crew_id: Str) -> Bool {
-  roles.with_rank(tx.role) is :leader and db.crews.get(crew_id)?.leader_id == tx.user_id
+  Role.leader.rank() <= tx.role < Role.manager.rank()
+    and db.crews.get(crew_id)?.leader_id == tx.user_id
+}
+
+fn may_check(tx: saved_state.Tx, now: Lesson?) -> Bool {
+  lesson = now else return true
+  lesson.draw is none or (tx.role >= Role.manager.rank() and lesson.declared?.by != tx.user_id)
 }
 
 fn is_fair_draw(was: Lesson?, now: Lesson?) -> Bool {
@@ -87,4 +138,32 @@ fn keeps_draw(was: Lesson?, now: Lesson?) -> Bool {
       and later.draw == earlier.draw
       and later.attendees == earlier.attendees
       and later.declared == earlier.declared)
+}
+
+fn has_just_verdict(now: Lesson?) -> Bool {
+  lesson = now else return true
+  match lesson.sign_off?.verdict {
+    some(:cleared) => lesson.has_earned_clearing()
+    some(:sent_back) => lesson.is_over_limit()
+    none => true
+  }
+}
+
+fn marks_failures(after: State, now: Lesson?) -> Bool {
+  lesson = now else return true
+  lesson.is_open() or lesson.attendees.all(id => {
+    not lesson.has_failed(id) or opened(after.standings.get((id, lesson.topic_id)))?.mark == :failed
+  })
+}
+
+// The lesson that a new standing names, provided that this change signs it off, that it's on the
+// same topic, and that the worker attended it.
+fn cause(before: State, after: State, worker_id: Str, topic_id: Str, now: Standing?) -> Lesson? {
+  id = (try now).lesson_id
+  (earlier, later) = (try opened(before.lessons.get(id)), try opened(after.lessons.get(id)))
+  is_cause = earlier.is_open()
+    and not later.is_open()
+    and later.topic_id == topic_id
+    and later.attendees.has(worker_id)
+  if is_cause { later } else { none }
 }

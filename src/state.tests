@@ -1,7 +1,7 @@
 // These tests break each rule in rules.stet on purpose. The mutations never do, so nothing else
 // would notice if a rule were weakened or removed.
 
-import ./lesson { checked, Draw, stamp }
+import ./lesson { checked, Draw, signed, stamp }
 
 const fire = Topic {
   title: "Fire",
@@ -128,4 +128,76 @@ test "a crew, and a worker, can have only one open lesson on a topic" {
     ..same_crew,
     crew_id: "lobby",
   }))
+}
+
+// ## Clearing
+
+fn standing(mark: Mark, lesson_id: Str = "1") -> Standing {
+  Standing { mark, lesson_id, at: Moment.epoch(), finding: none }
+}
+
+// The manager signs off `lesson` and gives one worker a mark. Workers a and d have failed before.
+fn broken_by_marking(lesson: Lesson, worker_id: Str, mark: Mark, topic_id: Str = "fire") -> Text {
+  var before = with_lesson(Lesson { ..lesson, sign_off: none })
+  for id in ["a", "d"] { before.put_standing(id, "fire", standing(:failed, "0")) }
+  broken_rule(before, "manager", db => {
+    db.put_lesson("1", lesson)
+    db.put_standing(worker_id, topic_id, standing(mark))
+  })
+}
+
+test "a check that has been signed off never changes" {
+  done = signed(checked([:passed, :passed, :passed]), :cleared)
+  changed =
+    each(Lesson { ..done, sign_off: none }, signed(checked([:passed, :passed, :no_show]), :cleared))
+  expect broken_by("manager", done, changed) == "a check that has been signed off never changes"
+}
+
+test "a verdict follows from the results" {
+  unjust = each(
+    signed(checked([:passed, :passed]), :cleared),
+    signed(checked([:passed, :failed, :no_show]), :cleared),
+    signed(checked([:passed, :passed, :failed]), :sent_back),
+  )
+  expect broken_by("manager", checked([]), unjust) == "a verdict follows from the results"
+}
+
+test "signing off marks everyone who failed" {
+  lesson = signed(checked([:passed, each(:failed, :no_show), :passed]), :cleared)
+  expect broken_by_marking(lesson, "b", :failed) == ""
+  expect broken_by_marking(lesson, "b", each(:cleared, :needs_lesson))
+    == "signing off marks everyone who failed"
+  expect broken_by_marking(lesson, "c", :cleared) == "signing off marks everyone who failed"
+}
+
+test "a worker is cleared only by attending a lesson whose crew was cleared" {
+  rule = "a worker is cleared only by attending a lesson whose crew was cleared"
+  lesson = signed(checked([:passed, :passed, :passed]), :cleared)
+  expect broken_by_marking(lesson, "e", :cleared) == ""
+  expect broken_by_marking(lesson, "absent", :cleared) == rule
+  expect broken_by_marking(lesson, "e", :cleared, topic_id: "beds") == rule
+  expect broken_by_marking(Lesson { ..lesson, sign_off: none }, "e", :cleared) == rule
+  expect broken_rule(
+    with_lesson(lesson),
+    "e",
+    db => db.put_standing("e", "fire", standing(:cleared)),
+  ) == rule
+
+  var before = with_lesson(checked([:failed, :failed]))
+  for id in ["a", "b"] { before.put_standing(id, "fire", standing(:failed, "0")) }
+  expect broken_rule(before, "manager", db => {
+    db.put_lesson("1", signed(checked([:failed, :failed]), :sent_back))
+    db.put_standing("e", "fire", standing(:cleared))
+  }) == rule
+}
+
+test "anyone who failed stays uncleared until they pass in person" {
+  rule = "anyone who failed stays uncleared until they pass in person"
+  lesson = signed(checked([:passed, :passed, :passed]), :cleared)
+  expect broken_by_marking(lesson, "a", :cleared) == ""
+  expect broken_by_marking(lesson, "d", each(:cleared, :needs_lesson)) == rule
+
+  var before = State {}
+  before.put_standing("d", "fire", standing(:failed))
+  expect broken_rule(before, "manager", db => db.standings.remove(("d", "fire"))) == rule
 }

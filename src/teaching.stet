@@ -107,11 +107,20 @@ fn undrawn_lesson(db: State, tx: Tx, id: Str) -> Lesson {
 
 // Takes a worker who is leaving their crew off its lists, but for those that are frozen.
 pub fn withdraw(edit db: State, tx: Tx, worker_id: Str) {
+  (manager, original) = (access.writer(tx), copy db)
   for id in db.lesson_ids_attended(worker_id) {
-    lesson = access.lesson(db, access.writer(tx), id)
+    invariant every key: Text {
+      identical(db.lessons.row(key), original.lessons.row(key))
+        or (original.lesson_row(key) is some(was)
+          and db.lesson_row(key) is some(now)
+          and now.is_trimmed_from(was))
+    }
+
+    lesson = access.lesson(original, manager, id)
     if lesson.draw is not none { continue }
-    attendees = lesson.attendees.filter(other => other != worker_id)
-    declared = if attendees.is_empty() { none } else { lesson.declared }
-    db.put_lesson(id, Lesson { ..lesson, attendees, declared })
+    db.put_lesson(id, lesson.without(worker_id))
+    prove original.lesson_row(id) is some(was)
+      and db.lesson_row(id) is some(now)
+      and now.is_trimmed_from(was)
   }
 }

@@ -39,7 +39,7 @@ pub view Roll(page: LessonPage) {
 
 // A tick shows at once, and goes back if it can't be saved.
 fn is_ticked(lesson_id: Str, entry: RollEntry) -> Bool {
-  latest = Server.teaching.tick.pending.last_where(call => {
+  latest = copy Server.teaching.tick.pending.last_where(call => {
     call.args.lesson_id == lesson_id and call.args.worker_ids.has(entry.person.id)
   })
 
