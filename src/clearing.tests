@@ -1,7 +1,8 @@
 // Results, signing off, and who is cleared by it.
 import calls { Seen }
 import tasks
-import server/scenarios
+import test_tabs { BrowserTab, css }
+import server/scenarios { wait }
 import ../share/stages { Outcome }
 import ./checking { Slot }
 import ./hotel { everyone, open_hotel }
@@ -145,5 +146,71 @@ test "a sign-off is saved whole and once, even if the server crashes or its disk
     _ = simulate(() => same_call.post_call(signing))
     same_call.send(signing)
     expect hotel.cleared() == hotel.called(id)[..2].sorted()
+  })
+}
+
+// ## Through the page
+
+// `row` counts those who were called, from 1.
+fn press(tab: BrowserTab, row: Int, label: Str) {
+  tab.click(css(".called > li:nth-child({row}) button", text: label))
+}
+
+test "the manager checks three people, notes what one missed, and clears the crew" with test_tabs {
+  play(() => {
+    hotel = open_hotel()
+    id = hotel.drawn(everyone)
+    tab = hotel.manager.open_tab("/lessons/{id}")
+    press(tab, 1, "Passed")
+    press(tab, 2, "Failed")
+    tab.click("Exits")
+    tab.type("Note for them and their leader", "Went for the lift.")
+    tab.click("Record failure")
+    expect tab.is_visible("2 of 3 checked, 1 failed") and tab.is_disabled("Clear the crew")
+    press(tab, 3, "Passed")
+    tab.click("Clear the crew")
+    tab.click("Sign off")
+    expect tab.has_text(css(".verdict"), "That clears 4 of the 5 who attended.")
+
+    leader = hotel.layla.open_tab("/lessons/{id}")
+    expect leader.texts(css(".called .badge")) == ["Passed", "Failed", "Passed"]
+    expect leader.texts(css(".feedback li")) == ["Exits"]
+      and leader.has_text(css(".feedback"), "Went for the lift.")
+    expect leader.texts(css(".roll label:has(.danger) bdi")) == [hotel.called(id)[1]]
+  })
+}
+
+test "the manager can send a crew back as soon as it's over the limit" with test_tabs {
+  play(() => {
+    hotel = open_hotel()
+    id = hotel.drawn(everyone)
+    hotel.record(id, [:failed])
+    tab = hotel.manager.open_tab("/lessons/{id}")
+    press(tab, 3, "Didn't come")
+    expect tab.is_visible("2 of 3 checked, 2 failed") and not tab.is_visible("Clear the crew")
+    tab.click("Send back for another lesson")
+    tab.click("Sign off")
+    expect tab.is_visible("2 failed, and the limit was 1. This lesson clears nobody.")
+    expect tab.texts(css(".called .badge")) == ["Failed", "Not checked", "Didn't come"]
+  })
+}
+
+test "a crew isn't signed off if a result changes while the manager is being asked" with test_tabs {
+  play(() => {
+    hotel = open_hotel()
+    id = hotel.drawn(everyone)
+    hotel.record(id, [:passed, :passed, :passed])
+    tab = hotel.manager.open_tab("/lessons/{id}")
+    tab.click("Clear the crew")
+    hotel.record(id, [:failed])
+    wait(each(0s, 15s))
+    tab.click("Sign off")
+    expect tab.has_text(css("body"), "changed since") and hotel.page(id).stage is :checking
+
+    // If the verdict itself changes, the question is withdrawn.
+    tab.click("Clear the crew")
+    hotel.record(id, [:failed, :failed])
+    wait(15s)
+    expect not tab.is_visible("Sign off") and tab.is_enabled("Send back for another lesson")
   })
 }

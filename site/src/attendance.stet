@@ -64,7 +64,11 @@ view RollRow(lesson_id: Text, entry: RollEntry, may_tick: Bool) {
       <bdi>{entry.person.name}</bdi>
       <small>
         "No. {entry.person.staff_number}"
-        if entry.obstacle is some(obstacle) { " · {excuse(obstacle)}" }
+        if entry.obstacle is some(obstacle) {
+          " · {excuse(obstacle)}"
+        } else if entry.mark == :failed {
+          " · " <span class="danger">"Must pass in person"</span>
+        }
       </small>
     </span>
   </label>

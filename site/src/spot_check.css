@@ -3,5 +3,18 @@
 .draw > p { max-width: 26rem }
 
 .called { display: grid; gap: 0.5rem; margin: 0; padding: 0; list-style: none }
-.called > li { display: flex; flex-wrap: wrap; gap: 0.75rem; align-items: center; margin: 0; padding: 0.75rem 1rem }
-.who { display: grid; flex: 1 1 9rem }
+.sign-off > p { font-weight: 600 }
+
+.verdict {
+  display: flex;
+  gap: 1rem;
+  align-items: center;
+  margin-block-end: 1rem;
+  padding: 1rem 1.25rem;
+  border-radius: var(--radius);
+  background: var(--success-soft);
+  color: var(--success);
+}
+.verdict.sent-back { background: var(--destructive-soft); color: var(--destructive) }
+.verdict > :global(svg) { flex: none; width: 2rem; height: 2rem }
+.verdict p { color: var(--foreground) }
