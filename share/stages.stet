@@ -8,3 +8,7 @@ pub type Outcome = passed | failed | no_show
 
 // Where a signed-off check has left one worker, on one topic.
 pub type Mark = cleared | needs_lesson | failed
+
+// Where one worker is with one topic, counting a lesson that's still open. Someone who has
+// `attended` is waiting for the check, or for its verdict.
+pub type Status = not_taught | attended | called | needs_lesson | failed | cleared

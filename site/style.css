@@ -45,3 +45,6 @@ a.card:hover { border-color: var(--ring) }
 @media (width >= 68rem) {
   .with-aside { grid-template-columns: minmax(0, 1fr) 18rem }
 }
+
+.badge.blank { background: none; color: var(--muted-foreground); font-weight: 400 }
+.statuses > li { flex-wrap: wrap }

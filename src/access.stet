@@ -69,8 +69,7 @@ pub fn crew_to_teach(db: State, viewer: Viewer, id: Str) -> Crew {
 // ## Workers
 
 fn Viewer.may_see(self, db: State, worker: Worker) -> Bool {
-  @role() is :manager
-    or (worker.crew_id is some(crew_id) and db.crews.get(crew_id) is some(crew) and @leads(crew))
+  @role() is :manager or (db.crew_of(worker) is some(crew) and @leads(crew))
 }
 
 // The workers that the viewer may see, by id.
@@ -122,6 +121,19 @@ pub fn lesson_to_check(db: State, viewer: Viewer, id: Str) -> Lesson {
   }
 
   found
+}
+
+// Whether the manager is waiting to check this worker, or none if they're in no open lesson on the
+// topic. This is all that's told of a lesson to someone who may only see the worker.
+pub fn is_called(db: State, viewer: Viewer, worker_id: Str, topic_id: Str) -> Bool? {
+  claim if succeeds {
+    db.workers.get(worker_id) is some(seen) and viewer.may_see(db, seen)
+  }
+
+  _ = worker(db, viewer, worker_id)
+  stored = try db.lessons.get(try db.lesson_id_attended(worker_id, topic_id))
+  attended = try stored.read(private_rows.read_as(stored.owner))
+  attended.draw?.called.has(worker_id) == true and not attended.findings.has(worker_id)
 }
 
 // ## Standings

@@ -125,6 +125,6 @@ pub fn Hotel.sign_off(self, lesson_id: Str) {
 
 // The names of those in Tower who are cleared.
 pub fn Hotel.cleared(self) -> List<Text> {
-  ids = copy @manager.send(Server.progress.of_crew(@tower)).courses[0].cleared_ids
-  @manager.send(Server.workers.list()).filter(it => ids.has(it.id)).map(it => it.name).sorted()
+  members = copy @manager.send(Server.progress.of_crew(@tower)).members
+  members.filter(it => it.statuses[0] is :cleared).map(it => it.name).sorted()
 }

@@ -5,6 +5,8 @@ pub fn State.worker_ids(self, crew_id: Str) -> List<Text> {
   @workers.all_with_key(it => it.crew, crew_id).keys()
 }
 
+pub fn State.crew_of(self, worker: Worker) -> Crew? { @crews.get(try worker.crew_id) }
+
 // The topics that a crew needs, by id, oldest first.
 pub fn State.topics_for(self, crew: Crew) -> List<(Text, Topic)> {
   @topics.all().to_list().filter(((_, topic)) => crew.needs(topic))

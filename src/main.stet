@@ -20,6 +20,7 @@ import ./state { database }
 // Nothing else can look inside a private row. This doesn't cover what's copied out of one.
 claim never uses private_rows.read_as except [
   access.read_lesson,
+  access.is_called,
   access.read_standing,
   state.State.rules,
 ]

@@ -1,9 +1,11 @@
 // How far each crew has got with each topic.
+import fields
 import server/backend { User }
-import ../share/stages { Stage }
+import ../share/stages { Stage, Status }
 import ./access { Viewer }
 import ./crews { ListedCrew }
-import ./state { Crew, State, Topic }
+import ./state { Crew, State }
+import ./statuses
 
 pub data LessonSummary {
   key id: Text,
@@ -14,16 +16,27 @@ pub data LessonSummary {
   at: Moment,
 }
 
-// One crew and one topic that it needs.
+// One crew and one topic that it needs. `cleared` counts those who are in the crew now.
 pub data Course {
   key topic_id: Text,
   title: Text,
-  cleared_ids: List<Text>,
+  cleared: Int,
+  size: Int,
   latest: LessonSummary?,
   may_start: Bool,
 }
 
-pub data CrewPage { crew: ListedCrew, courses: List<Course>, lessons: List<LessonSummary> }
+// `statuses` has one for each of the crew's courses, in their order.
+pub data Member { key id: Text, name: Text, staff_number: Text, statuses: List<Status> }
+
+pub Member is fields.Fields
+
+pub data CrewPage {
+  crew: ListedCrew,
+  courses: List<Course>,
+  members: List<Member>,
+  lessons: List<LessonSummary>,
+}
 
 export query of_crew(user: User, db: State, id: Text) -> CrewPage {
   viewer = access.viewer(user)
@@ -32,6 +45,7 @@ export query of_crew(user: User, db: State, id: Text) -> CrewPage {
   CrewPage {
     crew: crews.listed(db, id, crew),
     courses: courses(db, viewer, id, crew),
+    members: members(db, viewer, id, crew),
     lessons: newest_first.map(lesson_id => summary(db, viewer, lesson_id)),
   }
 }
@@ -40,11 +54,24 @@ fn courses(db: State, viewer: Viewer, crew_id: Str, crew: Crew) -> List<Course> 
   db.topics_for(crew).map(((topic_id, topic)) => {
     latest = db.latest_lesson_id(crew_id, topic_id).map(id => summary(db, viewer, id))
     worker_ids = db.worker_ids(crew_id)
-    cleared_ids = worker_ids.filter(id => access.mark(db, viewer, id, topic_id) == :cleared)
+    cleared = worker_ids.count(id => access.mark(db, viewer, id, topic_id) == :cleared)
     may_start = viewer.leads(crew)
       and db.open_lesson_id(crew_id, topic_id) is none
-      and cleared_ids.size < worker_ids.size
-    Course { topic_id, title: topic.title, cleared_ids, latest, may_start }
+      and cleared < worker_ids.size
+    Course { topic_id, title: topic.title, cleared, size: worker_ids.size, latest, may_start }
+  })
+}
+
+fn members(db: State, viewer: Viewer, crew_id: Str, crew: Crew) -> List<Member> {
+  topics = db.topics_for(crew)
+  db.worker_ids(crew_id).map(id => {
+    worker = access.worker(db, viewer, id)
+    Member {
+      id,
+      name: worker.name,
+      staff_number: worker.staff_number,
+      statuses: topics.map(((topic_id, _)) => statuses.status(db, viewer, id, topic_id)),
+    }
   })
 }
 

@@ -10,6 +10,7 @@ import ./teaching
 import ./lesson_page
 import ./progress
 import ./checking
+import ./statuses
 import ./people
 import ./reset
 import ./state { database }
@@ -33,6 +34,7 @@ pub fn add(edit router: backend.Router) {
   lesson_page.add_routes(edit router)
   progress.add_routes(edit router)
   checking.add_routes(edit router)
+  statuses.add_routes(edit router)
   backend.add_sign_out(edit router, database)
   router.background(() => account_mail.send_links(database))
 }

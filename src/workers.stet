@@ -2,7 +2,8 @@
 import calls { Edit }
 import fields
 import server/backend { Staff, Tx, User }
-import ./access
+import ../share/stages { Mark }
+import ./access { Viewer }
 import ./roster_text
 import ./state { Name, StaffNumber, State, Worker }
 import ./teaching
@@ -10,7 +11,18 @@ import ./teaching
 // A worker who has left has no crew.
 pub data Details { name: Name, staff_number: StaffNumber, crew_id: Text? }
 
-pub data ListedWorker { key id: Text, name: Text, staff_number: Text, crew: Text }
+pub type Readiness = in_training | has_failure | fully_cleared | has_left
+
+// `cleared` counts topics, out of the `needed` that their crew has.
+pub data ListedWorker {
+  key id: Text,
+  name: Text,
+  staff_number: Text,
+  crew: Text,
+  cleared: Int,
+  needed: Int,
+  readiness: Readiness,
+}
 
 pub ListedWorker is fields.Fields
 
@@ -20,20 +32,39 @@ fn details_of(worker: Worker) -> Details {
   Details { name: worker.name, staff_number: worker.staff_number, crew_id: worker.crew_id }
 }
 
-pub fn crew_name(db: State, worker: Worker) -> Text? { db.crews.get(try worker.crew_id)?.name }
-
 export query list(user: User, db: State) -> List<ListedWorker> {
-  access.workers(db, access.viewer(user)).map(((id, worker)) => ListedWorker {
+  viewer = access.viewer(user)
+  access.workers(db, viewer).map(((id, worker)) => listed(db, viewer, id, worker))
+}
+
+fn listed(db: State, viewer: Viewer, id: Str, worker: Worker) -> ListedWorker {
+  crew = db.crew_of(worker)
+  needed = crew.map(it => db.topics_for(it)) else []
+  marks = needed.map(((topic_id, _)) => access.mark(db, viewer, id, topic_id))
+  ListedWorker {
     id,
     name: worker.name,
     staff_number: worker.staff_number,
-    crew: crew_name(db, worker) else "Has left",
-  })
+    crew: crew?.name else "",
+    cleared: marks.count(mark => mark == :cleared),
+    needed: needed.size,
+    readiness: if crew is none { :has_left } else { readiness(marks) },
+  }
+}
+
+// `marks` has one for each topic that the worker needs. With no topics, nobody has been cleared.
+pub fn readiness(marks: [Mark?]) -> Readiness {
+  if marks.has(:failed) { return :has_failure }
+  if not marks.is_empty() and marks.all(mark => mark == :cleared) {
+    :fully_cleared
+  } else {
+    :in_training
+  }
 }
 
 export query one(user: User, db: State, id: Text) -> WorkerPage {
   worker = access.worker(db, access.viewer(user), id)
-  WorkerPage { id, details: details_of(worker), crew: crew_name(db, worker) }
+  WorkerPage { id, details: details_of(worker), crew: db.crew_of(worker)?.name }
 }
 
 // Adds everyone on the list and returns how many that was, or else adds nobody.

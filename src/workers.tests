@@ -45,6 +45,6 @@ test "only the manager still sees someone who has left" {
     hotel = open_hotel()
     hotel.move("Ali", none)
     expect hotel.layla.send(Server.workers.list()).size == 4
-    expect hotel.manager.send(Server.workers.list()).count(it => it.crew == "Has left") == 1
+    expect hotel.manager.send(Server.workers.list()).count(it => it.readiness is :has_left) == 1
   })
 }

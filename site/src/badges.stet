@@ -1,5 +1,6 @@
-// How each state of a lesson is named and colored, wherever it's shown.
-import ../../share/stages { Outcome, Stage }
+// How each state is named and colored, wherever it's shown.
+import ../../share/stages { Outcome, Stage, Status }
+import ../../src/workers { Readiness }
 import ./words
 
 table stage_look(stage: Stage) -> (Str, Literal) {
@@ -24,4 +25,32 @@ pub view OutcomeBadge(outcome: Outcome?) {
   } else {
     <span class="badge">"Not checked"</span>
   }
+}
+
+pub table status_look(status: Status) -> (Str, Literal) {
+  :not_taught   => ("Not taught", "blank")
+  :attended     => ("Attended", "neutral")
+  :called       => ("Called to check", "waiting")
+  :needs_lesson => ("Teach again", "waiting")
+  :failed       => ("Failed", "danger")
+  :cleared      => ("Cleared", "success")
+}
+
+pub view StatusBadge(status: Status) {
+  (label, tone) = status_look(status)
+
+  <span class="badge {tone}">{label}</span>
+}
+
+pub table readiness_look(readiness: Readiness) -> (Str, Literal) {
+  :in_training   => ("In training", "neutral")
+  :has_failure   => ("Has a failure", "danger")
+  :fully_cleared => ("Fully cleared", "success")
+  :has_left      => ("Has left", "blank")
+}
+
+pub view ReadinessBadge(readiness: Readiness) {
+  (label, tone) = readiness_look(readiness)
+
+  <span class="badge {tone}">{label}</span>
 }

@@ -7,6 +7,7 @@ import ../../src/teaching
 import ./badges { StageBadge }
 import ./crew_forms { CrewEditor }
 import ./layout { Shell }
+import ./roster { Roster }
 import ./words
 import ./worker_forms { AddWorkersDialog }
 
@@ -37,6 +38,10 @@ view CrewScreen(id: Text) at "/crews/{id}" in Shell {
       for course in @page.courses { <CourseRow crew_id={id} course={course}/> }
     </ul>
   </section>
+  <section>
+    <h2>"Workers"</h2>
+    <Roster members={@page.members} courses={@page.courses}/>
+  </section>
   if not @page.lessons.is_empty() {
     <section>
       <h2>"Lessons"</h2>
@@ -55,7 +60,7 @@ view CrewScreen(id: Text) at "/crews/{id}" in Shell {
 
 view CourseRow(crew_id: Text, course: Course) {
   <li>
-    <div><bdi>{course.title}</bdi></div>
+    <div><bdi>{course.title}</bdi><small>"{course.cleared} of {course.size} cleared"</small></div>
     if course.latest is some(latest) { <StageBadge stage={latest.stage}/> }
     if course.may_start {
       <button

@@ -1,12 +1,17 @@
 // One worker, as their leader or the manager sees them.
+import locale
 import ../../src/account
+import ../../src/statuses { TopicStatus }
 import ../../src/workers
+import ./badges { StatusBadge }
+import ./called_row { Feedback }
 import ./layout { Shell }
 import ./worker_forms { WorkerEditor }
 
 view WorkerScreen(id: Text) at "/workers/{id}" in Shell {
   live me = await Server.account.me()
   live worker = await Server.workers.one(id)
+  live topics = await Server.statuses.of_worker(id)
   var is_editing = false
 
   <title>{@worker.details.name}</title>
@@ -26,7 +31,27 @@ view WorkerScreen(id: Text) at "/workers/{id}" in Shell {
       <button on.click={@is_editing = true}>"Edit worker"</button>
     }
   </header>
+  if @topics.is_empty() { <p class="empty">"There are no topics for this worker."</p> }
+  <ul class="list statuses">
+    for topic in @topics { <TopicRow topic={topic}/> }
+  </ul>
   if @is_editing {
     <WorkerEditor worker={@worker} on.close={@is_editing = false}/>
   }
+}
+
+view TopicRow(topic: TopicStatus) {
+  <li>
+    <div>
+      <bdi>{topic.title}</bdi>
+      if topic.decided is some(at) {
+        <small>
+          "Last signed off {locale.moment_date(at)}"
+          if topic.failure?.outcome == :no_show { " · Didn't come when called" }
+        </small>
+      }
+    </div>
+    <StatusBadge status={topic.status}/>
+    if topic.failure is some(finding) { <Feedback finding={finding}/> }
+  </li>
 }

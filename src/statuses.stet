@@ -1,0 +1,72 @@
+// Where each worker is with each topic.
+import server/backend { User }
+import ../share/stages { Mark, Status }
+import ./access { Viewer }
+import ./lesson { Finding }
+import ./state { State, Topic, Worker }
+
+// `is_called` is none unless they're ticked for an open lesson.
+table status_from(mark: Mark?, is_called: Bool?) -> Status {
+  some(:cleared)      | _           => :cleared
+  _                   | some(true)  => :called
+  _                   | some(false) => :attended
+  some(:failed)       | none        => :failed
+  some(:needs_lesson) | none        => :needs_lesson
+  none                | none        => :not_taught
+}
+
+// Nobody is shown as cleared unless they are, and nobody who is cleared is shown as anything else.
+claim every mark: Mark? {
+  every is_called: Bool? {
+    (status_from(mark, is_called) == :cleared) == (mark == :cleared)
+  }
+}
+
+pub fn status(db: State, viewer: Viewer, worker_id: Str, topic_id: Str) -> Status {
+  mark = access.mark(db, viewer, worker_id, topic_id)
+  status_from(mark, access.is_called(db, viewer, worker_id, topic_id))
+}
+
+// `failure` is the result that still holds them back, and `decided` is when their last check was
+// signed off.
+pub data TopicStatus {
+  key topic_id: Text,
+  title: Text,
+  status: Status,
+  points: List<Text>,
+  failure: Finding?,
+  decided: Moment?,
+}
+
+export query of_worker(user: User, db: State, id: Text) -> List<TopicStatus> {
+  viewer = access.viewer(user)
+  topic_statuses(db, viewer, id, access.worker(db, viewer, id))
+}
+
+fn topic_statuses(db: State, viewer: Viewer, id: Str, worker: Worker) -> List<TopicStatus> {
+  relevant = db.topics.all()
+    .to_list()
+    .filter(((topic_id, topic)) => is_relevant(db, id, worker, topic_id, topic))
+  relevant.map(((topic_id, topic)) => {
+    standing = access.standing(db, viewer, id, topic_id)
+    TopicStatus {
+      topic_id,
+      title: topic.title,
+      status: status(db, viewer, id, topic_id),
+      points: topic.points(),
+      failure: if standing?.mark == :failed { standing?.finding } else { none },
+      decided: standing?.at,
+    }
+  })
+}
+
+// A worker's list has what their crew needs, and any lesson that they're in the middle of. Once
+// they have left, it has what they were checked on.
+fn is_relevant(db: State, id: Str, worker: Worker, topic_id: Str, topic: Topic) -> Bool {
+  if db.lesson_id_attended(id, topic_id) is not none { return true }
+  if db.crew_of(worker) is some(crew) {
+    crew.needs(topic)
+  } else {
+    db.standings.has((id, topic_id))
+  }
+}
