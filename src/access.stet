@@ -69,7 +69,9 @@ pub fn crew_to_teach(db: State, viewer: Viewer, id: Str) -> Crew {
 // ## Workers
 
 fn Viewer.may_see(self, db: State, worker: Worker) -> Bool {
-  @role() is :manager or (db.crew_of(worker) is some(crew) and @leads(crew))
+  @role() is :manager
+    or worker.account_id == @id
+    or (db.crew_of(worker) is some(crew) and @leads(crew))
 }
 
 // The workers that the viewer may see, by id.
@@ -110,14 +112,15 @@ pub fn lesson_to_teach(db: State, viewer: Viewer, id: Str) -> Lesson {
   found
 }
 
-pub fn Viewer.may_check(self, lesson: Lesson) -> Bool {
-  @role() is :manager and lesson.declared?.by != @id
+pub fn Viewer.may_check(self, db: State, lesson: Lesson) -> Bool {
+  is_attendee = db.worker_with_account(@id) is some((own_id, _)) and lesson.attendees.has(own_id)
+  @role() is :manager and lesson.declared?.by != @id and not is_attendee
 }
 
 pub fn lesson_to_check(db: State, viewer: Viewer, id: Str) -> Lesson {
   found = lesson(db, viewer, id)
-  if not viewer.may_check(found) {
-    fail calls.forbidden("You declared this crew ready, so another manager has to check it.")
+  if not viewer.may_check(db, found) {
+    fail calls.forbidden("You took part in this lesson, so another manager has to check it.")
   }
 
   found
@@ -138,10 +141,11 @@ pub fn is_called(db: State, viewer: Viewer, worker_id: Str, topic_id: Str) -> Bo
 
 // ## Standings
 
-// Returns none unless the viewer is a manager, or leads the worker's crew.
+// Returns none unless the viewer is a manager, is that worker, or leads their crew.
 pub fn read_standing(db: State, viewer: Viewer, stored: Private<Standing>) -> Standing? {
   claim if result is not none {
     viewer.rank >= Role.manager.rank()
+      or db.workers.get(stored.owner)?.account_id == viewer.id
       or (db.workers.get(stored.owner) is some(owner)
         and owner.crew_id is some(crew_id)
         and db.crews.get(crew_id)?.leader_id == viewer.id)

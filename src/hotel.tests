@@ -1,7 +1,8 @@
 // The small hotel that most scenes start from.
 import calls { Edit, Seen }
-import server/scenarios { TestClient }
-import ./account { signed_in }
+import email { Email }
+import server/scenarios { TestClient, anonymous, checkpoint }
+import ./account { mailed_code, signed_in }
 import ./crews
 import ./lesson_page { Check, LessonPage }
 import ./teaching { Attendance }
@@ -12,6 +13,8 @@ import ../share/stages { Outcome }
 import ./checking { Slot }
 import ./lesson { Finding }
 import ./progress
+import ./worker_accounts
+import ./reset
 
 // Layla leads the crew Tower, which has five workers. Rashid leads Lobby, which has none. Both
 // crews need the topic Fire, for which three are drawn and one may fail.
@@ -51,6 +54,18 @@ pub fn open_hotel() -> Hotel {
 pub fn Hotel.id_of(self, name: Str) -> Text {
   all = @manager.send(Server.workers.list())
   copy (all.first_where(worker => worker.name == name) else panic("no such worker")).id
+}
+
+pub fn address_of(name: Str) -> Email {
+  Email.read("{name.lower_ascii()}@example.com") else panic("that's an address")
+}
+
+// Invites one of the workers, and signs them in.
+pub fn Hotel.worker(self, name: Str) -> TestClient {
+  since = checkpoint()
+  @manager.send(Server.worker_accounts.invite(@id_of(name), address_of(name)))
+  anonymous().send(Server.reset.set_password(mailed_code(name, since), "a-password"))
+  signed_in(name.lower_ascii())
 }
 
 // With no crew, they have left.

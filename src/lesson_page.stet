@@ -57,7 +57,7 @@ export query show(user: User, db: State, id: Text) -> LessonPage {
     check: check_of(db, id, lesson),
     events: events(db, lesson),
     may_teach: viewer.leads(crew),
-    may_check: viewer.may_check(lesson) and lesson.is_open(),
+    may_check: viewer.may_check(db, lesson) and lesson.is_open(),
   }
 }
 

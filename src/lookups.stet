@@ -5,6 +5,10 @@ pub fn State.worker_ids(self, crew_id: Str) -> List<Text> {
   @workers.all_with_key(it => it.crew, crew_id).keys()
 }
 
+pub fn State.worker_with_account(self, account_id: Str) -> (Text, Worker)? {
+  @workers.find(it => it.account, account_id)
+}
+
 pub fn State.crew_of(self, worker: Worker) -> Crew? { @crews.get(try worker.crew_id) }
 
 // The topics that a crew needs, by id, oldest first.

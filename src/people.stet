@@ -12,6 +12,7 @@ import ./crews
 import ./roles
 import ./roles { Role }
 import ./state { database, Name, State }
+import ./worker_accounts
 
 // If the role went to whoever joined first, a stranger could take over a new server. If no manager
 // can sign in, a new ADMIN_EMAIL adds another, who can then disable the old ones.
@@ -79,6 +80,7 @@ Invitation is backend.Change {
 export mutation withdraw(staff: Staff, edit db: State, edit tx: Tx, id: Text) {
   members.withdraw_invitation(edit tx, id, members.as_staff(staff), database)
   db.names.remove(id)
+  worker_accounts.unlink(edit db, id)
   crews.release(edit db, id)
 }
 

@@ -1,13 +1,14 @@
 // Reads a list of workers that was typed, or pasted from a spreadsheet.
 import calls
+import email { Email }
 import unicode
 import ./state { Name, StaffNumber }
 
-pub data Line { number: Int, staff_number: StaffNumber, name: Name }
+pub data Line { number: Int, staff_number: StaffNumber, name: Name, email: Email? = none }
 
 const max_lines = 200
 
-// Each line has a staff number and a name, with a tab or a comma between them.
+// Each line has a staff number, a name and perhaps an email address, with tabs or commas between.
 pub fn parse(text: Str) -> List<Line> {
   var lines = List<Line>()
   for index, line in text.lines() {
@@ -26,12 +27,19 @@ pub fn parse(text: Str) -> List<Line> {
 }
 
 fn parse_line(number: Int, line: Str) -> Line {
-  [first, second] =
-    cells(line) else fail refusal(number, "Write a staff number, a comma and a name.")
-  staff_number = StaffNumber.of(first)
+  parts = cells(line)
+  if not (2 <= parts.size <= 3) {
+    fail refusal(number, "Write a staff number, a name and perhaps an email, with commas between.")
+  }
+
+  staff_number = StaffNumber.of(parts[0])
     else fail refusal(number, "A staff number has up to 20 letters, digits or hyphens.")
-  name = Name.of(second) else fail refusal(number, "A name has up to 100 characters.")
-  Line { number, staff_number, name }
+  name = Name.of(parts[1]) else fail refusal(number, "A name has up to 100 characters.")
+  email = parts.get(2).map(address => {
+    Email.read(address) else fail refusal(number, "“{address}” isn't an email address.")
+  })
+
+  Line { number, staff_number, name, email }
 }
 
 // A spreadsheet puts tabs between its cells, which may then have commas in them. An Arabic keyboard
@@ -58,3 +66,5 @@ expect parse("101, Ali\nOmar") fails e and e.message.starts_with("Line 2: Write"
 expect parse("Ali Khan, 101") fails e and e.message.starts_with("Line 1: A staff number")
 expect parse(" \n") fails e and e.message == "Enter at least one worker."
 expect parse("1, Ali\n".repeat(201)) fails e and e.message.starts_with("Add up to 200")
+expect parse("1, Ali, ali@example.com")[0].email?.local_part == "ali"
+expect parse("1, Khan, Ali") fails e and e.message == "Line 1: “Ali” isn't an email address."

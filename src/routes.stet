@@ -11,6 +11,8 @@ import ./lesson_page
 import ./progress
 import ./checking
 import ./statuses
+import ./worker_accounts
+import ./home
 import ./people
 import ./reset
 import ./state { database }
@@ -35,6 +37,8 @@ pub fn add(edit router: backend.Router) {
   progress.add_routes(edit router)
   checking.add_routes(edit router)
   statuses.add_routes(edit router)
+  worker_accounts.add_routes(edit router)
+  home.add_routes(edit router)
   backend.add_sign_out(edit router, database)
   router.background(() => account_mail.send_links(database))
 }

@@ -54,14 +54,19 @@ pub fn Crew.needs(self, topic: Topic) -> Bool {
 }
 
 // A worker who has left has no crew, and keeps their record in case they come back.
-pub data Worker { name: Name, staff_number: StaffNumber, crew_id: Text? }
+pub data Worker { name: Name, staff_number: StaffNumber, crew_id: Text?, account_id: Text? = none }
 
-pub data WorkerIndexes { crew: store.Index<Text>, staff_number: store.Index<Text> }
+pub data WorkerIndexes {
+  crew: store.Index<Text>,
+  staff_number: store.Index<Text>,
+  account: store.Index<Text>,
+}
 
 pub WorkerIndexes is store.Indexes<Text, Worker> {
   fn add_keys(edit self, _id: Text, worker: Worker) {
     @staff_number.add_unique(worker.staff_number.upper_ascii())
     if worker.crew_id is some(crew_id) { @crew.add(crew_id) }
+    if worker.account_id is some(account_id) { @account.add_unique(account_id) }
   }
 }
 

@@ -43,6 +43,19 @@ export query of_worker(user: User, db: State, id: Text) -> List<TopicStatus> {
   topic_statuses(db, viewer, id, access.worker(db, viewer, id))
 }
 
+pub data OwnStatus { name: Text, staff_number: Text, crew: Text?, topics: List<TopicStatus> }
+
+// Returns none if the viewer isn't on the roster.
+pub fn own(db: State, viewer: Viewer) -> OwnStatus? {
+  (id, worker) = try db.worker_with_account(viewer.id)
+  OwnStatus {
+    name: worker.name,
+    staff_number: worker.staff_number,
+    crew: db.crew_of(worker)?.name,
+    topics: topic_statuses(db, viewer, id, worker),
+  }
+}
+
 fn topic_statuses(db: State, viewer: Viewer, id: Str, worker: Worker) -> List<TopicStatus> {
   relevant = db.topics.all()
     .to_list()

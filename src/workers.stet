@@ -1,12 +1,14 @@
 // The roster: who works here, and in which crew.
 import calls { Edit }
 import fields
-import server/backend { Staff, Tx, User }
+import server/backend { After, Staff, Tx, User }
 import ../share/stages { Mark }
 import ./access { Viewer }
-import ./roster_text
+import ./account_mail
+import ./roster_text { Line }
 import ./state { Name, StaffNumber, State, Worker }
 import ./teaching
+import ./worker_accounts
 
 // A worker who has left has no crew.
 pub data Details { name: Name, staff_number: StaffNumber, crew_id: Text? }
@@ -67,20 +69,37 @@ export query one(user: User, db: State, id: Text) -> WorkerPage {
   WorkerPage { id, details: details_of(worker), crew: db.crew_of(worker)?.name }
 }
 
-// Adds everyone on the list and returns how many that was, or else adds nobody.
-export mutation add(_: Staff, edit db: State, edit tx: Tx, crew_id: Text, list: Text) -> Int {
-  _ = access.crew(db, access.writer(tx), crew_id)
+// Adds everyone on the list and returns how many that was, or else adds nobody. Those who have an
+// email address are invited.
+export mutation add(_: Staff, crew_id: Text, list: Text) -> After<Intake, Int> {
   lines = roster_text.parse(list)
-  for line in lines {
-    if holder_of(db, line.staff_number) is some((_, holder)) {
-      fail roster_text.refusal(line.number, already_taken(holder))
-    }
+  if lines.any(line => line.email is not none) { account_mail.check_can_send() }
+  After(Intake { crew_id, lines })
+}
 
-    worker = Worker { name: line.name, staff_number: line.staff_number, crew_id }
-    db.workers.insert(tx.new_id(), worker)
+data Intake { crew_id: Text, lines: List<Line> }
+
+Intake is backend.Change {
+  fn save(self, staff: Staff, edit db: State, edit tx: Tx) -> Int {
+    _ = access.crew(db, access.writer(tx), @crew_id)
+    for line in @lines { add_one(staff, edit db, edit tx, @crew_id, line) }
+    @lines.size
+  }
+}
+
+fn add_one(staff: Staff, edit db: State, edit tx: Tx, crew_id: Str, line: Line) {
+  if holder_of(db, line.staff_number) is some((_, holder)) {
+    fail roster_text.refusal(line.number, already_taken(holder))
   }
 
-  lines.size
+  id = tx.new_id()
+  db.workers.insert(id, Worker { name: line.name, staff_number: line.staff_number, crew_id })
+  email = line.email else return
+  if worker_accounts.other_holder(db, tx, id, email) is some(holder) {
+    fail roster_text.refusal(line.number, worker_accounts.already_taken(holder))
+  }
+
+  worker_accounts.give_account(staff, edit db, edit tx, id, email)
 }
 
 export mutation update(
@@ -100,6 +119,7 @@ export mutation update(
   }
 
   if crew_id != saved.crew_id { teaching.withdraw(edit db, tx, id) }
+  if saved.account_id is some(account_id) and name != saved.name { db.names.put(account_id, name) }
   db.workers.put(id, Worker { ..saved, name, staff_number, crew_id })
   details
 }

@@ -1,9 +1,16 @@
-// The first screen.
-import ../../src/account
+// The first screen, which depends on who is looking.
+import ../../src/home
 import ./layout { Shell }
+import ./my_status { MyStatus }
 
-view Home() at "/" in Shell {
-  live me = await Server.account.me()
+view HomeScreen() at "/" in Shell {
+  live shown = await Server.home.show()
 
-  <h1>"Welcome, {@me.name}"</h1>
+  match @shown {
+    :own_status(own) => <MyStatus own={own}/>
+    :unlisted => <p class="empty">
+      "You aren't on the roster yet. Ask the training manager to add you."
+    </p>
+    :overview => <h1>"Overview"</h1>
+  }
 }

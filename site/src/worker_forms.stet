@@ -1,8 +1,9 @@
-// The dialogs in which the manager adds workers and edits one.
+// The dialogs in which the manager adds workers and edits one, and the form that invites one.
 import editing { Draft }
 import widgets/dialog { Dialog }
 import widgets/toasts
 import ../../src/crews
+import ../../src/worker_accounts
 import ../../src/workers { WorkerPage }
 import ./layout { Field, FormButtons }
 
@@ -22,13 +23,13 @@ pub view AddWorkersDialog(crew_id: Text, on.close) {
           <textarea
             name="list"
             rows="8"
-            placeholder="4021, Imran Qureshi"
+            placeholder="4021, Imran Qureshi, imran@example.com"
             required
             autofocus
           ></textarea>
         </label>
         <small class="muted">
-          "Type a staff number and a name, or paste those columns from a spreadsheet."
+          "Type a staff number, a name and an email, or paste those columns from a spreadsheet. The email is optional, and invites them to see their own status."
         </small>
       </div>
       <FormButtons submit="Add to crew" on.cancel={on.close()}/>
@@ -64,4 +65,30 @@ pub view WorkerEditor(worker: WorkerPage, on.close) {
       <FormButtons submit="Save" on.cancel={on.close()}/>
     </form>
   </Dialog>
+}
+
+pub view InvitationCard(worker_id: Text) {
+  live loaded = Server.worker_accounts.of_worker(worker_id)
+
+  <aside class="card stack">
+    <h2>"Their account"</h2>
+    <p class="muted" role="status">
+      match @loaded {
+        some(some(account))
+          if account.is_invited => "Invited at {account.email}, but hasn't chosen a password yet."
+        some(some(account)) => "Signs in as {account.email}."
+        some(none) => "With an account, they can see their own status."
+        none => {}
+      }
+    </p>
+    <form
+      on.submit={
+        await Server.worker_accounts.invite(worker_id, form)
+        form.reset()
+      }
+    >
+      <Field label="Email" name="email" type="email" required autocomplete="off"/>
+      <button>"Send invitation"</button>
+    </form>
+  </aside>
 }

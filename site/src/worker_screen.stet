@@ -6,7 +6,7 @@ import ../../src/workers
 import ./badges { StatusBadge }
 import ./called_row { Feedback }
 import ./layout { Shell }
-import ./worker_forms { WorkerEditor }
+import ./worker_forms { InvitationCard, WorkerEditor }
 
 view WorkerScreen(id: Text) at "/workers/{id}" in Shell {
   live me = await Server.account.me()
@@ -31,10 +31,16 @@ view WorkerScreen(id: Text) at "/workers/{id}" in Shell {
       <button on.click={@is_editing = true}>"Edit worker"</button>
     }
   </header>
-  if @topics.is_empty() { <p class="empty">"There are no topics for this worker."</p> }
-  <ul class="list statuses">
-    for topic in @topics { <TopicRow topic={topic}/> }
-  </ul>
+  <div class="with-aside">
+    if @topics.is_empty() {
+      <p class="empty">"There are no topics for this worker."</p>
+    } else {
+      <ul class="list statuses">
+        for topic in @topics { <TopicRow topic={topic}/> }
+      </ul>
+    }
+    if @me.role is :manager { <InvitationCard worker_id={id}/> }
+  </div>
   if @is_editing {
     <WorkerEditor worker={@worker} on.close={@is_editing = false}/>
   }

@@ -1,0 +1,62 @@
+// The accounts with which workers see their own status. A worker doesn't need one to be trained.
+import calls
+import email { Email }
+import server/backend { After, Staff, Tx }
+import server/members
+import server/password_reset
+import ./access
+import ./account_mail
+import ./state { database, State, Worker }
+
+pub data Account { email: Text, is_invited: Bool }
+
+export query of_worker(_: Staff, id: Text) -> Account? {
+  worker = database.state().workers.get(id) else fail calls.not_found()
+  member = try database.members().get(try worker.account_id)
+  Account { email: member.name, is_invited: member.invited }
+}
+
+export mutation invite(_: Staff, worker_id: Text, email: Email) -> After<Invitation, ()> {
+  account_mail.check_can_send()
+  After(Invitation { worker_id, email })
+}
+
+data Invitation { worker_id: Text, email: Email }
+
+Invitation is backend.Change {
+  fn save(self, staff: Staff, edit db: State, edit tx: Tx) {
+    if other_holder(db, tx, @worker_id, @email) is some(holder) {
+      fail calls.invalid(already_taken(holder), field: "email")
+    }
+
+    give_account(staff, edit db, edit tx, @worker_id, @email)
+  }
+}
+
+// Gives the worker the account that has this address, in place of any that they had. Unless that's
+// already in use, they're mailed a link with which to choose its password.
+pub fn give_account(staff: Staff, edit db: State, edit tx: Tx, worker_id: Str, email: Email) {
+  worker = access.worker(db, access.writer(tx), worker_id)
+  member = if tx.members.by_name("{email}") is some(existing) and not existing.invited {
+    existing
+  } else {
+    password_reset.invite(edit tx, "{email}", members.as_staff(staff), database)
+  }
+
+  if not db.names.has(member.id) { db.names.put(member.id, worker.name) }
+  db.workers.put(worker_id, Worker { ..worker, account_id: member.id })
+}
+
+pub fn other_holder(db: State, tx: Tx, worker_id: Str, email: Email) -> Worker? {
+  (holder_id, holder) = try db.worker_with_account((try tx.members.by_name("{email}")).id)
+  if holder_id == worker_id { none } else { holder }
+}
+
+pub fn already_taken(holder: Worker) -> Text { "That address already belongs to {holder.name}." }
+
+// For an account that's being removed.
+pub fn unlink(edit db: State, account_id: Str) {
+  if db.worker_with_account(account_id) is some((id, worker)) {
+    db.workers.put(id, Worker { ..worker, account_id: none })
+  }
+}

@@ -1,0 +1,93 @@
+import test_tabs { css }
+import server/scenarios { anonymous, checkpoint, wait }
+import ./account { mailed_code, signed_in }
+import ./hotel { address_of, everyone, open_hotel }
+import ./main { play }
+import ./people { id_of, invited }
+import ./workers
+import ./reset
+import ./checking
+import ./statuses
+import ./lesson_page
+import ./progress
+import ./teaching
+import ./home
+
+with scenarios
+
+test "a worker follows their own status from the lesson to being cleared" with test_tabs {
+  play(() => {
+    hotel = open_hotel()
+    tab = hotel.worker("Ali").open_tab("/")
+    expect tab.is_visible("Not taught") and tab.is_visible("Topics cleared: 0 of 1")
+    id = hotel.drawn(["Ali"])
+    wait(15s)
+    expect tab.is_visible("Called to check")
+
+    // A result can still be corrected, so they aren't told of it until the sign-off.
+    hotel.record(id, [:failed])
+    wait(15s)
+    expect tab.is_visible("Attended") and tab.count(css(".feedback")) == 0
+    hotel.sign_off(id)
+    wait(15s)
+    expect tab.is_visible("Failed") and tab.texts(css(".feedback li")) == ["Alarm"]
+
+    _ = hotel.checked(["Ali"], [:passed])
+    wait(15s)
+    expect tab.is_visible("Topics cleared: 1 of 1") and tab.count(css(".feedback")) == 0
+  })
+}
+
+test "a worker sees nothing of their crew mates, or of the lesson" {
+  play(() => {
+    hotel = open_hotel()
+    (ali, id) = (hotel.worker("Ali"), hotel.drawn(everyone))
+    bilal = hotel.id_of("Bilal")
+    expect ali.send(Server.statuses.of_worker(bilal)) fails e and e.kind is :not_found
+    expect ali.send(Server.workers.one(bilal)) fails e and e.kind is :not_found
+    expect ali.send(Server.lesson_page.show(id)) fails e and e.kind is :not_found
+    expect ali.send(Server.progress.of_crew(hotel.tower)) fails e and e.kind is :not_found
+    expect ali.send(Server.workers.list()) fails e and e.kind is :forbidden
+    expect ali.send(Server.teaching.start(hotel.tower, hotel.fire)) fails e and e.kind is :not_found
+  })
+}
+
+test "a pasted list invites those who have an address" with test_tabs {
+  play(() => {
+    (hotel, since) = (open_hotel(), checkpoint())
+    twice = "6, Farid, farid@example.com\n7, Ghada, FARID@example.com"
+    expect hotel.manager.send(Server.workers.add(hotel.lobby, twice)) fails e
+      and e.message == "Line 2: That address already belongs to Farid."
+    _ = hotel.manager.send(Server.workers.add(hotel.lobby, "6, Farid, farid@example.com\n7, Ghada"))
+    anonymous().send(Server.reset.set_password(mailed_code("farid", since), "a-password"))
+    expect signed_in("farid").open_tab("/").texts(css("h1")) == ["Farid"]
+  })
+}
+
+test "an invitation to the wrong address is replaced, and the wrong person sees nothing"
+    with test_tabs {
+  play(() => {
+    hotel = open_hotel()
+    stranger = hotel.worker("Ali")
+    tab = hotel.manager.open_tab("/workers/{hotel.id_of("Ali")}")
+    expect tab.is_visible("Signs in as ali@example.com.")
+    tab.type("Email", "ali.khan@example.com")
+    tab.click("Send invitation")
+    expect tab.is_visible("Invited at ali.khan@example.com, but hasn't chosen a password yet.")
+    expect stranger.send(Server.home.show()) is :unlisted
+
+    hotel.manager.send(Server.people.withdraw(id_of(hotel.manager, "ali.khan")))
+    expect hotel.manager.send(Server.worker_accounts.of_worker(hotel.id_of("Ali"))) is none
+  })
+}
+
+test "a manager who is also on the roster can't check a lesson that they attended" {
+  play(() => {
+    hotel = open_hotel()
+    (noor, _) = invited("noor", :manager)
+    hotel.manager.send(Server.worker_accounts.invite(hotel.id_of("Ali"), address_of("noor")))
+    id = hotel.ready(everyone)
+    expect noor.send(Server.checking.draw(hotel.seen(id))) fails e
+      and e.message.contains("another manager")
+  })
+}
