@@ -12,3 +12,6 @@ pub type Mark = cleared | needs_lesson | failed
 // Where one worker is with one topic, counting a lesson that's still open. Someone who has
 // `attended` is waiting for the check, or for its verdict.
 pub type Status = not_taught | attended | called | needs_lesson | failed | cleared
+
+// Where one crew is with one topic. It's `catching_up` once some of it is cleared but not all.
+pub type CourseState = not_taught | teaching | ready | checking | sent_back | catching_up | cleared

@@ -48,3 +48,6 @@ a.card:hover { border-color: var(--ring) }
 
 .badge.blank { background: none; color: var(--muted-foreground); font-weight: 400 }
 .statuses > li { flex-wrap: wrap }
+.badge.nearly { background: none; color: var(--success); box-shadow: inset 0 0 0 1px var(--success-mark) }
+.matrix a { text-decoration: none }
+progress { width: 100% }

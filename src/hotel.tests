@@ -77,6 +77,9 @@ pub fn Hotel.move(self, name: Str, crew_id: Text?) {
 
 // ## Tower's lesson on Fire
 
+// The same hotel, in which these helpers go by another topic.
+pub fn Hotel.on_topic(self, topic_id: Str) -> Hotel { Hotel { ..self, fire: topic_id } }
+
 pub fn Hotel.page(self, lesson_id: Str) -> LessonPage {
   @manager.send(Server.lesson_page.show(lesson_id))
 }

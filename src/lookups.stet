@@ -25,6 +25,10 @@ pub fn State.latest_lesson_id(self, crew_id: Str, topic_id: Str) -> Text? {
   @lessons.all_with_key(it => it.course, (crew_id, topic_id)).keys().max()
 }
 
+pub fn State.open_lesson_ids(self, crew_id: Str) -> List<Text> {
+  @lessons.all_by(it => it.open_course).under(crew_id).keys()
+}
+
 pub fn State.open_lesson_id(self, crew_id: Str, topic_id: Str) -> Text? {
   @lessons.find(it => it.open_course, (crew_id, topic_id))?.0
 }

@@ -1,11 +1,12 @@
 // How far each crew has got with each topic.
 import fields
 import server/backend { User }
-import ../share/stages { Stage, Status }
+import ../share/stages { CourseState, Stage, Status }
 import ./access { Viewer }
 import ./crews { ListedCrew }
 import ./state { Crew, State }
 import ./statuses
+import ./workers
 
 pub data LessonSummary {
   key id: Text,
@@ -20,6 +21,7 @@ pub data LessonSummary {
 pub data Course {
   key topic_id: Text,
   title: Text,
+  state: CourseState,
   cleared: Int,
   size: Int,
   latest: LessonSummary?,
@@ -38,6 +40,36 @@ pub data CrewPage {
   lessons: List<LessonSummary>,
 }
 
+// The last two count workers.
+pub data CrewProgress {
+  listed: ListedCrew,
+  courses: List<Course>,
+  size: Int,
+  fully_cleared: Int,
+  with_failure: Int,
+}
+
+export query of_crews(user: User, db: State) -> List<CrewProgress> {
+  of_each(db, access.viewer(user))
+}
+
+pub fn of_each(db: State, viewer: Viewer) -> List<CrewProgress> {
+  access.crews(db, viewer).map(((id, crew)) => {
+    topics = db.topics_for(crew)
+    each_readiness = db.worker_ids(id).map(worker_id => {
+      workers.readiness(topics.map(((topic_id, _)) => access.mark(db, viewer, worker_id, topic_id)))
+    })
+
+    CrewProgress {
+      listed: crews.listed(db, id, crew),
+      courses: courses(db, viewer, id, crew),
+      size: each_readiness.size,
+      fully_cleared: each_readiness.count(it => it is :fully_cleared),
+      with_failure: each_readiness.count(it => it is :has_failure),
+    }
+  })
+}
+
 export query of_crew(user: User, db: State, id: Text) -> CrewPage {
   viewer = access.viewer(user)
   crew = access.crew(db, viewer, id)
@@ -51,15 +83,43 @@ export query of_crew(user: User, db: State, id: Text) -> CrewPage {
 }
 
 fn courses(db: State, viewer: Viewer, crew_id: Str, crew: Crew) -> List<Course> {
+  worker_ids = db.worker_ids(crew_id)
   db.topics_for(crew).map(((topic_id, topic)) => {
     latest = db.latest_lesson_id(crew_id, topic_id).map(id => summary(db, viewer, id))
-    worker_ids = db.worker_ids(crew_id)
     cleared = worker_ids.count(id => access.mark(db, viewer, id, topic_id) == :cleared)
-    may_start = viewer.leads(crew)
-      and db.open_lesson_id(crew_id, topic_id) is none
-      and cleared < worker_ids.size
-    Course { topic_id, title: topic.title, cleared, size: worker_ids.size, latest, may_start }
+    is_anyone_left = cleared < worker_ids.size
+    Course {
+      topic_id,
+      title: topic.title,
+      state: course_state(
+        latest?.stage,
+        is_anyone_cleared: cleared > 0,
+        is_anyone_left: is_anyone_left,
+      ),
+      cleared,
+      size: worker_ids.size,
+      latest,
+      may_start: viewer.leads(crew)
+        and is_anyone_left
+        and db.open_lesson_id(crew_id, topic_id) is none,
+    }
   })
+}
+
+// People come and go, so the last verdict alone doesn't say whether today's crew is cleared.
+table course_state(latest: Stage?, is_anyone_cleared: Bool, is_anyone_left: Bool) -> CourseState {
+  some(:teaching)  | _     | _     => :teaching
+  some(:ready)     | _     | _     => :ready
+  some(:checking)  | _     | _     => :checking
+  some(:sent_back) | _     | true  => :sent_back
+  _                | true  | false => :cleared
+  _                | true  | true  => :catching_up
+  _                | false | _     => :not_taught
+}
+
+// A crew is never shown as cleared while anyone in it isn't.
+claim every latest: Stage? {
+  every is_anyone_cleared: Bool { course_state(latest, is_anyone_cleared, true) != :cleared }
 }
 
 fn members(db: State, viewer: Viewer, crew_id: Str, crew: Crew) -> List<Member> {
@@ -75,7 +135,7 @@ fn members(db: State, viewer: Viewer, crew_id: Str, crew: Crew) -> List<Member> 
   })
 }
 
-fn summary(db: State, viewer: Viewer, id: Str) -> LessonSummary {
+pub fn summary(db: State, viewer: Viewer, id: Str) -> LessonSummary {
   lesson = access.lesson(db, viewer, id)
   LessonSummary {
     id,

@@ -1,5 +1,6 @@
 // How each state is named and colored, wherever it's shown.
 import ../../share/stages { Outcome, Stage, Status }
+import ../../src/progress { Course }
 import ../../src/workers { Readiness }
 import ./words
 
@@ -15,6 +16,18 @@ pub view StageBadge(stage: Stage) {
   (label, tone) = stage_look(stage)
 
   <span class="badge {tone}">{label}</span>
+}
+
+pub view CourseBadge(course: Course) {
+  match course.state {
+    :not_taught => <span class="badge blank">"Not taught"</span>
+    :catching_up => <span class="badge nearly">"{course.size - course.cleared} to catch up"</span>
+    :teaching => <StageBadge stage={:teaching}/>
+    :ready => <StageBadge stage={:ready}/>
+    :checking => <StageBadge stage={:checking}/>
+    :sent_back => <StageBadge stage={:sent_back}/>
+    :cleared => <StageBadge stage={:cleared}/>
+  }
 }
 
 pub view OutcomeBadge(outcome: Outcome?) {

@@ -4,7 +4,7 @@ import router
 import ../../src/account
 import ../../src/progress { Course, LessonSummary }
 import ../../src/teaching
-import ./badges { StageBadge }
+import ./badges { CourseBadge, StageBadge }
 import ./crew_forms { CrewEditor }
 import ./layout { Shell }
 import ./roster { Roster }
@@ -61,7 +61,7 @@ view CrewScreen(id: Text) at "/crews/{id}" in Shell {
 view CourseRow(crew_id: Text, course: Course) {
   <li>
     <div><bdi>{course.title}</bdi><small>"{course.cleared} of {course.size} cleared"</small></div>
-    if course.latest is some(latest) { <StageBadge stage={latest.stage}/> }
+    <CourseBadge course={course}/>
     if course.may_start {
       <button
         aria-label="Teach {course.title}"

@@ -2,6 +2,7 @@
 import ../../src/home
 import ./layout { Shell }
 import ./my_status { MyStatus }
+import ./overview { OverviewPanel }
 
 view HomeScreen() at "/" in Shell {
   live shown = await Server.home.show()
@@ -11,6 +12,6 @@ view HomeScreen() at "/" in Shell {
     :unlisted => <p class="empty">
       "You aren't on the roster yet. Ask the training manager to add you."
     </p>
-    :overview => <h1>"Overview"</h1>
+    :overview(overview) => <OverviewPanel shown={overview}/>
   }
 }

@@ -1,0 +1,92 @@
+import test_tabs { BrowserTab, css }
+import server/scenarios { wait }
+import ./account { signed_in }
+import ./hotel { everyone, open_hotel }
+import ./main { play }
+import ./people { invited }
+import ./topics
+import ./teaching
+import ./checking
+import ./workers
+
+with scenarios
+
+const figures = ".stats dt + dd"
+
+test "a new hotel tells its manager where to begin, and its leaders to wait" with test_tabs {
+  play(() => {
+    expect signed_in("manager").open_tab("/").is_visible("1. Write the topics")
+    expect invited("layla", :leader).0
+      .open_tab("/")
+      .has_text(css("main"), "hasn't given you a crew")
+  })
+}
+
+// The page follows other people's changes within a few seconds.
+fn board(tab: BrowserTab) -> List<Text> {
+  wait(15s)
+  tab.texts(css(".matrix .badge"))
+}
+
+test "the board follows a crew through each step" with test_tabs {
+  play(() => {
+    hotel = open_hotel()
+    tab = hotel.manager.open_tab("/")
+    expect board(tab) == ["Not taught"]
+    id = hotel.ticked(everyone)
+    expect board(tab) == ["Being taught"]
+    hotel.layla.send(Server.teaching.declare_ready(hotel.seen(id)))
+    expect board(tab) == ["Ready for check"]
+    hotel.manager.send(Server.checking.draw(hotel.seen(id)))
+    expect board(tab) == ["Being checked"]
+    hotel.record(id, [:failed, :failed])
+    hotel.sign_off(id)
+    expect board(tab) == ["Teach again"]
+    second = hotel.checked(everyone, [:passed, :passed, :passed, :passed, :failed])
+    expect board(tab) == ["1 to catch up"]
+    _ = hotel.checked(hotel.called(second)[4..], [:passed])
+    expect board(tab) == ["Cleared"]
+
+    // A newcomer isn't cleared by a lesson from before they came.
+    _ = hotel.manager.send(Server.workers.add(hotel.tower, "6, Farid\n7, Ghada"))
+    expect board(tab) == ["2 to catch up"]
+  })
+}
+
+test "the manager's figures cover the hotel, and a leader's just their crews" with test_tabs {
+  play(() => {
+    hotel = open_hotel()
+    _ = hotel.checked(["Ali", "Bilal", "Citra"], [:passed, :passed, :passed])
+    _ = hotel.checked(["Dewi"], [:failed])
+    hotel.move("Ali", none)
+    hotel.move("Emad", hotel.lobby)
+    id = hotel.rashid.send(Server.teaching.start(hotel.lobby, hotel.fire))
+    hotel.rashid.send(Server.teaching.tick(id, [hotel.id_of("Emad")], true))
+    hotel.rashid.send(Server.teaching.declare_ready(hotel.seen(id)))
+
+    manager = hotel.manager.open_tab("/")
+    expect manager.texts(css(figures)) == ["2 of 4", "1", "1", "1"]
+    expect manager.texts(css(".tasks b")) == ["Lobby · Fire"]
+    expect manager.texts(css(".matrix tbody a"))
+      == ["Lobby", "Ready for check", "Tower", "Teach again"]
+    manager.click("Crews")
+    expect manager.texts(css(".crew small")) == ["0 of 1 fully cleared", "2 of 3 fully cleared"]
+
+    layla = hotel.layla.open_tab("/")
+    expect layla.texts(css(figures)) == ["2 of 3", "0", "1", "1"]
+    expect layla.texts(css(".tasks b")) == ["Tower · Fire"]
+  })
+}
+
+test "the longest wait comes first, even if its topic has been retired" with test_tabs {
+  play(() => {
+    hotel = open_hotel()
+    beds = hotel.manager.send(Server.topics.add(topics.Details { title: "Beds" }))
+    _ = hotel.ticked(["Ali"])
+    _ = hotel.on_topic(beds).ready(["Ali"])
+    wait(1h)
+    _ = hotel.ready([])
+    hotel.manager.send(Server.topics.set_retired(beds, true))
+    expect hotel.manager.open_tab("/").texts(css(".tasks b")) == ["Tower · Beds", "Tower · Fire"]
+  })
+}
