@@ -2,7 +2,7 @@
 // test the user themselves. What's only for managers takes `Staff` in place of `User`.
 import calls
 import extra/text_order
-import server/backend { Tx, User }
+import server/backend { Staff, Tx, User }
 import server/private_rows { Private }
 import ../share/stages { Mark }
 import ./lesson { Lesson }
@@ -13,6 +13,8 @@ import ./state { Crew, Standing, State, Topic, Worker }
 pub check Viewer { pub readonly id: Text, rank: Int }
 
 pub fn viewer(user: User) -> Viewer { Viewer { id: user.id, rank: user.role } }
+
+pub fn manager(staff: Staff) -> Viewer { Viewer { id: staff.id, rank: staff.role } }
 
 // Whoever a change is made for, who is the person that the rules ask about.
 pub fn writer(tx: Tx) -> Viewer { Viewer { id: tx.user_id, rank: tx.role } }
@@ -96,6 +98,11 @@ pub fn read_lesson(db: State, viewer: Viewer, stored: Private<Lesson>) -> Lesson
 
   if not viewer.oversees(try db.crews.get(stored.owner)) { return none }
   stored.read(private_rows.read_as(stored.owner))
+}
+
+// The lessons that the viewer may see, by id.
+pub fn lessons(db: State, viewer: Viewer) -> List<(Text, Lesson)> {
+  db.lessons.all().to_list().filter_map(((id, stored)) => (id, try read_lesson(db, viewer, stored)))
 }
 
 pub fn lesson(db: State, viewer: Viewer, id: Str) -> Lesson {

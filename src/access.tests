@@ -60,7 +60,7 @@ fn set_up_users(name: Str) -> Customer {
     people: [leader],
     staff: [copy manager],  // They may see everything.
     staff_only: [
-      "/_calls/people/* /_calls/checking/* /_calls/worker_accounts/*",
+      "/_calls/people/* /_calls/checking/* /_calls/failures/* /_calls/worker_accounts/*",
       "/_calls/workers/* except /_calls/workers/list /_calls/workers/one",
       "/_calls/crews/add /_calls/crews/update",
       "/_calls/topics/* except /_calls/topics/list",

@@ -13,6 +13,7 @@ import ./checking
 import ./statuses
 import ./worker_accounts
 import ./home
+import ./failures
 import ./people
 import ./reset
 import ./state { database }
@@ -39,6 +40,7 @@ pub fn add(edit router: backend.Router) {
   statuses.add_routes(edit router)
   worker_accounts.add_routes(edit router)
   home.add_routes(edit router)
+  failures.add_routes(edit router)
   backend.add_sign_out(edit router, database)
   router.background(() => account_mail.send_links(database))
 }

@@ -5,6 +5,7 @@ import site
 import ./layout { Doorway }
 import ./account_screen
 import ./home_screen
+import ./failures_screen
 import ./lesson_screen
 import ./workers_screen
 import ./worker_screen

@@ -64,6 +64,9 @@ view Navigation(is_manager: Bool) {
     </a>
     <a href="/topics" aria-current={page_if_in("topics")}><Icon name={icons.book_open}/>"Topics"</a>
     if is_manager {
+      <a href="/failures" aria-current={page_if_in("failures")}>
+        <Icon name={icons.chart_no_axes_column}/>"Failures"
+      </a>
       <a href="/people" aria-current={page_if_in("people")}>
         <Icon name={icons.key_round}/>"Accounts"
       </a>

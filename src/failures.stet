@@ -1,0 +1,82 @@
+// The manager's report on which topics keep failing. It counts only checks that are signed off.
+import server/backend { Staff }
+import ../share/stages { Outcome }
+import ./access
+import ./lesson { Finding, Lesson }
+import ./state { State }
+
+pub data PastCheck { key lesson_id: Text, crew: Text, is_sent_back: Bool, at: Moment }
+
+pub data MissedPoint { key point: Text, times: Int }
+
+// `checks` has the oldest first. Those who didn't come aren't among the `tested` or the `failed`,
+// since they say nothing about what was learned.
+pub data TopicReport {
+  key topic_id: Text,
+  title: Text,
+  checks: List<PastCheck>,
+  sent_back: Int,
+  keeps_failing: Bool,
+  tested: Int,
+  failed: Int,
+  no_shows: Int,
+  missed: List<MissedPoint>,
+}
+
+// The worst topic comes first. One that's retired, or has had no check, is left out.
+export query report(staff: Staff, db: State) -> List<TopicReport> {
+  manager = access.manager(staff)
+  signed = access.lessons(db, manager).filter(((_, lesson)) => not lesson.is_open())
+  in_use = access.topics(db, manager).filter(((_, topic)) => not topic.is_retired)
+  reports = in_use.map(((id, topic)) => {
+    on_topic(db, id, topic.title, signed.filter(((_, lesson)) => lesson.topic_id == id))
+  })
+
+  reports.filter(it => not it.checks.is_empty()).sorted_by(it => {
+    (
+      not it.keeps_failing,
+      -per_mille(it.sent_back, it.checks.size),
+      -per_mille(it.failed, it.tested),
+    )
+  })
+}
+
+fn on_topic(db: State, topic_id: Str, title: Str, lessons: [(Text, Lesson)]) -> TopicReport {
+  checks = lessons.map(((id, lesson)) => PastCheck {
+    lesson_id: id,
+    crew: db.crews.get(lesson.crew_id)?.name else panic("a crew is never removed"),
+    is_sent_back: lesson.stage() is :sent_back,
+    at: lesson.last_step().at,
+  })
+
+  sent_back = checks.count(check => check.is_sent_back)
+  findings = lessons.flat_map(((_, lesson)) => lesson.findings.values())
+  TopicReport {
+    topic_id,
+    title,
+    checks: checks.sorted_by(check => check.at),
+    sent_back,
+    keeps_failing: keeps_failing(sent_back, checks.size),
+    tested: findings.count(finding => finding.outcome is not :no_show),
+    failed: findings.count(finding => finding.outcome is :failed),
+    no_shows: findings.count(finding => finding.outcome is :no_show),
+    missed: most_missed(findings),
+  }
+}
+
+// Once may be bad luck, and so may twice among dozens of checks.
+fn keeps_failing(sent_back: Size, checks: Size) -> Bool {
+  sent_back >= 2 and sent_back * 4 >= checks
+}
+
+expect keeps_failing(2, 8) and not keeps_failing(2, 9) and not keeps_failing(1, 1)
+
+fn most_missed(findings: [Finding]) -> List<MissedPoint> {
+  var times = Map<Text, Int>()
+  for point in findings.flat_map(finding => finding.missed) { times.get_or_insert(point, 0) += 1 }
+  times.map((point, count) => MissedPoint { point, times: count }).sorted_by(it => -it.times)
+}
+
+fn per_mille(part: Int, whole: Int) -> Int {
+  if whole == 0 { 0 } else { part * 1_000 / whole }
+}

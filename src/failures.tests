@@ -1,0 +1,78 @@
+import calls { Seen }
+import test_tabs { css }
+import server/scenarios { wait }
+import ./checking
+import ./hotel { everyone, fire_details, open_hotel }
+import ./main { play }
+import ./state { Name }
+import ./topics
+
+with scenarios
+
+test "the report puts the topic that keeps failing first, with what was missed" with test_tabs {
+  play(() => {
+    hotel = open_hotel()
+    _ = hotel.checked(["Ali"], [:failed])
+
+    beds = hotel.on_topic(hotel.manager.send(Server.topics.add(topics.Details {
+      ..fire_details,
+      title: "Beds",
+    })))
+
+    _ = beds.checked(["Ali", "Bilal", "Citra"], [:passed, :failed, :no_show])
+    wait(1h)
+    id = beds.drawn(["Dewi"])
+    both = Finding { outcome: :failed, missed: ["Exits", "Alarm"] }
+    hotel.manager.send(Server.checking.record(Seen.of(hotel.slots(id)[0]), both))
+    hotel.sign_off(id)
+    wait(1h)
+    _ = beds.checked(["Emad"], [:passed])
+
+    // This one isn't signed off, so it doesn't count.
+    beds.record(beds.drawn(["Ali"]), [:failed])
+
+    tab = hotel.manager.open_tab("/failures")
+    expect tab.texts(css(".report h2")) == ["Beds", "Fire"]
+    expect tab.texts(css(".flagged h2")) == ["Beds"]
+    expect tab.texts(css(".report dd")) == ["2 of 3", "2 of 4", "1", "1 of 1", "1 of 1", "0"]
+    expect tab.texts(css(".flagged .missed bdi")) == ["Alarm", "Exits"]
+    expect tab.texts(css(".flagged .missed b")) == ["2", "1"]
+    expect (tab.attribute(css(".flagged .missed:last-child .bar > div"), "style") else "").contains(
+      "50%"
+    )
+    expect tab.count(css(".flagged .checks .sent-back")) == 2
+    expect tab.name_of(css(".flagged .checks li:last-child a")) == "Tower, cleared on Mar 1"
+  })
+}
+
+test "topics that aren't flagged go by how often they send a crew back, then by who failed" {
+  play(() => {
+    hotel = open_hotel()
+    _ = hotel.checked(everyone, [:passed, :passed, :passed])
+    for (title, outcomes) in [
+      ("Beds", [Outcome.passed, :passed, :failed]),
+      ("Keys", [Outcome.no_show, :no_show, :passed]),
+    ] {
+      id = hotel.manager.send(Server.topics.add(topics.Details {
+        ..fire_details,
+        title: Name(title),
+      }))
+
+      _ = hotel.on_topic(id).checked(everyone, outcomes)
+    }
+
+    expect hotel.manager.send(Server.failures.report()).map(it => it.title)
+      == ["Keys", "Beds", "Fire"]
+  })
+}
+
+test "the report is only for managers, and leaves out what's unchecked or retired" with test_tabs {
+  play(() => {
+    hotel = open_hotel()
+    expect hotel.manager.open_tab("/failures").is_visible("This fills in as you sign off checks.")
+    _ = hotel.checked(["Ali"], [:failed])
+    expect hotel.layla.send(Server.failures.report()) fails e and e.kind is :forbidden
+    hotel.manager.send(Server.topics.set_retired(hotel.fire, true))
+    expect hotel.manager.send(Server.failures.report()).is_empty()
+  })
+}
