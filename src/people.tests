@@ -1,4 +1,4 @@
-import test_tabs { open_tab }
+import test_tabs { css }
 import server/scenarios { TestClient, anonymous, checkpoint }
 import ./account { mailed_code, signed_in }
 import ./main { play }
@@ -24,17 +24,20 @@ test "a manager invites someone as another, demotes them, and disables them"
   play(() => {
     (office, since) = (signed_in("manager").open_tab("/"), checkpoint())
     office.click("Accounts")
+    office.click("Invite someone")
     office.type("Their name", "ann")
     office.type("Their email", "ann@example.com")
-    office.type("Their role", "manager")
+    office.type("Their role", "Manager")
     office.click("Invite")
     anonymous().send(Server.reset.set_password(mailed_code("ann", since), "a-password"))
 
     ann = signed_in("ann")
     expect ann.send(Server.people.list()).size == 2
-    office.click("Make ann@example.com worker")
+    office.click("Change ann@example.com")
+    office.click("Make worker")
     expect ann.send(Server.people.list()) fails e and e.kind is :forbidden
-    office.click("Disable ann@example.com")
+    office.click("Change ann@example.com")
+    office.click("Disable")
     expect ann.send(Server.people.list()) fails e and e.kind is :signed_out
   })
 }
@@ -55,5 +58,18 @@ test "a manager can disable another, even the first, but not themselves" with sc
     ann.send(Server.people.set_disabled(id_of(ann, "manager"), true))
     expect first.send(Server.people.list()) fails e and e.kind is :signed_out
     expect ann.send(Server.people.set_disabled(ann_id, true)) fails e and e.kind is :forbidden
+  })
+}
+
+test "the first manager gives themselves a name, but can't change their own role"
+    with scenarios, test_tabs {
+  play(() => {
+    tab = signed_in("manager").open_tab("/people")
+    tab.click("Change manager@example.com")
+    expect tab.texts(css("[role=menuitem]")) == ["Rename"]
+    tab.click("Rename")
+    tab.type("Their name", "Noor Al-Zahrani")
+    tab.click("Save")
+    expect tab.texts(css("tbody bdi")) == ["Noor Al-Zahrani"]
   })
 }

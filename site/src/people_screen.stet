@@ -1,73 +1,136 @@
 // The managers' list of accounts. For anyone else the query is refused, and they get the error
 // page.
+import editing { Draft }
+import icons { Icon }
+import extra/data_table { DataTable, FilterOption }
+import widgets/dialog { Dialog }
+import widgets/menus { Menu, MenuItem }
 import ../../src/people { Person }
 import ../../src/roles { Role }
-import ./layout { Field, Shell }
+import ./layout { Field, FormButtons, Shell }
+
+table role_name(role: Role) -> Str {
+  :worker  => "Worker"
+  :leader  => "Crew leader"
+  :manager => "Manager"
+}
 
 view PeopleScreen() at "/people" in Shell {
   live everyone = await Server.people.list()
+  live columns = [
+    data_table.column("name", "Name"),
+    data_table.column("email", "Email"),
+    data_table.column("role", "Role", options: Role.all.map(it => FilterOption {
+      value: it.name,
+      label: role_name(it),
+    })),
+    data_table.actions_column("Actions"),
+  ]
+  live table =
+    data_table.table(@everyone, person => person.id, @columns, default_sort: "-role,name")
+  var is_inviting = false
 
-  <title>"People"</title>
-  <h1>"People"</h1>
-  <ul class="list">
-    for person in @everyone { <PersonRow person={person}/> }
-  </ul>
-  <h2>"Invite someone"</h2>
-  <form
-    class="card"
-    on.submit={
-      await Server.people.invite(form)
-      form.reset()
+  <title>"Accounts"</title>
+  <header>
+    <hgroup>
+      <h1>"Accounts"</h1>
+      <p>"Invite leaders and managers here. Workers are invited from the roster."</p>
+    </hgroup>
+    <button class="primary" on.click={@is_inviting = true}>
+      <Icon name={icons.plus}/>"Invite someone"
+    </button>
+  </header>
+  <DataTable table={@table} label="Accounts">
+    view cell(person, field) {
+      match field {
+        "name" => <NameCell person={person}/>
+        "role" => "{role_name(person.role)}"
+        "actions" => <Actions person={person}/>
+        else => "{@table.cell_text(person, field)}"
+      }
     }
-  >
-    <Field label="Their name" name="name" required autocomplete="off"/>
-    <Field label="Their email" name="email" type="email" required autocomplete="off"/>
-    <label>
-      "Their role"
-      <select name="role">
-        for role in Role.all key role {
-          <option value={role}>{role.name}</option>
-        }
-      </select>
-    </label>
-    <p class="muted">"A manager can demote or disable any other manager, including you."</p>
-    <button class="primary">"Invite"</button>
-  </form>
+  </DataTable>
+  if @is_inviting { <InviteDialog on.close={@is_inviting = false}/> }
 }
 
-view PersonRow(person: Person) {
-  <li tabindex="-1">
-    <div>
-      "{person.name} ({person.email})"
-      <small>
-        {person.role.name}
-        if person.is_invited { ", invited" }
-      </small>
-    </div>
+view NameCell(person: Person) {
+  <bdi>{person.name}</bdi>
+  if person.is_disabled {
+    " " <span class="badge danger">"Disabled"</span>
+  } else if person.is_invited {
+    " " <span class="badge">"Invited"</span>
+  }
+}
+
+view Actions(person: Person) {
+  var is_renaming = false
+
+  <Menu class="ghost icon" aria-label="Change {person.email}">
+    view label() { <Icon name={icons.ellipsis}/> }
+    <MenuItem on.click={@is_renaming = true}>"Rename"</MenuItem>
     if person.may_change {
       for role in Role.all.filter(it => it != person.role) key role {
-        <button
-          aria-label="Make {person.email} {role.name}"
-          on.click={await Server.people.set_role(person.id, role)}
-        >
-          "Make {role.name}"
-        </button>
+        <MenuItem on.click={await Server.people.set_role(person.id, role)}>
+          "Make {role_name(role).lower_ascii()}"
+        </MenuItem>
       }
-      verb = if person.is_disabled { "Enable" } else { "Disable" }
-      <button
-        aria-label="{verb} {person.email}"
-        on.click={await Server.people.set_disabled(person.id, not person.is_disabled)}
-      >
-        {verb}
-      </button>
+      <MenuItem on.click={await Server.people.set_disabled(person.id, not person.is_disabled)}>
+        if person.is_disabled { "Enable" } else { "Disable" }
+      </MenuItem>
       if person.is_invited {
-        <button
-          aria-label="Delete {person.email}"
-          on.click={await Server.people.withdraw(person.id)}
-        >
-          "Delete"
-        </button>
+        <MenuItem on.click={await Server.people.withdraw(person.id)}>
+          "Withdraw invitation"
+        </MenuItem>
       }
     }
-  </li>
+  </Menu>
+  if @is_renaming {
+    <RenameDialog person={person} on.close={@is_renaming = false}/>
+  }
+}
+
+view InviteDialog(on.close) {
+  <Dialog aria-label="Invite someone" on.close={on.close()}>
+    <h2>"Invite someone"</h2>
+    <form
+      on.submit={
+        await Server.people.invite(form)
+        on.close()
+      }
+    >
+      <Field label="Their name" name="name" dir="auto" required autocomplete="off" autofocus/>
+      <Field label="Their email" name="email" type="email" required autocomplete="off"/>
+      <label>
+        "Their role"
+        <select name="role">
+          for role in [Role.leader, Role.manager] key role {
+            <option value={role}>{role_name(role)}</option>
+          }
+        </select>
+      </label>
+      <small class="muted">
+        "A manager can demote or disable any other manager, including you."
+      </small>
+      <FormButtons submit="Invite" on.cancel={on.close()}/>
+    </form>
+  </Dialog>
+}
+
+view RenameDialog(person: Person, on.close) {
+  var draft = Draft.of(person.name)
+
+  <Dialog aria-label="Rename" on.close={on.close()}>
+    <h2>"Rename"</h2>
+    <form
+      edits={edit @draft}
+      key={person.id}
+      on.submit={
+        await Server.people.rename(person.id, form)
+        on.close()
+      }
+    >
+      <Field label="Their name" value={edit @draft} dir="auto" required autofocus/>
+      <FormButtons submit="Save" on.cancel={on.close()}/>
+    </form>
+  </Dialog>
 }
