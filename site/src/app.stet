@@ -2,19 +2,19 @@
 // import that file here.
 import calls { CallError }
 import site
-import ./layout { Doorway }
 import ./account_screen
-import ./home_screen
-import ./failures_screen
-import ./lesson_screen
-import ./workers_screen
-import ./worker_screen
-import ./crews_screen
 import ./crew_screen
-import ./topics_screen
+import ./crews_screen
+import ./failures_screen
+import ./home_screen
+import ./layout { Doorway }
+import ./lesson_screen
 import ./people_screen
 import ./reset_screens
 import ./sign_in { SignInForm }
+import ./topics_screen
+import ./worker_screen
+import ./workers_screen
 
 // The page's settings, which an ordinary app leaves as they are.
 const config = site.Config {}

@@ -12,6 +12,7 @@
   color: var(--foreground);
 }
 .roll > label:has(:checked) { background: var(--selected); border-color: transparent }
+.locked > label:has(:checked) { background: var(--secondary) }
 .roll > .away { border-style: dashed; color: var(--muted-foreground) }
 .roll input { flex: none; margin: 0 }
 .roll small { display: block; color: var(--muted-foreground) }

@@ -28,7 +28,7 @@ pub view Roll(page: LessonPage) {
         <span class="badge end"><Icon name={icons.lock}/>"Frozen at the draw"</span>
       }
     </header>
-    <div class="roll">
+    <div class="roll" class.locked={not @may_tick}>
       for entry in page.roll key entry.person.id {
         <RollRow lesson_id={@id} entry={entry} may_tick={@may_tick}/>
       }

@@ -44,7 +44,7 @@ pub table status_look(status: Status) -> (Str, Literal) {
   :not_taught   => ("Not taught", "blank")
   :attended     => ("Attended", "neutral")
   :called       => ("Called to check", "waiting")
-  :needs_lesson => ("Teach again", "waiting")
+  :needs_lesson => ("Needs lesson", "waiting")
   :failed       => ("Failed", "danger")
   :cleared      => ("Cleared", "success")
 }

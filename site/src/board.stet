@@ -15,7 +15,7 @@ pub view Board(crews: List<CrewProgress>, topics: List<TopicHeading>) {
     + topics.map(topic => data_table.column(topic.id, topic.title, has_data: false))
   live table = data_table.table(@rows, row => row.id, @columns)
 
-  <data_table.Table table={@table} label="Crews and topics" class="pin-first matrix">
+  <data_table.Table table={@table} label="Crews and topics" class="pin-first matrix" cards={false}>
     view cell(row, field) {
       crew = crews.first_where(it => it.listed.id == row.id) else return
       if field == "name" {

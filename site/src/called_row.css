@@ -1,4 +1,6 @@
 li.card { display: flex; flex-wrap: wrap; gap: 0.75rem; align-items: center; margin: 0; padding: 0.75rem 1rem }
+form > label:has([type=checkbox]) { display: flex; gap: 0.625rem; align-items: center }
+form [type=checkbox] { flex: none; margin: 0 }
 .who { display: grid; flex: 1 1 9rem }
 
 .outcomes { display: flex; gap: 0.375rem }
@@ -16,6 +18,8 @@ li.card { display: flex; flex-wrap: wrap; gap: 0.75rem; align-items: center; mar
   overflow-wrap: anywhere;
 }
 .feedback li::marker { color: var(--destructive) }
+.feedback > * { margin: 0 }
+.feedback small { font-weight: 600 }
 .feedback q { font-style: italic }
 
 @media (width < 40rem) {

@@ -50,6 +50,7 @@ pub view CalledRow(summons: Summons, page: LessonPage) {
     if @is_failing {
       <Dialog aria-label="Record a failure" on.close={@is_failing = false}>
         <h2>"What did " <bdi>{summons.person.name}</bdi> " miss?"</h2>
+        // allow(unchecked-edit): `record` sends the result that was seen, and is refused if it changed.
         <form on.submit={await record(:failed, form)}>
           <FailureFields points={page.points} earlier={@finding}/>
           <FormButtons submit="Record failure" on.cancel={@is_failing = false}/>
@@ -68,7 +69,7 @@ view FailureFields(points: List<Text>, earlier: Finding?) {
         value={point}
         checked={earlier?.missed.has(point) == true}
       />
-      <bdi>{point}</bdi>
+      <span dir="auto">{point}</span>
     </label>
   }
   <label>
@@ -83,11 +84,12 @@ view FailureFields(points: List<Text>, earlier: Finding?) {
   </label>
 }
 
-pub view Feedback(finding: Finding) {
+pub view Feedback(finding: Finding, heading: Str = "Missed") {
   if not (finding.missed.is_empty() and finding.note.is_blank()) {
     <div class="feedback">
       if not finding.missed.is_empty() {
-        <ul class="points" aria-label="Missed">
+        <small class="danger">{heading}</small>
+        <ul class="points">
           for point in finding.missed { <li><bdi>{point}</bdi></li> }
         </ul>
       }

@@ -1,9 +1,9 @@
 .report { display: grid; gap: 1.5rem 3rem; grid-template-columns: repeat(auto-fit, minmax(min(19rem, 100%), 1fr)); align-items: start }
-.flagged { border-inline-start: 4px solid var(--destructive) }
+.flagged { border-color: var(--destructive) }
 
-dl { display: flex; flex-wrap: wrap; gap: 0.5rem 1.75rem; margin: 0 }
+dl { display: flex; flex-wrap: wrap; gap: 0.5rem 1.25rem; margin: 0 }
 dl > div { display: grid }
-dt { color: var(--muted-foreground); font-size: 0.8125rem; font-weight: 400 }
+dt { color: var(--muted-foreground); font-size: 0.75rem; font-weight: 400 }
 dd { margin: 0; font-size: 1.25rem; font-weight: 600 }
 h3 { color: var(--muted-foreground); font-size: 0.8125rem; font-weight: 400 }
 

@@ -31,7 +31,7 @@ pub view Shell(children: view()) in Layout {
   task live { await Server.follow_changes() }
 
   <div class="shell" class.side={@me.role is not :worker}>
-    <header>
+    <header class="dark">
       <a class="brand" href="/"><Icon name={icons.clipboard_check}/>"Spot Check"</a>
       if @me.role is not :worker { <Navigation is_manager={@me.role is :manager}/> }
       <div class="row account">

@@ -10,6 +10,7 @@
   background: linear-gradient(135deg, #0d4635, #17705a);
   color: #e3f1ea;
 }
+.pass > * { margin: 0 }
 .pass h1 { color: white }
 .segments { display: flex; gap: 0.25rem; margin-block: 1rem 0.25rem }
 .segments > span { flex: 1; height: 0.5rem; border-radius: 1rem; background: rgb(255 255 255 / 0.22) }

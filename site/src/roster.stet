@@ -4,7 +4,7 @@ import ../../src/progress { Course, Member }
 import ./badges { StatusBadge }
 
 pub view Roster(members: List<Member>, courses: List<Course>) {
-  live columns = [data_table.column("name", "Worker")]
+  live columns = [data_table.column("name", "Worker", cell_class: "wrap")]
     + courses.map(course => data_table.column(course.topic_id, course.title, has_data: false))
   live table = data_table.table(members, member => member.id, @columns, default_sort: "name")
 
@@ -12,6 +12,7 @@ pub view Roster(members: List<Member>, courses: List<Course>) {
     table={@table}
     label="Workers"
     class="pin-first matrix"
+    cards={false}
     empty="Nobody is in this crew yet."
   >
     view cell(member, field) {

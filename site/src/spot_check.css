@@ -1,5 +1,6 @@
 .draw { justify-items: center; align-items: center; text-align: center; padding-block: 2rem }
 .draw > :global(svg) { width: 2.5rem; height: 2.5rem; color: var(--gold) }
+.draw > button { align-self: center; justify-self: center; min-height: 2.75rem; padding-inline: 1.5rem }
 .draw > p { max-width: 26rem }
 
 .called { display: grid; gap: 0.5rem; margin: 0; padding: 0; list-style: none }

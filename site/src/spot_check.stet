@@ -11,7 +11,7 @@ pub view DrawPanel(page: LessonPage) {
   live decision = calls.deciding_on(page.attendance)
 
   <section class="card stack draw">
-    <Icon name={icons.dices}/>
+    <Icon name={icons.shuffle}/>
     if page.may_check {
       <h2>"This crew is ready for its spot check"</h2>
       <p class="muted">

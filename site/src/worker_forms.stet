@@ -87,7 +87,16 @@ pub view InvitationCard(worker_id: Text) {
         form.reset()
       }
     >
-      <Field label="Email" name="email" type="email" required autocomplete="off"/>
+      <Field
+        label="Email"
+        name="email"
+        type="email"
+        required
+        autocomplete="off"
+        hint={
+          if @loaded is some(some(_)) { "Another address takes the place of that one." } else { "" }
+        }
+      />
       <button>"Send invitation"</button>
     </form>
   </aside>

@@ -11,10 +11,15 @@ view WorkersScreen() at "/workers" in Shell {
     data_table.column("staff_number", "Staff number"),
     data_table.column("crew", "Crew", filter: true),
     data_table.column("cleared", "Topics cleared"),
-    data_table.column("readiness", "Status", options: Readiness.all.map(it => FilterOption {
-      value: it.name,
-      label: badges.readiness_look(it).0,
-    })),
+    data_table.column(
+      "readiness",
+      "Status",
+      options: Readiness.all.map(it => FilterOption {
+        value: it.name,
+        label: badges.readiness_look(it).0,
+      }),
+      cell_class: "card-top",
+    ),
   ]
   live table = data_table.table(@all, worker => worker.id, @columns, default_sort: "name")
 
