@@ -4,6 +4,7 @@ import ./account { mailed_code, signed_in }
 import ./hotel { address_of, everyone, open_hotel }
 import ./main { play }
 import ./people { id_of, invited }
+import ./topics
 import ./workers
 import ./reset
 import ./checking
@@ -19,7 +20,7 @@ test "a worker follows their own status from the lesson to being cleared" with t
   play(() => {
     hotel = open_hotel()
     tab = hotel.worker("Ali").open_tab("/")
-    expect tab.is_visible("Not taught") and tab.is_visible("Topics cleared: 0 of 1")
+    expect tab.is_visible("Not taught") and tab.is_visible("Topics cleared: 0/1")
     id = hotel.drawn(["Ali"])
     wait(15s)
     expect tab.is_visible("Called to check")
@@ -34,7 +35,25 @@ test "a worker follows their own status from the lesson to being cleared" with t
 
     _ = hotel.checked(["Ali"], [:passed])
     wait(15s)
-    expect tab.is_visible("Topics cleared: 1 of 1") and tab.count(css(".feedback")) == 0
+    expect tab.is_visible("Topics cleared: 1/1") and tab.count(css(".feedback")) == 0
+  })
+}
+
+test "a worker sees what's urgent first, in the language that they chose last time" with test_tabs {
+  play(() => {
+    hotel = open_hotel()
+    _ = hotel.checked(["Ali"], [:passed])
+    beds = hotel.manager.send(Server.topics.add(topics.Details { title: "Beds" }))
+    _ = hotel.on_topic(beds).checked(["Ali"], [:no_show])
+    tab = hotel.worker("Ali").open_tab("/")
+    expect tab.texts(css("h2")) == ["Beds", "Fire"]
+      and tab.is_visible("You didn't come to your check.")
+    expect tab.count(css(".segments span")) == 2 and tab.count(css(".segments .filled")) == 1
+
+    tab.click("العربية")
+    tab.reload()
+    expect tab.texts(css(".badge")) == ["لم يتم الاجتياز", "معتمد"]
+    expect tab.attribute(css(".mine"), "dir") == "rtl"
   })
 }
 

@@ -18,3 +18,6 @@
 
 article > header { justify-content: space-between }
 article.called { border: 2px solid var(--warning-mark); background: var(--warning-soft) }
+details { border: 0 }
+.segmented { display: flex; width: 100% }
+.segmented > button { flex: 1 }

@@ -1,23 +1,30 @@
 // A worker's own status, which is all that they see.
 import ../../share/stages { Status }
 import ../../src/statuses { OwnStatus, TopicStatus }
-import ./badges { StatusBadge }
+import ./badges
 import ./called_row { Feedback }
+import ./phrases { Language }
 
 pub view MyStatus(own: OwnStatus) {
-  live cleared = own.topics.count(topic => topic.status is :cleared)
+  var language = Language.from_name(Storage.get(:device, "language") else "") else Language.english
 
-  <div class="stack mine">
-    <div class="pass">
-      <p><bdi>{own.crew else ""}</bdi></p>
-      <h1><bdi>{own.name}</bdi></h1>
-      <p>"No. {own.staff_number}"</p>
-      <div class="segments" aria-hidden="true">
-        for i in 0..own.topics.size { <span class.filled={i < @cleared}></span> }
-      </div>
-      <p role="status">"Topics cleared: {@cleared} of {own.topics.size}"</p>
+  fn choose(choice: Language) {
+    @language = choice
+    _ = Storage.set(:device, "language", choice.name)
+  }
+
+  <div class="stack mine" lang={@language.code} dir={@language.direction}>
+    <div class="segmented" role="group" aria-label="Language" dir="ltr">
+      for choice in Language.all {
+        <button lang={choice.code} aria-pressed={choice == @language} on.click={choose(choice)}>
+          {choice.own_name}
+        </button>
+      }
     </div>
-    for topic in own.topics.sorted_by(it => urgency(it.status)) { <TopicCard topic={topic}/> }
+    <Pass own={own} language={@language}/>
+    for topic in own.topics.sorted_by(it => urgency(it.status)) {
+      <TopicCard topic={topic} language={@language}/>
+    }
   </div>
 }
 
@@ -31,26 +38,40 @@ table urgency(status: Status) -> Int {
   :cleared      => 5
 }
 
-table advice(status: Status) -> Str {
-  :not_taught   => "Your crew leader will teach you this."
-  :attended     => "You attended the lesson. Wait for the result of your crew's check."
-  :called       => "Please go to the training manager for your check."
-  :needs_lesson => "Your crew needs another lesson. Please attend it."
-  :failed       => "Attend the next lesson. The manager will then check you again."
-  :cleared      => "You are cleared. Well done."
+view Pass(own: OwnStatus, language: Language) {
+  live cleared = own.topics.count(topic => topic.status is :cleared)
+
+  <div class="pass">
+    if own.crew is some(crew) { <p><bdi>{crew}</bdi></p> }
+    <h1><bdi>{own.name}</bdi></h1>
+    <p>"{language.say(:staff_number)}: " <bdi>{own.staff_number}</bdi></p>
+    <div class="segments" aria-hidden="true">
+      for i in 0..own.topics.size { <span class.filled={i < @cleared}></span> }
+    </div>
+    <p role="status">
+      "{language.say(:topics_cleared)}: " <b dir="ltr">"{@cleared}/{own.topics.size}"</b>
+    </p>
+  </div>
 }
 
-view TopicCard(topic: TopicStatus) {
+view TopicCard(topic: TopicStatus, language: Language) {
   <article class="card stack" class.called={topic.status is :called}>
     <header class="row">
       <h2><bdi>{topic.title}</bdi></h2>
-      <StatusBadge status={topic.status}/>
+      <span class="badge {badges.status_look(topic.status).1}">
+        {language.say(:label(topic.status))}
+      </span>
     </header>
-    <p>{advice(topic.status)}</p>
-    if topic.failure is some(finding) { <Feedback finding={finding}/> }
+    if topic.status is :failed and topic.failure?.outcome == :no_show {
+      <p>{language.say(:no_show)}</p>
+    }
+    <p>{language.say(:advice(topic.status))}</p>
+    if topic.failure is some(finding) {
+      <Feedback finding={finding} heading={language.say(:missed)}/>
+    }
     if topic.status is not :cleared and not topic.points.is_empty() {
       <details>
-        <summary>"What to know"</summary>
+        <summary>{language.say(:what_to_know)}</summary>
         <ul class="points">
           for point in topic.points { <li><bdi>{point}</bdi></li> }
         </ul>
