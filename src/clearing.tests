@@ -214,3 +214,23 @@ test "a crew isn't signed off if a result changes while the manager is being ask
     expect not tab.is_visible("Sign off") and tab.is_enabled("Send back for another lesson")
   })
 }
+
+test "a leader goes from a verdict to the next lesson, which leaves out the cleared"
+    with test_tabs {
+  play(() => {
+    hotel = open_hotel()
+    first = hotel.checked(["Ali"], [:failed])
+    expect not hotel.page(first).may_teach_again
+    tab = hotel.layla.open_tab("/lessons/{first}")
+    tab.click("Teach it again")
+    expect tab.is_visible("Tower · Lesson 2") and tab.is_visible("No. 1 · Must pass in person")
+
+    second = hotel.checked(["Bilal", "Citra"], [:passed, :passed])
+    tab.visit("/lessons/{first}")
+    expect not tab.is_visible("Teach it again")
+    tab.visit("/lessons/{second}")
+    tab.click("Teach the rest")
+    tab.click("Tick everyone")
+    expect tab.is_visible("3 attended") and tab.is_visible("No. 2 · Already cleared")
+  })
+}

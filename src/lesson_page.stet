@@ -6,6 +6,7 @@ import ./access { Viewer }
 import ./account
 import ./checking { Slot, Tally }
 import ./lesson { Draw, Lesson, Stamp, Verdict }
+import ./progress
 import ./state { State }
 import ./teaching { Attendance }
 
@@ -30,6 +31,7 @@ pub data LessonPage {
   attendance: Attendance,
   crew_id: Text,
   crew: Text,
+  topic_id: Text,
   topic: Text,
   round: Int,
   stage: Stage,
@@ -38,6 +40,7 @@ pub data LessonPage {
   check: Check?,
   events: List<Event>,
   may_teach: Bool,
+  may_teach_again: Bool,
   may_check: Bool,
 }
 
@@ -49,6 +52,7 @@ export query show(user: User, db: State, id: Text) -> LessonPage {
     attendance: Attendance { lesson_id: id, attendees: lesson.attendees },
     crew_id: lesson.crew_id,
     crew: crew.name,
+    topic_id: lesson.topic_id,
     topic: topic.title,
     round: lesson.round,
     stage: lesson.stage(),
@@ -57,6 +61,8 @@ export query show(user: User, db: State, id: Text) -> LessonPage {
     check: check_of(db, id, lesson),
     events: events(db, lesson),
     may_teach: viewer.leads(crew),
+    may_teach_again: db.latest_lesson_id(lesson.crew_id, lesson.topic_id) == id
+      and progress.may_start(db, viewer, lesson.crew_id, crew, lesson.topic_id),
     may_check: viewer.may_check(db, lesson) and lesson.is_open(),
   }
 }

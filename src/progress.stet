@@ -87,23 +87,28 @@ fn courses(db: State, viewer: Viewer, crew_id: Str, crew: Crew) -> List<Course> 
   db.topics_for(crew).map(((topic_id, topic)) => {
     latest = db.latest_lesson_id(crew_id, topic_id).map(id => summary(db, viewer, id))
     cleared = worker_ids.count(id => access.mark(db, viewer, id, topic_id) == :cleared)
-    is_anyone_left = cleared < worker_ids.size
     Course {
       topic_id,
       title: topic.title,
       state: course_state(
         latest?.stage,
         is_anyone_cleared: cleared > 0,
-        is_anyone_left: is_anyone_left,
+        is_anyone_left: cleared < worker_ids.size,
       ),
       cleared,
       size: worker_ids.size,
       latest,
-      may_start: viewer.leads(crew)
-        and is_anyone_left
-        and db.open_lesson_id(crew_id, topic_id) is none,
+      may_start: may_start(db, viewer, crew_id, crew, topic_id),
     }
   })
+}
+
+// Whether to offer the viewer a new lesson. `teaching.start` decides, and says why not.
+pub fn may_start(db: State, viewer: Viewer, crew_id: Str, crew: Crew, topic_id: Str) -> Bool {
+  viewer.leads(crew)
+    and crew.needs(access.topic(db, topic_id))
+    and db.open_lesson_id(crew_id, topic_id) is none
+    and db.worker_ids(crew_id).any(id => access.mark(db, viewer, id, topic_id) != :cleared)
 }
 
 // People come and go, so the last verdict alone doesn't say whether today's crew is cleared.

@@ -1,6 +1,8 @@
 // One lesson, from its attendance to its verdict.
 import locale
+import router
 import ../../src/lesson_page { Event }
+import ../../src/teaching
 import ./attendance { Roll }
 import ./badges { StageBadge }
 import ./layout { Shell }
@@ -16,6 +18,17 @@ view LessonScreen(id: Text) at "/lessons/{id}" in Shell {
       <p><a href="/crews/{@page.crew_id}"><bdi>{@page.crew}</bdi></a>" · Lesson {@page.round}"</p>
     </hgroup>
     <StageBadge stage={@page.stage}/>
+    if @page.may_teach_again {
+      <button
+        class="primary"
+        on.click={
+          next_id = await Server.teaching.start(@page.crew_id, @page.topic_id)
+          router.push("/lessons/{next_id}")
+        }
+      >
+        if @page.stage is :cleared { "Teach the rest" } else { "Teach it again" }
+      </button>
+    }
   </header>
   <Timeline events={@page.events}/>
   <div class="with-aside">
