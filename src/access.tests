@@ -1,14 +1,18 @@
+import calls { Seen }
 import server/access_test { Customer }
+import server/request_search
 import server/scenarios { anonymous }
 import server/two_worlds
 import ./account { signed_in }
+import ./checking
 import ./crews
-import ./hotel { fire_details }
+import ./hotel { address_of, everyone, fire_details, Hotel, open_hotel }
+import ./lesson { Finding }
 import ./main { play }
 import ./people { invited }
-import ./workers
 import ./topics
-import ./teaching
+import ./worker_accounts
+import ./workers
 
 // This fails if a user can see or change what's another's, or use what's only for managers. It
 // finds each export by itself.
@@ -36,6 +40,32 @@ test "only a manager can tell what someone's email address is" with scenarios {
   })
 }
 
+// The crew is cleared either way, so all that differs is one person's result.
+test "neither a crew mate nor another leader can tell whether someone failed" with scenarios {
+  set_time_limit(5m)
+  two_worlds.run(play, worlds => {
+    hotel = open_hotel()
+    id = hotel.drawn(everyone[..3])
+    crew_mate = hotel.worker(hotel.called(id)[0])
+    hotel.record(id, [:passed, :passed])
+    seen = Seen.of(hotel.slots(id)[2])
+    failure = Finding { outcome: :failed, missed: ["Exits"], note: "Took the lift." }
+    _ = worlds.secretly_either(
+      owner: hotel.manager,
+      outsiders: [crew_mate, copy hotel.rashid, anonymous()],
+      () => hotel.manager.post_call(Server.checking.record(seen, Finding { outcome: :passed })),
+      () => hotel.manager.post_call(Server.checking.record(seen, failure)),
+    )
+
+    hotel.sign_off(id)
+  })
+}
+
+test "no request breaks a rule or causes a panic" (seed: request_search.Seed) with scenarios {
+  set_time_limit(5m)
+  request_search.run(play_with_topic, seed, set_up_users, requests: 200)
+}
+
 // Topics are for the whole hotel, so they're made once and not for each user.
 fn play_with_topic(scene: fn()) {
   play(() => {
@@ -44,28 +74,41 @@ fn play_with_topic(scene: fn()) {
   })
 }
 
-// This is called for each of two users, on one server.
+// Each lists what a role may use after `except`, so that a route that's added later is refused too.
+const only_for_managers: List<Text> = [
+  "/_calls/people/* /_calls/checking/* /_calls/failures/* /_calls/worker_accounts/*",
+  "/_calls/workers/* except /_calls/workers/list /_calls/workers/one",
+  "/_calls/crews/* except /_calls/crews/list",
+  "/_calls/topics/* except /_calls/topics/list",
+]
+
+const not_for_workers = """
+  /_calls/* except /_calls/account/* /_calls/reset/* /_calls/session /_calls/sign_out /_calls/live
+  /_calls/home/show /_calls/workers/one /_calls/statuses/of_worker
+  """
+
+// This is called for each of two crews, on one server. Each has a leader, a worker with an account,
+// a lesson that has been signed off and another that's being taught.
 fn set_up_users(name: Str) -> Customer {
   (manager, (leader, leader_id), (signed_out, _)) =
     (signed_in("manager"), invited(name, :leader), invited("old-{name}", :leader))
   expect signed_out.post("/_calls/sign_out", "").status() == 204
   (leaver, leaver_id) = invited("left-{name}", :manager)
+
   crew = manager.send(Server.crews.add(crews.Details { name: "{name} crew", leader_id }))
-  _ = manager.send(Server.workers.add(crew, "{name}-1, {name} first"))
+  (first, second) = ("{name}-first", "{name}-second")
+  _ = manager.send(Server.workers.add(crew, "{first}, {first}\n{second}, {second}"))
   topic = copy leader.send(Server.topics.list())[0].id
-  lesson = leader.send(Server.teaching.start(crew, topic))
-  ids = leader.send(Server.workers.list()).map(worker => worker.id)
-  leader.send(Server.teaching.tick(lesson, ids, true))
+  hotel = Hotel { manager, layla: leader, rashid: leader, tower: crew, lobby: crew, fire: topic }
+  worker = hotel.worker(first)
+  _ = hotel.checked([first], [:failed])
+  _ = hotel.ticked([first, second])
+
   Customer {
-    people: [leader],
-    staff: [copy manager],  // They may see everything.
-    staff_only: [
-      "/_calls/people/* /_calls/checking/* /_calls/failures/* /_calls/worker_accounts/*",
-      "/_calls/workers/* except /_calls/workers/list /_calls/workers/one",
-      "/_calls/crews/add /_calls/crews/update",
-      "/_calls/topics/* except /_calls/topics/list",
-    ],
-    refused: [(signed_out, "/_calls/account/me")],
+    people: [leader, worker],
+    staff: [manager],  // They may see everything.
+    staff_only: only_for_managers,
+    refused: [(signed_out, "/_calls/account/me"), (worker, not_for_workers)],
     leavers: [(leaver, manager.new_call(Server.people.set_disabled(leaver_id, true)))],
   }
 }
