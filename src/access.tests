@@ -11,7 +11,6 @@ import ./lesson { Finding }
 import ./main { play }
 import ./people { invited }
 import ./topics
-import ./worker_accounts
 import ./workers
 
 // This fails if a user can see or change what's another's, or use what's only for managers. It

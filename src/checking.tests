@@ -83,12 +83,12 @@ test "a worker can't get out of a draw by changing crew" with test_tabs {
 
 test "of two managers who draw while the leader reopens the list, just one gets their way" {
   play(() => {
+    hotel = open_hotel()
+    id = hotel.ready(everyone)
+    people = [copy hotel.manager, invited("noor", :manager).0, copy hotel.layla]
+    drawing = Server.checking.draw(hotel.seen(id))
+    presses = [copy drawing, drawing, Server.teaching.reopen(id)]
     simulate(only: [], () => {
-      hotel = open_hotel()
-      id = hotel.ready(everyone)
-      people = [copy hotel.manager, invited("noor", :manager).0, copy hotel.layla]
-      drawing = Server.checking.draw(hotel.seen(id))
-      presses = [copy drawing, drawing, Server.teaching.reopen(id)]
       replies = tasks.map_index(3, i => people[i].post_call(presses[i]))
       expect replies.count(reply => reply.status() == 200) == 1
       expect hotel.page(id).stage == if replies[2].status() == 200 { :teaching } else { :checking }

@@ -69,12 +69,12 @@ test "a result can be corrected until the sign-off, and not after" {
 
 test "of two managers who give one worker different results at once, the second is told" {
   play(() => {
+    hotel = open_hotel()
+    id = hotel.drawn(everyone)
+    (managers, seen) =
+      ([copy hotel.manager, invited("noor", :manager).0], Seen.of(hotel.slots(id)[0]))
+    outcomes = [Outcome.passed, Outcome.failed]
     simulate(only: [], () => {
-      hotel = open_hotel()
-      id = hotel.drawn(everyone)
-      (managers, seen) =
-        ([copy hotel.manager, invited("noor", :manager).0], Seen.of(hotel.slots(id)[0]))
-      outcomes = [Outcome.passed, Outcome.failed]
       replies = tasks.map_index(2, i => {
         managers[i].post_call(Server.checking.record(seen, Finding { outcome: outcomes[i] }))
       })
