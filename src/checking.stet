@@ -101,6 +101,7 @@ export mutation sign_off(_: Staff, edit db: State, edit tx: Tx, seen: Seen<Tally
 fn mark_attendees(edit db: State, manager: Viewer, lesson_id: Str, signed: Lesson, at: Moment) {
   topic_id = signed.topic_id
   for done, worker_id in signed.attendees {
+    // Each standing is as it was, or else is one that the rules allow this lesson to give.
     invariant every key: (Text, Text) {
       identical(db.standings.row(key), (old db).standings.row(key))
         or (key.1 == topic_id
@@ -113,6 +114,7 @@ fn mark_attendees(edit db: State, manager: Viewer, lesson_id: Str, signed: Lesso
             or signed.has_passed(key.0)))
     }
 
+    // Everyone so far who failed is marked as such.
     invariant every id in signed.attendees[..done] {
       if signed.has_failed(id) { db.standing_row((id, topic_id))?.mark == :failed }
     }

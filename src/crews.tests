@@ -2,7 +2,7 @@ import test_tabs { css }
 import server/scenarios
 import ./account { signed_in }
 import ./main { play }
-import ./people { invited }
+import ./people { id_of, invited }
 import ./progress
 
 with scenarios
@@ -50,6 +50,17 @@ test "a leader who is given another role or is disabled no longer leads their cr
         Server.people.set_disabled(id, true),
       )
     )
+    expect manager.send(Server.progress.of_crew(crew)).crew.leader is none
+  })
+}
+
+test "a crew loses a leader whose invitation is withdrawn" {
+  play(() => {
+    manager = signed_in("manager")
+    manager.send(Server.people.invite("Layla", "layla@example.com", :leader))
+    id = id_of(manager, "layla")
+    crew = manager.send(Server.crews.add(Details { name: "Lobby", leader_id: id }))
+    manager.send(Server.people.withdraw(id))
     expect manager.send(Server.progress.of_crew(crew)).crew.leader is none
   })
 }

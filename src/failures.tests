@@ -2,7 +2,7 @@ import calls { Seen }
 import test_tabs { css }
 import server/scenarios { wait }
 import ./checking
-import ./hotel { everyone, fire_details, open_hotel }
+import ./hotel { everyone, fire_details, Hotel, open_hotel }
 import ./main { play }
 import ./state { Name }
 import ./topics
@@ -74,5 +74,19 @@ test "the report is only for managers, and leaves out what's unchecked or retire
     expect hotel.layla.send(Server.failures.report()) fails e and e.kind is :forbidden
     hotel.manager.send(Server.topics.set_retired(hotel.fire, true))
     expect hotel.manager.send(Server.failures.report()).is_empty()
+  })
+}
+
+test "a topic's checks are in the order that they were signed off" {
+  play(() => {
+    hotel = open_hotel()
+    hotel.move("Emad", hotel.lobby)
+    lobby = Hotel { ..hotel, layla: hotel.rashid, tower: hotel.lobby }
+    _ = hotel.start()
+    _ = lobby.checked(["Emad"], [:passed])
+    wait(1h)
+    _ = hotel.checked(["Ali"], [:passed])
+    expect hotel.manager.send(Server.failures.report())[0].checks.map(it => it.crew)
+      == ["Lobby", "Tower"]
   })
 }

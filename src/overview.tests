@@ -90,3 +90,36 @@ test "the longest wait comes first, even if its topic has been retired" with tes
     expect hotel.manager.open_tab("/").texts(css(".tasks b")) == ["Tower · Beds", "Tower · Fire"]
   })
 }
+
+test "a check that has been drawn is still waiting, for the manager and the leader" with test_tabs {
+  play(() => {
+    hotel = open_hotel()
+    id = hotel.drawn(everyone)
+    for (person, step) in [
+      (copy hotel.manager, "Record results"),
+      (copy hotel.layla, "See who is drawn"),
+    ] {
+      tab = person.open_tab("/")
+      expect tab.texts(css(figures)) == ["0 of 5", "1", "0", "0"]
+      tab.click(step)
+      expect tab.address() == "/lessons/{id}"
+    }
+  })
+}
+
+test "the board leaves out an empty crew, and the topics that only it needs" with test_tabs {
+  play(() => {
+    hotel = open_hotel()
+    _ = hotel.manager.send(Server.topics.add(topics.Details {
+      title: "Keys",
+      department: :front_desk,
+    }))
+
+    tab = hotel.manager.open_tab("/")
+    expect tab.texts(css(".matrix thead th")) == ["Crew", "Fire"]
+    hotel.move("Ali", hotel.lobby)
+    wait(15s)
+    expect tab.texts(css(".matrix thead th")) == ["Crew", "Fire", "Keys"]
+    expect tab.count(css("[aria-label='Not needed']")) == 1
+  })
+}

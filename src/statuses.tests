@@ -3,6 +3,7 @@ import server/scenarios
 import ./hotel { everyone, open_hotel }
 import ./main { play }
 import ./topics
+import ./workers
 
 with scenarios
 
@@ -59,8 +60,34 @@ test "a failure's notes stay with the worker if their next check ends before the
   play(() => {
     hotel = open_hotel()
     _ = hotel.checked(["Ali"], [:failed])
-    _ = hotel.checked(everyone, [:no_show, :no_show])
+    second = hotel.checked(everyone, [:no_show, :no_show])
     fire = copy hotel.layla.send(Server.statuses.of_worker(hotel.id_of("Ali")))[0]
     expect fire.status is :failed and fire.failure?.missed == ["Alarm"]
+    expect hotel.page(second).roll[0].mark == :failed
+  })
+}
+
+test "nobody is fully cleared just because their crew has no topics" {
+  play(() => {
+    hotel = open_hotel()
+    hotel.manager.send(Server.topics.set_retired(hotel.fire, true))
+    expect hotel.layla.send(Server.workers.list()).all(it => it.readiness is :in_training)
+  })
+}
+
+test "someone who has left is listed with what they were checked on, or are called to" {
+  play(() => {
+    hotel = open_hotel()
+    _ = hotel.checked(["Ali"], [:passed])
+    _ = hotel.drawn(["Bilal"])
+    var shown = List<List<Status>>()
+    for name in everyone[..3] {
+      hotel.move(name, none)
+      shown.push(
+        hotel.manager.send(Server.statuses.of_worker(hotel.id_of(name))).map(it => it.status)
+      )
+    }
+
+    expect shown == [[:cleared], [:called], []]
   })
 }

@@ -109,6 +109,7 @@ fn undrawn_lesson(db: State, tx: Tx, id: Str) -> Lesson {
 pub fn withdraw(edit db: State, tx: Tx, worker_id: Str) {
   (manager, original) = (access.writer(tx), copy db)
   for id in db.lesson_ids_attended(worker_id) {
+    // Each lesson is as it was, or else is an undrawn one that has only lost attendees.
     invariant every key: Text {
       identical(db.lessons.row(key), original.lessons.row(key))
         or (original.lesson_row(key) is some(was)

@@ -1,3 +1,4 @@
+import calls { Edit }
 import test_tabs { css }
 import server/scenarios { anonymous, checkpoint, wait }
 import ./account { mailed_code, signed_in }
@@ -108,5 +109,19 @@ test "a manager who is also on the roster can't check a lesson that they attende
     id = hotel.ready(everyone)
     expect noor.send(Server.checking.draw(hotel.seen(id))) fails e
       and e.message.contains("another manager")
+  })
+}
+
+test "correcting a worker's name corrects their account's too" {
+  play(() => {
+    hotel = open_hotel()
+    (ali, id) = (hotel.worker("Ali"), hotel.id_of("Ali"))
+    was = hotel.manager.send(Server.workers.one(id)).details
+    _ = hotel.manager.send(Server.workers.update(id, Edit.of(was, workers.Details {
+      ..was,
+      name: "Aly",
+    })))
+
+    expect ali.send(Server.account.me()).name == "Aly"
   })
 }
