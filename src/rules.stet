@@ -99,16 +99,22 @@ fn opened<T: Copy + Owned>(stored: Private<T>?) -> T? {
   row.read(private_rows.read_as(row.owner))
 }
 
-// A manager may take someone off a list, but can't put them on one or vouch for the crew.
+// A manager may take someone off a list, but can't put them on one or vouch for the crew. A leader
+// vouches only in their own name.
 fn may_change(before: State, tx: saved_state.Tx, was: Lesson?, now: Lesson?) -> Bool {
-  earlier = was else return now is some(added) and leads(before, tx, added.crew_id)
+  earlier = was
+    else return now is some(added) and added.declared is none and leads(before, tx, added.crew_id)
   later = now else return leads(before, tx, earlier.crew_id)
   if later.crew_id != earlier.crew_id or later.topic_id != earlier.topic_id { return false }
-  if leads(before, tx, earlier.crew_id) { return true }
+
+  declares_nothing = later.declared is none or later.declared == earlier.declared
+  if leads(before, tx, earlier.crew_id) {
+    return declares_nothing or later.declared?.by == tx.user_id
+  }
 
   tx.role >= Role.manager.rank()
     and later.attendees.all(id => earlier.attendees.has(id))
-    and (later.declared is none or later.declared == earlier.declared)
+    and declares_nothing
 }
 
 fn leads(db: State, tx: saved_state.Tx, crew_id: Str) -> Bool {

@@ -77,12 +77,13 @@ test "only its own leader teaches a crew and declares it ready" {
   expect broken_by("manager", ready(), shorter) == ""
   expect broken_by("leader", ready(), Lesson { ..ready(), crew_id: "lobby" }) == rule
   expect broken_by("rival", ready(), shorter) == rule
+  expect broken_by("leader", undeclared, Lesson { ..ready(), declared: stamp }) == rule
 
   other = each("rival", "manager", "a")
   expect broken_by(other, undeclared, ready()) == rule
   expect broken_by(other, shorter, ready()) == rule
   expect broken_rule(with_lesson(ready()), other, db => db.lessons.remove("1")) == rule
-  on_beds = Lesson { ..ready(), topic_id: "beds" }
+  on_beds = Lesson { ..undeclared, topic_id: "beds" }
   expect broken_rule(with_lesson(ready()), other, db => db.add_lesson("2", on_beds)) == rule
 }
 
