@@ -6,6 +6,7 @@
 - **What if a drawn worker can't be found?** Nobody takes their place, since that would be a second draw. The manager records "Didn't come", which counts as a failure.
 - **Does a second failure by the same worker count against the crew?** Yes. Everyone who is called to a check counts toward its limit.
 - **When does the draw happen?** When the manager asks for it, and not when the crew is declared ready, so that nobody can coach just the people who were drawn.
+- **Can a result that was entered by mistake be corrected?** Yes, until the manager signs off the check. Workers aren't told their result before then.
 
 ## Rules that always hold
 
@@ -14,7 +15,7 @@
 | | May see | May do |
 |-|-|-|
 | Training manager | Everything | Set up topics, crews, workers and accounts. Draw names, record results and sign off a check |
-| Crew leader | The topics, and the workers, lessons and results of the crews that they lead now | Start a lesson, tick who attended, and declare the crew ready, for those crews |
+| Crew leader | The topics, and the workers, lessons and results of the crews that they lead now. If they're on the roster, their own status too | Start a lesson, tick who attended, and declare the crew ready, for those crews |
 | Worker | Their own status and results | Nothing but change their password |
 | Anyone else | The sign-in form | Nothing. Every account is by invitation |
 
@@ -24,7 +25,7 @@
 2. The attendance list freezes at the draw.
 3. Nobody can draw again. The names, the limit and the checklist stay as they were drawn, and the lesson can't be deleted.
 4. Nobody gets round a draw with another lesson. A crew has one open lesson on a topic at a time, and so does a worker, even one who changes crew.
-5. Nobody checks a lesson that they declared ready themselves.
+5. Nobody checks a lesson that they declared ready, or attended.
 
 ### Clearing
 
@@ -33,3 +34,20 @@
 8. A check that has been signed off never changes.
 9. A worker is cleared only by attending a lesson whose crew was cleared.
 10. Anyone who failed stays uncleared until they pass in person, whatever their crew does.
+
+## Other rules
+
+- Each topic says how many people are drawn and how many may fail, which has to be fewer. It's for one department, or for every crew.
+- Those who failed before are called on top of the random sample. A class that's smaller than the sample is all called, and its limit is lowered if everyone could otherwise fail.
+- A crew can be sent back as soon as it's over the limit, without checking the rest. That clears nobody, but someone who passed a recheck no longer has a failure.
+- Someone who missed a lesson, or joined later, isn't cleared with the crew. The leader teaches them in a further lesson, which has its own draw.
+- Someone who is already cleared on a topic can't be ticked for it again.
+- Until the draw, a leader can reopen the list or discard the lesson.
+- A worker's standings follow them from crew to crew, and are kept if they leave. Moving or leaving takes them off any list that isn't frozen. Their account still shows their own status until a manager disables it.
+- A worker is fully cleared when their crew needs at least one topic, and they're cleared on each. Editing a topic doesn't unclear anyone, and a clearance doesn't expire.
+- No crew needs a retired topic, and it leaves the failure report, but a lesson that's open can be finished.
+- Topics, crews and workers are never deleted. A crew with no workers is left off the overview's board.
+- A topic "keeps failing" once two or more of its signed-off checks, and at least a quarter of them, have sent a crew back. The report counts those who didn't come apart from those who failed.
+- Staff numbers, crews' names and topics' titles are unique, whatever their case. A pasted list has up to 200 workers, and is added whole or not at all.
+- A worker needs no account to be trained. Inviting them at a second address takes their status away from the first.
+- A leader who is disabled or given another role stops leading their crews.
