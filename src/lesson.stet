@@ -68,8 +68,13 @@ pub spec fn Lesson.is_trimmed_from(self, was: Lesson) -> Bool {
     and @draw is none
     and @crew_id == was.crew_id
     and @topic_id == was.topic_id
+    and identical(@findings, was.findings)
     and (@declared is none or @declared == was.declared)
     and every id in @attendees { was.attendees.has(id) }
+}
+
+pub fn Lesson.is_called(self, worker_id: Str) -> Bool {
+  @draw is some(draw) and draw.called.has(worker_id)
 }
 
 pub fn Lesson.has_passed(self, worker_id: Str) -> Bool {

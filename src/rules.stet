@@ -37,6 +37,15 @@ pub State is saved_state.Stored {
     )
     proved require kept_checking
 
+    kept_results = tx.keeps_rule(
+      "only a manager records a result, and only for someone who has been called",
+      lessons.all_changes(
+        before.lessons,
+        (_, was, now) => may_record(tx, opened(was), opened(now)),
+      ),
+    )
+    proved require kept_results
+
     // ## The draw
 
     kept_fair = tx.keeps_rule(
@@ -125,6 +134,17 @@ fn leads(db: State, tx: saved_state.Tx, crew_id: Str) -> Bool {
 fn may_check(tx: saved_state.Tx, now: Lesson?) -> Bool {
   lesson = now else return true
   lesson.draw is none or (tx.role >= Role.manager.rank() and lesson.declared?.by != tx.user_id)
+}
+
+// This goes by the draw as it was before the change, so no result can arrive with the names. A
+// result may be corrected, but not erased.
+fn may_record(tx: saved_state.Tx, was: Lesson?, now: Lesson?) -> Bool {
+  later = now else return true
+  earlier = was else return later.findings.is_empty()
+  earlier.findings.all((id, _) => later.findings.has(id)) and later.findings.all((id, finding) => {
+    earlier.findings.get(id) == finding
+      or (tx.role >= Role.manager.rank() and earlier.is_called(id))
+  })
 }
 
 fn is_fair_draw(was: Lesson?, now: Lesson?) -> Bool {

@@ -96,6 +96,24 @@ test "only a manager checks a crew, and not one that they declared ready" {
   expect broken_by("manager", Lesson { ..own, draw: none }, own) == rule
 }
 
+fn with_pass(lesson: Lesson, worker_id: Str) -> Lesson {
+  var findings = copy lesson.findings
+  findings[worker_id] = Finding { outcome: :passed }
+  Lesson { ..lesson, findings }
+}
+
+test "only a manager records a result, and only for someone who has been called" {
+  rule = "only a manager records a result, and only for someone who has been called"
+  expect broken_by("manager", each(checked([]), checked([:failed])), checked([:passed])) == ""
+  expect broken_by("leader", ready(), with_pass(ready(), "a")) == rule
+  expect broken_by("manager", ready(), with_pass(each(ready(), checked([])), "a")) == rule
+  expect broken_by("manager", checked([]), with_pass(checked([]), each("d", "absent"))) == rule
+  expect broken_by("manager", checked([:failed]), checked([])) == rule
+
+  on_beds = with_pass(Lesson { ..ready(), topic_id: "beds", declared: none }, "a")
+  expect broken_rule(with_lesson(ready()), "leader", db => db.add_lesson("2", on_beds)) == rule
+}
+
 test "names are drawn from those who attended, once they're ready" {
   rule = "names are drawn from those who attended, once they're ready"
   undeclared = Lesson { ..checked([]), declared: none }
