@@ -43,6 +43,7 @@ DrawRequest is backend.Change {
     rechecks =
       lesson.attendees.filter(it => access.mark(db, manager, it, lesson.topic_id) == :failed)
     pool = lesson.attendees.filter(it => not rechecks.has(it))
+    prove if lesson.has_no_repeats() { drawing.are_different(pool, rechecks) }
     drawn = drawing.draw(pool, rechecks, plan, @seed, Stamp { by: tx.user_id, at: tx.now })
       else fail calls.invalid("Nobody attended this lesson.")
     prove every called in drawn.called { lesson.attendees.has(called) }

@@ -18,6 +18,10 @@ pub fn draw(pool: [Text], rechecks: [Text], plan: Plan, seed: u64, stamp: Stamp)
       and every id in rechecks { drawn.called.has(id) }
   }
 
+  claim if result is some(drawn) and are_different(pool, rechecks) {
+    drawn.called.all_distinct(id => id)
+  }
+
   var rng = random.new(seed)
   var called = rng.sample(pool, plan.sample_size)
   called.extend(rechecks)
@@ -26,4 +30,10 @@ pub fn draw(pool: [Text], rechecks: [Text], plan: Plan, seed: u64, stamp: Stamp)
   // In a very small class, the topic's limit could let everyone fail.
   failure_limit = min(plan.failure_limit, called.size - 1)
   Draw { called, rechecks, failure_limit, points: plan.points, stamp }
+}
+
+pub spec fn are_different(pool: [Text], rechecks: [Text]) -> Bool {
+  pool.all_distinct(id => id)
+    and rechecks.all_distinct(id => id)
+    and every id in pool { not rechecks.has(id) }
 }

@@ -70,7 +70,14 @@ pub spec fn Lesson.is_trimmed_from(self, was: Lesson) -> Bool {
     and @topic_id == was.topic_id
     and identical(@findings, was.findings)
     and (@declared is none or @declared == was.declared)
+    and (if was.attendees.all_distinct(id => id) { @attendees.all_distinct(id => id) })
     and every id in @attendees { was.attendees.has(id) }
+}
+
+// Someone who was called twice would have one pass count for two.
+pub spec fn Lesson.has_no_repeats(self) -> Bool {
+  @attendees.all_distinct(id => id)
+    and if @draw is some(draw) { draw.called.all_distinct(id => id) }
 }
 
 pub fn Lesson.is_called(self, worker_id: Str) -> Bool {

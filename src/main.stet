@@ -23,6 +23,7 @@ claim never uses private_rows.read_as except [
   access.is_called,
   access.read_standing,
   state.State.rules,
+  state.State.invariants,
 ]
 
 fn main() {

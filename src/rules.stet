@@ -99,10 +99,19 @@ pub State is saved_state.Stored {
       }),
     )
     proved require kept_uncleared
+
+    // Only tests skip the proof, as package.stet makes sure.
+    if not tx.skips_proof {
+      proved require if before.is_valid() { after.is_valid() }
+    }
+  }
+
+  fn invariants(before: State, after: State, edit checks: saved_state.Checks) {
+    check_invariants(before, after, edit checks)
   }
 }
 
-// Only the rules may call this, as a claim in main.stet makes sure.
+// Only the rules and the invariants may call this, as a claim in main.stet makes sure.
 fn opened<T: Copy + Owned>(stored: Private<T>?) -> T? {
   row = try stored
   row.read(private_rows.read_as(row.owner))

@@ -69,6 +69,14 @@ fn broken_by(user_id: Str, was: Lesson, now: Lesson) -> Text {
 
 fn ready() -> Lesson { Lesson { ..checked([]), draw: none } }
 
+fn usual_draw() -> Draw { checked([]).draw else panic("it has one") }
+
+fn calling(called: List<Text>) -> Lesson {
+  require called.size > 1
+
+  Lesson { ..ready(), draw: Draw { ..usual_draw(), called } }
+}
+
 test "only its own leader teaches a crew and declares it ready" {
   rule = "only its own leader teaches a crew and declares it ready"
   (undeclared, shorter) =
@@ -219,4 +227,37 @@ test "anyone who failed stays uncleared until they pass in person" {
   var before = State {}
   before.put_standing("d", "fire", standing(:failed))
   expect broken_rule(before, "manager", db => db.standings.remove(("d", "fire"))) == rule
+}
+
+// ## Invariants
+
+// A lesson that an earlier release might have saved. No rule objects to its next result.
+fn broken_by_old(lesson: Lesson) -> Text { broken_by("manager", lesson, with_pass(lesson, "a")) }
+
+test "a lesson is private to its own crew, and a standing to its own worker" {
+  expect broken_rule(with_lesson(ready()), "leader", db => {
+    db.lessons.put("1", Private("lobby", ready()))
+  }) == "a lesson is private to its own crew"
+
+  lesson = checked([:passed, :passed, :passed])
+  expect broken_rule(with_lesson(lesson), "manager", db => {
+    db.put_lesson("1", signed(lesson, :cleared))
+    for id in lesson.attendees {
+      db.standings.put((id, "fire"), Private("a", standing(:cleared)))
+    }
+  }) == "a standing is private to its own worker"
+}
+
+test "nobody is ticked or called twice" {
+  expect broken_by_old(checked([])) == ""
+  twice = each(Lesson { ..checked([]), attendees: ["a", "b", "c", "b"] }, calling(["a", "b", "a"]))
+  expect broken_by_old(twice) == "nobody is ticked or called twice"
+}
+
+test "only attendees are called, and only those who are called have results" {
+  stray = each(calling(["a", "b", "absent"]), with_pass(checked([]), "d"))
+  rule = "only attendees are called, and only those who are called have results"
+  expect broken_by_old(stray) == rule
+  undrawn = with_pass(ready(), "a")
+  expect broken_by("leader", undrawn, Lesson { ..undrawn, declared: none }) == rule
 }

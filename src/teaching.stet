@@ -46,6 +46,8 @@ export mutation tick(
 
   var attendees = lesson.attendees.filter(id => is_present or not worker_ids.has(id))
   for id in worker_ids {
+    invariant if lesson.attendees.all_distinct(it => it) { attendees.all_distinct(it => it) }
+
     if is_present and not attendees.has(id) {
       check_can_attend(db, tx, lesson, id)
       attendees.push(id)
