@@ -171,5 +171,7 @@ pub fn standing(db: State, viewer: Viewer, worker_id: Str, topic_id: Str) -> Sta
 }
 
 pub fn mark(db: State, viewer: Viewer, worker_id: Str, topic_id: Str) -> Mark? {
+  claim if succeeds { result == state.saved_mark(db, worker_id, topic_id) }
+
   standing(db, viewer, worker_id, topic_id)?.mark
 }

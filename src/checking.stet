@@ -4,7 +4,7 @@ import server/backend { After, Staff, Tx }
 import ../share/stages { Outcome }
 import ./access { Viewer }
 import ./drawing { Plan }
-import ./lesson { Finding, Lesson, SignOff, Stamp }
+import ./lesson { Draw, Finding, Lesson, SignOff, Stamp }
 import ./state { Standing, State }
 import ./teaching { Attendance }
 
@@ -33,22 +33,42 @@ DrawRequest is backend.Change {
 
     @seen.check_unchanged(Attendance { lesson_id: id, attendees: lesson.attendees })
 
-    topic = access.topic(db, lesson.topic_id)
-    plan = Plan {
-      sample_size: topic.sample_size,
-      failure_limit: topic.failure_limit,
-      points: topic.points(),
-    }
-
-    rechecks =
-      lesson.attendees.filter(it => access.mark(db, manager, it, lesson.topic_id) == :failed)
-    pool = lesson.attendees.filter(it => not rechecks.has(it))
-    prove if lesson.has_no_repeats() { drawing.are_different(pool, rechecks) }
-    drawn = drawing.draw(pool, rechecks, plan, @seed, Stamp { by: tx.user_id, at: tx.now })
-      else fail calls.invalid("Nobody attended this lesson.")
-    prove every called in drawn.called { lesson.attendees.has(called) }
+    drawn = draw_for(db, manager, lesson, @seed, Stamp { by: tx.user_id, at: tx.now })
     db.put_lesson(id, Lesson { ..lesson, draw: drawn })
   }
+}
+
+fn draw_for(db: State, manager: Viewer, lesson: Lesson, seed: u64, stamp: Stamp) -> Draw {
+  claim if succeeds { state.calls_rechecks(db, lesson, result) }
+  claim if succeeds { state.follows_topic(db, lesson, result) }
+  claim if succeeds {
+    every id in result.called { lesson.attendees.has(id) }
+  }
+
+  claim if succeeds and lesson.has_no_repeats() { result.called.all_distinct(id => id) }
+
+  topic = access.topic(db, lesson.topic_id)
+  plan = Plan {
+    sample_size: topic.sample_size,
+    failure_limit: topic.failure_limit,
+    points: topic.points(),
+  }
+
+  var pool = List<Text>(), rechecks = List<Text>()
+  for done, id in lesson.attendees {
+    invariant rechecks
+      == lesson.attendees[..done].filter(it => state.saved_mark(db, it, lesson.topic_id) == :failed)
+    invariant pool
+      == lesson.attendees[..done].filter(it => state.saved_mark(db, it, lesson.topic_id) != :failed)
+    invariant pool.size + rechecks.size == done
+
+    has_failed = access.mark(db, manager, id, lesson.topic_id) == :failed
+    if has_failed { rechecks.push(id) } else { pool.push(id) }
+  }
+
+  prove if lesson.has_no_repeats() { drawing.are_different(pool, rechecks) }
+  drawing.draw(pool, rechecks, plan, seed, stamp)
+    else fail calls.invalid("Nobody attended this lesson.")
 }
 
 // ## Results

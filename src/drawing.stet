@@ -13,7 +13,9 @@ pub fn draw(pool: [Text], rechecks: [Text], plan: Plan, seed: u64, stamp: Stamp)
   claim (result is none) == (pool.is_empty() and rechecks.is_empty())
   claim if result is some(drawn) {
     drawn.called.size == min(plan.sample_size, pool.size) + rechecks.size
-      and drawn.failure_limit <= plan.failure_limit
+      and drawn.failure_limit == min(plan.failure_limit, drawn.called.size - 1)
+      and drawn.rechecks == rechecks
+      and drawn.points == plan.points
       and every id in drawn.called { pool.has(id) or rechecks.has(id) }
       and every id in rechecks { drawn.called.has(id) }
   }

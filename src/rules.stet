@@ -60,6 +60,24 @@ pub State is saved_state.Stored {
     )
     proved require kept_frozen
 
+    kept_rechecks = tx.keeps_rule(
+      "a draw calls every attendee who is owed a recheck",
+      lessons.all_changes(before.lessons, (_, was, now) => {
+        draw = new_draw(opened(was), opened(now)) else return true
+        opened(now) is some(lesson) and calls_rechecks(before, lesson, draw)
+      }),
+    )
+    proved require kept_rechecks
+
+    kept_plan = tx.keeps_rule(
+      "a draw has its topic's sample size, limit and checklist",
+      lessons.all_changes(before.lessons, (_, was, now) => {
+        draw = new_draw(opened(was), opened(now)) else return true
+        opened(now) is some(lesson) and follows_topic(before, lesson, draw)
+      }),
+    )
+    proved require kept_plan
+
     // ## Clearing
 
     kept_final = tx.keeps_rule(
@@ -115,6 +133,10 @@ pub State is saved_state.Stored {
 fn opened<T: Copy + Owned>(stored: Private<T>?) -> T? {
   row = try stored
   row.read(private_rows.read_as(row.owner))
+}
+
+pub fn saved_mark(db: State, worker_id: Str, topic_id: Str) -> Mark? {
+  opened(db.standings.get((worker_id, topic_id)))?.mark
 }
 
 // A manager may take someone off a list, but can't put them on one or vouch for the crew. A leader
@@ -173,6 +195,24 @@ fn keeps_draw(was: Lesson?, now: Lesson?) -> Bool {
       and later.draw == earlier.draw
       and later.attendees == earlier.attendees
       and later.declared == earlier.declared)
+}
+
+// Returns the lesson's draw, if it's this change that makes it.
+fn new_draw(was: Lesson?, now: Lesson?) -> Draw? {
+  if was?.draw is none { now?.draw } else { none }
+}
+
+pub fn calls_rechecks(db: State, lesson: Lesson, draw: Draw) -> Bool {
+  draw.rechecks == lesson.attendees.filter(id => saved_mark(db, id, lesson.topic_id) == :failed)
+    and draw.rechecks.all(id => draw.called.has(id))
+}
+
+// The rechecks come on top of the sample. An invariant sees that no name is counted twice.
+pub fn follows_topic(db: State, lesson: Lesson, draw: Draw) -> Bool {
+  topic = db.topics.get(lesson.topic_id) else return false
+  draw.called.size == min(topic.sample_size + draw.rechecks.size, lesson.attendees.size)
+    and draw.failure_limit == min(topic.failure_limit, draw.called.size - 1)
+    and draw.points == topic.points()
 }
 
 fn has_just_verdict(now: Lesson?) -> Bool {

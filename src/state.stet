@@ -10,7 +10,7 @@ import server/saved_state
 import server/store
 import ../share/departments { Department }
 import ../share/stages { Mark }
-import ./lesson { Finding, Lesson }
+import ./lesson { Draw, Finding, Lesson }
 import ./roles { Role }
 
 // A form shows the message that follows each `where`.

@@ -1,13 +1,13 @@
 // These tests break each rule in rules.stet on purpose. The mutations never do, so nothing else
 // would notice if a rule were weakened or removed.
 
-import ./lesson { checked, Draw, signed, stamp }
+import ./lesson { checked, signed, stamp }
 
 const fire = Topic {
   title: "Fire",
   department: none,
   checklist: "",
-  sample_size: 2,
+  sample_size: 3,
   failure_limit: 1,
 }
 
@@ -143,6 +143,47 @@ test "the attendance and the names never change after the draw" {
   )
   expect broken_by("manager", drawn, changed) == rule
   expect broken_rule(with_lesson(drawn), "leader", db => db.lessons.remove("1")) == rule
+}
+
+// The manager draws, when d has failed before.
+fn broken_by_drawing(called: List<Text>, rechecks: List<Text>) -> Text {
+  require called.size > 1
+
+  var before = with_lesson(ready())
+  before.put_standing("d", "fire", standing(:failed, "0"))
+  before.put_standing("e", "fire", standing(:needs_lesson, "0"))
+  before.put_standing("e", "beds", standing(:failed, "0"))
+  draw = Draw { ..usual_draw(), called, rechecks }
+  broken_rule(before, "manager", db => db.put_lesson("1", Lesson { ..ready(), draw }))
+}
+
+test "a draw calls every attendee who is owed a recheck" {
+  rule = "a draw calls every attendee who is owed a recheck"
+  expect broken_by_drawing(["a", "b", "c", "d"], ["d"]) == ""
+  expect broken_by_drawing(["a", "b", "c"], []) == rule
+  expect broken_by_drawing(["a", "b", "d"], []) == rule
+  expect broken_by_drawing(["a", "b", "c", "e"], ["d"]) == rule
+  expect broken_by_drawing(["a", "b", "c", "d", "e"], ["d", "e"]) == rule
+}
+
+test "a draw has its topic's sample size, limit and checklist" {
+  rule = "a draw has its topic's sample size, limit and checklist"
+  expect broken_by_drawing(["a", "b", "d"], ["d"]) == rule
+  expect broken_by("manager", ready(), each(calling(["a", "b"]), calling(["a", "b", "c", "d"])))
+    == rule
+  expect broken_by("manager", ready(), calling(["a", "b", "a"]))
+    == "nobody is ticked or called twice"
+
+  draw = each(
+    Draw { ..usual_draw(), failure_limit: 0 },
+    Draw { ..usual_draw(), failure_limit: 2 },
+    Draw { ..usual_draw(), points: ["Smile"] },
+  )
+  expect broken_by("manager", ready(), Lesson { ..ready(), draw }) == rule
+
+  alone = Lesson { ..ready(), attendees: ["a"] }
+  lowered = Draw { ..usual_draw(), called: ["a"], failure_limit: 0 }
+  expect broken_by("manager", alone, Lesson { ..alone, draw: lowered }) == ""
 }
 
 test "a crew, and a worker, can have only one open lesson on a topic" {
