@@ -37,6 +37,24 @@ pub State is saved_state.Stored {
     )
     proved require kept_checking
 
+    kept_impartial = tx.keeps_rule(
+      "nobody checks a lesson that they attended",
+      lessons.all_changes(before.lessons, (_, _, now) => {
+        lesson = opened(now) else return true
+        lesson.draw is none or not has_attended(before, tx.user_id, lesson)
+      }),
+    )
+    proved require kept_impartial
+
+    kept_ticks = tx.keeps_rule(
+      "only the crew's own uncleared workers are ticked, and not once it's declared ready",
+      lessons.all_changes(
+        before.lessons,
+        (_, was, now) => may_tick(before, opened(was), opened(now)),
+      ),
+    )
+    proved require kept_ticks
+
     kept_results = tx.keeps_rule(
       "only a manager records a result, and only for someone who has been called",
       lessons.all_changes(
@@ -165,6 +183,22 @@ fn leads(db: State, tx: saved_state.Tx, crew_id: Str) -> Bool {
 fn may_check(tx: saved_state.Tx, now: Lesson?) -> Bool {
   lesson = now else return true
   lesson.draw is none or (tx.role >= Role.manager.rank() and lesson.declared?.by != tx.user_id)
+}
+
+pub fn has_attended(db: State, account_id: Str, lesson: Lesson) -> Bool {
+  lesson.attendees.any(id => db.workers.get(id)?.account_id == account_id)
+}
+
+fn may_tick(before: State, was: Lesson?, now: Lesson?) -> Bool {
+  later = now else return true
+  later.attendees.all(id => {
+    was?.attendees.has(id) == true or (was?.declared is none and may_attend(before, id, later))
+  })
+}
+
+pub fn may_attend(db: State, worker_id: Str, lesson: Lesson) -> Bool {
+  db.workers.get(worker_id)?.crew_id == lesson.crew_id
+    and saved_mark(db, worker_id, lesson.topic_id) != :cleared
 }
 
 // This goes by the draw as it was before the change, so no result can arrive with the names. A

@@ -118,8 +118,41 @@ test "only a manager records a result, and only for someone who has been called"
   expect broken_by("manager", checked([]), with_pass(checked([]), each("d", "absent"))) == rule
   expect broken_by("manager", checked([:failed]), checked([])) == rule
 
-  on_beds = with_pass(Lesson { ..ready(), topic_id: "beds", declared: none }, "a")
+  on_beds = with_pass(Lesson { ..ready(), topic_id: "beds", attendees: [], declared: none }, "a")
   expect broken_rule(with_lesson(ready()), "leader", db => db.add_lesson("2", on_beds)) == rule
+}
+
+test "nobody checks a lesson that they attended" {
+  (was, now) = each((ready(), checked([])), (checked([]), checked([:passed])))
+  var before = with_lesson(was)
+  before.workers.put("absent", Worker { ..worker("absent"), account_id: "manager" })
+  expect broken_rule(before, "manager", db => db.put_lesson("1", now)) == ""
+
+  before.workers.remove("absent")
+  before.workers.put("e", Worker { ..worker("e"), account_id: "manager" })
+  expect broken_rule(before, "manager", db => db.put_lesson("1", now))
+    == "nobody checks a lesson that they attended"
+}
+
+// The leader adds one name to `lesson`.
+fn broken_by_ticking(lesson: Lesson, worker_id: Str) -> Text {
+  var before = with_lesson(lesson)
+  for id in ["new", "failed", "cleared"] { before.workers.put(id, worker(StaffNumber(id))) }
+  before.workers.put("moved", Worker { ..worker("moved"), crew_id: "lobby" })
+  before.workers.put("left", Worker { ..worker("left"), crew_id: none })
+  before.put_standing("failed", "fire", standing(:failed, "0"))
+  before.put_standing("cleared", "fire", standing(:cleared, "0"))
+  before.put_standing("new", "beds", standing(:cleared, "0"))
+  attendees = lesson.attendees + [Text(worker_id)]
+  broken_rule(before, "leader", db => db.put_lesson("1", Lesson { ..lesson, attendees }))
+}
+
+test "only the crew's own uncleared workers are ticked, and not once it's declared ready" {
+  rule = "only the crew's own uncleared workers are ticked, and not once it's declared ready"
+  undeclared = Lesson { ..ready(), declared: none }
+  expect broken_by_ticking(undeclared, each("new", "failed")) == ""
+  expect broken_by_ticking(undeclared, each("cleared", "moved", "left", "unknown")) == rule
+  expect broken_by_ticking(ready(), "new") == rule
 }
 
 test "names are drawn from those who attended, once they're ready" {

@@ -47,6 +47,7 @@ export mutation tick(
   var attendees = lesson.attendees.filter(id => is_present or not worker_ids.has(id))
   for id in worker_ids {
     invariant if lesson.attendees.all_distinct(it => it) { attendees.all_distinct(it => it) }
+    invariant every it in attendees { lesson.attendees.has(it) or state.may_attend(db, it, lesson) }
 
     if is_present and not attendees.has(id) {
       check_can_attend(db, tx, lesson, id)
@@ -58,6 +59,8 @@ export mutation tick(
 }
 
 fn check_can_attend(db: State, tx: Tx, lesson: Lesson, worker_id: Str) {
+  claim if succeeds { state.may_attend(db, worker_id, lesson) }
+
   if not db.worker_ids(lesson.crew_id).has(worker_id) {
     fail calls.invalid("That worker isn't in this crew any more.")
   }
