@@ -87,6 +87,16 @@ pub fn worker(db: State, viewer: Viewer, id: Str) -> Worker {
   fail calls.not_found("That worker doesn't exist, or isn't in one of your crews.")
 }
 
+// Giving a worker another account would hide that the first one attended, and let it check them.
+pub fn worker_to_invite(db: State, viewer: Viewer, id: Str) -> Worker {
+  found = worker(db, viewer, id)
+  if found.account_id == viewer.id and not db.lesson_ids_attended(id).is_empty() {
+    fail calls.forbidden("You're in a lesson as this worker, so another manager has to do that.")
+  }
+
+  found
+}
+
 // ## Lessons
 
 // Returns none unless the viewer is a manager, or leads the lesson's crew.

@@ -1,5 +1,6 @@
 // The rules that run after every change, whichever mutation made it. If one is broken, nothing is
-// saved, and `stet prove` shows that no mutation can break one. state.tests breaks each on purpose.
+// saved. For each `keeps_rule`, `stet prove` also shows that no mutation can break it. state.tests
+// breaks each on purpose.
 part of state
 
 pub State is saved_state.Stored {
@@ -45,6 +46,16 @@ pub State is saved_state.Stored {
       }),
     )
     proved require kept_impartial
+
+    // That rule goes by the roster. This one isn't proved, since a proof can't follow the index.
+    tx.guard_rule(
+      "nobody takes their own account off the roster while they're in a lesson",
+      workers.all_changes(before.workers, (id, was, now) => {
+        was?.account_id != tx.user_id
+          or now?.account_id == tx.user_id
+          or before.lesson_ids_attended(id).is_empty()
+      }),
+    )
 
     kept_ticks = tx.keeps_rule(
       "only the crew's own uncleared workers are ticked, and not once it's declared ready",

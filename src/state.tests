@@ -134,6 +134,19 @@ test "nobody checks a lesson that they attended" {
     == "nobody checks a lesson that they attended"
 }
 
+test "nobody takes their own account off the roster while they're in a lesson" {
+  for (id, account_id, expected) in [
+    ("e", "manager", "nobody takes their own account off the roster while they're in a lesson"),
+    ("e", "other", ""),
+    ("absent", "manager", ""),
+  ] {
+    var before = with_lesson(ready())
+    unlinked = worker(StaffNumber(id))
+    before.workers.put(id, Worker { ..unlinked, account_id })
+    expect broken_rule(before, "manager", db => db.workers.put(id, unlinked)) == expected
+  }
+}
+
 // The leader adds one name to `lesson`.
 fn broken_by_ticking(lesson: Lesson, worker_id: Str) -> Text {
   var before = with_lesson(lesson)

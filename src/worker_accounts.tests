@@ -112,6 +112,29 @@ test "a manager who is also on the roster can't check a lesson that they attende
   })
 }
 
+test "a manager can't get to check their own lesson by giving their place another address" {
+  play(() => {
+    hotel = open_hotel()
+    (noor, _) = invited("noor", :manager)
+    ali = hotel.id_of("Ali")
+    hotel.manager.send(Server.worker_accounts.invite(ali, address_of("noor")))
+    id = hotel.ready(everyone)
+    unlinking = Server.worker_accounts.invite(ali, address_of("nobody"))
+    expect noor.send(unlinking) fails e and e.message.contains("another manager")
+    expect noor.send(Server.checking.draw(hotel.seen(id))) fails e and e.kind is :forbidden
+
+    hotel.manager.send(Server.checking.draw(hotel.seen(id)))
+    expect noor.send(unlinking) fails e and e.message.contains("another manager")
+    if each(true, false) {
+      expect hotel.manager.send(unlinking) succeeds
+    } else {
+      hotel.record(id, [:passed, :passed, :passed])
+      hotel.sign_off(id)
+      expect noor.send(unlinking) succeeds
+    }
+  })
+}
+
 test "correcting a worker's name corrects their account's too" {
   play(() => {
     hotel = open_hotel()
