@@ -64,3 +64,16 @@ test "a crew loses a leader whose invitation is withdrawn" {
     expect manager.send(Server.progress.of_crew(crew)).crew.leader is none
   })
 }
+
+test "a leader who is invited again in another role no longer leads their crew" {
+  play(() => {
+    manager = signed_in("manager")
+    manager.send(Server.people.invite("Layla", "layla@example.com", :leader))
+    details = Details { name: "Lobby", leader_id: id_of(manager, "layla") }
+    crew = manager.send(Server.crews.add(details))
+    manager.send(Server.people.invite("Layla", "layla@example.com", :leader))
+    expect manager.send(Server.progress.of_crew(crew)).crew.leader == "Layla"
+    manager.send(Server.people.invite("Layla", "layla@example.com", each(:worker, :manager)))
+    expect manager.send(Server.progress.of_crew(crew)).crew.leader is none
+  })
+}
