@@ -115,27 +115,32 @@ export mutation sign_off(_: Staff, edit db: State, edit tx: Tx, seen: Seen<Tally
     sign_off: SignOff { verdict, stamp: Stamp { by: tx.user_id, at: tx.now } },
   }
 
+  prove if verdict is :cleared { signed.has_earned_clearing() } else { signed.is_over_limit() }
   db.put_lesson(id, signed)
   mark_attendees(edit db, manager, id, signed, tx.now)
 }
 
 fn mark_attendees(edit db: State, manager: Viewer, lesson_id: Str, signed: Lesson, at: Moment) {
+  proved require not signed.is_open()
+
   topic_id = signed.topic_id
   for done, worker_id in signed.attendees {
-    // Each standing is as it was, or else is one that the rules allow this lesson to give.
+    // Each standing is as it was, or else is one that this lesson has given an attendee.
     invariant every key: (Text, Text) {
       identical(db.standings.row(key), (old db).standings.row(key))
         or (key.1 == topic_id
           and signed.attendees.has(key.0)
+          and db.standings.row(key)?.owner == key.0
           and db.standing_row(key) is some(now)
           and now.lesson_id == lesson_id
-          and (now.mark != :cleared or signed.sign_off?.verdict == :cleared)
-          and (now.mark == :failed
-            or (old db).standing_row(key)?.mark != :failed
-            or signed.has_passed(key.0)))
+          and state.is_earned(old db, signed, key.0, now))
     }
 
-    // Everyone so far who failed is marked as such.
+    // Everyone so far has been given one.
+    invariant every id in signed.attendees[..done] {
+      db.standing_row((id, topic_id)) is some(now) and state.is_earned(old db, signed, id, now)
+    }
+
     invariant every id in signed.attendees[..done] {
       if signed.has_failed(id) { db.standing_row((id, topic_id))?.mark == :failed }
     }

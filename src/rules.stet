@@ -147,6 +147,26 @@ pub State is saved_state.Stored {
     )
     proved require kept_uncleared
 
+    kept_causes = tx.keeps_rule(
+      "a standing changes only as a lesson that the worker attended is signed off",
+      standings.all_changes(before.standings, ((worker_id, topic_id), _, now) => {
+        cause(before, after, worker_id, topic_id, opened(now)) is not none
+      }),
+    )
+    proved require kept_causes
+
+    kept_earned = tx.keeps_rule(
+      "signing off gives every attendee the standing that they earned",
+      lessons.all_changes(before.lessons, (_, _, now) => {
+        lesson = opened(now) else return true
+        lesson.is_open() or lesson.attendees.all(id => {
+          opened(standings.get((id, lesson.topic_id))) is some(given)
+            and is_earned(before, lesson, id, given)
+        })
+      }),
+    )
+    proved require kept_earned
+
     // Only tests skip the proof, as package.stet makes sure.
     if not tx.skips_proof {
       proved require if before.is_valid() { after.is_valid() }
@@ -274,6 +294,22 @@ fn marks_failures(after: State, now: Lesson?) -> Bool {
   lesson.is_open() or lesson.attendees.all(id => {
     not lesson.has_failed(id) or opened(after.standings.get((id, lesson.topic_id)))?.mark == :failed
   })
+}
+
+// A worker is shown their standing's `finding`, so that has to be their own. This doesn't call
+// `Lesson.mark_for`, or a slip there would change the rule too.
+pub fn is_earned(before: State, signed: Lesson, worker_id: Str, given: Standing) -> Bool {
+  earlier = opened(before.standings.get((worker_id, signed.topic_id)))
+  own = signed.findings.get(worker_id)
+  if own is none and earlier?.mark == :failed {
+    return given.mark is :failed and given.finding == earlier?.finding
+  }
+
+  given.finding == own and match given.mark {
+    :failed => signed.has_failed(worker_id)
+    :cleared => not signed.has_failed(worker_id) and signed.sign_off?.verdict == :cleared
+    :needs_lesson => not signed.has_failed(worker_id) and signed.sign_off?.verdict == :sent_back
+  }
 }
 
 // The lesson that a new standing names, provided that this change signs it off, that it's on the

@@ -246,18 +246,36 @@ test "a crew, and a worker, can have only one open lesson on a topic" {
 
 // ## Clearing
 
-fn standing(mark: Mark, lesson_id: Str = "1") -> Standing {
-  Standing { mark, lesson_id, at: Moment.epoch(), finding: none }
+fn standing(mark: Mark, lesson_id: Str = "1", finding: Finding? = none) -> Standing {
+  Standing { mark, lesson_id, at: Moment.epoch(), finding }
 }
 
-// The manager signs off `lesson` and gives one worker a mark. Workers a and d have failed before.
-fn broken_by_marking(lesson: Lesson, worker_id: Str, mark: Mark, topic_id: Str = "fire") -> Text {
+const old_failure = Finding { outcome: :failed, note: "Took the lift." }
+
+// The manager signs off `lesson` as the app would, and then makes one more edit in the same change.
+// Workers a and d have failed before.
+fn broken_by_signing(lesson: Lesson, make_edit: fn(edit State)) -> Text {
   var before = with_lesson(Lesson { ..lesson, sign_off: none })
-  for id in ["a", "d"] { before.put_standing(id, "fire", standing(:failed, "0")) }
+  for id in ["a", "d"] {
+    before.put_standing(id, "fire", standing(:failed, "0", old_failure))
+  }
+
   broken_rule(before, "manager", db => {
     db.put_lesson("1", lesson)
-    db.put_standing(worker_id, topic_id, standing(mark))
+    for id in lesson.attendees {
+      if lesson.is_open() { break }
+      mark = lesson.mark_for(id, saved_mark(before, id, "fire"))
+      finding = if id == "d" { some(old_failure) } else { copy lesson.findings.get(id) }
+      db.put_standing(id, "fire", standing(mark, finding: finding))
+    }
+
+    make_edit(edit db)
   })
+}
+
+fn broken_by_marking(lesson: Lesson, worker_id: Str, mark: Mark, topic_id: Str = "fire") -> Text {
+  given = standing(mark, finding: lesson.findings.get(worker_id))
+  broken_by_signing(lesson, db => db.put_standing(worker_id, topic_id, given))
 }
 
 test "a check that has been signed off never changes" {
@@ -281,7 +299,8 @@ test "signing off marks everyone who failed" {
   expect broken_by_marking(lesson, "b", :failed) == ""
   expect broken_by_marking(lesson, "b", each(:cleared, :needs_lesson))
     == "signing off marks everyone who failed"
-  expect broken_by_marking(lesson, "c", :cleared) == "signing off marks everyone who failed"
+  expect broken_by_signing(lesson, db => db.standings.remove(("b", "fire")))
+    == "signing off marks everyone who failed"
 }
 
 test "a worker is cleared only by attending a lesson whose crew was cleared" {
@@ -316,6 +335,43 @@ test "anyone who failed stays uncleared until they pass in person" {
   expect broken_rule(before, "manager", db => db.standings.remove(("d", "fire"))) == rule
 }
 
+test "a standing changes only as a lesson that the worker attended is signed off" {
+  rule = "a standing changes only as a lesson that the worker attended is signed off"
+  lesson = signed(checked([:passed, :passed, :passed]), :cleared)
+  mark = each(Mark.failed, Mark.needs_lesson)
+  expect broken_by_marking(lesson, "absent", mark) == rule
+  expect broken_by_marking(lesson, "e", mark, topic_id: "beds") == rule
+  expect broken_by_marking(checked([:passed, :failed]), "b", mark) == rule
+
+  var before = with_lesson(lesson)
+  before.put_standing("e", "fire", standing(:cleared))
+  expect broken_rule(before, "manager", db => db.put_standing("e", "fire", standing(mark))) == rule
+  expect broken_rule(before, "manager", db => db.standings.remove(("e", "fire"))) == rule
+}
+
+test "signing off gives every attendee the standing that they earned" {
+  rule = "signing off gives every attendee the standing that they earned"
+  cleared = signed(checked([:passed, :failed, :passed]), :cleared)
+  sent_back = signed(checked([:passed, :failed, :no_show]), :sent_back)
+  expect broken_by_marking(cleared, each("a", "c", "e"), each(:needs_lesson, :failed)) == rule
+  expect broken_by_marking(sent_back, each("a", "e"), :failed) == rule
+
+  lesson = each(cleared, sent_back)
+  expect broken_by_signing(lesson, _ => {}) == ""
+  expect broken_by_signing(lesson, db => db.standings.remove(("e", "fire"))) == rule
+}
+
+test "a standing shows the worker's own result, and nobody else's" {
+  lesson = signed(checked([:passed, :failed, :passed]), :cleared)
+  (id, given) = each(
+    ("b", standing(:failed, finding: old_failure)),
+    ("d", standing(:failed, finding: lesson.findings.get("b"))),
+    ("e", standing(:cleared, finding: lesson.findings.get("a"))),
+  )
+  expect broken_by_signing(lesson, db => db.put_standing(id, "fire", given))
+    == "signing off gives every attendee the standing that they earned"
+}
+
 // ## Invariants
 
 // A lesson that an earlier release might have saved. No rule objects to its next result.
@@ -326,12 +382,8 @@ test "a lesson is private to its own crew, and a standing to its own worker" {
     db.lessons.put("1", Private("lobby", ready()))
   }) == "a lesson is private to its own crew"
 
-  lesson = checked([:passed, :passed, :passed])
-  expect broken_rule(with_lesson(lesson), "manager", db => {
-    db.put_lesson("1", signed(lesson, :cleared))
-    for id in lesson.attendees {
-      db.standings.put((id, "fire"), Private("a", standing(:cleared)))
-    }
+  expect broken_by_signing(signed(checked([:passed, :passed, :passed]), :cleared), db => {
+    db.standings.put(("e", "fire"), Private("a", standing(:cleared)))
   }) == "a standing is private to its own worker"
 }
 
