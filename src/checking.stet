@@ -110,6 +110,7 @@ export mutation sign_off(_: Staff, edit db: State, edit tx: Tx, seen: Seen<Tally
   lesson = open_lesson(db, manager, id)
   seen.check_unchanged(tally(id, lesson))
   verdict = lesson.verdict() else fail calls.invalid("Everyone who was drawn needs a result first.")
+  spec was = lesson
   signed = Lesson {
     ..lesson,
     sign_off: SignOff { verdict, stamp: Stamp { by: tx.user_id, at: tx.now } },
@@ -117,6 +118,10 @@ export mutation sign_off(_: Staff, edit db: State, edit tx: Tx, seen: Seen<Tally
 
   prove if verdict is :cleared { signed.has_earned_clearing() } else { signed.is_over_limit() }
   db.put_lesson(id, signed)
+  prove if (old db).is_valid() { db.is_ready_to_mark(signed) } by {
+    if (old db).is_valid() { state.signing_keeps_valid(old db, db, id, was, signed) }
+  }
+
   mark_attendees(edit db, manager, id, signed, tx.now)
 }
 
@@ -145,11 +150,15 @@ fn mark_attendees(edit db: State, manager: Viewer, lesson_id: Str, signed: Lesso
       if signed.has_failed(id) { db.standing_row((id, topic_id))?.mark == :failed }
     }
 
+    invariant if (old db).is_ready_to_mark(signed) { db.is_ready_to_mark(signed) }
+
+    spec unmarked = db
     earlier = access.standing(db, manager, worker_id, topic_id)
     mark = signed.mark_for(worker_id, earlier?.mark)
     own = copy signed.findings.get(worker_id)
     finding = if own is none and mark is :failed { earlier?.finding } else { own }
     db.put_standing(worker_id, topic_id, Standing { mark, lesson_id, at, finding })
+    proof state.marking_keeps_valid(unmarked, db, signed, worker_id)
   }
 }
 

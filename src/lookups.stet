@@ -30,11 +30,17 @@ pub fn State.open_lesson_ids(self, crew_id: Str) -> List<Text> {
 }
 
 pub fn State.open_lesson_id(self, crew_id: Str, topic_id: Str) -> Text? {
+  claim if result is none {
+    every id: Text { not is_open_for(opened(@lessons.row(id)), crew_id, topic_id) }
+  }
+
   @lessons.find(it => it.open_course, (crew_id, topic_id))?.0
 }
 
 // The open lesson on a topic for which this worker is ticked.
 pub fn State.lesson_id_attended(self, worker_id: Str, topic_id: Str) -> Text? {
+  claim if result is none { @is_free(worker_id, topic_id) }
+
   @lessons.find(it => it.open_attendee, (worker_id, topic_id))?.0
 }
 
@@ -59,3 +65,18 @@ pub fn State.put_standing(edit self, worker_id: Str, topic_id: Str, standing: St
 pub spec fn State.lesson_row(self, id: Text) -> Lesson? { opened(@lessons.row(id)) }
 
 pub spec fn State.standing_row(self, key: (Text, Text)) -> Standing? { opened(@standings.row(key)) }
+
+// Whether the worker is in no open lesson on the topic.
+pub spec fn State.is_free(self, worker_id: Text, topic_id: Text) -> Bool {
+  every id: Text {
+    not is_open_with(opened(@lessons.row(id)), worker_id, topic_id)
+  }
+}
+
+spec fn is_open_with(lesson: Lesson?, worker_id: Text, topic_id: Text) -> Bool {
+  lesson is some(it) and it.is_open() and it.topic_id == topic_id and it.attendees.has(worker_id)
+}
+
+spec fn is_open_for(lesson: Lesson?, crew_id: Text, topic_id: Text) -> Bool {
+  lesson is some(it) and it.is_open() and it.topic_id == topic_id and it.crew_id == crew_id
+}

@@ -157,18 +157,19 @@ pub State is saved_state.Stored {
 
     kept_earned = tx.keeps_rule(
       "signing off gives every attendee the standing that they earned",
-      lessons.all_changes(before.lessons, (_, _, now) => {
-        lesson = opened(now) else return true
-        lesson.is_open() or lesson.attendees.all(id => {
-          opened(standings.get((id, lesson.topic_id))) is some(given)
-            and is_earned(before, lesson, id, given)
-        })
-      }),
+      lessons.all_changes(
+        before.lessons,
+        (_, _, now) => marks_everyone(before, after, opened(now)),
+      ),
     )
     proved require kept_earned
 
+    stays_cleared = standings.all_old_rows(before.standings, was => opened(was)?.mark != :cleared)
+    tx.guard_rule("a cleared worker stays cleared", stays_cleared)
+
     // Only tests skip the proof, as package.stet makes sure.
     if not tx.skips_proof {
+      proved require if before.is_valid() { stays_cleared }
       proved require if before.is_valid() { after.is_valid() }
     }
   }
@@ -293,6 +294,14 @@ fn marks_failures(after: State, now: Lesson?) -> Bool {
   lesson = now else return true
   lesson.is_open() or lesson.attendees.all(id => {
     not lesson.has_failed(id) or opened(after.standings.get((id, lesson.topic_id)))?.mark == :failed
+  })
+}
+
+fn marks_everyone(before: State, after: State, now: Lesson?) -> Bool {
+  lesson = now else return true
+  lesson.is_open() or lesson.attendees.all(id => {
+    opened(after.standings.get((id, lesson.topic_id))) is some(given)
+      and is_earned(before, lesson, id, given)
   })
 }
 

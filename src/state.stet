@@ -81,6 +81,16 @@ pub data LessonIndexes {
 
 pub LessonIndexes is store.Indexes<Text, Private<Lesson>> {
   fn add_keys(edit self, _id: Text, stored: Private<Lesson>) {
+    claim every key: (Text, Text) {
+      @open_attendee.has(key)
+        == ((old self).open_attendee.has(key) or is_open_with(opened(stored), key.0, key.1))
+    }
+
+    claim every key: (Text, Text) {
+      @open_course.has(key)
+        == ((old self).open_course.has(key) or is_open_for(opened(stored), key.0, key.1))
+    }
+
     lesson = stored.read_for_index(@course)
     @course.add((lesson.crew_id, lesson.topic_id))
     if not lesson.is_open() { return }

@@ -372,6 +372,19 @@ test "a standing shows the worker's own result, and nobody else's" {
     == "signing off gives every attendee the standing that they earned"
 }
 
+test "a cleared worker stays cleared" {
+  lesson = checked([:failed, :failed])
+  var before = with_lesson(lesson)
+  before.put_standing(each("a", "e"), "fire", standing(:cleared, "0"))
+  expect broken_rule(before, "manager", db => {
+    db.put_lesson("1", signed(lesson, :sent_back))
+    for id in lesson.attendees {
+      mark = if lesson.has_failed(id) { Mark.failed } else { :needs_lesson }
+      db.put_standing(id, "fire", standing(mark, finding: lesson.findings.get(id)))
+    }
+  }) == "a cleared worker stays cleared"
+}
+
 // ## Invariants
 
 // A lesson that an earlier release might have saved. No rule objects to its next result.
@@ -399,4 +412,13 @@ test "only attendees are called, and only those who are called have results" {
   expect broken_by_old(stray) == rule
   undrawn = with_pass(ready(), "a")
   expect broken_by("leader", undrawn, Lesson { ..undrawn, declared: none }) == rule
+}
+
+test "nobody is in an open lesson on a topic that they're cleared on" {
+  var before = with_lesson(checked([]))
+  before.put_standing("e", "beds", standing(:cleared, "0"))
+  expect broken_rule(before, "manager", db => db.put_lesson("1", checked([:passed]))) == ""
+  before.put_standing("e", "fire", standing(:cleared, "0"))
+  expect broken_rule(before, "manager", db => db.put_lesson("1", checked([:passed])))
+    == "nobody is in an open lesson on a topic that they're cleared on"
 }

@@ -39,6 +39,8 @@ export mutation tick(
   worker_ids: List<Text>,
   is_present: Bool,
 ) {
+  claim if succeeds and (old db).is_valid() { db.is_valid() }
+
   lesson = undrawn_lesson(db, tx, lesson_id)
   if lesson.declared is not none {
     fail calls.invalid("The crew has been declared ready. Reopen the list to change it.")
@@ -47,7 +49,10 @@ export mutation tick(
   var attendees = lesson.attendees.filter(id => is_present or not worker_ids.has(id))
   for id in worker_ids {
     invariant if lesson.attendees.all_distinct(it => it) { attendees.all_distinct(it => it) }
-    invariant every it in attendees { lesson.attendees.has(it) or state.may_attend(db, it, lesson) }
+    invariant every it in attendees {
+      lesson.attendees.has(it)
+        or (state.may_attend(db, it, lesson) and db.is_free(it, lesson.topic_id))
+    }
 
     if is_present and not attendees.has(id) {
       check_can_attend(db, tx, lesson, id)
@@ -55,11 +60,20 @@ export mutation tick(
     }
   }
 
-  db.put_lesson(lesson_id, Lesson { ..lesson, attendees })
+  spec was = lesson
+  ticked = Lesson { ..lesson, attendees }
+  db.put_lesson(lesson_id, ticked)
+  prove if (old db).is_valid() { db.is_valid() } by {
+    if (old db).is_valid() {
+      state.ticking_keeps_valid(old db, db, lesson_id, was, ticked)
+    }
+  }
 }
 
 fn check_can_attend(db: State, tx: Tx, lesson: Lesson, worker_id: Str) {
-  claim if succeeds { state.may_attend(db, worker_id, lesson) }
+  claim if succeeds {
+    state.may_attend(db, worker_id, lesson) and db.is_free(worker_id, lesson.topic_id)
+  }
 
   if not db.worker_ids(lesson.crew_id).has(worker_id) {
     fail calls.invalid("That worker isn't in this crew any more.")
@@ -112,6 +126,8 @@ fn undrawn_lesson(db: State, tx: Tx, id: Str) -> Lesson {
 
 // Takes a worker who is leaving their crew off its lists, but for those that are frozen.
 pub fn withdraw(edit db: State, tx: Tx, worker_id: Str) {
+  claim if succeeds and (old db).is_valid() { db.is_valid() }
+
   (manager, original) = (access.writer(tx), copy db)
   for id in db.lesson_ids_attended(worker_id) {
     // Each lesson is as it was, or else is an undrawn one that has only lost attendees.
@@ -119,6 +135,7 @@ pub fn withdraw(edit db: State, tx: Tx, worker_id: Str) {
       identical(db.lessons.row(key), original.lessons.row(key))
         or (original.lesson_row(key) is some(was)
           and db.lesson_row(key) is some(now)
+          and db.lessons.row(key)?.owner == now.crew_id
           and now.is_trimmed_from(was))
     }
 
