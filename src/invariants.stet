@@ -51,7 +51,7 @@ spec fn State.teaches_only_uncleared(self) -> Bool {
 pub proof fn new_state_is_valid() { claim State {}.is_valid() }
 
 fn check_invariants(before: State, after: State, edit checks: saved_state.Checks) {
-  State { lessons, standings, .. } = after
+  State { workers, lessons, standings, .. } = after
 
   // access.stet goes by a row's owner, so the wrong one would show it to the wrong people.
   checks.guard_rule(
@@ -80,6 +80,20 @@ fn check_invariants(before: State, after: State, edit checks: saved_state.Checks
     lessons.all_changes(before.lessons, (_, _, now) => has_no_strays(opened(now) else return true)),
   )
 
+  // This one is left out of `is_valid`, so it isn't proved.
+  checks.guard_rule(
+    "until the draw, a list has only the crew's own workers",
+    lessons.all_changes(before.lessons, (_, _, now) => {
+      lesson = opened(now) else return true
+      lesson.attendees.all(id => may_stay_listed(after, id, lesson))
+    })
+      and workers.all_changes(before.workers, (id, _, _) => {
+        after.lesson_ids_attended(id).all(lesson_id => {
+          may_stay_listed(after, id, opened(lessons.get(lesson_id)) else return true)
+        })
+      }),
+  )
+
   // Otherwise that lesson's sign-off could take their clearance away.
   checks.guard_rule(
     "nobody is in an open lesson on a topic that they're cleared on",
@@ -101,6 +115,10 @@ fn has_no_strays(lesson: Lesson) -> Bool {
   draw = lesson.draw else return lesson.findings.is_empty()
   draw.called.all(id => lesson.attendees.has(id))
     and lesson.findings.all((id, _) => draw.called.has(id))
+}
+
+fn may_stay_listed(db: State, worker_id: Str, lesson: Lesson) -> Bool {
+  lesson.draw is not none or db.workers.get(worker_id)?.crew_id == lesson.crew_id
 }
 
 fn has_nobody_cleared(db: State, lesson: Lesson) -> Bool {

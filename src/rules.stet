@@ -23,6 +23,16 @@ pub State is saved_state.Stored {
     kept_setup = tx.keeps_rule("only a manager can set things up", is_manager or is_setup_unchanged)
     proved require kept_setup
 
+    // Lessons and standings name these by id, and a worker who was added again would lose a
+    // failure.
+    kept_records = tx.keeps_rule(
+      "topics, crews and workers are never deleted",
+      topics.all_changes(before.topics, (_, _, now) => now is not none)
+        and crews.all_changes(before.crews, (_, _, now) => now is not none)
+        and workers.all_changes(before.workers, (_, _, now) => now is not none),
+    )
+    proved require kept_records
+
     kept_teaching = tx.keeps_rule(
       "only its own leader teaches a crew and declares it ready",
       lessons.all_changes(

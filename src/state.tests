@@ -47,6 +47,13 @@ test "only a manager can set things up" {
     == "only a manager can set things up"
 }
 
+test "topics, crews and workers are never deleted" {
+  (rule, before) = ("topics, crews and workers are never deleted", with_lesson(checked([])))
+  expect broken_rule(before, "manager", db => db.topics.remove("fire")) == rule
+  expect broken_rule(before, "manager", db => db.crews.remove("tower")) == rule
+  expect broken_rule(before, "manager", db => db.workers.remove("e")) == rule
+}
+
 test "a checklist's points leave out blank lines and repeats" {
   topic = Topic { ..fire, checklist: " Exits \r\n\nAlarm\nExits" }
   expect topic.points() == ["Exits", "Alarm"]
@@ -59,6 +66,7 @@ fn with_lesson(lesson: Lesson) -> State {
   var db = State {}
   db.crews.put("tower", tower)
   db.topics.put("fire", fire)
+  for id in ["a", "b", "c", "d", "e"] { db.workers.put(id, worker(StaffNumber(id))) }
   db.add_lesson("1", lesson)
   db
 }
@@ -421,4 +429,18 @@ test "nobody is in an open lesson on a topic that they're cleared on" {
   before.put_standing("e", "fire", standing(:cleared, "0"))
   expect broken_rule(before, "manager", db => db.put_lesson("1", checked([:passed])))
     == "nobody is in an open lesson on a topic that they're cleared on"
+}
+
+test "until the draw, a list has only the crew's own workers" {
+  rule = "until the draw, a list has only the crew's own workers"
+  moved = Worker { ..worker("e"), crew_id: each(some(Text("lobby")), none) }
+  expect broken_rule(with_lesson(checked([])), "manager", db => db.workers.put("e", moved)) == ""
+  expect broken_rule(with_lesson(ready()), "manager", db => db.workers.put("e", moved)) == rule
+  expect broken_rule(with_lesson(ready()), "manager", db => {
+    db.workers.put("e", moved)
+    db.put_lesson("1", ready().without("e"))
+  }) == ""
+
+  stale = Lesson { ..ready(), attendees: ["a", "gone"] }
+  expect broken_by("leader", stale, Lesson { ..stale, declared: none }) == rule
 }
