@@ -71,6 +71,8 @@ pub fn crew_to_teach(db: State, viewer: Viewer, id: Str) -> Crew {
 // ## Workers
 
 fn Viewer.may_see(self, db: State, worker: Worker) -> Bool {
+  claim result == (@rank >= Role.manager.rank() or worker.account_id == @id or (@rank >= Role.leader.rank() and worker.crew_id is some(crew_id) and db.crews.get(crew_id)?.leader_id == @id))
+
   @role() is :manager
     or worker.account_id == @id
     or (db.crew_of(worker) is some(crew) and @leads(crew))

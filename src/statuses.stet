@@ -23,6 +23,10 @@ claim every mark: Mark? {
 }
 
 pub fn status(db: State, viewer: Viewer, worker_id: Str, topic_id: Str) -> Status {
+  claim if succeeds {
+    (result == :cleared) == (state.saved_mark(db, worker_id, topic_id) == :cleared)
+  }
+
   mark = access.mark(db, viewer, worker_id, topic_id)
   status_from(mark, access.is_called(db, viewer, worker_id, topic_id))
 }
@@ -57,6 +61,12 @@ pub fn own(db: State, viewer: Viewer) -> OwnStatus? {
 }
 
 fn topic_statuses(db: State, viewer: Viewer, id: Str, worker: Worker) -> List<TopicStatus> {
+  claim if succeeds {
+    every shown in result {
+      (shown.status == :cleared) == (state.saved_mark(db, id, shown.topic_id) == :cleared)
+    }
+  }
+
   relevant = db.topics.all()
     .to_list()
     .filter(((topic_id, topic)) => is_relevant(db, id, worker, topic_id, topic))

@@ -40,6 +40,12 @@ export query list(user: User, db: State) -> List<ListedWorker> {
 }
 
 fn listed(db: State, viewer: Viewer, id: Str, worker: Worker) -> ListedWorker {
+  claim if succeeds and result.readiness is :fully_cleared {
+    db.crew_of(worker) is some(own) and every topic_id: Text {
+      if db.topics.row(topic_id) is some(topic) and own.needs(topic) { state.saved_mark(db, id, topic_id) == :cleared }
+    }
+  }
+
   crew = db.crew_of(worker)
   needed = crew.map(it => db.topics_for(it)) else []
   marks = needed.map(((topic_id, _)) => access.mark(db, viewer, id, topic_id))
