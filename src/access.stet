@@ -71,7 +71,12 @@ pub fn crew_to_teach(db: State, viewer: Viewer, id: Str) -> Crew {
 // ## Workers
 
 fn Viewer.may_see(self, db: State, worker: Worker) -> Bool {
-  claim result == (@rank >= Role.manager.rank() or worker.account_id == @id or (@rank >= Role.leader.rank() and worker.crew_id is some(crew_id) and db.crews.get(crew_id)?.leader_id == @id))
+  claim result
+    == (@rank >= Role.manager.rank()
+      or worker.account_id == @id
+      or (@rank >= Role.leader.rank()
+        and worker.crew_id is some(crew_id)
+        and db.crews.get(crew_id)?.leader_id == @id))
 
   @role() is :manager
     or worker.account_id == @id
@@ -132,7 +137,10 @@ pub fn lesson_to_teach(db: State, viewer: Viewer, id: Str) -> Lesson {
 }
 
 pub fn Viewer.may_check(self, db: State, lesson: Lesson) -> Bool {
-  claim result == (@rank >= Role.manager.rank() and lesson.declared?.by != @id and not state.has_attended(db, @id, lesson))
+  claim result
+    == (@rank >= Role.manager.rank()
+      and lesson.declared?.by != @id
+      and not state.has_attended(db, @id, lesson))
 
   is_attendee = db.worker_with_account(@id) is some((own_id, _)) and lesson.attendees.has(own_id)
   @role() is :manager and lesson.declared?.by != @id and not is_attendee

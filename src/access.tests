@@ -60,6 +60,41 @@ test "neither a crew mate nor another leader can tell whether someone failed" wi
   })
 }
 
+test "a worker can't tell their own result until the sign-off" with scenarios {
+  set_time_limit(5m)
+  two_worlds.run(play, worlds => {
+    hotel = open_hotel()
+    ali = hotel.worker("Ali")
+    seen = Seen.of(hotel.slots(hotel.drawn(["Ali"]))[0])
+    _ = worlds.secretly_either(
+      owner: hotel.manager,
+      outsiders: [ali],
+      () => hotel.manager.post_call(Server.checking.record(seen, Finding { outcome: :passed })),
+      () => hotel.manager.post_call(Server.checking.record(seen, Finding { outcome: :failed })),
+    )
+  })
+}
+
+test "a leader can't tell how someone did after moving to another crew" with scenarios {
+  set_time_limit(5m)
+  two_worlds.run(play, worlds => {
+    hotel = open_hotel()
+    _ = hotel.checked(["Ali"], [:failed])
+    hotel.move("Ali", hotel.lobby)
+    lobby = Hotel { ..hotel, layla: hotel.rashid, tower: hotel.lobby }
+    id = lobby.drawn(["Ali"])
+    seen = Seen.of(hotel.slots(id)[0])
+    _ = worlds.secretly_either(
+      owner: hotel.manager,
+      outsiders: [copy hotel.layla],
+      () => hotel.manager.post_call(Server.checking.record(seen, Finding { outcome: :passed })),
+      () => hotel.manager.post_call(Server.checking.record(seen, Finding { outcome: :failed })),
+    )
+
+    hotel.sign_off(id)
+  })
+}
+
 test "no request breaks a rule or causes a panic" (seed: request_search.Seed) with scenarios {
   set_time_limit(5m)
   request_search.run(play_with_topic, seed, set_up_users, requests: 200)

@@ -3,7 +3,7 @@ import server/backend { User }
 import ../share/stages { Mark, Status }
 import ./access { Viewer }
 import ./lesson { Finding }
-import ./state { State, Topic, Worker }
+import ./state { Crew, Standing, State, Topic, Worker }
 
 // `is_called` is none unless they're ticked for an open lesson.
 table status_from(mark: Mark?, is_called: Bool?) -> Status {
@@ -67,29 +67,33 @@ fn topic_statuses(db: State, viewer: Viewer, id: Str, worker: Worker) -> List<To
     }
   }
 
-  relevant = db.topics.all()
-    .to_list()
-    .filter(((topic_id, topic)) => is_relevant(db, id, worker, topic_id, topic))
-  relevant.map(((topic_id, topic)) => {
-    standing = access.standing(db, viewer, id, topic_id)
-    TopicStatus {
-      topic_id,
-      title: topic.title,
-      status: status(db, viewer, id, topic_id),
-      points: topic.points(),
-      failure: if standing?.mark == :failed { standing?.finding } else { none },
-      decided: standing?.at,
-    }
+  records = db.topics.all().to_list().map(((topic_id, topic)) => TopicRecord {
+    topic_id,
+    topic,
+    standing: access.standing(db, viewer, id, topic_id),
+    is_called: access.is_called(db, viewer, id, topic_id),
+  })
+
+  relevant_statuses(db.crew_of(worker), records)
+}
+
+// All that a worker's screen reads of the private rows, for one topic.
+data TopicRecord { topic_id: Text, topic: Topic, standing: Standing?, is_called: Bool? }
+
+fn relevant_statuses(crew: Crew?, records: [TopicRecord]) -> List<TopicStatus> {
+  records.filter(it => is_relevant(crew, it)).map(it => TopicStatus {
+    topic_id: it.topic_id,
+    title: it.topic.title,
+    status: status_from(it.standing?.mark, it.is_called),
+    points: it.topic.points(),
+    failure: if it.standing?.mark == :failed { it.standing?.finding } else { none },
+    decided: it.standing?.at,
   })
 }
 
 // A worker's list has what their crew needs, and any lesson that they're in the middle of. Once
 // they have left, it has what they were checked on.
-fn is_relevant(db: State, id: Str, worker: Worker, topic_id: Str, topic: Topic) -> Bool {
-  if db.lesson_id_attended(id, topic_id) is not none { return true }
-  if db.crew_of(worker) is some(crew) {
-    crew.needs(topic)
-  } else {
-    db.standings.has((id, topic_id))
-  }
+fn is_relevant(crew: Crew?, record: TopicRecord) -> Bool {
+  if record.is_called is not none { return true }
+  if crew is some(own) { own.needs(record.topic) } else { record.standing is not none }
 }
