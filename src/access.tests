@@ -1,4 +1,4 @@
-import calls { Seen }
+import calls { Edit, Seen }
 import server/access_test { Customer }
 import server/request_search
 import server/scenarios { anonymous }
@@ -9,7 +9,8 @@ import ./crews
 import ./hotel { address_of, everyone, fire_details, Hotel, open_hotel }
 import ./lesson { Finding }
 import ./main { play }
-import ./people { invited }
+import ./people { id_of, invited }
+import ./state { Name }
 import ./topics
 import ./workers
 
@@ -17,7 +18,7 @@ import ./workers
 // finds each export by itself.
 test "each route keeps users apart" with scenarios {
   set_time_limit(5m)
-  access_test.run(play_with_topic, set_up_users, [
+  access_test.run(play_with_topics, set_up_users, [
     :shared("/_calls/reset/*"),
     :shared("/_calls/topics/list"),
     :shared_input("/_calls/teaching/start", "topic_id"),
@@ -29,13 +30,22 @@ test "each route keeps users apart" with scenarios {
 test "only a manager can tell what someone's email address is" with scenarios {
   set_time_limit(5m)
   two_worlds.run(play, worlds => {
-    (manager, (bo, _)) = (signed_in("manager"), invited("bo", :leader))
+    (manager, (bo, leader_id)) = (signed_in("manager"), invited("bo", :leader))
+    crew = manager.send(Server.crews.add(crews.Details { name: "Tower", leader_id }))
+    fire = manager.send(Server.topics.add(fire_details))
     _ = worlds.secretly_either(
       owner: manager,
       outsiders: [bo, anonymous()],
       () => manager.post_call(Server.people.invite("Ann", "ann@example.com", :worker)),
       () => manager.post_call(Server.people.invite("Ann", "amy@example.com", :worker)),
     )
+
+    // The test can't make up these two requests by itself.
+    retitling = Edit.of(fire_details, topics.Details { ..fire_details, title: "ann@example.com" })
+    for outsider in [bo, anonymous()] {
+      _ = outsider.post_call(Server.workers.add(crew, "1, Ann, ann@example.com"))
+      _ = outsider.post_call(Server.topics.update(fire, retitling))
+    }
   })
 }
 
@@ -97,13 +107,17 @@ test "a leader can't tell how someone did after moving to another crew" with sce
 
 test "no request breaks a rule or causes a panic" (seed: request_search.Seed) with scenarios {
   set_time_limit(5m)
-  request_search.run(play_with_topic, seed, set_up_users, requests: 200)
+  request_search.run(play_with_topics, seed, set_up_users, requests: 200)
 }
 
 // Topics are for the whole hotel, so they're made once and not for each user.
-fn play_with_topic(scene: fn()) {
+fn play_with_topics(scene: fn()) {
   play(() => {
-    _ = signed_in("manager").send(Server.topics.add(fire_details))
+    manager = signed_in("manager")
+    for title in ["Fire", "Beds", "Keys"] {
+      _ = manager.send(Server.topics.add(topics.Details { ..fire_details, title: Name(title) }))
+    }
+
     scene()
   })
 }
@@ -122,21 +136,34 @@ const not_for_workers = """
   """
 
 // This is called for each of two crews, on one server. Each has a leader, a worker with an account,
-// a lesson that has been signed off and another that's being taught.
+// and a lesson at each stage.
 fn set_up_users(name: Str) -> Customer {
   (manager, (leader, leader_id), (signed_out, _)) =
     (signed_in("manager"), invited(name, :leader), invited("old-{name}", :leader))
   expect signed_out.post("/_calls/sign_out", "").status() == 204
   (leaver, leaver_id) = invited("left-{name}", :manager)
+  for spare in ["spare-{name}", "extra-{name}"] {
+    manager.send(Server.people.invite("Spare", "{spare}@example.com", :leader))
+  }
 
   crew = manager.send(Server.crews.add(crews.Details { name: "{name} crew", leader_id }))
   (first, second) = ("{name}-first", "{name}-second")
   _ = manager.send(Server.workers.add(crew, "{first}, {first}\n{second}, {second}"))
-  topic = copy leader.send(Server.topics.list())[0].id
+  listed = leader.send(Server.topics.list())
+  topic = copy listed[0].id
   hotel = Hotel { manager, layla: leader, rashid: leader, tower: crew, lobby: crew, fire: topic }
   worker = hotel.worker(first)
+
+  // The search only finds how to rename and withdraw by copying these.
+  spare_id = id_of(manager, "spare-{name}")
+  _ = manager.send(Server.people.rename(spare_id, Edit.of("Spare", "{name} spare")))
+  manager.send(Server.people.withdraw(spare_id))
+
   _ = hotel.checked([first], [:failed])
   _ = hotel.ticked([first, second])
+  _ = hotel.on_topic(listed[1].id).ready([first, second])
+  keys = hotel.on_topic(listed[2].id)
+  keys.record(keys.drawn([first]), [:failed])
 
   Customer {
     people: [leader, worker],
