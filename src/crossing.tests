@@ -1,0 +1,211 @@
+// Two crews learn two topics side by side, while workers move, topics change and the server
+// restarts. After every step, each worker's status is compared with a plain model of NOTES.md. The
+// model also says which requests have to be accepted, which no rule in rules.stet does.
+import calls { Edit, Seen }
+import server/scenarios { kill, start }
+import ../share/stages { Mark, Outcome, Status }
+import ./checking
+import ./hotel { everyone, fire_details, Hotel, open_hotel }
+import ./lesson { Finding }
+import ./main { play }
+import ./statuses
+import ./teaching
+import ./topics
+
+type Team = tower | lobby
+type Subject = fire | beds
+type Place = Int where 0 <= it <= 4
+type Sample = Int where 1 <= it <= 3
+type Steps = Int where 1 <= it <= 3
+type Upset = move(Place, Team?) | swap(Place) | replan(Sample, is_strict: Bool) | restart
+
+// After any upset, one crew's lesson goes some steps further. Those who stay away aren't ticked,
+// and the manager skips anyone who is called and has no outcome in `would`.
+data Turn {
+  upset: Upset?,
+  team: Team,
+  subject: Subject,
+  steps: Steps,
+  stays_away: Place?,
+  would: [Outcome?; 5],
+  is_good_day: Bool,
+}
+
+// A lesson that's ready, or has been drawn if anyone is `called`. Workers go by name.
+data Class {
+  id: Text,
+  attendees: List<Text>,
+  called: List<Text> = [],
+  limit: Int = 0,
+  results: Map<Text, Outcome> = Map(),
+}
+
+data Model {
+  hotel: Hotel,
+  topic_ids: [Text; 2],
+  plans: [topics.Details; 2],
+  teams: Map<Text, Team?>,
+  marks: Map<(Text, Subject), Mark> = Map(),
+  open: Map<(Team, Subject), Class> = Map(),
+}
+
+test "statuses follow the results, as crews and topics overlap" (turns: [Turn; 10]) with scenarios {
+  set_time_limit(2m)
+  play(() => {
+    hotel = open_hotel()
+    beds = topics.Details { title: "Beds", sample_size: 1 }
+    var model = Model {
+      hotel,
+      topic_ids: [copy hotel.fire, hotel.manager.send(Server.topics.add(beds))],
+      plans: [fire_details, beds],
+      teams: Map.of(everyone, name => (name, some(Team.tower))),
+    }
+
+    for name in everyone[3..] { model.move(name, :lobby) }
+    for turn in turns {
+      if turn.upset is some(upset) { model.suffer(upset, turn.subject) }
+      for _ in 0..turn.steps { model.advance(turn) }
+      for name in everyone {
+        shown = hotel.manager.send(Server.statuses.of_worker(hotel.id_of(name)))
+        expected = Subject.all.map(subject => model.status(name, subject))
+        is_listed = model.teams[name] is not none
+        expect shown.map(it => it.status)
+          == expected.filter(it => is_listed or it is not :not_taught)
+      }
+    }
+  })
+}
+
+fn Model.class_of(self, name: Str, subject: Subject) -> Class? {
+  for (_, taught), class in @open {
+    if taught == subject and class.attendees.has(name) { return class }
+  }
+
+  none
+}
+
+fn Model.status(self, name: Text, subject: Subject) -> Status {
+  if @class_of(name, subject) is some(class) {
+    return if class.called.has(name) and not class.results.has(name) { :called } else { :attended }
+  }
+
+  match @marks.get((name, subject)) {
+    some(:cleared) => :cleared
+    some(:failed) => :failed
+    some(:needs_lesson) => :needs_lesson
+    none => :not_taught
+  }
+}
+
+// The hotel, with its helpers set to one crew and one topic.
+fn Model.course(self, team: Team, subject: Subject) -> Hotel {
+  hotel = @hotel.on_topic(@topic_ids[Int(subject)])
+  if team is :tower { hotel } else { Hotel { ..hotel, layla: hotel.rashid, tower: hotel.lobby } }
+}
+
+fn Model.suffer(edit self, upset: Upset, subject: Subject) {
+  match upset {
+    :move(place, team) => @move(everyone[place], team)
+    :swap(place) =>
+      @move(everyone[place], if @teams[everyone[place]] == :tower { :lobby } else { :tower })
+    :replan(sample_size, is_strict) => {
+      was = copy @plans[Int(subject)]
+      plan = topics.Details {
+        ..was,
+        sample_size,
+        failure_limit: if is_strict { 0 } else { sample_size - 1 },
+      }
+
+      @plans[Int(subject)] =
+        @hotel.manager.send(Server.topics.update(@topic_ids[Int(subject)], Edit.of(was, plan)))
+    }
+    :restart => {
+      kill()
+      start([])
+    }
+  }
+}
+
+fn Model.move(edit self, name: Text, team: Team?) {
+  @hotel.move(name, team.map(it => @course(it, :fire).tower))
+  if @teams[name] == team { return }
+  @teams[name] = team
+  for key in @open.keys() {
+    var class = copy @open[key]
+    if class.called.is_empty() { class.attendees.retain(it => it != name) }
+    if class.attendees.is_empty() { @open.swap_remove(key) } else { @open[key] = class }
+  }
+}
+
+fn Model.advance(edit self, turn: Turn) {
+  class = copy @open.get((turn.team, turn.subject)) else return @teach(turn)
+  if class.called.is_empty() { @draw(turn, class) } else { @check(turn, class) }
+}
+
+fn Model.teach(edit self, turn: Turn) {
+  (hotel, subject) = (@course(turn.team, turn.subject), turn.subject)
+  uncleared =
+    everyone.filter(name => @teams[name] == turn.team and @marks.get((name, subject)) != :cleared)
+  if uncleared.is_empty() { return }
+
+  id = hotel.start()
+  var attendees = List<Text>()
+  for place, name in everyone {
+    if turn.stays_away == place { continue }
+    if uncleared.has(name) and @class_of(name, subject) is none {
+      hotel.tick(id, [name])
+      attendees.push(name)
+    } else {
+      expect hotel.tick(id, [name]) fails e and e.kind is :invalid
+    }
+  }
+
+  if attendees.is_empty() { return }
+  hotel.layla.send(Server.teaching.declare_ready(hotel.seen(id)))
+  @open[(turn.team, subject)] = Class { id, attendees }
+}
+
+fn Model.draw(edit self, turn: Turn, class: Class) {
+  @hotel.manager.send(Server.checking.draw(@hotel.seen(class.id)))
+  (called, plan) = (@hotel.called(class.id), copy @plans[Int(turn.subject)])
+  owing = class.attendees.filter(name => @marks.get((name, turn.subject)) == :failed)
+  expect called.all(name => class.attendees.has(name)) and owing.all(name => called.has(name))
+  expect called.size == min(plan.sample_size, class.attendees.size - owing.size) + owing.size
+  limit = min(plan.failure_limit, called.size - 1)
+  @open[(turn.team, turn.subject)] = Class { ..class, called, limit }
+}
+
+fn Model.check(edit self, turn: Turn, take class: Class) {
+  for i, slot in @hotel.slots(class.id) {
+    name = copy class.called[i]
+    place = everyone.find(name) else panic("only workers are called")
+    outcome = if turn.is_good_day { Outcome.passed } else { turn.would[place] else continue }
+    @hotel.manager.send(Server.checking.record(Seen.of(slot), Finding { outcome }))
+    class.results[name] = outcome
+  }
+
+  is_sent_back = class.results.count((_, outcome) => outcome is not :passed) > class.limit
+  if not is_sent_back and class.results.size < class.called.size {
+    expect @hotel.sign_off(class.id) fails e and e.message.contains("needs a result")
+    @open[(turn.team, turn.subject)] = class
+    return
+  }
+
+  @hotel.sign_off(class.id)
+  @open.swap_remove((turn.team, turn.subject))
+  for name in class.attendees {
+    has_failure = if class.results.get(name) is some(outcome) {
+      outcome is not :passed
+    } else {
+      @marks.get((name, turn.subject)) == :failed
+    }
+
+    @marks[(name, turn.subject)] = if has_failure {
+      :failed
+    } else if is_sent_back {
+      :needs_lesson
+    } else {
+      :cleared
+    }
+  }
+}
