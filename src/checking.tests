@@ -6,6 +6,7 @@ import ./hotel { everyone, fire_details, open_hotel }
 import ./main { play }
 import ./people { id_of, invited }
 import ./topics
+import ./workers
 import ./lesson_page
 
 with scenarios
@@ -92,6 +93,32 @@ test "of two managers who draw while the leader reopens the list, just one gets 
       replies = tasks.map_index(3, i => people[i].post_call(presses[i]))
       expect replies.count(reply => reply.status() == 200) == 1
       expect hotel.page(id).stage == if replies[2].status() == 200 { :teaching } else { :checking }
+    })
+  })
+}
+
+test "a worker who is moved during the draw is either frozen on the list, or off it first" {
+  play(() => {
+    hotel = open_hotel()
+    (id, ali) = (hotel.ready(["Ali", "Bilal"]), hotel.id_of("Ali"))
+    was = hotel.manager.send(Server.workers.one(ali)).details
+    drawing = Server.checking.draw(hotel.seen(id))
+    moving =
+      Server.workers.update(ali, Edit.of(was, workers.Details { ..was, crew_id: hotel.lobby }))
+    simulate(only: [], () => {
+      replies = tasks.map_index(2, i => if i == 0 {
+        hotel.manager.post_call(drawing)
+      } else {
+        hotel.manager.post_call(moving)
+      })
+
+      expect replies[1].status() == 200
+      if replies[0].status() == 200 {
+        expect hotel.called(id).sorted() == ["Ali", "Bilal"]
+      } else {
+        expect hotel.page(id).stage is :ready
+          and hotel.page(id).attendance.attendees == [hotel.id_of("Bilal")]
+      }
     })
   })
 }

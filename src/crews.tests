@@ -77,3 +77,23 @@ test "a leader who is invited again in another role no longer leads their crew" 
     expect manager.send(Server.progress.of_crew(crew)).crew.leader is none
   })
 }
+
+test "editing a crew can't take another's name, give it a disabled leader, or undo another edit" {
+  play(() => {
+    (manager, (_, leader_id), lobby) =
+      (signed_in("manager"), invited("layla", :leader), Details { name: "Lobby" })
+    id = manager.send(Server.crews.add(lobby))
+    _ = manager.send(Server.crews.add(Details { name: "Roof" }))
+    expect manager.send(Server.crews.update(id, Edit.of(lobby, Details { name: "roof" }))) fails e
+      and e.message.contains("already a crew")
+
+    assigning = Server.crews.update(id, Edit.of(lobby, Details { ..lobby, leader_id }))
+    manager.send(Server.people.set_disabled(leader_id, true))
+    expect manager.send(assigning) fails e and e.message.contains("isn't a crew leader")
+    manager.send(Server.people.set_disabled(leader_id, false))
+    expect manager.send(assigning).leader_id == leader_id
+
+    expect manager.send(Server.crews.update(id, Edit.of(lobby, Details { name: "Hall" }))) fails e
+      and e.code == "changed_elsewhere"
+  })
+}

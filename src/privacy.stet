@@ -25,9 +25,15 @@ pub fn worker_screen_hides_standing(
   claim result
 
   if not is_outsider(db, user, worker_id) { return proof_only(true) }
-  before = (reply(() => workers.one(user, db, asked_id)), reply(() => statuses.of_worker(user, db, asked_id)))
+  before = (
+    reply(() => workers.one(user, db, asked_id)),
+    reply(() => statuses.of_worker(user, db, asked_id)),
+  )
   db.put_standing(worker_id, topic_id, standing)
-  after = (reply(() => workers.one(user, db, asked_id)), reply(() => statuses.of_worker(user, db, asked_id)))
+  after = (
+    reply(() => workers.one(user, db, asked_id)),
+    reply(() => statuses.of_worker(user, db, asked_id)),
+  )
   proof_only(identical(before, after))
 }
 
@@ -41,7 +47,10 @@ pub fn home_hides_standing(
 ) -> ProofOnly<Bool> fails nothing {
   claim result
 
-  if user.role >= Role.leader.rank() or not is_outsider(db, user, worker_id) { return proof_only(true) }
+  if user.role >= Role.leader.rank() or not is_outsider(db, user, worker_id) {
+    return proof_only(true)
+  }
+
   before = reply(() => home.show(user, db))
   db.put_standing(worker_id, topic_id, standing)
   after = reply(() => home.show(user, db))

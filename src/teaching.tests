@@ -1,8 +1,13 @@
+import calls { Edit }
 import test_tabs { css }
 import server/scenarios { wait }
 import ./hotel { everyone, open_hotel }
 import ./main { play }
+import ./crews
+import ./people { id_of }
 import ./topics
+import ./progress
+import ./lesson_page
 
 with scenarios
 
@@ -84,6 +89,44 @@ test "someone who leaves before the draw comes off the list, and an empty list i
     expect hotel.page(id).stage is :ready
     hotel.move("Bilal", hotel.lobby)
     expect hotel.page(id).stage is :teaching
+  })
+}
+
+test "a lesson isn't discarded from a list that's out of date, and one that is isn't counted" {
+  play(() => {
+    hotel = open_hotel()
+    id = hotel.start()
+    empty = hotel.seen(id)
+    hotel.tick(id, ["Ali"])
+    expect hotel.layla.send(Server.teaching.discard(empty)) fails e
+      and e.code == "changed_elsewhere"
+    hotel.layla.send(Server.teaching.discard(hotel.seen(id)))
+    expect hotel.page(hotel.ticked(["Ali"])).round == 1
+  })
+}
+
+test "a lesson that's open when its topic is retired can be finished" {
+  play(() => {
+    hotel = open_hotel()
+    id = hotel.start()
+    hotel.manager.send(Server.topics.set_retired(hotel.fire, true))
+    expect hotel.checked(["Ali"], [:passed]) == id
+    hotel.manager.send(Server.topics.set_retired(hotel.fire, false))
+    expect hotel.cleared() == ["Ali"]
+  })
+}
+
+test "a crew's new leader takes over its lessons, and the old one can no longer see them" {
+  play(() => {
+    hotel = open_hotel()
+    id = hotel.ticked(["Ali"])
+    was = copy hotel.manager.send(Server.progress.of_crew(hotel.tower)).crew.details
+    handover = Edit.of(was, crews.Details { ..was, leader_id: id_of(hotel.manager, "rashid") })
+    _ = hotel.manager.send(Server.crews.update(hotel.tower, handover))
+    expect hotel.tick(id, ["Bilal"]) fails e and e.kind is :not_found
+    expect hotel.layla.send(Server.lesson_page.show(id)) fails e and e.kind is :not_found
+    hotel.rashid.send(Server.teaching.declare_ready(hotel.seen(id)))
+    expect hotel.page(id).events[..2].map(it => it.done?.0) == [some("layla"), some("rashid")]
   })
 }
 

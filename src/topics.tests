@@ -60,3 +60,17 @@ test "an edit from a screen that's out of date doesn't undo another" {
     expect manager.send(Server.topics.update(id, late)) fails e and e.code == "changed_elsewhere"
   })
 }
+
+test "editing a topic can't take another's title, or bring it out of retirement" {
+  play(() => {
+    (manager, fire) = (signed_in("manager"), Details { title: "Fire" })
+    id = manager.send(Server.topics.add(fire))
+    _ = manager.send(Server.topics.add(Details { title: "Beds" }))
+    manager.send(Server.topics.set_retired(id, true))
+    expect manager.send(Server.topics.update(id, Edit.of(fire, Details { title: "BEDS" }))) fails e
+      and e.message.contains("already a topic")
+    _ = manager.send(Server.topics.update(id, Edit.of(fire, Details { title: "FIRE" })))
+    expect manager.send(Server.topics.list()).map(it => (it.details.title, it.is_retired))
+      == [("FIRE", true), ("Beds", false)]
+  })
+}

@@ -135,6 +135,19 @@ test "a manager can't get to check their own lesson by giving their place anothe
   })
 }
 
+test "someone who has left still sees their own status, until they're disabled" {
+  play(() => {
+    hotel = open_hotel()
+    ali = hotel.worker("Ali")
+    _ = hotel.checked(["Ali"], [:passed])
+    hotel.move("Ali", none)
+    expect ali.send(Server.home.show()) is :own_status(own)
+      and own.topics.map(it => it.status) == [:cleared]
+    hotel.manager.send(Server.people.set_disabled(id_of(hotel.manager, "ali"), true))
+    expect ali.send(Server.home.show()) fails e and e.kind is :signed_out
+  })
+}
+
 test "correcting a worker's name corrects their account's too" {
   play(() => {
     hotel = open_hotel()

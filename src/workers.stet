@@ -42,7 +42,9 @@ export query list(user: User, db: State) -> List<ListedWorker> {
 fn listed(db: State, viewer: Viewer, id: Str, worker: Worker) -> ListedWorker {
   claim if succeeds and result.readiness is :fully_cleared {
     db.crew_of(worker) is some(own) and every topic_id: Text {
-      if db.topics.row(topic_id) is some(topic) and own.needs(topic) { state.saved_mark(db, id, topic_id) == :cleared }
+      if db.topics.row(topic_id) is some(topic) and own.needs(topic) {
+        state.saved_mark(db, id, topic_id) == :cleared
+      }
     }
   }
 

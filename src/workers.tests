@@ -48,3 +48,19 @@ test "only the manager still sees someone who has left" {
     expect hotel.manager.send(Server.workers.list()).count(it => it.readiness is :has_left) == 1
   })
 }
+
+test "nobody is put in a crew that doesn't exist, or moved back by a screen that's out of date" {
+  play(() => {
+    hotel = open_hotel()
+    expect hotel.manager.send(Server.workers.add("nowhere", "6, Farid")) fails e
+      and e.kind is :not_found
+    expect hotel.move("Ali", "nowhere") fails e and e.kind is :not_found
+
+    ali = hotel.id_of("Ali")
+    was = hotel.manager.send(Server.workers.one(ali)).details
+    hotel.move("Ali", hotel.lobby)
+    late = Edit.of(was, Details { ..was, name: "Aly" })
+    expect hotel.manager.send(Server.workers.update(ali, late)) fails e
+      and e.code == "changed_elsewhere"
+  })
+}
