@@ -131,6 +131,15 @@ pub State is saved_state.Stored {
     )
     proved require kept_verdicts
 
+    // Otherwise a sign-off could fill in the results that its own verdict needs.
+    kept_as_recorded = tx.keeps_rule(
+      "signing off changes no result",
+      lessons.all_changes(before.lessons, (_, was, now) => {
+        opened(now)?.sign_off is none or opened(now)?.findings == opened(was)?.findings
+      }),
+    )
+    proved require kept_as_recorded
+
     kept_failures = tx.keeps_rule(
       "signing off marks everyone who failed",
       lessons.all_changes(before.lessons, (_, _, now) => marks_failures(after, opened(now))),

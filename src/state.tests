@@ -302,6 +302,12 @@ test "a verdict follows from the results" {
   expect broken_by("manager", checked([]), unjust) == "a verdict follows from the results"
 }
 
+test "signing off changes no result" {
+  recorded = each(checked([:passed, :passed]), checked([:passed, :passed, :failed]))
+  expect broken_by("manager", recorded, signed(checked([:passed, :passed, :passed]), :cleared))
+    == "signing off changes no result"
+}
+
 test "signing off marks everyone who failed" {
   lesson = signed(checked([:passed, each(:failed, :no_show), :passed]), :cleared)
   expect broken_by_marking(lesson, "b", :failed) == ""
