@@ -7,6 +7,7 @@
 - **Does a second failure by the same worker count against the crew?** Yes. Everyone who is called to a check counts toward its limit.
 - **When does the draw happen?** When the manager asks for it, and not when the crew is declared ready, so that nobody can coach just the people who were drawn.
 - **Can a result that was entered by mistake be corrected?** Yes, until the manager signs off the check. Workers aren't told their result before then.
+- **Is a second manager needed when the manager is also a trainee?** Yes, to check the lessons that they attend. The app only knows that they attended if their own account is on the roster, and can't tell that two accounts are one person.
 
 ## Rules that always hold
 
@@ -21,19 +22,24 @@
 
 ### The draw
 
-1. Names are drawn only for a crew that its leader has declared ready, and only from those who attended.
-2. The attendance list freezes at the draw.
-3. Nobody can draw again. The names, the limit and the checklist stay as they were drawn, and the lesson can't be deleted.
-4. Nobody gets round a draw with another lesson. A crew has one open lesson on a topic at a time, and so does a worker, even one who changes crew.
-5. Nobody checks a lesson that they declared ready, or attended.
+1. A leader ticks only the crew's own workers, and nobody who is already cleared on the topic.
+2. Names are drawn only for a crew that its leader has declared ready, and only from those who attended.
+3. A draw has its topic's sample size and limit, calls every attendee who is owed a recheck, and calls nobody twice.
+4. The attendance list freezes at the draw.
+5. Nobody can draw again. The names, the limit and the checklist stay as they were drawn, and the lesson can't be deleted.
+6. Nobody gets round a draw with another lesson. A crew has one open lesson on a topic at a time, and so does a worker, even one who changes crew.
+7. Nobody checks a lesson that they declared ready, or attended.
 
 ### Clearing
 
-6. A crew is cleared only when every drawn worker has a result, and the failures are within the limit.
-7. A crew is sent back to be taught again only when the failures are over the limit.
-8. A check that has been signed off never changes.
-9. A worker is cleared only by attending a lesson whose crew was cleared.
-10. Anyone who failed stays uncleared until they pass in person, whatever their crew does.
+8. Only someone who was called gets a result.
+9. A crew is cleared only when every drawn worker has a result, and the failures are within the limit.
+10. A crew is sent back to be taught again only when the failures are over the limit.
+11. A check that has been signed off never changes.
+12. A worker's standing changes only when a lesson that they attended is signed off.
+13. A worker is cleared only by attending a lesson whose crew was cleared. That clears every attendee who has no failure.
+14. Anyone who failed stays uncleared until they pass in person, whatever their crew does.
+15. A cleared worker stays cleared.
 
 ## Other rules
 
@@ -41,7 +47,6 @@
 - Those who failed before are called on top of the random sample. A class that's smaller than the sample is all called, and its limit is lowered if everyone could otherwise fail.
 - A crew can be sent back as soon as it's over the limit, without checking the rest. That clears nobody, but someone who passed a recheck no longer has a failure.
 - Someone who missed a lesson, or joined later, isn't cleared with the crew. The leader teaches them in a further lesson, which has its own draw.
-- Someone who is already cleared on a topic can't be ticked for it again.
 - Until the draw, a leader can reopen the list or discard the lesson.
 - A worker's standings follow them from crew to crew, and are kept if they leave. Moving or leaving takes them off any list that isn't frozen. Their account still shows their own status until a manager disables it.
 - A worker is fully cleared when their crew needs at least one topic, and they're cleared on each. Editing a topic doesn't unclear anyone, and a clearance doesn't expire.
@@ -50,4 +55,4 @@
 - A topic "keeps failing" once two or more of its signed-off checks, and at least a quarter of them, have sent a crew back. The report counts those who didn't come apart from those who failed.
 - Staff numbers, crews' names and topics' titles are unique, whatever their case. A pasted list has up to 200 workers, and is added whole or not at all.
 - A worker needs no account to be trained. Inviting them at a second address takes their status away from the first. A manager who is on the roster can't do that to themselves while they're ticked for an open lesson.
-- A leader who is disabled or given another role stops leading their crews.
+- A leader who is disabled or given another role, even by a new invitation, stops leading their crews.

@@ -1,6 +1,6 @@
 // What's true of all the saved rows, whoever saved them. These are checked after every change, and
-// a new release doesn't start on rows that break one. rules.stet has `stet prove` show that no
-// mutation can break one, and some of its rules rest on that.
+// a new release doesn't start on rows that break one. rules.stet has `stet prove` show that
+// every mutation keeps `is_valid`, on which it rests that a cleared worker stays cleared.
 part of state
 
 // This says for proofs what `check_invariants` and the lessons' unique keys test, so keep them in

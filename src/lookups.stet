@@ -61,7 +61,7 @@ pub fn State.put_standing(edit self, worker_id: Str, topic_id: Str, standing: St
   @standings.put((worker_id, topic_id), Private(worker_id, standing))
 }
 
-// These two are only for proofs, which may look inside any row since they never run.
+// The rest are only for proofs, which may look inside any row since they never run.
 pub spec fn State.lesson_row(self, id: Text) -> Lesson? { opened(@lessons.row(id)) }
 
 pub spec fn State.standing_row(self, key: (Text, Text)) -> Standing? { opened(@standings.row(key)) }

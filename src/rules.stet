@@ -57,7 +57,7 @@ pub State is saved_state.Stored {
     )
     proved require kept_impartial
 
-    // That rule goes by the roster. This one isn't proved, since a proof can't follow the index.
+    // That rule goes by the roster, so this protects it. It's only checked, and not proved.
     tx.guard_rule(
       "nobody takes their own account off the roster while they're in a lesson",
       workers.all_changes(before.workers, (id, was, now) => {
@@ -183,6 +183,7 @@ pub State is saved_state.Stored {
     )
     proved require kept_earned
 
+    // This is proved below, since it only holds if nobody who is cleared is in an open lesson.
     stays_cleared = standings.all_old_rows(before.standings, was => opened(was)?.mark != :cleared)
     tx.guard_rule("a cleared worker stays cleared", stays_cleared)
 
@@ -204,6 +205,8 @@ fn opened<T: Copy + Owned>(stored: Private<T>?) -> T? {
   row.read(private_rows.read_as(row.owner))
 }
 
+// The `pub` functions from here on are for other files' claims. Their code can't call one that
+// opens a row, for the same reason.
 pub fn saved_mark(db: State, worker_id: Str, topic_id: Str) -> Mark? {
   opened(db.standings.get((worker_id, topic_id)))?.mark
 }
