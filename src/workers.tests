@@ -22,6 +22,16 @@ test "a pasted list is added whole, or not at all" with test_tabs {
   })
 }
 
+test "a pasted row that lacks its staff number or its name is refused" {
+  play(() => {
+    hotel = open_hotel()
+    row = each("\tGhada\tghada@example.com", "7\t\tghada@example.com", "7, ghada@example.com")
+    expect hotel.manager.send(Server.workers.add(hotel.lobby, "6\tFarid\n{row}")) fails e
+      and e.message.starts_with("Line 2: ")
+    expect hotel.rashid.send(Server.workers.list()).is_empty()
+  })
+}
+
 test "a worker who changes crew is seen by their new leader, and not their old one" with test_tabs {
   play(() => {
     hotel = open_hotel()
