@@ -28,7 +28,9 @@ pub fn parse(text: Str) -> List<Line> {
 
 fn parse_line(number: Int, line: Str) -> Line {
   parts = cells(line)
-  if not (2 <= parts.size <= 3) {
+
+  // If a number or a name is left out, the address would take the name's place.
+  if not (2 <= parts.size <= 3) or parts[..2].has("") or parts[1].has('@') {
     fail refusal(number, "Write a staff number, a name and perhaps an email, with commas between.")
   }
 
@@ -43,13 +45,13 @@ fn parse_line(number: Int, line: Str) -> Line {
 }
 
 // A spreadsheet puts tabs between its cells, which may then have commas in them. An Arabic keyboard
-// has a comma of its own.
+// has a comma of its own. Blank cells are only dropped from the end, so the rest keep their
+// columns.
 fn cells(line: Str) -> List<Text> {
   tabbed = if line.has('\t') { Text(line) } else { line.replace("،", "\t").replace(",", "\t") }
-  tabbed.split('\t')
-    .list()
-    .map(cell => Text(unicode.trim(cell)))
-    .filter(cell => not cell.is_empty())
+  var found = tabbed.split('\t').list().map(cell => Text(unicode.trim(cell)))
+  while found.last() == "" { _ = found.pop() }
+  found
 }
 
 pub fn refusal(line_number: Int, reason: Str) -> calls.CallError {
