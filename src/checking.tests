@@ -2,6 +2,7 @@ import calls { Edit }
 import tasks
 import test_tabs { css }
 import server/scenarios { kill, start, wait }
+import ./crews
 import ./hotel { everyone, fire_details, open_hotel }
 import ./main { play }
 import ./people { id_of, invited }
@@ -144,5 +145,22 @@ test "a leader who becomes a manager can't check the lesson that they declared r
     expect not hotel.layla.send(Server.lesson_page.show(id)).may_check
     expect hotel.layla.send(Server.checking.draw(hotel.seen(id))) fails e
       and e.message.contains("another manager")
+  })
+}
+
+test "a promoted leader can't check their lesson after the next leader has declared it again" {
+  play(() => {
+    hotel = open_hotel()
+    id = hotel.ready(everyone)
+    hotel.manager.send(Server.people.set_role(id_of(hotel.manager, "layla"), :manager))
+    was = crews.Details { name: "Tower" }
+    handover = Edit.of(was, crews.Details { ..was, leader_id: id_of(hotel.manager, "rashid") })
+    _ = hotel.layla.send(Server.crews.update(hotel.tower, handover))
+    hotel.rashid.send(Server.teaching.reopen(id))
+    hotel.rashid.send(Server.teaching.declare_ready(hotel.seen(id)))
+
+    drawing = Server.checking.draw(hotel.seen(id))
+    expect hotel.layla.send(drawing) fails e and e.message.contains("another manager")
+    expect hotel.manager.send(drawing) succeeds
   })
 }
