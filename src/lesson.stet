@@ -27,6 +27,7 @@ pub type Verdict = cleared | sent_back
 pub data SignOff { verdict: Verdict, stamp: Stamp }
 
 // Workers go by their ids. `round` counts the crew's lessons on this topic, from 1.
+// `former_declarers` has the accounts whose declarations have been taken back.
 pub data Lesson {
   crew_id: Text,
   topic_id: Text,
@@ -34,6 +35,7 @@ pub data Lesson {
   started: Stamp,
   attendees: List<Text> = [],
   declared: Stamp? = none,
+  former_declarers: List<Text> = [],
   draw: Draw? = none,
   findings: Map<Text, Finding> = Map(),
   sign_off: SignOff? = none,
@@ -54,6 +56,11 @@ pub fn Lesson.last_step(self) -> Stamp {
 }
 
 pub fn Lesson.is_open(self) -> Bool { @sign_off is none }
+
+// Whether they have ever declared it ready, even if the list has been reopened since.
+pub fn Lesson.was_declared_by(self, account_id: Str) -> Bool {
+  @declared?.by == account_id or @former_declarers.has(account_id)
+}
 
 // A crew with nobody left on its list is no longer ready.
 pub fn Lesson.without(self, worker_id: Str) -> Lesson {

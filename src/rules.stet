@@ -48,6 +48,15 @@ pub State is saved_state.Stored {
     )
     proved require kept_checking
 
+    kept_declarers = tx.keeps_rule(
+      "a lesson never forgets who has declared it ready",
+      lessons.all_changes(
+        before.lessons,
+        (_, was, now) => keeps_declarers(opened(was), opened(now)),
+      ),
+    )
+    proved require kept_declarers
+
     kept_impartial = tx.keeps_rule(
       "nobody checks a lesson that they attended",
       lessons.all_changes(before.lessons, (_, _, now) => {
@@ -236,7 +245,14 @@ fn leads(db: State, tx: saved_state.Tx, crew_id: Str) -> Bool {
 
 fn may_check(tx: saved_state.Tx, now: Lesson?) -> Bool {
   lesson = now else return true
-  lesson.draw is none or (tx.role >= Role.manager.rank() and lesson.declared?.by != tx.user_id)
+  lesson.draw is none or (tx.role >= Role.manager.rank() and not lesson.was_declared_by(tx.user_id))
+}
+
+fn keeps_declarers(was: Lesson?, now: Lesson?) -> Bool {
+  earlier = was else return true
+  later = now else return true
+  earlier.former_declarers.all(id => later.was_declared_by(id))
+    and (if earlier.declared is some(stamp) { later.was_declared_by(stamp.by) } else { true })
 }
 
 pub fn has_attended(db: State, account_id: Str, lesson: Lesson) -> Bool {

@@ -110,6 +110,16 @@ test "only a manager checks a crew, and not one that they declared ready" {
   expect broken_by("leader", checked([]), checked([:passed])) == rule
   own = Lesson { ..checked([]), declared: stamp }
   expect broken_by("manager", Lesson { ..own, draw: none }, own) == rule
+  once_own = Lesson { ..checked([]), former_declarers: ["manager"] }
+  expect broken_by("manager", Lesson { ..once_own, draw: none }, once_own) == rule
+}
+
+test "a lesson never forgets who has declared it ready" {
+  rule = "a lesson never forgets who has declared it ready"
+  forgetful = Lesson { ..ready(), declared: none }
+  reopened = Lesson { ..forgetful, former_declarers: ["leader"] }
+  expect broken_by("leader", ready(), reopened) == ""
+  expect broken_by(each("leader", "manager"), each(ready(), reopened), forgetful) == rule
 }
 
 fn with_pass(lesson: Lesson, worker_id: Str) -> Lesson {
@@ -425,7 +435,7 @@ test "only attendees are called, and only those who are called have results" {
   rule = "only attendees are called, and only those who are called have results"
   expect broken_by_old(stray) == rule
   undrawn = with_pass(ready(), "a")
-  expect broken_by("leader", undrawn, Lesson { ..undrawn, declared: none }) == rule
+  expect broken_by("leader", undrawn, Lesson { ..undrawn, attendees: ["a"] }) == rule
 }
 
 test "nobody is in an open lesson on a topic that they're cleared on" {
@@ -448,5 +458,5 @@ test "until the draw, a list has only the crew's own workers" {
   }) == ""
 
   stale = Lesson { ..ready(), attendees: ["a", "gone"] }
-  expect broken_by("leader", stale, Lesson { ..stale, declared: none }) == rule
+  expect broken_by("leader", stale, Lesson { ..stale, attendees: ["gone"] }) == rule
 }
