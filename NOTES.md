@@ -28,7 +28,7 @@
 4. The attendance list freezes at the draw.
 5. Nobody can draw again. The names, the limit and the checklist stay as they were drawn, and the lesson can't be deleted.
 6. Nobody gets round a draw with another lesson. A crew has one open lesson on a topic at a time, and so does a worker, even one who changes crew.
-7. Nobody checks a lesson that they declared ready, or attended.
+7. Nobody checks a lesson that they have ever declared ready, or while their account belongs to one of its attendees.
 
 ### Clearing
 

@@ -82,6 +82,8 @@ pub fn slot(lesson_id: Str, lesson: Lesson, worker_id: Str) -> Slot {
 
 // Gives a worker their result, or corrects it.
 export mutation record(_: Staff, edit db: State, edit tx: Tx, seen: Seen<Slot>, finding: Finding) {
+  claim if succeeds and (old db).is_valid() { db.is_valid() }
+
   Slot { lesson_id, worker_id, .. } = seen.value
   lesson = open_lesson(db, access.writer(tx), lesson_id)
   draw = lesson.draw else fail calls.invalid("The names haven't been drawn yet.")
@@ -91,7 +93,14 @@ export mutation record(_: Staff, edit db: State, edit tx: Tx, seen: Seen<Slot>, 
   missed = draw.points.filter(point => finding.outcome is :failed and finding.missed.has(point))
   var findings = copy lesson.findings
   findings[worker_id] = Finding { ..finding, missed }
-  db.put_lesson(lesson_id, Lesson { ..lesson, findings })
+  spec was = lesson
+  recorded = Lesson { ..lesson, findings }
+  db.put_lesson(lesson_id, recorded)
+  prove if (old db).is_valid() { db.is_valid() } by {
+    if (old db).is_valid() {
+      state.editing_keeps_valid(old db, db, lesson_id, was, recorded)
+    }
+  }
 }
 
 // ## Signing off

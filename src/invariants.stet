@@ -147,7 +147,7 @@ pub spec fn replaces_lesson(
     }
 }
 
-pub proof fn ticking_keeps_valid(before: State, after: State, id: Text, was: Lesson, now: Lesson) {
+pub proof fn editing_keeps_valid(before: State, after: State, id: Text, was: Lesson, now: Lesson) {
   require before.is_valid(), replaces_lesson(before, after, id, was, now)
   require identical(after.standings, before.standings)
   require now.has_no_repeats(), has_no_strays(now)

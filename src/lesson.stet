@@ -62,12 +62,25 @@ pub fn Lesson.was_declared_by(self, account_id: Str) -> Bool {
   @declared?.by == account_id or @former_declarers.has(account_id)
 }
 
+pub fn Lesson.has_declarers_of(self, was: Lesson) -> Bool {
+  was.former_declarers.all(id => @was_declared_by(id))
+    and (if was.declared is some(stamp) { @was_declared_by(stamp.by) } else { true })
+}
+
+// Takes back the declaration, if there is one.
+pub fn Lesson.reopened(self) -> Lesson {
+  stamp = @declared else return self
+  var former_declarers = copy @former_declarers
+  if not former_declarers.has(stamp.by) { former_declarers.push(stamp.by) }
+  Lesson { ..self, declared: none, former_declarers }
+}
+
 // A crew with nobody left on its list is no longer ready.
 pub fn Lesson.without(self, worker_id: Str) -> Lesson {
   claim if @draw is none { result.is_trimmed_from(self) }
 
-  attendees = @attendees.filter(id => id != worker_id)
-  Lesson { ..self, attendees, declared: if attendees.is_empty() { none } else { @declared } }
+  trimmed = Lesson { ..self, attendees: @attendees.filter(id => id != worker_id) }
+  if trimmed.attendees.is_empty() { trimmed.reopened() } else { trimmed }
 }
 
 pub spec fn Lesson.is_trimmed_from(self, was: Lesson) -> Bool {
@@ -77,6 +90,7 @@ pub spec fn Lesson.is_trimmed_from(self, was: Lesson) -> Bool {
     and @topic_id == was.topic_id
     and identical(@findings, was.findings)
     and (@declared is none or @declared == was.declared)
+    and @has_declarers_of(was)
     and (if was.attendees.all_distinct(id => id) { @attendees.all_distinct(id => id) })
     and every id in @attendees { was.attendees.has(id) }
 }

@@ -24,6 +24,13 @@ pub fn signed(lesson: Lesson, verdict: Verdict) -> Lesson {
   Lesson { ..lesson, sign_off: SignOff { verdict, stamp } }
 }
 
+test "a list that's reopened or emptied remembers, once, who declared it ready" {
+  ready = Lesson { ..checked([]), attendees: ["a"], draw: none }
+  again = Lesson { ..ready.reopened(), declared: ready.declared }
+  undeclared = each(ready.reopened(), ready.without("a"), again.reopened())
+  expect undeclared.stage() is :teaching and undeclared.former_declarers == ["leader"]
+}
+
 test "a crew is cleared once everyone has a result, with failures up to the limit" {
   expect checked([:passed, :passed, :passed]).verdict() == :cleared
   expect checked([:passed, each(:failed, :no_show), :passed]).verdict() == :cleared

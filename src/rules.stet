@@ -251,8 +251,7 @@ fn may_check(tx: saved_state.Tx, now: Lesson?) -> Bool {
 fn keeps_declarers(was: Lesson?, now: Lesson?) -> Bool {
   earlier = was else return true
   later = now else return true
-  earlier.former_declarers.all(id => later.was_declared_by(id))
-    and (if earlier.declared is some(stamp) { later.was_declared_by(stamp.by) } else { true })
+  later.has_declarers_of(earlier)
 }
 
 pub fn has_attended(db: State, account_id: Str, lesson: Lesson) -> Bool {

@@ -65,7 +65,7 @@ export mutation tick(
   db.put_lesson(lesson_id, ticked)
   prove if (old db).is_valid() { db.is_valid() } by {
     if (old db).is_valid() {
-      state.ticking_keeps_valid(old db, db, lesson_id, was, ticked)
+      state.editing_keeps_valid(old db, db, lesson_id, was, ticked)
     }
   }
 }
@@ -104,7 +104,7 @@ export mutation declare_ready(edit db: State, edit tx: Tx, seen: Seen<Attendance
 
 // Takes back the declaration, so that the list can be corrected.
 export mutation reopen(edit db: State, edit tx: Tx, lesson_id: Text) {
-  db.put_lesson(lesson_id, Lesson { ..undrawn_lesson(db, tx, lesson_id), declared: none })
+  db.put_lesson(lesson_id, undrawn_lesson(db, tx, lesson_id).reopened())
 }
 
 // For a lesson that was started by mistake.
