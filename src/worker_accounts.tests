@@ -148,6 +148,21 @@ test "someone who has left still sees their own status, until they're disabled" 
   })
 }
 
+test "a manager who invites a returning worker is told that their account is disabled"
+    with test_tabs {
+  play(() => {
+    hotel = open_hotel()
+    _ = hotel.worker("Ali")
+    hotel.manager.send(Server.people.set_disabled(id_of(hotel.manager, "ali"), true))
+    tab = hotel.manager.open_tab("/workers/{hotel.id_of("Ali")}")
+    expect not tab.is_visible("Signs in as ali@example.com.")
+    expect tab.is_visible("Their account at ali@example.com is disabled.")
+    tab.type("Email", "ali@example.com")
+    tab.click("Send invitation")
+    expect tab.is_visible("That address's account is disabled. Enable it on the Accounts screen.")
+  })
+}
+
 test "correcting a worker's name corrects their account's too" {
   play(() => {
     hotel = open_hotel()
