@@ -2,12 +2,13 @@ import calls { Edit }
 import test_tabs { css }
 import server/scenarios { anonymous, checkpoint, wait }
 import ./account { mailed_code, signed_in }
-import ./hotel { address_of, everyone, open_hotel }
+import ./hotel { address_of, everyone, Hotel, open_hotel }
 import ./main { play }
 import ./people { id_of, invited }
 import ./topics
 import ./workers
 import ./reset
+import ./roles { Role }
 import ./checking
 import ./statuses
 import ./lesson_page
@@ -175,4 +176,55 @@ test "correcting a worker's name corrects their account's too" {
 
     expect ali.send(Server.account.me()).name == "Aly"
   })
+}
+
+// ## Every kind of address
+
+// The account that an address already has.
+data Earlier { role: Role, has_accepted: Bool, is_disabled: Bool }
+
+test "an invitation lets the worker see their status, or else says why it can't" {
+  set_time_limit(2m)
+  play(() => {
+    hotel = open_hotel()
+    earlier = Earlier {
+      role: each(Role.all),
+      has_accepted: each(true, false),
+      is_disabled: each(true, false),
+    }
+
+    before_first = checkpoint()
+    hotel.manager.send(Server.people.invite("Someone", "farid@example.com", earlier.role))
+    code = mailed_code("farid", before_first)
+    if earlier.has_accepted {
+      anonymous().send(Server.reset.set_password(code, "a-password"))
+    }
+
+    hotel.manager.send(
+      Server.people.set_disabled(id_of(hotel.manager, "farid"), earlier.is_disabled)
+    )
+
+    (since, is_pasted) = (checkpoint(), each(true, false))
+    if earlier.is_disabled {
+      expect invite_farid(hotel, is_pasted) fails e and e.message.contains("is disabled")
+      return
+    }
+
+    invite_farid(hotel, is_pasted)
+    if not earlier.has_accepted {
+      anonymous().send(Server.reset.set_password(mailed_code("farid", since), "a-password"))
+    }
+
+    farid = signed_in("farid")
+    expect farid.send(Server.statuses.of_worker(hotel.id_of("Farid"))).size == 1
+    expect farid.send(Server.account.me()).role == earlier.role
+  })
+}
+
+fn invite_farid(hotel: Hotel, is_pasted: Bool) {
+  row = if is_pasted { "6, Farid, farid@example.com" } else { "6, Farid" }
+  _ = hotel.manager.send(Server.workers.add(hotel.lobby, row))
+  if not is_pasted {
+    hotel.manager.send(Server.worker_accounts.invite(hotel.id_of("Farid"), address_of("farid")))
+  }
 }
