@@ -55,5 +55,5 @@
 - A topic "keeps failing" once two or more of its signed-off checks, and at least a quarter of them, have sent a crew back. The report counts those who didn't come apart from those who failed.
 - Staff numbers, crews' names and topics' titles are unique, whatever their case.
 - A pasted list has up to 200 workers, and is added whole or not at all. Its columns are the staff number, the name and perhaps an email address. A row is refused if either of the first two is blank, or if its name has an @.
-- A worker needs no account to be trained. Inviting them at a second address takes their status away from the first. A manager who is on the roster can't do that to themselves while they're ticked for an open lesson.
+- A worker needs no account to be trained. Inviting them at a second address takes their status away from the first. An address whose account is disabled is refused until that's enabled. A manager who is on the roster can't do that to themselves while they're ticked for an open lesson.
 - A leader who is disabled or given another role, even by a new invitation, stops leading their crews.

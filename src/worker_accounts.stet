@@ -8,12 +8,12 @@ import ./access
 import ./account_mail
 import ./state { database, State, Worker }
 
-pub data Account { email: Text, is_invited: Bool }
+pub data Account { email: Text, is_invited: Bool, is_disabled: Bool }
 
 export query of_worker(_: Staff, id: Text) -> Account? {
   worker = database.state().workers.get(id) else fail calls.not_found()
   member = try database.members().get(try worker.account_id)
-  Account { email: member.name, is_invited: member.invited }
+  Account { email: member.name, is_invited: member.invited, is_disabled: member.disabled }
 }
 
 export mutation invite(_: Staff, worker_id: Text, email: Email) -> After<Invitation, ()> {
@@ -25,8 +25,8 @@ data Invitation { worker_id: Text, email: Email }
 
 Invitation is backend.Change {
   fn save(self, staff: Staff, edit db: State, edit tx: Tx) {
-    if other_holder(db, tx, @worker_id, @email) is some(holder) {
-      fail calls.invalid(already_taken(holder), field: "email")
+    if objection(db, tx, @worker_id, @email) is some(reason) {
+      fail calls.invalid(reason, field: "email")
     }
 
     give_account(staff, edit db, edit tx, @worker_id, @email)
@@ -47,12 +47,19 @@ pub fn give_account(staff: Staff, edit db: State, edit tx: Tx, worker_id: Str, e
   db.workers.put(worker_id, Worker { ..worker, account_id: member.id })
 }
 
-pub fn other_holder(db: State, tx: Tx, worker_id: Str, email: Email) -> Worker? {
-  (holder_id, holder) = try db.worker_with_account((try tx.members.by_name("{email}")).id)
-  if holder_id == worker_id { none } else { holder }
-}
+// Why the worker can't be given this address, or none if they can.
+pub fn objection(db: State, tx: Tx, worker_id: Str, email: Email) -> Text? {
+  member = try tx.members.by_name("{email}")
+  if db.worker_with_account(member.id) is some((holder_id, holder)) and holder_id != worker_id {
+    return "That address already belongs to {holder.name}."
+  }
 
-pub fn already_taken(holder: Worker) -> Text { "That address already belongs to {holder.name}." }
+  if member.disabled {
+    return "That address's account is disabled. Enable it on the Accounts screen."
+  }
+
+  none
+}
 
 // For an account that's being removed.
 pub fn unlink(edit db: State, account_id: Str) {

@@ -103,8 +103,8 @@ fn add_one(staff: Staff, edit db: State, edit tx: Tx, crew_id: Str, line: Line) 
   id = tx.new_id()
   db.workers.insert(id, Worker { name: line.name, staff_number: line.staff_number, crew_id })
   email = line.email else return
-  if worker_accounts.other_holder(db, tx, id, email) is some(holder) {
-    fail roster_text.refusal(line.number, worker_accounts.already_taken(holder))
+  if worker_accounts.objection(db, tx, id, email) is some(reason) {
+    fail roster_text.refusal(line.number, reason)
   }
 
   worker_accounts.give_account(staff, edit db, edit tx, id, email)
