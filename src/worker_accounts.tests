@@ -102,6 +102,19 @@ test "an invitation to the wrong address is replaced, and the wrong person sees 
   })
 }
 
+test "an address that was first given to the wrong worker doesn't keep their name" {
+  play(() => {
+    hotel = open_hotel()
+    for address in ["bilal", "ali"] {
+      since = checkpoint()
+      hotel.manager.send(Server.worker_accounts.invite(hotel.id_of("Ali"), address_of(address)))
+      _ = mailed_code(address, since)
+    }
+
+    expect hotel.worker("Bilal").send(Server.account.me()).name == "Bilal"
+  })
+}
+
 test "a manager who is also on the roster can't check a lesson that they attended" {
   play(() => {
     hotel = open_hotel()
