@@ -230,7 +230,11 @@ test "an invitation lets the worker see their status, or else says why it can't"
 
     farid = signed_in("farid")
     expect farid.send(Server.statuses.of_worker(hotel.id_of("Farid"))).size == 1
-    expect farid.send(Server.account.me()).role == earlier.role
+
+    // A slip on the roster mustn't rename a leader or a manager.
+    me = farid.send(Server.account.me())
+    expect me.role == earlier.role
+    expect me.name == if earlier.role is :worker { "Farid" } else { "Someone" }
   })
 }
 
