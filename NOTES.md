@@ -56,4 +56,5 @@
 - Staff numbers, crews' names and topics' titles are unique, whatever their case.
 - A pasted list has up to 200 workers, and is added whole or not at all. Its columns are the staff number, the name and perhaps an email address. A row is refused if either of the first two is blank, or if its name has an @.
 - A worker needs no account to be trained. Inviting them at a second address takes their status away from the first. An address whose account is disabled is refused until that's enabled. A manager who is on the roster can't do that to themselves while they're ticked for an open lesson.
+- An account takes a worker's name when it's given to them, unless it's a leader's or a manager's. Correcting a name on the roster corrects their account's too.
 - A leader who is disabled or given another role, even by a new invitation, stops leading their crews.

@@ -6,6 +6,7 @@ import server/members
 import server/password_reset
 import ./access
 import ./account_mail
+import ./roles
 import ./state { database, State, Worker }
 
 pub data Account { email: Text, is_invited: Bool, is_disabled: Bool }
@@ -43,7 +44,11 @@ pub fn give_account(staff: Staff, edit db: State, edit tx: Tx, worker_id: Str, e
     password_reset.invite(edit tx, "{email}", members.as_staff(staff), database)
   }
 
-  if not db.names.has(member.id) { db.names.put(member.id, worker.name) }
+  // The account may be named after another worker, who was invited at this address by mistake.
+  if worker.account_id != member.id and roles.with_rank(member.role) is :worker {
+    db.names.put(member.id, worker.name)
+  }
+
   db.workers.put(worker_id, Worker { ..worker, account_id: member.id })
 }
 

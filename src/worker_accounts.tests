@@ -191,6 +191,16 @@ test "correcting a worker's name corrects their account's too" {
   })
 }
 
+test "sending an invitation again doesn't undo a change to the account's name" {
+  play(() => {
+    hotel = open_hotel()
+    ali = hotel.worker("Ali")
+    _ = hotel.manager.send(Server.people.rename(id_of(hotel.manager, "ali"), Edit.of("Ali", "Aly")))
+    hotel.manager.send(Server.worker_accounts.invite(hotel.id_of("Ali"), address_of("ali")))
+    expect ali.send(Server.account.me()).name == "Aly"
+  })
+}
+
 // ## Every kind of address
 
 // The account that an address already has.
