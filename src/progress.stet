@@ -122,7 +122,7 @@ table course_state(latest: Stage?, is_anyone_cleared: Bool, is_anyone_left: Bool
   _                | false | _     => :not_taught
 }
 
-// A crew is never shown as cleared while anyone in it isn't.
+// The table never calls a crew cleared while anyone is left. Counting who is left is only tested.
 claim every latest: Stage? {
   every is_anyone_cleared: Bool { course_state(latest, is_anyone_cleared, true) != :cleared }
 }

@@ -74,7 +74,8 @@ pub view InvitationCard(worker_id: Text) {
     <h2>"Their account"</h2>
     <p class="muted" role="status">
       match @loaded {
-        some(some(account)) if account.is_disabled => "Their account at {account.email} is disabled."
+        some(some(account))
+          if account.is_disabled => "Their account at {account.email} is disabled."
         some(some(account))
           if account.is_invited => "Invited at {account.email}, but hasn't chosen a password yet."
         some(some(account)) => "Signs in as {account.email}."
