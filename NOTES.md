@@ -7,7 +7,14 @@
 - **Does a second failure by the same worker count against the crew?** Yes. Everyone who is called to a check counts toward its limit.
 - **When does the draw happen?** When the manager asks for it, and not when the crew is declared ready, so that nobody can coach just the people who were drawn.
 - **Can a result that was entered by mistake be corrected?** Yes, until the manager signs off the check. Workers aren't told their result before then.
-- **Is a second manager needed when the manager is also a trainee?** Yes, to check the lessons that they attend. The app only knows that they attended if their own account is on the roster, and can't tell that two accounts are one person.
+- **Is a second manager needed when the manager is also a trainee?** Yes, to check the lessons that they attend. But the app goes by the roster as it is now. A manager can still check and clear themselves if another manager gives their roster entry a new address, or if they invite a second address of their own as a manager. Freezing the attendees' accounts would stop the first, and only having someone else approve new managers would stop the second.
+- **May a promoted leader check a lesson that they taught, but never declared ready?** Today they may. We could bar everyone who started it or ticked its list.
+- **May a leader be a trainee in their own crew?** Today they may, so they tick themselves, and see their own result before the sign-off. We could require another leader for that.
+- **Should a drawn worker who leaves the hotel count against the crew?** Today they do, as "Didn't come", and where all must pass that sends the crew back. We could excuse them, but then removing a weak worker would save a crew.
+- **Should a leader have to declare again when a manager moves someone off a ready list?** Today it stays ready, and moving them back doesn't restore their tick.
+- **Should a catch-up lesson count as much as a crew's?** Today it does. One worker who misses two rechecks can flag a topic as "Keeps failing", and has their crew shown as "Teach again". We could count only a crew's full lessons.
+- **Can a staff number be used again?** Today it can once a manager has changed its holder's, so someone who failed can be added again with a clean record. We could reserve old numbers, but then a mistyped one would be lost for good.
+- **Does every staff number have a digit?** We don't assume so. A pasted heading such as "ID, Name", or a swapped row such as "Farid, 104", therefore adds a worker, who can be edited but not deleted. Requiring a digit would refuse both.
 
 ## Rules that always hold
 
