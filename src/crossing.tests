@@ -36,6 +36,7 @@ data Class {
   id: Text,
   attendees: List<Text>,
   called: List<Text> = [],
+  at_random: List<Text> = [],
   limit: Int = 0,
   results: Map<Text, Outcome> = Map(),
 }
@@ -171,8 +172,9 @@ fn Model.draw(edit self, turn: Turn, class: Class) {
   owing = class.attendees.filter(name => @marks.get((name, turn.subject)) == :failed)
   expect called.all(name => class.attendees.has(name)) and owing.all(name => called.has(name))
   expect called.size == min(plan.sample_size, class.attendees.size - owing.size) + owing.size
-  limit = min(plan.failure_limit, called.size - 1)
-  @open[(turn.team, turn.subject)] = Class { ..class, called, limit }
+  at_random = called.filter(name => not owing.has(name))
+  limit = min(plan.failure_limit, at_random.size - 1)
+  @open[(turn.team, turn.subject)] = Class { ..class, called, at_random, limit }
 }
 
 fn Model.check(edit self, turn: Turn, take class: Class) {
@@ -184,7 +186,9 @@ fn Model.check(edit self, turn: Turn, take class: Class) {
     class.results[name] = outcome
   }
 
-  is_sent_back = class.results.count((_, outcome) => outcome is not :passed) > class.limit
+  failures =
+    class.results.count((name, outcome) => class.at_random.has(name) and outcome is not :passed)
+  is_sent_back = not class.at_random.is_empty() and failures > class.limit
   if not is_sent_back and class.results.size < class.called.size {
     expect @hotel.sign_off(class.id) fails e and e.message.contains("needs a result")
     @open[(turn.team, turn.subject)] = class

@@ -164,3 +164,18 @@ pub fn Lesson.mark_for(self, worker_id: Str, earlier: Mark?) -> Mark {
     else => if @stage() is :cleared { :cleared } else { :needs_lesson }
   }
 }
+
+// Whatever result a recheck is given, the verdict is the same, and so is everyone else's mark.
+pub proof fn recheck_changes_nobody_else(one: Lesson, other: Lesson, rechecked: Text) {
+  require one.draw is some(draw) and draw.rechecks.has(rechecked)
+  require one.findings.has(rechecked), other.findings.has(rechecked)
+  require identical(other, Lesson { ..one, findings: other.findings })
+  require every id: Text { id == rechecked or other.findings.get(id) == one.findings.get(id) }
+
+  claim other.verdict() == one.verdict()
+  claim every id: Text {
+    every earlier: Mark? {
+      id == rechecked or other.mark_for(id, earlier) == one.mark_for(id, earlier)
+    }
+  }
+}

@@ -29,13 +29,15 @@ test "who is cleared always follows from the results" (days: [Day; 4]) with scen
         if outcomes[i] is :passed { failed.swap_remove(name) } else { failed.add(name) }
       }
 
-      failures = outcomes.count(outcome => outcome is not :passed)
-      is_cleared = failures <= 1 and failures < called.size
+      at_random = called.filter(name => not owing.has(name))
+      failures = at_random.count(name => failed.has(name))
+      is_cleared = failures <= 1 and failures < at_random.size
       for name in present {
-        if is_cleared and not failed.has(name) { cleared.add(name) }
+        if (is_cleared or at_random.is_empty()) and not failed.has(name) { cleared.add(name) }
       }
 
       expect (hotel.page(id).stage is :cleared) == is_cleared
+      expect (hotel.page(id).stage is :sent_back) == (not is_cleared and not at_random.is_empty())
       expect hotel.cleared() == everyone.filter(name => cleared.has(name))
     }
   })
