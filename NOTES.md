@@ -4,7 +4,6 @@
 
 - **Does "anyone who failed stays uncleared" mean for good?** We took it to mean that no crew's result can clear them. They attend another lesson, are always called to its check, and have to pass in person.
 - **What if a drawn worker can't be found?** Nobody takes their place, since that would be a second draw. The manager records "Didn't come", which counts as a failure.
-- **Does a second failure by the same worker count against the crew?** Yes. Everyone who is called to a check counts toward its limit.
 - **When does the draw happen?** When the manager asks for it, and not when the crew is declared ready, so that nobody can coach just the people who were drawn.
 - **Can a result that was entered by mistake be corrected?** Yes, until the manager signs off the check. Workers aren't told their result before then.
 - **Is a second manager needed when the manager is also a trainee?** Yes, to check the lessons that they attend. But the app goes by the roster as it is now. A manager can still check and clear themselves if another manager gives their roster entry a new address, or if they invite a second address of their own as a manager. Freezing the attendees' accounts would stop the first, and only having someone else approve new managers would stop the second.
@@ -12,7 +11,6 @@
 - **May a leader be a trainee in their own crew?** Today they may, so they tick themselves, and see their own result before the sign-off. We could require another leader for that.
 - **Should a drawn worker who leaves the hotel count against the crew?** Today they do, as "Didn't come", and where all must pass that sends the crew back. We could excuse them, but then removing a weak worker would save a crew.
 - **Should a leader have to declare again when a manager moves someone off a ready list?** Today it stays ready, and moving them back doesn't restore their tick.
-- **Should a catch-up lesson count as much as a crew's?** Today it does. One worker who misses two rechecks can flag a topic as "Keeps failing", and has their crew shown as "Teach again". We could count only a crew's full lessons.
 - **Can a staff number be used again?** Today it can once a manager has changed its holder's, so someone who failed can be added again with a clean record. We could reserve old numbers, but then a mistyped one would be lost for good.
 - **Does every staff number have a digit?** We don't assume so. A pasted heading such as "ID, Name", or a swapped row such as "Farid, 104", therefore adds a worker, who can be edited but not deleted. Requiring a digit would refuse both.
 
@@ -40,18 +38,21 @@
 ### Clearing
 
 8. Only someone who was called gets a result.
-9. A crew is cleared only when every drawn worker has a result, and the failures are within the limit.
-10. A crew is sent back to be taught again only when the failures are over the limit.
+9. A crew is cleared only when everyone who was called has a result, and the failures among those drawn at random are within the limit.
+10. A crew is sent back to be taught again only when those failures are over the limit.
 11. A check that has been signed off never changes.
 12. A worker's standing changes only when a lesson that they attended is signed off.
-13. A worker is cleared only by attending a lesson whose crew was cleared. That clears every attendee who has no failure.
+13. A worker is cleared only by attending a lesson whose crew was cleared, which clears every attendee who has no failure, or by passing in a check that has only rechecks.
 14. Anyone who failed stays uncleared until they pass in person, whatever their crew does.
 15. A cleared worker stays cleared.
+16. Whether a recheck is passed or failed never changes anyone else's standing.
 
 ## Other rules
 
 - Each topic says how many people are drawn and how many may fail, which has to be fewer. It's for one department, or for every crew.
-- Those who failed before are called on top of the random sample. A class that's smaller than the sample is all called, and its limit is lowered if everyone could otherwise fail.
+- Those who failed before are called on top of the random sample. A class that's smaller than the sample is all called. Only those drawn at random count toward the limit, which is lowered if all of them could otherwise fail. The check's screen shows which failures count.
+- If every attendee is a recheck, there's no verdict on the crew. The check is signed off once each has a result, and is shown as "Rechecks done". The board then shows the crew as cleared if everyone is, and otherwise how many are left to catch up.
+- A check that was signed off while rechecks still counted keeps its verdict, on its own screen, on the board and in the failure report. One that had only been drawn goes by today's rules.
 - A crew can be sent back as soon as it's over the limit, without checking the rest. That clears nobody, but someone who passed a recheck no longer has a failure.
 - Someone who missed a lesson, or joined later, isn't cleared with the crew. The leader teaches them in a further lesson, which has its own draw.
 - Until the draw, a leader can reopen the list or discard the lesson.
@@ -59,7 +60,7 @@
 - A worker is fully cleared when their crew needs at least one topic, and they're cleared on each. Editing a topic doesn't unclear anyone, and a clearance doesn't expire.
 - No crew needs a retired topic, and it leaves the failure report, but a lesson that's open can be finished.
 - Topics, crews and workers are never deleted. A crew with no workers is left off the overview's board.
-- A topic "keeps failing" once two or more of its signed-off checks, and at least a quarter of them, have sent a crew back. The report counts those who didn't come apart from those who failed.
+- A topic "keeps failing" once two or more of its signed-off checks, and at least a quarter of them, have sent a crew back. "Rechecks done" isn't one of those checks, but its results and missed points count in the report's other figures. The report counts those who didn't come apart from those who failed.
 - Staff numbers, crews' names and topics' titles are unique, whatever their case.
 - A pasted list has up to 200 workers, and is added whole or not at all. Its columns are the staff number, the name and perhaps an email address. A row is refused if either of the first two is blank, or if its name has an @.
 - A worker needs no account to be trained. Inviting them at a second address takes their status away from the first. An address whose account is disabled is refused until that's enabled. A manager who is on the roster can't do that to themselves while they're ticked for an open lesson.

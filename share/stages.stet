@@ -1,7 +1,7 @@
 // The words that the server and the page both use for how training is going.
 
-// A lesson goes from `teaching` to `checking`, and then ends in one of the last two.
-pub type Stage = teaching | ready | checking | cleared | sent_back
+// A lesson goes from `teaching` to `checking`, and then ends in one of the last three.
+pub type Stage = teaching | ready | checking | cleared | sent_back | rechecks_done
 
 // How one worker's spot check went. Not coming counts as a failure.
 pub type Outcome = passed | failed | no_show
@@ -13,5 +13,6 @@ pub type Mark = cleared | needs_lesson | failed
 // `attended` is waiting for the check, or for its verdict.
 pub type Status = not_taught | attended | called | needs_lesson | failed | cleared
 
-// Where one crew is with one topic. It's `catching_up` once some of it is cleared but not all.
+// Where one crew is with one topic. It's `catching_up` if some of it is left, once others have been
+// cleared or its rechecks are done.
 pub type CourseState = not_taught | teaching | ready | checking | sent_back | catching_up | cleared

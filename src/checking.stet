@@ -118,14 +118,19 @@ export mutation sign_off(_: Staff, edit db: State, edit tx: Tx, seen: Seen<Tally
   (id, manager) = (seen.value.lesson_id, access.writer(tx))
   lesson = open_lesson(db, manager, id)
   seen.check_unchanged(tally(id, lesson))
-  verdict = lesson.verdict() else fail calls.invalid("Everyone who was drawn needs a result first.")
+  verdict =
+    lesson.verdict() else fail calls.invalid("Everyone who was called needs a result first.")
   spec was = lesson
   signed = Lesson {
     ..lesson,
-    sign_off: SignOff { verdict, stamp: Stamp { by: tx.user_id, at: tx.now } },
+    sign_off: SignOff {
+      verdict,
+      stamp: Stamp { by: tx.user_id, at: tx.now },
+      counted_rechecks: false,
+    },
   }
 
-  prove if verdict is :cleared { signed.has_earned_clearing() } else { signed.is_over_limit() }
+  prove state.has_just_verdict(signed)
   db.put_lesson(id, signed)
   prove if (old db).is_valid() { db.is_ready_to_mark(signed) } by {
     if (old db).is_valid() { state.signing_keeps_valid(old db, db, id, was, signed) }

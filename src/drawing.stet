@@ -13,7 +13,7 @@ pub fn draw(pool: [Text], rechecks: [Text], plan: Plan, seed: u64, stamp: Stamp)
   claim (result is none) == (pool.is_empty() and rechecks.is_empty())
   claim if result is some(drawn) {
     drawn.called.size == min(plan.sample_size, pool.size) + rechecks.size
-      and drawn.failure_limit == min(plan.failure_limit, drawn.called.size - 1)
+      and drawn.failure_limit == plan.failure_limit
       and drawn.rechecks == rechecks
       and drawn.points == plan.points
       and every id in drawn.called { pool.has(id) or rechecks.has(id) }
@@ -28,10 +28,7 @@ pub fn draw(pool: [Text], rechecks: [Text], plan: Plan, seed: u64, stamp: Stamp)
   var called = rng.sample(pool, plan.sample_size)
   called.extend(rechecks)
   if called.is_empty() { return none }
-
-  // In a very small class, the topic's limit could let everyone fail.
-  failure_limit = min(plan.failure_limit, called.size - 1)
-  Draw { called, rechecks, failure_limit, points: plan.points, stamp }
+  Draw { called, rechecks, failure_limit: plan.failure_limit, points: plan.points, stamp }
 }
 
 pub spec fn are_different(pool: [Text], rechecks: [Text]) -> Bool {

@@ -12,8 +12,9 @@ test "those who failed before are called on top of the sample, and nobody twice"
 
 test "a class that's smaller than the sample is all checked, and can't all fail" (seed: u64) {
   drawn = draw(ten[..2], [], plan, seed, stamp) else panic("there were attendees")
-  expect drawn.called.sorted() == ["a", "b"] and drawn.failure_limit == 1
-  expect draw([], ["x"], plan, seed, stamp)?.failure_limit == 0
+  expect drawn.called.sorted() == ["a", "b"] and drawn.limit_among(drawn.sample()) == 1
+  expect draw([], ["x"], plan, seed, stamp) is some(alone)
+    and alone.limit_among(alone.sample()) is none
   expect draw([], [], plan, seed, stamp) is none
 }
 

@@ -9,8 +9,9 @@ pub data PastCheck { key lesson_id: Text, crew: Text, is_sent_back: Bool, at: Mo
 
 pub data MissedPoint { key point: Text, times: Int }
 
-// `checks` has the oldest first. Those who didn't come aren't among the `tested` or the `failed`,
-// since they say nothing about what was learned.
+// `checks` has those that gave a crew a verdict, oldest first. The other figures cover rechecks
+// too. Those who didn't come aren't among the `tested` or the `failed`, since they say nothing
+// about what was learned.
 pub data TopicReport {
   key topic_id: Text,
   title: Text,
@@ -42,7 +43,8 @@ export query report(staff: Staff, db: State) -> List<TopicReport> {
 }
 
 fn on_topic(db: State, topic_id: Str, title: Str, lessons: [(Text, Lesson)]) -> TopicReport {
-  checks = lessons.map(((id, lesson)) => PastCheck {
+  with_verdict = lessons.filter(((_, lesson)) => lesson.stage() is not :rechecks_done)
+  checks = with_verdict.map(((id, lesson)) => PastCheck {
     lesson_id: id,
     crew: db.crews.get(lesson.crew_id)?.name else panic("a crew is never removed"),
     is_sent_back: lesson.stage() is :sent_back,

@@ -15,16 +15,26 @@ pub data Draw {
   failure_limit: Size,
   points: List<Text>,
   stamp: Stamp,
-} where failure_limit < called.size
+} where not called.is_empty()
+
+// Those who were drawn at random.
+pub fn Draw.sample(self) -> List<Text> { @called.filter(id => not @rechecks.has(id)) }
+
+// How many of `counted` may fail. In a very small class, the topic's limit could let them all.
+pub fn Draw.limit_among(self, counted: [Text]) -> Int? {
+  if counted.is_empty() { none } else { min(@failure_limit, counted.size - 1) }
+}
 
 pub type Note = Text where it.char_count() <= 500, "Keep the note to 500 characters."
 
 // `missed` has some of the draw's points.
 pub data Finding { outcome: Outcome, missed: List<Text> = [], note: Note = "" }
 
-pub type Verdict = cleared | sent_back
+// If nobody was drawn at random, a check says nothing about the crew, and ends as `rechecks_done`.
+pub type Verdict = cleared | sent_back | rechecks_done
 
-pub data SignOff { verdict: Verdict, stamp: Stamp }
+// Earlier releases counted rechecks toward the limit, so the default is for what they signed off.
+pub data SignOff { verdict: Verdict, stamp: Stamp, counted_rechecks: Bool = true }
 
 // Workers go by their ids. `round` counts the crew's lessons on this topic, from 1.
 // `former_declarers` has the accounts whose declarations have been taken back.
@@ -45,6 +55,7 @@ pub fn Lesson.stage(self) -> Stage {
   match @sign_off?.verdict {
     some(:cleared) => :cleared
     some(:sent_back) => :sent_back
+    some(:rechecks_done) => :rechecks_done
     none if @draw is not none => :checking
     none if @declared is not none => :ready
     none => :teaching
@@ -123,33 +134,50 @@ pub fn Lesson.has_failed(self, worker_id: Str) -> Bool {
 pub fn Lesson.verdict(self) -> Verdict? {
   claim (result == :cleared) == @has_earned_clearing()
   claim (result == :sent_back) == @is_over_limit()
+  claim (result == :rechecks_done) == @has_finished_rechecks()
 
-  // A crew is never cleared unless somebody in it has passed in person.
+  // A crew is never cleared unless somebody who was drawn at random has passed.
   claim if result == :cleared {
-    @draw is some(drawn) and any id in drawn.called { @has_passed(id) }
+    @draw is some(drawn)
+      and any id in drawn.called { @has_passed(id) and not drawn.rechecks.has(id) }
   }
 
   draw = try @draw
-  if draw.called.count(id => @has_failed(id)) > draw.failure_limit { return :sent_back }
-  if draw.called.all(id => @findings.has(id)) { :cleared } else { none }
+  (sample, is_complete) = (draw.sample(), draw.called.all(id => @findings.has(id)))
+  limit = draw.limit_among(sample) else return if is_complete { :rechecks_done } else { none }
+  if sample.count(id => @has_failed(id)) > limit { return :sent_back }
+  if is_complete { :cleared } else { none }
 }
 
-// This and the next are the spec's own words, which the claims and the store's rules go by.
+// These three are the spec's own words, which the claims and the store's rules go by.
 pub fn Lesson.has_earned_clearing(self) -> Bool {
   @draw is some(draw)
     and draw.called.all(id => @findings.has(id))
-    and draw.called.count(id => @has_failed(id)) <= draw.failure_limit
+    and not draw.called.all(id => draw.rechecks.has(id))
+    and not @is_over_limit()
 }
 
 pub fn Lesson.is_over_limit(self) -> Bool {
-  @draw is some(draw) and draw.called.count(id => @has_failed(id)) > draw.failure_limit
+  draw = @draw else return false
+  at_random = draw.called.filter(id => not draw.rechecks.has(id))
+  failures = at_random.count(id => @has_failed(id))
+  failures > draw.failure_limit or 0 < failures == at_random.size
+}
+
+pub fn Lesson.has_finished_rechecks(self) -> Bool {
+  @draw is some(draw) and draw.called.all(id => draw.rechecks.has(id) and @findings.has(id))
 }
 
 // Where this lesson leaves someone who attended it, given the mark that they came with.
 pub fn Lesson.mark_for(self, worker_id: Str, earlier: Mark?) -> Mark {
   claim if @has_failed(worker_id) { result == :failed }
   claim if earlier == :failed and not @has_passed(worker_id) { result == :failed }
-  claim if result == :cleared { @sign_off?.verdict == :cleared }
+  claim if result == :cleared {
+    @sign_off?.verdict == :cleared
+      or (@sign_off?.verdict == :rechecks_done and @has_passed(worker_id))
+  }
+
+  claim if @sign_off?.verdict == :rechecks_done and @has_passed(worker_id) { result == :cleared }
 
   // Nobody is held back by someone else's failure once the crew is cleared.
   claim if @sign_off?.verdict == :cleared {
@@ -160,6 +188,7 @@ pub fn Lesson.mark_for(self, worker_id: Str, earlier: Mark?) -> Mark {
 
   match @findings.get(worker_id)?.outcome {
     some(:failed) | some(:no_show) => :failed
+    some(:passed) if @stage() is :rechecks_done => :cleared
     none if earlier == :failed => :failed
     else => if @stage() is :cleared { :cleared } else { :needs_lesson }
   }
@@ -170,7 +199,9 @@ pub proof fn recheck_changes_nobody_else(one: Lesson, other: Lesson, rechecked: 
   require one.draw is some(draw) and draw.rechecks.has(rechecked)
   require one.findings.has(rechecked), other.findings.has(rechecked)
   require identical(other, Lesson { ..one, findings: other.findings })
-  require every id: Text { id == rechecked or other.findings.get(id) == one.findings.get(id) }
+  require every id: Text {
+    id == rechecked or other.findings.get(id) == one.findings.get(id)
+  }
 
   claim other.verdict() == one.verdict()
   claim every id: Text {

@@ -21,7 +21,7 @@ pub fn checked(outcomes: [Outcome?]) -> Lesson {
 }
 
 pub fn signed(lesson: Lesson, verdict: Verdict) -> Lesson {
-  Lesson { ..lesson, sign_off: SignOff { verdict, stamp } }
+  Lesson { ..lesson, sign_off: SignOff { verdict, stamp, counted_rechecks: false } }
 }
 
 test "a list that's reopened or emptied remembers, once, who declared it ready" {
@@ -42,6 +42,26 @@ test "a crew is sent back as soon as it's over the limit, and not coming counts"
   expect checked([:failed, each(:failed, :no_show), none]).verdict() == :sent_back
   expect checked([:failed, :failed, :passed]).verdict() == :sent_back
   expect checked([:failed, none, none]).verdict() is none
+}
+
+// The same lesson, in which some of a, b and c were called because they had failed before.
+pub fn with_rechecks(lesson: Lesson, rechecks: List<Text>) -> Lesson {
+  Lesson { ..lesson, draw: lesson.draw.map(draw => Draw { ..draw, rechecks }) }
+}
+
+test "a recheck needs a result, but only those drawn at random count, and can't all fail" {
+  recheck = each(Outcome.all)
+  expect with_rechecks(checked([:passed, :failed, recheck]), ["c"]).verdict() == :cleared
+  expect with_rechecks(checked([:passed, :passed, none]), ["c"]).verdict() is none
+  expect with_rechecks(checked([:failed, :failed, recheck]), ["c"]).verdict() == :sent_back
+  expect with_rechecks(checked([:failed, recheck, none]), ["b", "c"]).verdict() == :sent_back
+}
+
+test "a check of rechecks alone is done once each has a result" {
+  outcome = each(Outcome.all)
+  expect with_rechecks(checked([outcome, outcome, none]), ["a", "b", "c"]).verdict() is none
+  expect with_rechecks(checked([outcome, outcome, outcome]), ["a", "b", "c"]).verdict()
+    == :rechecks_done
 }
 
 test "a cleared crew clears everyone but those who failed, now or earlier" {

@@ -18,11 +18,11 @@ pub type Obstacle = already_cleared | in_another_check
 // `mark` is where they stand now until the sign-off, and after that where this lesson left them.
 pub data RollEntry { person: Person, is_present: Bool, mark: Mark?, obstacle: Obstacle? }
 
-// Someone who has been called to the check.
-pub data Summons { person: Person, is_recheck: Bool, slot: Slot }
+// Someone who has been called to the check. If they're counted, a failure goes toward the limit.
+pub data Summons { person: Person, is_recheck: Bool, is_counted: Bool, slot: Slot }
 
-// `verdict` is what the results so far add up to.
-pub data Check { called: List<Summons>, failure_limit: Int, tally: Tally, verdict: Verdict? }
+// There's no limit if nobody is counted. `verdict` is what the results so far add up to.
+pub data Check { called: List<Summons>, failure_limit: Int?, tally: Tally, verdict: Verdict? }
 
 // One of a lesson's four steps, with who took it and when, if anyone has yet.
 pub data Event { key what: Text, done: (Text, Moment)? }
@@ -100,15 +100,17 @@ fn frozen_entry(db: State, lesson: Lesson, draw: Draw, id: Str) -> RollEntry {
 
 fn check_of(db: State, lesson_id: Str, lesson: Lesson) -> Check? {
   draw = try lesson.draw
+  counted = if lesson.sign_off?.counted_rechecks == true { copy draw.called } else { draw.sample() }
   Check {
     called: draw.called.map(id => Summons {
       person: person(db, id),
       is_recheck: draw.rechecks.has(id),
+      is_counted: counted.has(id),
       slot: checking.slot(lesson_id, lesson, id),
     }),
-    failure_limit: draw.failure_limit,
+    failure_limit: draw.limit_among(counted),
     tally: checking.tally(lesson_id, lesson),
-    verdict: lesson.verdict(),
+    verdict: lesson.sign_off?.verdict else lesson.verdict(),
   }
 }
 

@@ -113,13 +113,14 @@ pub fn may_start(db: State, viewer: Viewer, crew_id: Str, crew: Crew, topic_id: 
 
 // People come and go, so the last verdict alone doesn't say whether today's crew is cleared.
 table course_state(latest: Stage?, is_anyone_cleared: Bool, is_anyone_left: Bool) -> CourseState {
-  some(:teaching)  | _     | _     => :teaching
-  some(:ready)     | _     | _     => :ready
-  some(:checking)  | _     | _     => :checking
-  some(:sent_back) | _     | true  => :sent_back
-  _                | true  | false => :cleared
-  _                | true  | true  => :catching_up
-  _                | false | _     => :not_taught
+  some(:teaching)      | _     | _     => :teaching
+  some(:ready)         | _     | _     => :ready
+  some(:checking)      | _     | _     => :checking
+  some(:sent_back)     | _     | true  => :sent_back
+  some(:rechecks_done) | _     | true  => :catching_up
+  _                    | true  | false => :cleared
+  _                    | true  | true  => :catching_up
+  _                    | false | _     => :not_taught
 }
 
 // The table never calls a crew cleared while anyone is left. Counting who is left is only tested.

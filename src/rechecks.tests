@@ -130,3 +130,53 @@ test "the limit is lowered if all of those drawn at random could fail" {
     expect report.checks.any(it => it.lesson_id == id and it.is_sent_back)
   })
 }
+
+// ## Through the page
+
+test "the check's screen shows which failures count" with test_tabs {
+  play(() => {
+    hotel = hotel_that_draws(3, 0)
+    _ = hotel.checked(["Bilal"], [:failed])
+    id = hotel.drawn(everyone)
+    is_sent_back = each(false, true)
+    hotel.record(id, [:passed, :passed, if is_sent_back { :failed } else { :passed }, :failed])
+    tab = hotel.manager.open_tab("/lessons/{id}")
+    expect tab.is_visible("4 called. Of the 3 drawn at random, all must pass")
+    expect tab.texts(css(".who small")).map(it => it.contains("Doesn't count against the crew"))
+      == [false, false, false, true]
+
+    if is_sent_back {
+      tab.click("Send back for another lesson")
+      tab.click("Sign off")
+      expect tab.has_text(
+        css(".verdict"),
+        "2 failed (1 counted against the crew), and the limit was 0.",
+      )
+    } else {
+      expect tab.is_visible("4 of 4 checked, 1 failed (0 counted against the crew)")
+      tab.click("Clear the crew")
+      tab.click("Sign off")
+      expect tab.has_text(css(".verdict"), "That clears 4 of the 5 who attended. Anyone who failed")
+    }
+  })
+}
+
+test "the manager finishes a check of rechecks, and the leader teaches the rest" with test_tabs {
+  play(() => {
+    hotel = open_hotel()
+    _ = hotel.checked(["Ali", "Bilal"], [:failed, :failed])
+    id = hotel.drawn(["Ali", "Bilal"])
+    hotel.record(id, [:failed])
+    tab = hotel.manager.open_tab("/lessons/{id}")
+    expect tab.is_visible("2 called, for rechecks only")
+      and tab.is_visible("1 of 2 checked, 1 failed")
+    expect tab.is_disabled("Finish the rechecks")
+    tab.click(css(".called > li:last-child button", text: "Passed"))
+    tab.click("Finish the rechecks")
+    tab.click("Sign off")
+    expect tab.texts(css(".verdict h2")) == ["Rechecks done"]
+    expect tab.has_text(css(".verdict"), "1 of 2 passed. There's no verdict on the crew.")
+    expect board(hotel) == ["4 to catch up"]
+    expect hotel.layla.open_tab("/lessons/{id}").is_enabled("Teach the rest")
+  })
+}

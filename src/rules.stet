@@ -156,10 +156,11 @@ pub State is saved_state.Stored {
     proved require kept_failures
 
     kept_clearing = tx.keeps_rule(
-      "a worker is cleared only by attending a lesson whose crew was cleared",
+      "a worker is cleared only with their crew, or by passing in a check of rechecks",
       standings.all_changes(before.standings, ((worker_id, topic_id), _, now) => {
         opened(now)?.mark != :cleared
-          or cause(before, after, worker_id, topic_id, opened(now))?.sign_off?.verdict == :cleared
+          or (cause(before, after, worker_id, topic_id, opened(now)) is some(lesson)
+            and may_clear(lesson, worker_id))
       }),
     )
     proved require kept_clearing
@@ -314,16 +315,17 @@ pub fn calls_rechecks(db: State, lesson: Lesson, draw: Draw) -> Bool {
 pub fn follows_topic(db: State, lesson: Lesson, draw: Draw) -> Bool {
   topic = db.topics.get(lesson.topic_id) else return false
   draw.called.size == min(topic.sample_size + draw.rechecks.size, lesson.attendees.size)
-    and draw.failure_limit == min(topic.failure_limit, draw.called.size - 1)
+    and draw.failure_limit == topic.failure_limit
     and draw.points == topic.points()
 }
 
-fn has_just_verdict(now: Lesson?) -> Bool {
+pub fn has_just_verdict(now: Lesson?) -> Bool {
   lesson = now else return true
-  match lesson.sign_off?.verdict {
-    some(:cleared) => lesson.has_earned_clearing()
-    some(:sent_back) => lesson.is_over_limit()
-    none => true
+  sign_off = lesson.sign_off else return true
+  not sign_off.counted_rechecks and match sign_off.verdict {
+    :cleared => lesson.has_earned_clearing()
+    :sent_back => lesson.is_over_limit()
+    :rechecks_done => lesson.has_finished_rechecks()
   }
 }
 
@@ -353,9 +355,14 @@ pub fn is_earned(before: State, signed: Lesson, worker_id: Str, given: Standing)
 
   given.finding == own and match given.mark {
     :failed => signed.has_failed(worker_id)
-    :cleared => not signed.has_failed(worker_id) and signed.sign_off?.verdict == :cleared
-    :needs_lesson => not signed.has_failed(worker_id) and signed.sign_off?.verdict == :sent_back
+    :cleared => not signed.has_failed(worker_id) and may_clear(signed, worker_id)
+    :needs_lesson => not signed.has_failed(worker_id) and not may_clear(signed, worker_id)
   }
+}
+
+fn may_clear(lesson: Lesson, worker_id: Str) -> Bool {
+  verdict = lesson.sign_off?.verdict
+  verdict == :cleared or (verdict == :rechecks_done and lesson.has_passed(worker_id))
 }
 
 // The lesson that a new standing names, provided that this change signs it off, that it's on the

@@ -1,7 +1,7 @@
 // These tests break each rule in rules.stet on purpose. The mutations never do, so nothing else
 // would notice if a rule were weakened or removed.
 
-import ./lesson { checked, signed, stamp }
+import ./lesson { checked, signed, SignOff, stamp, with_rechecks }
 
 const fire = Topic {
   title: "Fire",
@@ -246,8 +246,8 @@ test "a draw has its topic's sample size, limit and checklist" {
   expect broken_by("manager", ready(), Lesson { ..ready(), draw }) == rule
 
   alone = Lesson { ..ready(), attendees: ["a"] }
-  lowered = Draw { ..usual_draw(), called: ["a"], failure_limit: 0 }
-  expect broken_by("manager", alone, Lesson { ..alone, draw: lowered }) == ""
+  small = Draw { ..usual_draw(), called: ["a"] }
+  expect broken_by("manager", alone, Lesson { ..alone, draw: small }) == ""
 }
 
 test "a crew, and a worker, can have only one open lesson on a topic" {
@@ -312,6 +312,23 @@ test "a verdict follows from the results" {
   expect broken_by("manager", checked([]), unjust) == "a verdict follows from the results"
 }
 
+test "a verdict doesn't go by the rechecks, and rechecks alone give none" {
+  (one, all) = (
+    with_rechecks(checked([:passed, :failed, :failed]), ["c"]),
+    with_rechecks(checked([:failed, :failed, :passed]), ["a", "b", "c"]),
+  )
+  unjust = each(
+    signed(one, each(:sent_back, :rechecks_done)),
+    signed(all, each(:sent_back, :cleared)),
+    signed(with_rechecks(checked([:failed, :passed, :passed]), ["b", "c"]), :cleared),
+    signed(with_rechecks(checked([:passed, :passed]), ["c"]), :cleared),
+    signed(with_rechecks(checked([:passed, :passed]), ["a", "b", "c"]), :rechecks_done),
+    Lesson { ..one, sign_off: SignOff { verdict: :cleared, stamp, counted_rechecks: true } },
+  )
+  expect broken_by("manager", Lesson { ..unjust, sign_off: none }, unjust)
+    == "a verdict follows from the results"
+}
+
 test "signing off changes no result" {
   recorded = each(checked([:passed, :passed]), checked([:passed, :passed, :failed]))
   expect broken_by("manager", recorded, signed(checked([:passed, :passed, :passed]), :cleared))
@@ -327,8 +344,8 @@ test "signing off marks everyone who failed" {
     == "signing off marks everyone who failed"
 }
 
-test "a worker is cleared only by attending a lesson whose crew was cleared" {
-  rule = "a worker is cleared only by attending a lesson whose crew was cleared"
+test "a worker is cleared only with their crew, or by passing in a check of rechecks" {
+  rule = "a worker is cleared only with their crew, or by passing in a check of rechecks"
   lesson = signed(checked([:passed, :passed, :passed]), :cleared)
   expect broken_by_marking(lesson, "e", :cleared) == ""
   expect broken_by_marking(lesson, "absent", :cleared) == rule
@@ -339,6 +356,10 @@ test "a worker is cleared only by attending a lesson whose crew was cleared" {
     "e",
     db => db.put_standing("e", "fire", standing(:cleared)),
   ) == rule
+
+  rechecked = signed(with_rechecks(lesson, ["a", "b", "c"]), :rechecks_done)
+  expect broken_by_marking(rechecked, "a", :cleared) == ""
+  expect broken_by_marking(rechecked, "e", :cleared) == rule
 
   var before = with_lesson(checked([:failed, :failed]))
   for id in ["a", "b"] { before.put_standing(id, "fire", standing(:failed, "0")) }

@@ -5,11 +5,12 @@ import ../../src/workers { Readiness }
 import ./words
 
 table stage_look(stage: Stage) -> (Str, Literal) {
-  :teaching  => ("Being taught", "neutral")
-  :ready     => ("Ready for check", "waiting")
-  :checking  => ("Being checked", "waiting")
-  :cleared   => ("Cleared", "success")
-  :sent_back => ("Teach again", "danger")
+  :teaching      => ("Being taught", "neutral")
+  :ready         => ("Ready for check", "waiting")
+  :checking      => ("Being checked", "waiting")
+  :cleared       => ("Cleared", "success")
+  :sent_back     => ("Teach again", "danger")
+  :rechecks_done => ("Rechecks done", "neutral")
 }
 
 pub view StageBadge(stage: Stage) {

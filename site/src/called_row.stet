@@ -27,6 +27,7 @@ pub view CalledRow(summons: Summons, page: LessonPage) {
       <small class="muted">
         "No. {summons.person.staff_number}"
         if summons.is_recheck { " · Called because of an earlier failure" }
+        if not summons.is_counted { " · Doesn't count against the crew" }
       </small>
     </div>
     if page.may_check {

@@ -26,7 +26,7 @@ view LessonScreen(id: Text) at "/lessons/{id}" in Shell {
           router.push("/lessons/{next_id}")
         }
       >
-        if @page.stage is :cleared { "Teach the rest" } else { "Teach it again" }
+        if @page.stage is :sent_back { "Teach it again" } else { "Teach the rest" }
       </button>
     }
   </header>

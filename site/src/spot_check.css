@@ -16,6 +16,7 @@
   background: var(--success-soft);
   color: var(--success);
 }
-.verdict.sent-back { background: var(--destructive-soft); color: var(--destructive) }
+.verdict.sent_back { background: var(--destructive-soft); color: var(--destructive) }
+.verdict.rechecks_done { background: var(--secondary); color: var(--foreground) }
 .verdict > :global(svg) { flex: none; width: 2rem; height: 2rem }
 .verdict p { color: var(--foreground) }

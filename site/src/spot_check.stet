@@ -3,7 +3,7 @@ import calls
 import icons { Icon }
 import widgets/dialog
 import ../../src/checking
-import ../../src/lesson_page { Check, LessonPage }
+import ../../src/lesson_page { Check, LessonPage, Summons }
 import ./called_row { CalledRow }
 import ./words
 
@@ -32,7 +32,7 @@ pub view SpotCheck(page: LessonPage, check: Check) {
     if page.stage is not :checking { <Verdict page={page} check={check}/> }
     <header class="row">
       <h2>"Spot check"</h2>
-      <span class="muted">"{check.called.size} called, {words.limit(check.failure_limit)}"</span>
+      <span class="muted">{terms(check)}</span>
     </header>
     <ul class="called">
       for summons in check.called key summons.person.id {
@@ -43,8 +43,23 @@ pub view SpotCheck(page: LessonPage, check: Check) {
   </section>
 }
 
-fn failures(check: Check) -> Int {
-  check.tally.outcomes.count(outcome => outcome is some(:failed) | some(:no_show))
+fn terms(check: Check) -> Text {
+  (called, counted) = (check.called.size, check.called.count(it => it.is_counted))
+  limit = check.failure_limit else return "{called} called, for rechecks only"
+  if counted == called { return "{called} called, {words.limit(limit)}" }
+  "{called} called. Of the {counted} drawn at random, {words.limit(limit)}"
+}
+
+fn has_failed(summons: Summons) -> Bool {
+  summons.slot.finding?.outcome is some(:failed) | some(:no_show)
+}
+
+// Keeps the failures that count toward the limit apart from those that don't.
+fn failures(check: Check) -> Text {
+  failed = check.called.filter(has_failed)
+  counted = failed.count(it => it.is_counted)
+  if check.failure_limit is none or counted == failed.size { return "{failed.size} failed" }
+  "{failed.size} failed ({counted} counted against the crew)"
 }
 
 view SignOff(check: Check, may_check: Bool) {
@@ -64,7 +79,7 @@ view SignOff(check: Check, may_check: Bool) {
   }
 
   <footer class="row sign-off">
-    <p role="status">"{@done} of {check.called.size} checked, {failures(check)} failed"</p>
+    <p role="status">"{@done} of {check.called.size} checked, {failures(check)}"</p>
     if may_check {
       match check.verdict {
         some(:cleared) => <button class="primary end" on.click={sign_off("Clear this crew?")}>
@@ -76,7 +91,15 @@ view SignOff(check: Check, may_check: Bool) {
         >
           "Send back for another lesson"
         </button>
-        none => <button class="end" disabled>"Clear the crew"</button>
+        some(:rechecks_done) => <button
+          class="primary end"
+          on.click={sign_off("Sign off these rechecks?")}
+        >
+          "Finish the rechecks"
+        </button>
+        none => <button class="end" disabled>
+          if check.failure_limit is none { "Finish the rechecks" } else { "Clear the crew" }
+        </button>
       }
     }
   </footer>
@@ -84,25 +107,30 @@ view SignOff(check: Check, may_check: Bool) {
 
 view Verdict(page: LessonPage, check: Check) {
   live cleared = page.roll.count(entry => entry.mark == :cleared)
-  live failed = failures(check)
+  live reminder = if check.called.any(has_failed) {
+    " Anyone who failed has to attend again and pass in person."
+  } else {
+    ""
+  }
 
-  <div class="verdict" class.sent-back={page.stage is :sent_back} role="status">
+  <div class="verdict {page.stage.name}" role="status">
     if page.stage is :cleared {
       <Icon name={icons.badge_check}/>
       <div>
         <h2>"The crew is cleared"</h2>
-        <p>
-          "That clears {@cleared} of the {page.roll.size} who attended."
-          if @failed > 0 { " Anyone who failed has to attend again and pass in person." }
-        </p>
+        <p>"That clears {@cleared} of the {page.roll.size} who attended.{@reminder}"</p>
       </div>
-    } else {
+    } else if page.stage is :sent_back and check.failure_limit is some(limit) {
       <Icon name={icons.rotate_ccw}/>
       <div>
         <h2>"The crew needs another lesson"</h2>
-        <p>
-          "{@failed} failed, and the limit was {check.failure_limit}. This lesson clears nobody."
-        </p>
+        <p>"{failures(check)}, and the limit was {limit}. This lesson clears nobody."</p>
+      </div>
+    } else {
+      <Icon name={icons.clipboard_check}/>
+      <div>
+        <h2>"Rechecks done"</h2>
+        <p>"{@cleared} of {page.roll.size} passed. There's no verdict on the crew.{@reminder}"</p>
       </div>
     }
   </div>
