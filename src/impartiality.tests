@@ -11,6 +11,7 @@ import ./progress
 import ./teaching
 import ./worker_accounts
 import ./workers
+import ./lesson_page
 
 with scenarios
 
@@ -83,4 +84,115 @@ test "a manager who attended can't check the lesson once a colleague has changed
     hotel.layla.send(Server.teaching.declare_ready(hotel.seen(id)))
     if is_unticked { expect_allowed(hotel, noor, id) } else { expect_barred(hotel, noor, id) }
   })
+}
+
+// ## Any history
+
+type Person = noor | omar | sara | yusuf
+type Place = Int where 0 <= it <= 1
+
+// What a leader does is done by Layla, or else by a manager who leads the crew for just that step.
+type Step =
+  | tick(Place, is_present: Bool, by: Person?)
+  | tick_both
+  | declare_and_reopen(by: Person?)
+  | give_account(Place, Person)
+  | move_and_return(Place)
+
+data History { starter: Person?, steps: [Step; 10] }
+
+// The ticket's words, for one lesson. `since_ticked` has everyone who has been ticked for it, with
+// each account that they've had since.
+data Model {
+  owners: Map<Place, Person> = Map(),
+  teachers: Set<Person> = Set(),
+  listed: Set<Place> = Set(),
+  since_ticked: Map<Place, Set<Person>> = Map(),
+}
+
+test "a manager may check a lesson exactly if they had no part in it" (histories: [History; 4]) {
+  set_time_limit(2m)
+  play(() => {
+    hotel = open_hotel()
+    managers = Map.of(Person.all, person => (person, invited(person.name, :manager).0))
+    var model = Model {}
+    for history in histories {
+      model = Model { owners: model.owners }
+      as_leader(hotel, managers, history.starter, led => { _ = led.start() })
+      if history.starter is some(person) { model.teachers.add(person) }
+      id = hotel.start()
+      for step in history.steps {
+        model.take_step(hotel, managers, id, step)
+        for person, client in managers {
+          expect client.send(Server.lesson_page.show(id)).may_check == not model.took_part(person)
+        }
+      }
+
+      hotel.layla.send(Server.teaching.discard(hotel.seen(id)))
+    }
+  })
+}
+
+fn Model.took_part(self, person: Person) -> Bool {
+  @teachers.has(person)
+    or @since_ticked.any((place, accounts) => @listed.has(place) and accounts.has(person))
+}
+
+fn Model.list(edit self, place: Place) {
+  @listed.add(place)
+  edit accounts = @since_ticked.get_or_insert(place, Set())
+  if @owners.get(place) is some(owner) { accounts.add(owner) }
+}
+
+fn Model.take_step(
+  edit self,
+  hotel: Hotel,
+  managers: Map<Person, TestClient>,
+  id: Str,
+  step: Step,
+) {
+  match step {
+    :tick(place, is_present, by) => {
+      ticking = Server.teaching.tick(id, [hotel.id_of(everyone[place])], is_present)
+      as_leader(hotel, managers, by, led => led.layla.send(ticking))
+      if by is some(person) and is_present != @listed.has(place) { @teachers.add(person) }
+      if is_present { @list(place) } else { @listed.swap_remove(place) }
+    }
+    :tick_both => {
+      hotel.tick(id, everyone[..2])
+      @list(0)
+      @list(1)
+    }
+    :declare_and_reopen(by) => {
+      if @listed.is_empty() { return }
+      as_leader(
+        hotel,
+        managers,
+        by,
+        led => led.layla.send(Server.teaching.declare_ready(led.seen(id))),
+      )
+      hotel.layla.send(Server.teaching.reopen(id))
+      if by is some(person) { @teachers.add(person) }
+    }
+    :give_account(place, person) => {
+      if @owners.get(1 - place) == person { return }
+      readdress(hotel, everyone[place], person.name)
+      @owners[place] = person
+      if edit @since_ticked.get(place) is some(accounts) { accounts.add(person) }
+    }
+    :move_and_return(place) => {
+      hotel.move(everyone[place], hotel.lobby)
+      hotel.move(everyone[place], hotel.tower)
+      @listed.swap_remove(place)
+    }
+  }
+}
+
+fn as_leader(hotel: Hotel, managers: Map<Person, TestClient>, by: Person?, act: fn(Hotel)) {
+  person = by else return act(hotel)
+  hotel.manager.send(Server.people.set_role(id_of(hotel.manager, person.name), :leader))
+  hand_tower_to(hotel, person.name)
+  act(Hotel { ..hotel, layla: managers[person] })
+  promote(hotel, person.name)
+  hand_tower_to(hotel, "layla")
 }
