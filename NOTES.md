@@ -7,7 +7,6 @@
 - **When does the draw happen?** When the manager asks for it, and not when the crew is declared ready, so that nobody can coach just the people who were drawn.
 - **Can a result that was entered by mistake be corrected?** Yes, until the manager signs off the check. Workers aren't told their result before then.
 - **Is a second manager needed when the manager is also a trainee?** Yes, to check the lessons that they attend. But the app goes by the roster as it is now. A manager can still check and clear themselves if another manager gives their roster entry a new address, or if they invite a second address of their own as a manager. Freezing the attendees' accounts would stop the first, and only having someone else approve new managers would stop the second.
-- **May a promoted leader check a lesson that they taught, but never declared ready?** Today they may. We could bar everyone who started it or ticked its list.
 - **May a leader be a trainee in their own crew?** Today they may, so they tick themselves, and see their own result before the sign-off. We could require another leader for that.
 - **Should a drawn worker who leaves the hotel count against the crew?** Today they do, as "Didn't come", and where all must pass that sends the crew back. We could excuse them, but then removing a weak worker would save a crew.
 - **Should a leader have to declare again when a manager moves someone off a ready list?** Today it stays ready, and moving them back doesn't restore their tick.
@@ -33,7 +32,7 @@
 4. The attendance list freezes at the draw.
 5. Nobody can draw again. The names, the limit and the checklist stay as they were drawn, and the lesson can't be deleted.
 6. Nobody gets round a draw with another lesson. A crew has one open lesson on a topic at a time, and so does a worker, even one who changes crew.
-7. Nobody checks a lesson that they have ever declared ready, or while their account belongs to one of its attendees.
+7. Nobody checks a lesson that they started, ticked or unticked anyone in, or have ever declared ready, or while their account belongs to one of its attendees.
 
 ### Clearing
 

@@ -139,11 +139,11 @@ pub fn lesson_to_teach(db: State, viewer: Viewer, id: Str) -> Lesson {
 pub fn Viewer.may_check(self, db: State, lesson: Lesson) -> Bool {
   claim result
     == (@rank >= Role.manager.rank()
-      and not lesson.was_declared_by(@id)
+      and not lesson.was_taught_by(@id)
       and not state.has_attended(db, @id, lesson))
 
   is_attendee = db.worker_with_account(@id) is some((own_id, _)) and lesson.attendees.has(own_id)
-  @role() is :manager and not lesson.was_declared_by(@id) and not is_attendee
+  @role() is :manager and not lesson.was_taught_by(@id) and not is_attendee
 }
 
 pub fn lesson_to_check(db: State, viewer: Viewer, id: Str) -> Lesson {

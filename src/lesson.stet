@@ -37,13 +37,15 @@ pub type Verdict = cleared | sent_back | rechecks_done
 pub data SignOff { verdict: Verdict, stamp: Stamp, counted_rechecks: Bool = true }
 
 // Workers go by their ids. `round` counts the crew's lessons on this topic, from 1.
-// `former_declarers` has the accounts whose declarations have been taken back.
+// `tickers` has the accounts that have ticked or unticked anyone, and `former_declarers` those
+// whose declarations have been taken back.
 pub data Lesson {
   crew_id: Text,
   topic_id: Text,
   round: Int,
   started: Stamp,
   attendees: List<Text> = [],
+  tickers: List<Text> = [],
   declared: Stamp? = none,
   former_declarers: List<Text> = [],
   draw: Draw? = none,
@@ -68,14 +70,19 @@ pub fn Lesson.last_step(self) -> Stamp {
 
 pub fn Lesson.is_open(self) -> Bool { @sign_off is none }
 
-// Whether they have ever declared it ready, even if the list has been reopened since.
-pub fn Lesson.was_declared_by(self, account_id: Str) -> Bool {
-  @declared?.by == account_id or @former_declarers.has(account_id)
+// Whether they started it, ticked or unticked anyone, or have ever declared it ready.
+pub fn Lesson.was_taught_by(self, account_id: Str) -> Bool {
+  @started.by == account_id
+    or @tickers.has(account_id)
+    or @declared?.by == account_id
+    or @former_declarers.has(account_id)
 }
 
-pub fn Lesson.has_declarers_of(self, was: Lesson) -> Bool {
-  was.former_declarers.all(id => @was_declared_by(id))
-    and (if was.declared is some(stamp) { @was_declared_by(stamp.by) } else { true })
+pub fn Lesson.has_teachers_of(self, was: Lesson) -> Bool {
+  @was_taught_by(was.started.by)
+    and was.tickers.all(id => @was_taught_by(id))
+    and was.former_declarers.all(id => @was_taught_by(id))
+    and (if was.declared is some(stamp) { @was_taught_by(stamp.by) } else { true })
 }
 
 // Takes back the declaration, if there is one.
@@ -101,7 +108,7 @@ pub spec fn Lesson.is_trimmed_from(self, was: Lesson) -> Bool {
     and @topic_id == was.topic_id
     and identical(@findings, was.findings)
     and (@declared is none or @declared == was.declared)
-    and @has_declarers_of(was)
+    and @has_teachers_of(was)
     and (if was.attendees.all_distinct(id => id) { @attendees.all_distinct(id => id) })
     and every id in @attendees { was.attendees.has(id) }
 }

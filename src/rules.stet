@@ -43,19 +43,19 @@ pub State is saved_state.Stored {
     proved require kept_teaching
 
     kept_checking = tx.keeps_rule(
-      "only a manager checks a crew, and not one that they declared ready",
+      "only a manager checks a crew, and not one that they taught",
       lessons.all_changes(before.lessons, (_, _, now) => may_check(tx, opened(now))),
     )
     proved require kept_checking
 
-    kept_declarers = tx.keeps_rule(
-      "a lesson never forgets who has declared it ready",
+    kept_teachers = tx.keeps_rule(
+      "a lesson remembers who started it, ticked its list or declared it ready",
       lessons.all_changes(
         before.lessons,
-        (_, was, now) => keeps_declarers(opened(was), opened(now)),
+        (_, was, now) => remembers_teachers(tx, opened(was), opened(now)),
       ),
     )
-    proved require kept_declarers
+    proved require kept_teachers
 
     kept_impartial = tx.keeps_rule(
       "nobody checks a lesson that they attended",
@@ -246,13 +246,15 @@ fn leads(db: State, tx: saved_state.Tx, crew_id: Str) -> Bool {
 
 fn may_check(tx: saved_state.Tx, now: Lesson?) -> Bool {
   lesson = now else return true
-  lesson.draw is none or (tx.role >= Role.manager.rank() and not lesson.was_declared_by(tx.user_id))
+  lesson.draw is none or (tx.role >= Role.manager.rank() and not lesson.was_taught_by(tx.user_id))
 }
 
-fn keeps_declarers(was: Lesson?, now: Lesson?) -> Bool {
-  earlier = was else return true
+// A manager who moves a worker off the list hasn't taught anyone.
+fn remembers_teachers(tx: saved_state.Tx, was: Lesson?, now: Lesson?) -> Bool {
   later = now else return true
-  later.has_declarers_of(earlier)
+  earlier = was else return later.was_taught_by(tx.user_id)
+  is_ticking = tx.role < Role.manager.rank() and later.attendees != earlier.attendees
+  later.has_teachers_of(earlier) and (not is_ticking or later.was_taught_by(tx.user_id))
 }
 
 pub fn has_attended(db: State, account_id: Str, lesson: Lesson) -> Bool {

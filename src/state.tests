@@ -1,7 +1,7 @@
 // These tests break each rule in rules.stet on purpose. The mutations never do, so nothing else
 // would notice if a rule were weakened or removed.
 
-import ./lesson { checked, signed, SignOff, stamp, with_rechecks }
+import ./lesson { Stamp, checked, signed, SignOff, stamp, with_rechecks }
 
 const fire = Topic {
   title: "Fire",
@@ -103,23 +103,40 @@ test "only its own leader teaches a crew and declares it ready" {
   expect broken_rule(with_lesson(ready()), other, db => db.add_lesson("2", on_beds)) == rule
 }
 
-test "only a manager checks a crew, and not one that they declared ready" {
-  rule = "only a manager checks a crew, and not one that they declared ready"
+test "only a manager checks a crew, and not one that they taught" {
+  rule = "only a manager checks a crew, and not one that they taught"
   expect broken_by("manager", ready(), checked([])) == ""
   expect broken_by("leader", ready(), checked([])) == rule
   expect broken_by("leader", checked([]), checked([:passed])) == rule
   own = Lesson { ..checked([]), declared: stamp }
   expect broken_by("manager", Lesson { ..own, draw: none }, own) == rule
-  once_own = Lesson { ..checked([]), former_declarers: ["manager"] }
+  once_own = each(
+    Lesson { ..checked([]), former_declarers: ["manager"] },
+    Lesson { ..checked([]), tickers: ["manager"] },
+    Lesson { ..checked([]), started: stamp },
+  )
   expect broken_by("manager", Lesson { ..once_own, draw: none }, once_own) == rule
 }
 
-test "a lesson never forgets who has declared it ready" {
-  rule = "a lesson never forgets who has declared it ready"
-  forgetful = Lesson { ..ready(), declared: none }
+test "a lesson remembers who started it, ticked its list or declared it ready" {
+  rule = "a lesson remembers who started it, ticked its list or declared it ready"
+  declared = Lesson { ..ready(), started: Stamp { ..stamp, by: "rival" } }
+  forgetful = Lesson { ..declared, declared: none }
   reopened = Lesson { ..forgetful, former_declarers: ["leader"] }
-  expect broken_by("leader", ready(), reopened) == ""
-  expect broken_by(each("leader", "manager"), each(ready(), reopened), forgetful) == rule
+  expect broken_by("leader", declared, reopened) == ""
+  unticked = Lesson { ..forgetful, attendees: ["a"] }
+  expect broken_by("leader", forgetful, Lesson { ..unticked, tickers: ["leader"] }) == ""
+  expect broken_by("leader", forgetful, unticked) == rule
+  on_beds = Lesson { ..forgetful, topic_id: "beds", attendees: [] }
+  expect broken_rule(with_lesson(ready()), "leader", db => db.add_lesson("2", on_beds)) == rule
+
+  remembering = each(
+    declared,
+    reopened,
+    Lesson { ..forgetful, tickers: ["leader"] },
+    Lesson { ..forgetful, started: stamp },
+  )
+  expect broken_by(each("leader", "manager"), remembering, forgetful) == rule
 }
 
 fn with_pass(lesson: Lesson, worker_id: Str) -> Lesson {

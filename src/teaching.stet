@@ -60,8 +60,11 @@ export mutation tick(
     }
   }
 
+  if attendees == lesson.attendees { return }
+  var tickers = copy lesson.tickers
+  if not tickers.has(tx.user_id) { tickers.push(tx.user_id) }
   spec was = lesson
-  ticked = Lesson { ..lesson, attendees }
+  ticked = Lesson { ..lesson, attendees, tickers }
   db.put_lesson(lesson_id, ticked)
   prove if (old db).is_valid() { db.is_valid() } by {
     if (old db).is_valid() {
