@@ -6,7 +6,6 @@
 - **What if a drawn worker can't be found?** Nobody takes their place, since that would be a second draw. The manager records "Didn't come", which counts as a failure.
 - **When does the draw happen?** When the manager asks for it, and not when the crew is declared ready, so that nobody can coach just the people who were drawn.
 - **Can a result that was entered by mistake be corrected?** Yes, until the manager signs off the check. Workers aren't told their result before then.
-- **Is a second manager needed when the manager is also a trainee?** Yes, to check the lessons that they attend. But the app goes by the roster as it is now. A manager can still check and clear themselves if another manager gives their roster entry a new address, or if they invite a second address of their own as a manager. Freezing the attendees' accounts would stop the first, and only having someone else approve new managers would stop the second.
 - **May a leader be a trainee in their own crew?** Today they may, so they tick themselves, and see their own result before the sign-off. We could require another leader for that.
 - **Should a drawn worker who leaves the hotel count against the crew?** Today they do, as "Didn't come", and where all must pass that sends the crew back. We could excuse them, but then removing a weak worker would save a crew.
 - **Should a leader have to declare again when a manager moves someone off a ready list?** Today it stays ready, and moving them back doesn't restore their tick.
@@ -32,7 +31,7 @@
 4. The attendance list freezes at the draw.
 5. Nobody can draw again. The names, the limit and the checklist stay as they were drawn, and the lesson can't be deleted.
 6. Nobody gets round a draw with another lesson. A crew has one open lesson on a topic at a time, and so does a worker, even one who changes crew.
-7. Nobody checks a lesson that they started, ticked or unticked anyone in, or have ever declared ready, or while their account belongs to one of its attendees.
+7. Nobody checks a lesson that they started, ticked or unticked anyone in, or have ever declared ready. Nor does anyone whose account has belonged to someone on its list at any time since that worker was ticked.
 
 ### Clearing
 
@@ -54,6 +53,7 @@
 - A check that was signed off while rechecks still counted keeps its verdict, on its own screen, on the board and in the failure report. One that had only been drawn goes by today's rules.
 - A crew can be sent back as soon as it's over the limit, without checking the rest. That clears nobody, but someone who passed a recheck no longer has a failure.
 - Someone who missed a lesson, or joined later, isn't cleared with the crew. The leader teaches them in a further lesson, which has its own draw.
+- A manager who is also a trainee needs another manager to check the lessons that they attend. Rule 7 goes by a worker's first tick in the lesson, so unticking them and ticking them again lets nobody off. A worker who has come off the list bars nobody, and a manager who moves someone off it hasn't unticked them.
 - Until the draw, a leader can reopen the list or discard the lesson.
 - A worker's standings follow them from crew to crew, and are kept if they leave. Moving or leaving takes them off any list that isn't frozen. Their account still shows their own status until a manager disables it.
 - A worker is fully cleared when their crew needs at least one topic, and they're cleared on each. Editing a topic doesn't unclear anyone, and a clearance doesn't expire.
@@ -62,6 +62,6 @@
 - A topic "keeps failing" once two or more of its signed-off checks, and at least a quarter of them, have sent a crew back. "Rechecks done" isn't one of those checks, but its results and missed points count in the report's other figures. The report counts those who didn't come apart from those who failed.
 - Staff numbers, crews' names and topics' titles are unique, whatever their case.
 - A pasted list has up to 200 workers, and is added whole or not at all. Its columns are the staff number, the name and perhaps an email address. A row is refused if either of the first two is blank, or if its name has an @.
-- A worker needs no account to be trained. Inviting them at a second address takes their status away from the first. An address whose account is disabled is refused until that's enabled. A manager who is on the roster can't do that to themselves while they're ticked for an open lesson.
+- A worker needs no account to be trained. Inviting them at a second address takes their status away from the first. An address whose account is disabled is refused until that's enabled. A manager who is on the roster can't do that to themselves while they're ticked for an open lesson, but a colleague can.
 - An account takes a worker's name when it's given to them, unless it's a leader's or a manager's. Correcting a name on the roster corrects their account's too.
 - A leader who is disabled or given another role, even by a new invitation, stops leading their crews.

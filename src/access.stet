@@ -94,7 +94,7 @@ pub fn worker(db: State, viewer: Viewer, id: Str) -> Worker {
   fail calls.not_found("That worker doesn't exist, or isn't in one of your crews.")
 }
 
-// Giving a worker another account would hide that the first one attended, and let it check them.
+// A manager who is in a lesson as a trainee leaves their own address for a colleague to correct.
 pub fn worker_to_invite(db: State, viewer: Viewer, id: Str) -> Worker {
   found = worker(db, viewer, id)
   if found.account_id == viewer.id and not db.lesson_ids_attended(id).is_empty() {
@@ -142,8 +142,16 @@ pub fn Viewer.may_check(self, db: State, lesson: Lesson) -> Bool {
       and not lesson.was_taught_by(@id)
       and not state.has_attended(db, @id, lesson))
 
-  is_attendee = db.worker_with_account(@id) is some((own_id, _)) and lesson.attendees.has(own_id)
-  @role() is :manager and not lesson.was_taught_by(@id) and not is_attendee
+  @role() is :manager and not lesson.was_taught_by(@id) and not @is_listed(db, lesson)
+}
+
+// Whether the viewer's account has belonged to anyone on the list since they were first ticked.
+fn Viewer.is_listed(self, db: State, lesson: Lesson) -> Bool {
+  lesson.attendees.any(id => {
+    worker = db.workers.get(id) else panic("a worker is never removed")
+    first_tick = lesson.first_ticks.get(id) else 0
+    worker.account_id == @id or worker.former_accounts[first_tick..].has(@id)
+  })
 }
 
 pub fn lesson_to_check(db: State, viewer: Viewer, id: Str) -> Lesson {

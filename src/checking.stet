@@ -20,6 +20,8 @@ type DrawRequest { seen: Seen<Attendance>, seed: u64 }
 
 DrawRequest is backend.Change {
   fn save(self, _: Staff, edit db: State, edit tx: Tx) {
+    claim if succeeds and (old db).is_valid() { db.is_valid() }
+
     id = @seen.value.lesson_id
     manager = access.writer(tx)
     lesson = access.lesson_to_check(db, manager, id)
@@ -33,8 +35,13 @@ DrawRequest is backend.Change {
 
     @seen.check_unchanged(Attendance { lesson_id: id, attendees: lesson.attendees })
 
-    drawn = draw_for(db, manager, lesson, @seed, Stamp { by: tx.user_id, at: tx.now })
-    db.put_lesson(id, Lesson { ..lesson, draw: drawn })
+    names = draw_for(db, manager, lesson, @seed, Stamp { by: tx.user_id, at: tx.now })
+    spec was = lesson
+    drawn = Lesson { ..lesson, draw: names }
+    db.put_lesson(id, drawn)
+    prove if (old db).is_valid() { db.is_valid() } by {
+      if (old db).is_valid() { state.editing_keeps_valid(old db, db, id, was, drawn) }
+    }
   }
 }
 

@@ -1,5 +1,6 @@
 // Nobody checks a lesson that they taught or attended.
 import calls { Edit, Seen }
+import tasks
 import server/scenarios { TestClient, kill, start }
 import ./checking
 import ./crews
@@ -83,6 +84,54 @@ test "a manager who attended can't check the lesson once a colleague has changed
 
     hotel.layla.send(Server.teaching.declare_ready(hotel.seen(id)))
     if is_unticked { expect_allowed(hotel, noor, id) } else { expect_barred(hotel, noor, id) }
+  })
+}
+
+test "unticking a worker and ticking them again doesn't let their earlier account off" {
+  play(() => {
+    hotel = open_hotel()
+    (noor, _) = invited("noor", :manager)
+    readdress(hotel, "Ali", "noor")
+    id = hotel.ticked(everyone)
+    if each(true, false) {
+      hotel.layla.send(Server.teaching.tick(id, [hotel.id_of("Ali")], false))
+    } else {
+      hotel.move("Ali", none)
+      hotel.move("Ali", hotel.tower)
+    }
+
+    readdress(hotel, "Ali", "ali")
+    expect_barred(hotel, noor, hotel.ready(["Ali"]))
+  })
+}
+
+test "an address that was corrected before the tick doesn't bar its owner" {
+  play(() => {
+    hotel = open_hotel()
+    (noor, _) = invited("noor", :manager)
+    readdress(hotel, "Ali", "noor")
+    _ = hotel.ticked(["Bilal"])
+    readdress(hotel, "Ali", "ali")
+    expect_allowed(hotel, noor, hotel.ready(["Ali"]))
+  })
+}
+
+test "an attendee can't draw at the moment that a colleague changes their address" {
+  play(() => {
+    hotel = open_hotel()
+    (noor, _) = invited("noor", :manager)
+    readdress(hotel, "Ali", "noor")
+    drawing = Server.checking.draw(hotel.seen(hotel.ready(everyone)))
+    inviting = Server.worker_accounts.invite(hotel.id_of("Ali"), address_of("ali"))
+    simulate(only: [], () => {
+      replies = tasks.map_index(2, i => if i == 0 {
+        hotel.manager.post_call(inviting)
+      } else {
+        noor.post_call(drawing)
+      })
+
+      expect replies.map(reply => reply.status()) == [200, 403]
+    })
   })
 }
 

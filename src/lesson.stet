@@ -38,13 +38,14 @@ pub data SignOff { verdict: Verdict, stamp: Stamp, counted_rechecks: Bool = true
 
 // Workers go by their ids. `round` counts the crew's lessons on this topic, from 1.
 // `tickers` has the accounts that have ticked or unticked anyone, and `former_declarers` those
-// whose declarations have been taken back.
+// whose declarations have been taken back. `first_ticks` is read by `first_tick`.
 pub data Lesson {
   crew_id: Text,
   topic_id: Text,
   round: Int,
   started: Stamp,
   attendees: List<Text> = [],
+  first_ticks: Map<Text, Size> = Map(),
   tickers: List<Text> = [],
   declared: Stamp? = none,
   former_declarers: List<Text> = [],
@@ -85,6 +86,14 @@ pub fn Lesson.has_teachers_of(self, was: Lesson) -> Bool {
     and (if was.declared is some(stamp) { @was_taught_by(stamp.by) } else { true })
 }
 
+// Where a worker's first tick falls in the history of their accounts: how many former ones they had
+// by then. It's none if they've never been ticked. Most have had none, and need no entry while
+// they're on the list.
+pub fn Lesson.first_tick(self, worker_id: Str) -> Size? {
+  if @first_ticks.get(worker_id) is some(count) { return count }
+  if @attendees.has(worker_id) { 0 } else { none }
+}
+
 // Takes back the declaration, if there is one.
 pub fn Lesson.reopened(self) -> Lesson {
   stamp = @declared else return self
@@ -97,7 +106,9 @@ pub fn Lesson.reopened(self) -> Lesson {
 pub fn Lesson.without(self, worker_id: Str) -> Lesson {
   claim if @draw is none { result.is_trimmed_from(self) }
 
-  trimmed = Lesson { ..self, attendees: @attendees.filter(id => id != worker_id) }
+  var first_ticks = copy @first_ticks
+  if @first_tick(worker_id) is some(count) { first_ticks[worker_id] = count }
+  trimmed = Lesson { ..self, attendees: @attendees.filter(id => id != worker_id), first_ticks }
   if trimmed.attendees.is_empty() { trimmed.reopened() } else { trimmed }
 }
 
@@ -109,6 +120,8 @@ pub spec fn Lesson.is_trimmed_from(self, was: Lesson) -> Bool {
     and identical(@findings, was.findings)
     and (@declared is none or @declared == was.declared)
     and @has_teachers_of(was)
+    and (every id: Text { @first_tick(id) == was.first_tick(id) })
+    and (every id, _ in was.first_ticks { @first_ticks.has(id) })
     and (if was.attendees.all_distinct(id => id) { @attendees.all_distinct(id => id) })
     and every id in @attendees { was.attendees.has(id) }
 }

@@ -66,7 +66,7 @@ pub State is saved_state.Stored {
     )
     proved require kept_impartial
 
-    // That rule goes by the roster, so this protects it. It's only checked, and not proved.
+    // This one is only checked, and not proved.
     tx.guard_rule(
       "nobody takes their own account off the roster while they're in a lesson",
       workers.all_changes(before.workers, (id, was, now) => {
@@ -125,6 +125,23 @@ pub State is saved_state.Stored {
       }),
     )
     proved require kept_plan
+
+    // ## What the rule on attending goes by
+
+    kept_accounts = tx.keeps_rule(
+      "a worker's record remembers each account that they've had",
+      workers.all_changes(before.workers, (_, was, now) => remembers_accounts(was, now)),
+    )
+    proved require kept_accounts
+
+    kept_first_ticks = tx.keeps_rule(
+      "a lesson remembers when each worker was first ticked",
+      lessons.all_changes(
+        before.lessons,
+        (_, was, now) => remembers_first_ticks(before, opened(was), opened(now)),
+      ),
+    )
+    proved require kept_first_ticks
 
     // ## Clearing
 
@@ -258,7 +275,45 @@ fn remembers_teachers(tx: saved_state.Tx, was: Lesson?, now: Lesson?) -> Bool {
 }
 
 pub fn has_attended(db: State, account_id: Str, lesson: Lesson) -> Bool {
-  lesson.attendees.any(id => db.workers.get(id)?.account_id == account_id)
+  lesson.attendees.any(id => {
+    db.workers.get(id) is some(worker)
+      and has_had(worker, account_id, lesson.first_ticks.get(id) else 0)
+  })
+}
+
+// Whether the account is the worker's, or has been since they had `since` former ones.
+fn has_had(worker: Worker, account_id: Str, since: Size) -> Bool {
+  worker.account_id == account_id
+    or (worker.former_accounts.find_last_where(id => id == account_id) is some(at) and at >= since)
+}
+
+fn remembers_accounts(was: Worker?, now: Worker?) -> Bool {
+  earlier = was else return true
+  later = now else return true
+  if earlier.account_id is some(lost) and later.account_id != lost {
+    return later.former_accounts == earlier.former_accounts + [lost]
+  }
+
+  later.former_accounts == earlier.former_accounts
+}
+
+// No change to the roster that obeys that rule lets an account off.
+pub proof fn account_stays_barred(was: Worker, now: Worker, account_id: Text, since: Size) {
+  require remembers_accounts(was, now), since <= was.former_accounts.size
+  claim if has_had(was, account_id, since) { has_had(now, account_id, since) }
+}
+
+pub fn remembers_first_ticks(before: State, was: Lesson?, now: Lesson?) -> Bool {
+  later = now else return true
+  earlier = was else return later.first_ticks.is_empty()
+  earlier.attendees.all(id => later.first_tick(id) is not none)
+    and earlier.first_ticks.all((id, _) => later.first_ticks.has(id))
+    and later.first_ticks.all((id, count) => count == first_tick_by_now(before, earlier, id))
+}
+
+// The worker's first tick, if need be counting one that they're given now.
+pub fn first_tick_by_now(db: State, lesson: Lesson, worker_id: Str) -> Size {
+  lesson.first_tick(worker_id) else db.workers.get(worker_id)?.former_accounts.size else 0
 }
 
 fn may_tick(before: State, was: Lesson?, now: Lesson?) -> Bool {

@@ -55,7 +55,20 @@ pub fn Crew.needs(self, topic: Topic) -> Bool {
 }
 
 // A worker who has left has no crew, and keeps their record in case they come back.
-pub data Worker { name: Name, staff_number: StaffNumber, crew_id: Text?, account_id: Text? = none }
+// `former_accounts` gains one at its end whenever their account is taken from them.
+pub data Worker {
+  name: Name,
+  staff_number: StaffNumber,
+  crew_id: Text?,
+  account_id: Text? = none,
+  former_accounts: List<Text> = [],
+}
+
+pub fn Worker.with_account(self, account_id: Text?) -> Worker {
+  var former_accounts = copy @former_accounts
+  if @account_id is some(current) and account_id != current { former_accounts.push(current) }
+  Worker { ..self, account_id, former_accounts }
+}
 
 pub data WorkerIndexes {
   crew: store.Index<Text>,

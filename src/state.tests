@@ -87,8 +87,7 @@ fn calling(called: List<Text>) -> Lesson {
 
 test "only its own leader teaches a crew and declares it ready" {
   rule = "only its own leader teaches a crew and declares it ready"
-  (undeclared, shorter) =
-    (Lesson { ..ready(), declared: none }, Lesson { ..ready(), attendees: ["a"] })
+  (undeclared, shorter) = (Lesson { ..ready(), declared: none }, ready().without("e"))
   expect broken_by("leader", undeclared, ready()) == ""
   expect broken_by("manager", ready(), shorter) == ""
   expect broken_by("leader", ready(), Lesson { ..ready(), crew_id: "lobby" }) == rule
@@ -124,7 +123,7 @@ test "a lesson remembers who started it, ticked its list or declared it ready" {
   forgetful = Lesson { ..declared, declared: none }
   reopened = Lesson { ..forgetful, former_declarers: ["leader"] }
   expect broken_by("leader", declared, reopened) == ""
-  unticked = Lesson { ..forgetful, attendees: ["a"] }
+  unticked = forgetful.without("e")
   expect broken_by("leader", forgetful, Lesson { ..unticked, tickers: ["leader"] }) == ""
   expect broken_by("leader", forgetful, unticked) == rule
   on_beds = Lesson { ..forgetful, topic_id: "beds", attendees: [] }
@@ -169,6 +168,52 @@ test "nobody checks a lesson that they attended" {
     == "nobody checks a lesson that they attended"
 }
 
+test "an attendee's former account is barred, unless it had gone before their first tick" {
+  first_tick: Size = each(0, 1, 2, 3)
+  first_ticks = Map.of(["e"], id => (Text(id), first_tick))
+  var before = with_lesson(Lesson { ..ready(), first_ticks })
+  before.workers.put("e", Worker {
+    ..worker("e"),
+    former_accounts: ["manager", "manager", "other"],
+  })
+
+  expect broken_rule(before, "manager", db => db.put_lesson("1", Lesson {
+    ..checked([]),
+    first_ticks,
+  })) == if first_tick < 2 { "nobody checks a lesson that they attended" } else { "" }
+}
+
+test "a worker's record remembers each account that they've had" {
+  was = Worker { ..worker("e"), account_id: "second", former_accounts: ["first"] }
+  var before = State {}
+  before.workers.put("e", was)
+  fair = was.with_account(each(none, some(Text("second")), some(Text("third"))))
+  expect broken_rule(before, "manager", db => db.workers.put("e", fair)) == ""
+  forgetful = each(
+    Worker { ..was, account_id: none },
+    Worker { ..was, account_id: "third" },
+    Worker { ..was, former_accounts: [] },
+    Worker { ..was, account_id: "third", former_accounts: ["second", "first"] },
+  )
+  expect broken_rule(before, "manager", db => db.workers.put("e", forgetful))
+    == "a worker's record remembers each account that they've had"
+}
+
+test "a lesson remembers when each worker was first ticked" {
+  full = Lesson { ..ready(), declared: none }
+  (unticked, late) = (full.without("e"), Map.of(["e"], id => (Text(id), Size(1))))
+  (was, now) = each(
+    (full, Lesson { ..unticked, first_ticks: Map() }),
+    (full, Lesson { ..full, first_ticks: late }),
+    (unticked, Lesson { ..unticked, first_ticks: Map() }),
+    (unticked, Lesson { ..full, first_ticks: late }),
+  )
+  var before = with_lesson(was)
+  before.workers.put("e", Worker { ..worker("e"), former_accounts: ["manager"] })
+  expect broken_rule(before, "leader", db => db.put_lesson("1", now))
+    == "a lesson remembers when each worker was first ticked"
+}
+
 test "nobody takes their own account off the roster while they're in a lesson" {
   for (id, account_id, expected) in [
     ("e", "manager", "nobody takes their own account off the roster while they're in a lesson"),
@@ -176,9 +221,10 @@ test "nobody takes their own account off the roster while they're in a lesson" {
     ("absent", "manager", ""),
   ] {
     var before = with_lesson(ready())
-    unlinked = worker(StaffNumber(id))
-    before.workers.put(id, Worker { ..unlinked, account_id })
-    expect broken_rule(before, "manager", db => db.workers.put(id, unlinked)) == expected
+    linked = Worker { ..worker(StaffNumber(id)), account_id }
+    before.workers.put(id, linked)
+    expect broken_rule(before, "manager", db => db.workers.put(id, linked.with_account(none)))
+      == expected
   }
 }
 
@@ -473,7 +519,7 @@ test "only attendees are called, and only those who are called have results" {
   rule = "only attendees are called, and only those who are called have results"
   expect broken_by_old(stray) == rule
   undrawn = with_pass(ready(), "a")
-  expect broken_by("leader", undrawn, Lesson { ..undrawn, attendees: ["a"] }) == rule
+  expect broken_by("leader", undrawn, undrawn.without("e")) == rule
 }
 
 test "nobody is in an open lesson on a topic that they're cleared on" {
@@ -496,5 +542,5 @@ test "until the draw, a list has only the crew's own workers" {
   }) == ""
 
   stale = Lesson { ..ready(), attendees: ["a", "gone"] }
-  expect broken_by("leader", stale, Lesson { ..stale, attendees: ["gone"] }) == rule
+  expect broken_by("leader", stale, stale.without("a")) == rule
 }

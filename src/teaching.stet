@@ -49,6 +49,10 @@ export mutation tick(
   var attendees = lesson.attendees.filter(id => is_present or not worker_ids.has(id))
   for id in worker_ids {
     invariant if lesson.attendees.all_distinct(it => it) { attendees.all_distinct(it => it) }
+    invariant every it in lesson.attendees {
+      attendees.has(it) or (not is_present and worker_ids.has(it))
+    }
+
     invariant every it in attendees {
       lesson.attendees.has(it)
         or (state.may_attend(db, it, lesson) and db.is_free(it, lesson.topic_id))
@@ -64,13 +68,48 @@ export mutation tick(
   var tickers = copy lesson.tickers
   if not tickers.has(tx.user_id) { tickers.push(tx.user_id) }
   spec was = lesson
-  ticked = Lesson { ..lesson, attendees, tickers }
+  ticked = Lesson {
+    ..lesson,
+    attendees,
+    first_ticks: first_ticks(db, lesson, worker_ids, is_present),
+    tickers,
+  }
+
+  prove state.remembers_first_ticks(db, was, ticked)
   db.put_lesson(lesson_id, ticked)
   prove if (old db).is_valid() { db.is_valid() } by {
     if (old db).is_valid() {
       state.editing_keeps_valid(old db, db, lesson_id, was, ticked)
     }
   }
+}
+
+// The lesson's `first_ticks`, once these workers have been ticked or unticked.
+fn first_ticks(db: State, lesson: Lesson, worker_ids: [Text], is_present: Bool) -> Map<Text, Size> {
+  claim every id, _ in lesson.first_ticks { result.has(id) }
+  claim every id, count in result { count == state.first_tick_by_now(db, lesson, id) }
+  claim every id in worker_ids {
+    is_present or lesson.first_tick(id) is none or result.has(id)
+  }
+
+  var counts = copy lesson.first_ticks
+  for done, id in worker_ids {
+    invariant every it, _ in lesson.first_ticks { counts.has(it) }
+    invariant every it, count in counts { count == state.first_tick_by_now(db, lesson, it) }
+    invariant every it in worker_ids[..done] {
+      is_present or lesson.first_tick(it) is none or counts.has(it)
+    }
+
+    if lesson.first_tick(id) is some(count) {
+      if not is_present { counts[id] = count }
+    } else if is_present
+        and db.workers.get(id) is some(worker)
+        and not worker.former_accounts.is_empty() {
+      counts[id] = worker.former_accounts.size
+    }
+  }
+
+  counts
 }
 
 fn check_can_attend(db: State, tx: Tx, lesson: Lesson, worker_id: Str) {
@@ -96,12 +135,18 @@ fn check_can_attend(db: State, tx: Tx, lesson: Lesson, worker_id: Str) {
 }
 
 export mutation declare_ready(edit db: State, edit tx: Tx, seen: Seen<Attendance>) {
+  claim if succeeds and (old db).is_valid() { db.is_valid() }
+
   id = seen.value.lesson_id
   lesson = undrawn_lesson(db, tx, id)
   seen.check_unchanged(Attendance { lesson_id: id, attendees: lesson.attendees })
   if lesson.attendees.is_empty() { fail calls.invalid("Tick who attended first.") }
-  if lesson.declared is none {
-    db.put_lesson(id, Lesson { ..lesson, declared: Stamp { by: tx.user_id, at: tx.now } })
+  if lesson.declared is not none { return }
+  spec was = lesson
+  declared = Lesson { ..lesson, declared: Stamp { by: tx.user_id, at: tx.now } }
+  db.put_lesson(id, declared)
+  prove if (old db).is_valid() { db.is_valid() } by {
+    if (old db).is_valid() { state.editing_keeps_valid(old db, db, id, was, declared) }
   }
 }
 

@@ -49,7 +49,7 @@ pub fn give_account(staff: Staff, edit db: State, edit tx: Tx, worker_id: Str, e
     db.names.put(member.id, worker.name)
   }
 
-  db.workers.put(worker_id, Worker { ..worker, account_id: member.id })
+  db.workers.put(worker_id, worker.with_account(member.id))
 }
 
 // Why the worker can't be given this address, or none if they can.
@@ -69,6 +69,6 @@ pub fn objection(db: State, tx: Tx, worker_id: Str, email: Email) -> Text? {
 // For an account that's being removed.
 pub fn unlink(edit db: State, account_id: Str) {
   if db.worker_with_account(account_id) is some((id, worker)) {
-    db.workers.put(id, Worker { ..worker, account_id: none })
+    db.workers.put(id, worker.with_account(none))
   }
 }
