@@ -1,6 +1,7 @@
 // Nobody checks a lesson that they taught or attended.
 import calls { Edit, Seen }
 import tasks
+import test_tabs
 import server/scenarios { TestClient, kill, start }
 import ./checking
 import ./crews
@@ -132,6 +133,24 @@ test "an attendee can't draw at the moment that a colleague changes their addres
 
       expect replies.map(reply => reply.status()) == [200, 403]
     })
+  })
+}
+
+test "the lesson's screen tells a manager who took part, and nobody else" with test_tabs {
+  play(() => {
+    hotel = open_hotel()
+    (noor, _) = invited("noor", :manager)
+    readdress(hotel, "Ali", "noor")
+    id = if each(true, false) { hotel.ready(everyone) } else { hotel.drawn(everyone) }
+    readdress(hotel, "Ali", "ali")
+    notice = "You took part in this lesson, so another manager has to check it."
+    tab = noor.open_tab("/lessons/{id}")
+    expect tab.is_visible(notice)
+      and not tab.is_visible("Draw the names")
+      and not tab.is_visible("Passed")
+    for other in [copy hotel.manager, copy hotel.layla] {
+      expect not other.open_tab("/lessons/{id}").is_visible(notice)
+    }
   })
 }
 

@@ -42,12 +42,14 @@ pub data LessonPage {
   may_teach: Bool,
   may_teach_again: Bool,
   may_check: Bool,
+  needs_another_manager: Bool,
 }
 
 export query show(user: User, db: State, id: Text) -> LessonPage {
   viewer = access.viewer(user)
   lesson = access.lesson(db, viewer, id)
   (crew, topic) = (access.crew(db, viewer, lesson.crew_id), access.topic(db, lesson.topic_id))
+  may_check = viewer.may_check(db, lesson)
   LessonPage {
     attendance: Attendance { lesson_id: id, attendees: lesson.attendees },
     crew_id: lesson.crew_id,
@@ -63,7 +65,8 @@ export query show(user: User, db: State, id: Text) -> LessonPage {
     may_teach: viewer.leads(crew),
     may_teach_again: db.latest_lesson_id(lesson.crew_id, lesson.topic_id) == id
       and progress.may_start(db, viewer, lesson.crew_id, crew, lesson.topic_id),
-    may_check: viewer.may_check(db, lesson) and lesson.is_open(),
+    may_check: may_check and lesson.is_open(),
+    needs_another_manager: viewer.role() is :manager and not may_check and lesson.stage() is :ready | :checking,
   }
 }
 
