@@ -32,6 +32,32 @@ test "a pasted row that lacks its staff number or its name is refused" {
   })
 }
 
+test "a pasted heading or a swapped row is refused, and nobody is added" {
+  play(() => {
+    hotel = open_hotel()
+    expect hotel.manager.send(Server.workers.add(hotel.lobby, "ID, Name\n801, Ali")) fails e
+      and e.message.starts_with("Line 1: ")
+      and e.message.contains("heading")
+    expect hotel.manager.send(Server.workers.add(hotel.lobby, "801, Ali\nFarid, 104")) fails e
+      and e.message.starts_with("Line 2: ")
+      and not e.message.contains("heading")
+    expect hotel.rashid.send(Server.workers.list()).is_empty()
+  })
+}
+
+test "a staff number can't be changed to one with no digit" with test_tabs {
+  play(() => {
+    hotel = open_hotel()
+    expect hotel.manager.send(Server.workers.add(hotel.lobby, "HK-7, Sara")) == 1
+    tab = hotel.manager.open_tab("/workers/{hotel.id_of("Sara")}")
+    tab.click("Edit worker")
+    tab.type("Staff number", "HK")
+    tab.click("Save")
+    expect tab.is_visible("A staff number needs at least one digit.")
+    expect hotel.rashid.send(Server.workers.list())[0].staff_number == "HK-7"
+  })
+}
+
 test "a worker who changes crew is seen by their new leader, and not their old one" with test_tabs {
   play(() => {
     hotel = open_hotel()
