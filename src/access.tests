@@ -147,7 +147,7 @@ fn set_up_users(name: Str) -> Customer {
   }
 
   crew = manager.send(Server.crews.add(crews.Details { name: "{name} crew", leader_id }))
-  (first, second) = ("{name}-first", "{name}-second")
+  (first, second) = ("{name}-1st", "{name}-2nd")
   _ = manager.send(Server.workers.add(crew, "{first}, {first}\n{second}, {second}"))
   listed = leader.send(Server.topics.list())
   topic = copy listed[0].id

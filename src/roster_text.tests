@@ -35,3 +35,25 @@ test "a row is read as its writer meant it, or is refused if it has no number or
     expect parse(list) fails e and e.message.starts_with("Line 2: ")
   }
 }
+
+test "a row with no digit in its first column is refused, and the first may be a heading" {
+  row = each(
+    "ID, Name",
+    "ID\tName\tEmail",
+    "Staff no., Name",
+    "الرقم، الاسم",
+    "Workers",
+    "ID, Name, Crew, Email",
+    "Farid, 104",
+    "-, Farid",
+  )
+  expect parse("{row}\n801, Ali") fails e
+    and e.message.starts_with("Line 1: ")
+    and e.message.contains("heading")
+  expect parse("\n{row}\n801, Ali") fails e
+    and e.message.starts_with("Line 2: ")
+    and e.message.contains("heading")
+  expect parse("801, Ali\n{row}") fails e
+    and e.message.starts_with("Line 2: ")
+    and not e.message.contains("heading")
+}

@@ -94,6 +94,17 @@ pub State is saved_state.Stored {
     )
     proved require kept_results
 
+    // Otherwise a heading or a name could pass for one. Workers saved before this rule keep theirs.
+    kept_digits = tx.keeps_rule(
+      "a new or changed staff number has a digit",
+      workers.all_new_values(
+        before.workers,
+        worker => worker.staff_number,
+        number => number.bytes.any(byte => byte is '0'..='9'),
+      ),
+    )
+    proved require kept_digits
+
     // ## The draw
 
     kept_fair = tx.keeps_rule(

@@ -54,6 +54,15 @@ test "topics, crews and workers are never deleted" {
   expect broken_rule(before, "manager", db => db.workers.remove("e")) == rule
 }
 
+test "a new or changed staff number has a digit" {
+  (rule, before) = ("a new or changed staff number has a digit", with_lesson(checked([])))
+  id = each("e", "new")
+  expect broken_rule(before, "manager", db => db.workers.put(id, worker("HK-7"))) == ""
+  expect broken_rule(before, "manager", db => db.workers.put(id, worker("HK"))) == rule
+  kept = Worker { ..worker("e"), name: "Emad", crew_id: none }
+  expect broken_rule(before, "manager", db => db.workers.put("e", kept)) == ""
+}
+
 test "a checklist's points leave out blank lines and repeats" {
   topic = Topic { ..fire, checklist: " Exits \r\n\nAlarm\nExits" }
   expect topic.points() == ["Exits", "Alarm"]
