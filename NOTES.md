@@ -10,7 +10,6 @@
 - **Should a drawn worker who leaves the hotel count against the crew?** Today they do, as "Didn't come", and where all must pass that sends the crew back. We could excuse them, but then removing a weak worker would save a crew.
 - **Should a leader have to declare again when a manager moves someone off a ready list?** Today it stays ready, and moving them back doesn't restore their tick.
 - **Can a staff number be used again?** Today it can once a manager has changed its holder's, so someone who failed can be added again with a clean record. We could reserve old numbers, but then a mistyped one would be lost for good.
-- **Does every staff number have a digit?** We don't assume so. A pasted heading such as "ID, Name", or a swapped row such as "Farid, 104", therefore adds a worker, who can be edited but not deleted. Requiring a digit would refuse both.
 
 ## Rules that always hold
 
@@ -61,7 +60,8 @@
 - Topics, crews and workers are never deleted. A crew with no workers is left off the overview's board.
 - A topic "keeps failing" once two or more of its signed-off checks, and at least a quarter of them, have sent a crew back. "Rechecks done" isn't one of those checks, but its results and missed points count in the report's other figures. The report counts those who didn't come apart from those who failed.
 - Staff numbers, crews' names and topics' titles are unique, whatever their case.
-- A pasted list has up to 200 workers, and is added whole or not at all. Its columns are the staff number, the name and perhaps an email address. A row is refused if either of the first two is blank, or if its name has an @.
+- A new or changed staff number has at least one digit. A worker who was saved with none can still be renamed, moved or marked as having left.
+- A pasted list has up to 200 workers, and is added whole or not at all. Its columns are the staff number, the name and perhaps an email address. A row is refused by its line number if either of the first two is blank, its number has no digit, or its name has an @. If it's the first row that has no digit, the refusal also says to leave out any heading.
 - A worker needs no account to be trained. Inviting them at a second address takes their status away from the first. An address whose account is disabled is refused until that's enabled. A manager who is on the roster can't do that to themselves while they're ticked for an open lesson, but a colleague can.
 - An account takes a worker's name when it's given to them, unless it's a leader's or a manager's. Correcting a name on the roster corrects their account's too.
 - A leader who is disabled or given another role, even by a new invitation, stops leading their crews.

@@ -66,7 +66,9 @@ export query show(user: User, db: State, id: Text) -> LessonPage {
     may_teach_again: db.latest_lesson_id(lesson.crew_id, lesson.topic_id) == id
       and progress.may_start(db, viewer, lesson.crew_id, crew, lesson.topic_id),
     may_check: may_check and lesson.is_open(),
-    needs_another_manager: viewer.role() is :manager and not may_check and lesson.stage() is :ready | :checking,
+    needs_another_manager: viewer.role() is :manager
+      and not may_check
+      and lesson.stage() is :ready | :checking,
   }
 }
 

@@ -2,17 +2,21 @@
 import calls
 import email { Email }
 import unicode
-import ./state { Name, StaffNumber }
+import ./state { Name, NewStaffNumber, StaffNumber }
 
-pub data Line { number: Int, staff_number: StaffNumber, name: Name, email: Email? = none }
+pub data Line { number: Int, staff_number: NewStaffNumber, name: Name, email: Email? = none }
 
 const max_lines = 200
+
+pub const needs_digit = "A staff number needs at least one digit."
 
 // Each line has a staff number, a name and perhaps an email address, with tabs or commas between.
 pub fn parse(text: Str) -> List<Line> {
   var lines = List<Line>()
   for index, line in text.lines() {
-    if not unicode.trim(line).is_empty() { lines.push(parse_line(index + 1, line)) }
+    if not unicode.trim(line).is_empty() {
+      lines.push(parse_line(index + 1, line, is_first: lines.is_empty()))
+    }
   }
 
   if lines.is_empty() {
@@ -26,16 +30,22 @@ pub fn parse(text: Str) -> List<Line> {
   lines
 }
 
-fn parse_line(number: Int, line: Str) -> Line {
+fn parse_line(number: Int, line: Str, is_first: Bool) -> Line {
   parts = cells(line)
+
+  // A heading may have any number of columns, so this comes before those are counted.
+  if is_first and parts.first() is some(cell) and not cell.bytes.any(byte => byte.is_digit()) {
+    fail refusal(number, "{needs_digit} Leave out any heading.")
+  }
 
   // If a number or a name is left out, the address would take the name's place.
   if not (2 <= parts.size <= 3) or parts[..2].has("") or parts[1].has('@') {
     fail refusal(number, "Write a staff number, a name and perhaps an email, with commas between.")
   }
 
-  staff_number = StaffNumber.of(parts[0])
+  typed_number = StaffNumber.of(parts[0])
     else fail refusal(number, "A staff number has up to 20 letters, digits or hyphens.")
+  staff_number = NewStaffNumber.of(typed_number) else fail refusal(number, needs_digit)
   name = Name.of(parts[1]) else fail refusal(number, "A name has up to 100 characters.")
   email = parts.get(2).map(address => {
     Email.read(address) else fail refusal(number, "“{address}” isn't an email address.")

@@ -22,6 +22,9 @@ pub type StaffNumber = Text
       and it.bytes.all(byte => byte is 'a'..='z' | 'A'..='Z' | '0'..='9' | '-'),
     "Use up to 20 letters, digits or hyphens."
 
+// What a worker may be given today. Some were saved before a digit was needed.
+pub type NewStaffNumber = StaffNumber where it.bytes.any(byte => byte.is_digit())
+
 // One point to a line.
 pub type Checklist = Text where it.char_count() <= 2_000, "Keep the list to 2,000 characters."
 

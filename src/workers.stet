@@ -6,7 +6,7 @@ import ../share/stages { Mark }
 import ./access { Viewer }
 import ./account_mail
 import ./roster_text { Line }
-import ./state { Name, StaffNumber, State, Worker }
+import ./state { Name, NewStaffNumber, StaffNumber, State, Worker }
 import ./teaching
 import ./worker_accounts
 
@@ -122,14 +122,21 @@ export mutation update(
   details = change.over(details_of(saved))
   Details { name, staff_number, crew_id } = details
   if crew_id is some(chosen) { _ = access.crew(db, manager, chosen) }
-  if holder_of(db, staff_number) is some((holder_id, holder)) and holder_id != id {
-    fail calls.invalid(already_taken(holder), field: "staff_number")
-  }
-
+  check_staff_number(db, id, saved, staff_number)
   if crew_id != saved.crew_id { teaching.withdraw(edit db, tx, id) }
   if saved.account_id is some(account_id) and name != saved.name { db.names.put(account_id, name) }
   db.workers.put(id, Worker { ..saved, name, staff_number, crew_id })
   details
+}
+
+fn check_staff_number(db: State, id: Str, saved: Worker, staff_number: StaffNumber) {
+  if staff_number != saved.staff_number and NewStaffNumber.of(staff_number) is none {
+    fail calls.invalid(roster_text.needs_digit, field: "staff_number")
+  }
+
+  if holder_of(db, staff_number) is some((holder_id, holder)) and holder_id != id {
+    fail calls.invalid(already_taken(holder), field: "staff_number")
+  }
 }
 
 // Many workers share a name, so it's the number that stops someone from being added again with a

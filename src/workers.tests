@@ -58,6 +58,15 @@ test "a staff number can't be changed to one with no digit" with test_tabs {
   })
 }
 
+test "a worker who was saved with no digit can be edited, and keep their number" {
+  saved = Worker { name: "Name", staff_number: "ID", crew_id: none }
+  var db = State {}
+  db.workers.put("heading", saved)
+  expect check_staff_number(db, "heading", saved, each("ID", "ID-1")) succeeds
+  expect check_staff_number(db, "heading", saved, each("id", "HK")) fails e
+    and e.message.contains("digit")
+}
+
 test "a worker who changes crew is seen by their new leader, and not their old one" with test_tabs {
   play(() => {
     hotel = open_hotel()

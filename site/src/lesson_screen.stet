@@ -34,7 +34,9 @@ view LessonScreen(id: Text) at "/lessons/{id}" in Shell {
   <div class="with-aside">
     <div class="parts">
       if @page.needs_another_manager {
-        <div class="alert warning">"You took part in this lesson, so another manager has to check it."</div>
+        <div class="alert warning">
+          "You took part in this lesson, so another manager has to check it."
+        </div>
       }
       if @page.stage is :ready { <DrawPanel page={@page}/> }
       if @page.check is some(check) { <SpotCheck page={@page} check={check}/> }
