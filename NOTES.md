@@ -2,14 +2,8 @@
 
 ## Open questions about the spec
 
-- **Does "anyone who failed stays uncleared" mean for good?** We took it to mean that no crew's result can clear them. They attend another lesson, are always called to its check, and have to pass in person.
-- **What if a drawn worker can't be found?** Nobody takes their place, since that would be a second draw. The manager records "Didn't come", which counts as a failure.
-- **When does the draw happen?** When the manager asks for it, and not when the crew is declared ready, so that nobody can coach just the people who were drawn.
-- **Can a result that was entered by mistake be corrected?** Yes, until the manager signs off the check. Workers aren't told their result before then.
-- **May a leader be a trainee in their own crew?** Today they may, so they tick themselves, and see their own result before the sign-off. We could require another leader for that.
-- **Should a drawn worker who leaves the hotel count against the crew?** Today they do, as "Didn't come", and where all must pass that sends the crew back. We could excuse them, but then removing a weak worker would save a crew.
-- **Should a leader have to declare again when a manager moves someone off a ready list?** Today it stays ready, and moving them back doesn't restore their tick.
-- **Can a staff number be used again?** Today it can once a manager has changed its holder's, so someone who failed can be added again with a clean record. We could reserve old numbers, but then a mistyped one would be lost for good.
+- **Should old checks of rechecks alone leave the failure report?** Those that were signed off as cleared or sent back keep their verdicts, so we still count them, and a topic that they flagged stays flagged. We could leave them out of the report's checks.
+- **May a manager check a lesson that they were ticked for, if a move has taken them off its list?** Today they may, as if they had been unticked, and that lesson can't clear them. We could bar them unless it's the leader who takes them off.
 
 ## Rules that always hold
 
@@ -47,19 +41,23 @@
 ## Other rules
 
 - Each topic says how many people are drawn and how many may fail, which has to be fewer. It's for one department, or for every crew.
-- Those who failed before are called on top of the random sample. A class that's smaller than the sample is all called. Only those drawn at random count toward the limit, which is lowered if all of them could otherwise fail. The check's screen shows which failures count.
+- The names are drawn when the manager asks, and not when the crew is declared ready, so that nobody can coach just those who were drawn.
+- Nobody takes the place of a drawn worker who can't be found. The manager records "Didn't come", which is a failure. A drawn worker who leaves the hotel counts against the crew in the same way.
+- A result can be corrected until the sign-off. Workers aren't told theirs before then.
+- Those who failed before attend another lesson, and are called to its check on top of the random sample. A class that's smaller than the sample is all called. Only those drawn at random count toward the limit, which is lowered if all of them could otherwise fail. The check's screen shows which failures count.
 - If every attendee is a recheck, there's no verdict on the crew. The check is signed off once each has a result, and is shown as "Rechecks done". The board then shows the crew as cleared if everyone is, and otherwise how many are left to catch up.
 - A check that was signed off while rechecks still counted keeps its verdict, on its own screen, on the board and in the failure report. One that had only been drawn goes by today's rules.
 - A crew can be sent back as soon as it's over the limit, without checking the rest. That clears nobody, but someone who passed a recheck no longer has a failure.
 - Someone who missed a lesson, or joined later, isn't cleared with the crew. The leader teaches them in a further lesson, which has its own draw.
+- A leader may be a trainee in their own crew. They tick themselves, and see their own result before the sign-off.
 - A manager who is also a trainee needs another manager to check the lessons that they attend. Rule 7 goes by a worker's first tick in the lesson, so unticking them and ticking them again lets nobody off. A worker who has come off the list bars nobody, and a manager who moves someone off it hasn't unticked them.
 - Until the draw, a leader can reopen the list or discard the lesson.
-- A worker's standings follow them from crew to crew, and are kept if they leave. Moving or leaving takes them off any list that isn't frozen. Their account still shows their own status until a manager disables it.
+- A worker's standings follow them from crew to crew, and are kept if they leave. Moving or leaving takes them off any list that isn't frozen. A list that's ready stays so unless that empties it, and moving them back doesn't restore their tick. Their account still shows their own status until a manager disables it.
 - A worker is fully cleared when their crew needs at least one topic, and they're cleared on each. Editing a topic doesn't unclear anyone, and a clearance doesn't expire.
 - No crew needs a retired topic, and it leaves the failure report, but a lesson that's open can be finished.
 - Topics, crews and workers are never deleted. A crew with no workers is left off the overview's board.
 - A topic "keeps failing" once two or more of its signed-off checks, and at least a quarter of them, have sent a crew back. "Rechecks done" isn't one of those checks, but its results and missed points count in the report's other figures. The report counts those who didn't come apart from those who failed.
-- Staff numbers, crews' names and topics' titles are unique, whatever their case.
+- Staff numbers, crews' names and topics' titles are unique, whatever their case. A staff number is free again once its holder's has been changed.
 - A new or changed staff number has at least one digit. A worker who was saved with none can still be renamed, moved or marked as having left.
 - A pasted list has up to 200 workers, and is added whole or not at all. Its columns are the staff number, the name and perhaps an email address. A row is refused by its line number if either of the first two is blank, its number has no digit, or its name has an @. If it's the first row that has no digit, the refusal also says to leave out any heading.
 - A worker needs no account to be trained. Inviting them at a second address takes their status away from the first. An address whose account is disabled is refused until that's enabled. A manager who is on the roster can't do that to themselves while they're ticked for an open lesson, but a colleague can.
