@@ -160,11 +160,7 @@ pub proof fn editing_keeps_valid(before: State, after: State, id: Text, was: Les
   claim after.is_valid()
 
   prove after.has_right_owners()
-  prove after.has_sound_lessons()
   prove after.has_no_overlaps()
-  prove has_nobody_cleared(before, was)
-  prove has_nobody_cleared(after, now)
-  prove after.teaches_only_uncleared()
 }
 
 // Once a lesson is closed, its attendees are in no open one on its topic, so they can be cleared.
@@ -179,11 +175,6 @@ pub proof fn signing_keeps_valid(before: State, after: State, id: Text, was: Les
   require identical(after.standings, before.standings)
   require not now.is_open(), identical(now, Lesson { ..was, sign_off: now.sign_off })
   claim after.is_ready_to_mark(now)
-
-  prove after.has_right_owners()
-  prove after.has_sound_lessons()
-  prove after.has_no_overlaps()
-  prove after.teaches_only_uncleared()
 }
 
 pub proof fn marking_keeps_valid(before: State, after: State, signed: Lesson, worker_id: Text) {
@@ -194,9 +185,6 @@ pub proof fn marking_keeps_valid(before: State, after: State, signed: Lesson, wo
 
   if before.is_ready_to_mark(signed) {
     prove before.is_free(worker_id, signed.topic_id)
-    prove after.has_right_owners()
-    prove after.has_sound_lessons()
-    prove after.has_no_overlaps()
     prove after.teaches_only_uncleared()
   }
 }

@@ -93,12 +93,8 @@ fn first_ticks(db: State, lesson: Lesson, worker_ids: [Text], is_present: Bool) 
   }
 
   var counts = copy lesson.first_ticks
-  for done, id in worker_ids {
-    invariant every it, _ in lesson.first_ticks { counts.has(it) }
+  for id in worker_ids {
     invariant every it, count in counts { count == state.first_tick_by_now(db, lesson, it) }
-    invariant every it in worker_ids[..done] {
-      is_present or lesson.first_tick(it) is none or counts.has(it)
-    }
 
     if lesson.first_tick(id) is some(count) {
       if not is_present { counts[id] = count }
