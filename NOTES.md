@@ -2,8 +2,7 @@
 
 ## Open questions about the spec
 
-- **Should old checks of rechecks alone leave the failure report?** Those that were signed off as cleared or sent back keep their verdicts, so we still count them, and a topic that they flagged stays flagged. We could leave them out of the report's checks.
-- **May a manager check a lesson that they were ticked for, if a move has taken them off its list?** Today they may, as if they had been unticked, and that lesson can't clear them. We could bar them unless it's the leader who takes them off.
+- **Should a pasted row bring back someone whose old staff number has no digit?** Today it's refused like any row with no digit, since the heading "ID, Name" would otherwise bring back the worker called Name that it once added. A manager brings such a worker back with "Edit worker".
 
 ## Rules that always hold
 
@@ -11,7 +10,7 @@
 
 | | May see | May do |
 |-|-|-|
-| Training manager | Everything | Set up topics, crews, workers and accounts. Draw names, record results and sign off a check |
+| Training manager | Everything | Set up topics, crews, workers and accounts. Draw names, record results and sign off a check. Start and rename seasons |
 | Crew leader | The topics, and the workers, lessons and results of the crews that they lead now. If they're on the roster, their own status too | Start a lesson, tick who attended, and declare the crew ready, for those crews |
 | Worker | Their own status and results | Nothing but change their password |
 | Anyone else | The sign-in form | Nothing. Every account is by invitation |
@@ -32,11 +31,18 @@
 9. A crew is cleared only when everyone who was called has a result, and the failures among those drawn at random are within the limit.
 10. A crew is sent back to be taught again only when those failures are over the limit.
 11. A check that has been signed off never changes.
-12. A worker's standing changes only when a lesson that they attended is signed off.
+12. A worker's standing changes only when a lesson that they attended is signed off, or when a season's start lapses their clearance.
 13. A worker is cleared only by attending a lesson whose crew was cleared, which clears every attendee who has no failure, or by passing in a check that has only rechecks.
 14. Anyone who failed stays uncleared until they pass in person, whatever their crew does.
-15. A cleared worker stays cleared.
+15. A cleared worker stays cleared, until a season's start lapses that clearance.
 16. Whether a recheck is passed or failed never changes anyone else's standing.
+
+### Seasons
+
+17. There's always one current season. A start happens whole or not at all, and can't be undone.
+18. A clearance lapses only when a manager starts a season that doesn't keep its topic. Only a lesson started since then can clear that worker again.
+19. Neither a new season nor coming back clears anyone or ends a failure.
+20. A new season never undoes a draw, or changes a check that's signed off.
 
 ## Other rules
 
@@ -46,20 +52,28 @@
 - A result can be corrected until the sign-off. Workers aren't told theirs before then.
 - Those who failed before attend another lesson, and are called to its check on top of the random sample. A class that's smaller than the sample is all called. Only those drawn at random count toward the limit, which is lowered if all of them could otherwise fail. The check's screen shows which failures count.
 - If every attendee is a recheck, there's no verdict on the crew. The check is signed off once each has a result, and is shown as "Rechecks done". The board then shows the crew as cleared if everyone is, and otherwise how many are left to catch up.
-- A check that was signed off while rechecks still counted keeps its verdict, on its own screen, on the board and in the failure report. One that had only been drawn goes by today's rules.
+- A check that was signed off while rechecks still counted keeps its verdict, on its own screen, on the board and in the failure report, even if it had only rechecks. One that had only been drawn goes by today's rules.
 - A crew can be sent back as soon as it's over the limit, without checking the rest. That clears nobody, but someone who passed a recheck no longer has a failure.
 - Someone who missed a lesson, or joined later, isn't cleared with the crew. The leader teaches them in a further lesson, which has its own draw.
 - A leader may be a trainee in their own crew. They tick themselves, and see their own result before the sign-off.
-- A manager who is also a trainee needs another manager to check the lessons that they attend. Rule 7 goes by a worker's first tick in the lesson, so unticking them and ticking them again lets nobody off. A worker who has come off the list bars nobody, and a manager who moves someone off it hasn't unticked them.
+- A manager who is also a trainee needs another manager to check the lessons that they attend. Rule 7 goes by a worker's first tick in the lesson, so unticking them and ticking them again lets nobody off. A worker who has come off the list bars nobody, even a manager whom a move has taken off it, and a manager who moves someone off it hasn't unticked them.
 - Until the draw, a leader can reopen the list or discard the lesson.
 - A worker's standings follow them from crew to crew, and are kept if they leave. Moving or leaving takes them off any list that isn't frozen. A list that's ready stays so unless that empties it, and moving them back doesn't restore their tick. Their account still shows their own status until a manager disables it.
-- A worker is fully cleared when their crew needs at least one topic, and they're cleared on each. Editing a topic doesn't unclear anyone, and a clearance doesn't expire.
+- A worker is fully cleared when their crew needs at least one topic, and they're cleared on each. Editing a topic doesn't unclear anyone, and a clearance doesn't expire by date.
 - No crew needs a retired topic, and it leaves the failure report, but a lesson that's open can be finished.
 - Topics, crews and workers are never deleted. A crew with no workers is left off the overview's board.
-- A topic "keeps failing" once two or more of its signed-off checks, and at least a quarter of them, have sent a crew back. "Rechecks done" isn't one of those checks, but its results and missed points count in the report's other figures. The report counts those who didn't come apart from those who failed.
-- Staff numbers, crews' names and topics' titles are unique, whatever their case. A staff number is free again once its holder's has been changed.
+- The failure report opens on the current season, offers each earlier one, and counts one season alone. It lists each topic that had a check signed off then, even one of rechecks alone.
+- A topic "keeps failing" once two or more of its signed-off checks in a season, and at least a quarter of them, have sent a crew back. "Rechecks done" isn't one of those checks, but its results and missed points count in the report's other figures. The report counts those who didn't come apart from those who failed.
+- Staff numbers, crews' names, seasons' names and topics' titles are unique, whatever their case. A staff number is free again once its holder's has been changed.
 - A new or changed staff number has at least one digit. A worker who was saved with none can still be renamed, moved or marked as having left.
 - A pasted list has up to 200 workers, and is added whole or not at all. Its columns are the staff number, the name and perhaps an email address. A row is refused by its line number if either of the first two is blank, its number has no digit, or its name has an @. If it's the first row that has no digit, the refusal also says to leave out any heading.
+- A pasted row with the staff number of someone who has left brings them back into that crew, with their whole record. Its name has to match the saved one, ignoring case, and the saved spellings stay. Otherwise it's refused by its line number, with the saved name. An email address on it works like inviting them, and with none their account stays as it is. The number of someone who is in a crew is refused. The manager is told how many were added and how many came back.
 - A worker needs no account to be trained. Inviting them at a second address takes their status away from the first. An address whose account is disabled is refused until that's enabled. A manager who is on the roster can't do that to themselves while they're ticked for an open lesson, but a colleague can.
 - An account takes a worker's name when it's given to them, unless it's a leader's or a manager's. Correcting a name on the roster corrects their account's too.
 - A leader who is disabled or given another role, even by a new invitation, stops leading their crews.
+- Records from before there were seasons belong to "First season". A manager can rename any season, with up to 100 characters. The overview names the current one, and each lesson shows its own.
+- To start a season, a manager names it, ticks the topics whose clearances are kept, and says whether all workers stay in their crews or are marked as having left. She's first shown how many clearances will lapse, failures stay, lessons be discarded and workers leave. If any of those figures has changed by the time she confirms, she's asked to look again.
+- A start lapses every clearance that isn't kept, even on a retired topic or for someone who has left, and keeping the topic later doesn't bring it back. Failures and "Needs lesson" stay. Every lesson that hasn't been drawn is discarded. Topics, crews, leaders and accounts are left as they are.
+- A start is refused while any check is drawn but not signed off, and the refusal names their crews and topics. It's also refused from a form that was opened in an earlier season.
+- A lapsed clearance shows as "Due again", with the date when it was earned. That worker is ticked and drawn like a newcomer.
+- The board and the lists of tasks go by this season's lessons and today's clearances. Lesson numbers carry on from season to season, and an old lesson still shows whom it cleared.
