@@ -36,6 +36,7 @@ view ReportCard(report: TopicReport) {
         <div><dt>"Workers who failed"</dt><dd>"{report.failed} of {report.tested}"</dd></div>
         <div><dt>"Didn't come"</dt><dd>"{report.no_shows}"</dd></div>
       </dl>
+      <h3>"Checks, oldest first: a green tick was cleared, and a red cross sent back"</h3>
       <ol class="checks" aria-label="Checks, oldest first">
         for check in report.checks { <CheckMark check={check}/> }
       </ol>

@@ -15,7 +15,7 @@ pub view OverviewPanel(shown: Overview) {
       <h1>
         if shown.is_manager { "Is the hotel ready?" } else { "Are your crews ready?" }
       </h1>
-      <p>"A worker is fully cleared once every topic that their crew needs is."</p>
+      <p>"A worker is fully cleared once they're cleared on every topic that their crew needs."</p>
     </hgroup>
   </header>
   if not shown.topics.is_empty() or not shown.tasks.is_empty() {
