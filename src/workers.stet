@@ -1,6 +1,7 @@
 // The roster: who works here, and in which crew.
 import calls { Edit }
 import fields
+import unicode
 import server/backend { After, Staff, Tx, User }
 import ../share/stages { Mark }
 import ./access { Viewer }
@@ -77,9 +78,11 @@ export query one(user: User, db: State, id: Text) -> WorkerPage {
   WorkerPage { id, details: details_of(worker), crew: db.crew_of(worker)?.name }
 }
 
-// Adds everyone on the list and returns how many that was, or else adds nobody. Those who have an
-// email address are invited.
-export mutation add(_: Staff, crew_id: Text, list: Text) -> After<Intake, Int> {
+pub data Arrivals { added: Int, came_back: Int }
+
+// Puts everyone on the list in the crew, or else nobody. Those who have left come back, and the
+// rest are added. Those who have an email address are invited.
+export mutation add(_: Staff, crew_id: Text, list: Text) -> After<Intake, Arrivals> {
   lines = roster_text.parse(list)
   if lines.any(line => line.email is not none) { account_mail.check_can_send() }
   After(Intake { crew_id, lines })
@@ -88,26 +91,47 @@ export mutation add(_: Staff, crew_id: Text, list: Text) -> After<Intake, Int> {
 data Intake { crew_id: Text, lines: List<Line> }
 
 Intake is backend.Change {
-  fn save(self, staff: Staff, edit db: State, edit tx: Tx) -> Int {
+  fn save(self, staff: Staff, edit db: State, edit tx: Tx) -> Arrivals {
     _ = access.crew(db, access.writer(tx), @crew_id)
+    came_back = @lines.count(line => holder_of(db, line.staff_number) is not none)
     for line in @lines { add_one(staff, edit db, edit tx, @crew_id, line) }
-    @lines.size
+    Arrivals { added: @lines.size - came_back, came_back }
   }
 }
 
 fn add_one(staff: Staff, edit db: State, edit tx: Tx, crew_id: Str, line: Line) {
-  if holder_of(db, line.staff_number) is some((_, holder)) {
-    fail roster_text.refusal(line.number, already_taken(holder))
+  id = if holder_of(db, line.staff_number) is some((holder_id, holder)) {
+    check_can_come_back(holder, line)
+    db.workers.put(holder_id, Worker { ..holder, crew_id })
+    holder_id
+  } else {
+    new_id = tx.new_id()
+    db.workers.insert(new_id, Worker { name: line.name, staff_number: line.staff_number, crew_id })
+    new_id
   }
 
-  id = tx.new_id()
-  db.workers.insert(id, Worker { name: line.name, staff_number: line.staff_number, crew_id })
   email = line.email else return
+  _ = access.worker_to_invite(db, access.writer(tx), id) catch refused {
+    fail roster_text.refusal(line.number, refused.message)
+  }
+
   if worker_accounts.objection(db, tx, id, email) is some(reason) {
     fail roster_text.refusal(line.number, reason)
   }
 
   worker_accounts.give_account(staff, edit db, edit tx, id, email)
+}
+
+// The name has to match, or a newcomer with a reused number would get someone else's record.
+fn check_can_come_back(holder: Worker, line: Line) {
+  if holder.crew_id is not none { fail roster_text.refusal(line.number, already_taken(holder)) }
+
+  if unicode.name_key(line.name) != unicode.name_key(holder.name) {
+    fail roster_text.refusal(
+      line.number,
+      "{already_taken(holder)} Use that name to bring them back.",
+    )
+  }
 }
 
 export mutation update(

@@ -17,7 +17,7 @@ test "a pasted list is added whole, or not at all" with test_tabs {
 
     tab.type("One worker to a line", "7\tGhada\n6\tFarid")
     tab.click("Add to crew")
-    expect tab.is_visible("Added 2 workers.")
+    expect tab.is_visible("Added 2 workers, and 0 came back.")
     expect hotel.rashid.open_tab("/workers").texts(css("tbody a")) == ["Farid", "Ghada"]
   })
 }
@@ -48,7 +48,7 @@ test "a pasted heading or a swapped row is refused, and nobody is added" {
 test "a staff number can't be changed to one with no digit" with test_tabs {
   play(() => {
     hotel = open_hotel()
-    expect hotel.manager.send(Server.workers.add(hotel.lobby, "HK-7, Sara")) == 1
+    expect hotel.manager.send(Server.workers.add(hotel.lobby, "HK-7, Sara")).added == 1
     tab = hotel.manager.open_tab("/workers/{hotel.id_of("Sara")}")
     tab.click("Edit worker")
     tab.type("Staff number", "HK")

@@ -12,8 +12,9 @@ pub view AddWorkersDialog(crew_id: Text, on.close) {
     <h2>"Add workers"</h2>
     <form
       on.submit={
-        count = await Server.workers.add(crew_id, form)
-        toasts.show("Added {count.with_noun("worker", "workers")}.", kind: :success)
+        arrivals = await Server.workers.add(crew_id, form)
+        added = arrivals.added.with_noun("worker", "workers")
+        toasts.show("Added {added}, and {arrivals.came_back} came back.", kind: :success)
         on.close()
       }
     >
@@ -29,7 +30,7 @@ pub view AddWorkersDialog(crew_id: Text, on.close) {
           ></textarea>
         </label>
         <small class="muted">
-          "Type a staff number, a name and an email, or paste those columns from a spreadsheet. The email is optional, and invites them to see their own status."
+          "Type a staff number, a name and an email, or paste those columns from a spreadsheet. The email is optional, and invites them to see their own status. Someone who has left comes back under their old number and name."
         </small>
       </div>
       <FormButtons submit="Add to crew" on.cancel={on.close()}/>
