@@ -7,7 +7,7 @@ import server/private_rows { Private }
 import ../share/stages { Mark }
 import ./lesson { Lesson }
 import ./roles { Role }
-import ./state { Crew, Standing, State, Topic, Worker }
+import ./state { Crew, Season, Standing, State, Topic, Worker }
 
 // Who is asking. Only this module can make one, so nobody can ask as someone else.
 pub check Viewer { pub readonly id: Text, rank: Int }
@@ -25,6 +25,13 @@ fn Viewer.refuse_workers(self) {
   if @role() is :worker {
     fail calls.forbidden("That's only for crew leaders and managers.")
   }
+}
+
+// ## Seasons
+
+// A season has nothing private in it.
+pub fn season(db: State, number: Int) -> Season {
+  db.seasons.get(number) else fail calls.not_found("There's no such season.")
 }
 
 // ## Topics

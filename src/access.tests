@@ -125,6 +125,7 @@ fn play_with_topics(scene: fn()) {
 // Each lists what a role may use after `except`, so that a route that's added later is refused too.
 const only_for_managers: List<Text> = [
   "/_calls/people/* /_calls/checking/* /_calls/failures/* /_calls/worker_accounts/*",
+  "/_calls/seasons/*",
   "/_calls/workers/* except /_calls/workers/list /_calls/workers/one",
   "/_calls/crews/* except /_calls/crews/list",
   "/_calls/topics/* except /_calls/topics/list",

@@ -223,7 +223,8 @@ test "a leader goes from a verdict to the next lesson, which leaves out the clea
     expect not hotel.page(first).may_teach_again
     tab = hotel.layla.open_tab("/lessons/{first}")
     tab.click("Teach it again")
-    expect tab.is_visible("Tower · Lesson 2") and tab.is_visible("No. 1 · Must pass in person")
+    expect tab.is_visible("Tower · Lesson 2 · First season")
+      and tab.is_visible("No. 1 · Must pass in person")
 
     second = hotel.checked(["Bilal", "Citra"], [:passed, :passed])
     tab.visit("/lessons/{first}")

@@ -36,13 +36,15 @@ pub type Verdict = cleared | sent_back | rechecks_done
 // Earlier releases counted rechecks toward the limit, so the default is for what they signed off.
 pub data SignOff { verdict: Verdict, stamp: Stamp, counted_rechecks: Bool = true }
 
-// Workers go by their ids. `round` counts the crew's lessons on this topic, from 1.
+// Workers go by their ids. `round` counts the crew's lessons on this topic, from 1, in all seasons.
+// `season` is the number of the one that it was started in.
 // `tickers` has the accounts that have ticked or unticked anyone, and `former_declarers` those
 // whose declarations have been taken back. `first_ticks` is read by `first_tick`.
 pub data Lesson {
   crew_id: Text,
   topic_id: Text,
   round: Int,
+  season: Int = 0,
   started: Stamp,
   attendees: List<Text> = [],
   first_ticks: Map<Text, Size> = Map(),
@@ -117,6 +119,7 @@ pub spec fn Lesson.is_trimmed_from(self, was: Lesson) -> Bool {
     and @draw is none
     and @crew_id == was.crew_id
     and @topic_id == was.topic_id
+    and @season == was.season
     and identical(@findings, was.findings)
     and (@declared is none or @declared == was.declared)
     and @has_teachers_of(was)

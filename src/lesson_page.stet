@@ -34,6 +34,7 @@ pub data LessonPage {
   topic_id: Text,
   topic: Text,
   round: Int,
+  season: Text,
   stage: Stage,
   points: List<Text>,
   roll: List<RollEntry>,
@@ -57,6 +58,7 @@ export query show(user: User, db: State, id: Text) -> LessonPage {
     topic_id: lesson.topic_id,
     topic: topic.title,
     round: lesson.round,
+    season: access.season(db, lesson.season).name,
     stage: lesson.stage(),
     points: lesson.draw?.points else topic.points(),
     roll: roll(db, viewer, lesson),

@@ -1,6 +1,8 @@
 // Finding rows by their indexes, and saving the private ones. Nothing here looks inside those.
 part of state
 
+pub fn State.current_season(self) -> Int { @seasons.size - 1 }
+
 pub fn State.worker_ids(self, crew_id: Str) -> List<Text> {
   @workers.all_with_key(it => it.crew, crew_id).keys()
 }

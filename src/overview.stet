@@ -10,6 +10,7 @@ pub data TopicHeading { id: Text, title: Text }
 // `tasks` has the longest wait first. `topics` has those that any of `crews` needs.
 pub data Overview {
   is_manager: Bool,
+  season: Text,
   crews: List<CrewProgress>,
   topics: List<TopicHeading>,
   tasks: List<Task>,
@@ -29,6 +30,7 @@ pub fn overview(db: State, viewer: Viewer) -> Overview {
 
   Overview {
     is_manager,
+    season: access.season(db, db.current_season()).name,
     crews,
     topics: needed.map(((id, topic)) => TopicHeading { id, title: topic.title }),
     tasks: tasks.sorted_by(task => task.lesson.at),

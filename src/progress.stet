@@ -12,6 +12,7 @@ pub data LessonSummary {
   key id: Text,
   topic: Text,
   round: Int,
+  season: Text,
   stage: Stage,
   attended: Int,
   at: Moment,
@@ -147,6 +148,7 @@ pub fn summary(db: State, viewer: Viewer, id: Str) -> LessonSummary {
     id,
     topic: access.topic(db, lesson.topic_id).title,
     round: lesson.round,
+    season: access.season(db, lesson.season).name,
     stage: lesson.stage(),
     attended: lesson.attendees.size,
     at: lesson.last_step().at,

@@ -11,6 +11,7 @@ import ./lesson_page
 import ./people
 import ./progress
 import ./reset
+import ./seasons
 import ./state { database }
 import ./statuses
 import ./teaching
@@ -36,6 +37,7 @@ pub fn add(edit router: backend.Router) {
   people.add_routes(edit router)
   progress.add_routes(edit router)
   reset.add_routes(edit router)
+  seasons.add_routes(edit router)
   statuses.add_routes(edit router)
   teaching.add_routes(edit router)
   topics.add_routes(edit router)

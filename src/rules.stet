@@ -9,7 +9,7 @@ pub State is saved_state.Stored {
   staff_role = Role.manager.rank()
 
   fn rules(before: State, after: State, edit tx: saved_state.Tx) {
-    State { names, topics, crews, workers, lessons, standings } = after
+    State { seasons, names, topics, crews, workers, lessons, standings } = after
     is_manager = tx.role >= Role.manager.rank()
 
     // ## Who may do what
@@ -17,7 +17,8 @@ pub State is saved_state.Stored {
     only_own_name = names.all_changes(before.names, (id, _, _) => id == tx.user_id)
     tx.guard_rule("only a manager can set someone else's name", only_own_name or is_manager)
 
-    is_setup_unchanged = topics.all_changes(before.topics, (_, _, _) => false)
+    is_setup_unchanged = seasons == before.seasons
+      and topics.all_changes(before.topics, (_, _, _) => false)
       and crews.all_changes(before.crews, (_, _, _) => false)
       and workers.all_changes(before.workers, (_, _, _) => false)
     kept_setup = tx.keeps_rule("only a manager can set things up", is_manager or is_setup_unchanged)
@@ -153,6 +154,20 @@ pub State is saved_state.Stored {
       ),
     )
     proved require kept_first_ticks
+
+    // ## Seasons
+
+    kept_seasons = tx.keeps_rule("a season is never undone", seasons.size >= before.seasons.size)
+    proved require kept_seasons
+
+    kept_lesson_seasons = tx.keeps_rule(
+      "a lesson belongs to the season that it was started in",
+      lessons.all_changes(before.lessons, (_, was, now) => {
+        lesson = opened(now) else return true
+        lesson.season == (opened(was)?.season else before.current_season())
+      }),
+    )
+    proved require kept_lesson_seasons
 
     // ## Clearing
 

@@ -119,7 +119,12 @@ pub LessonIndexes is store.Indexes<Text, Private<Lesson>> {
 // is their own result in it, or the earlier one that still holds them back.
 pub data Standing { mark: Mark, lesson_id: Text, at: Moment, finding: Finding? }
 
+pub data Season { name: Name }
+
 pub type State {
+  // Oldest first, so the last is the current one. A season's number is its place here.
+  pub seasons: List<Season> = [Season { name: "First season" }],
+
   pub names: store.Table<Text, Name> = store.Table(),  // by account id
   pub topics: store.Table<Text, Topic> = store.Table(),
   pub crews: store.Table<Text, Crew> = store.Table(),

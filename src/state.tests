@@ -41,6 +41,8 @@ test "only a manager can set things up" {
   expect broken_rule(State {}, "manager", db => db.topics.put("fire", fire)) == ""
   expect broken_rule(State {}, each("leader", "ann"), db => db.topics.put("fire", fire))
     == "only a manager can set things up"
+  expect broken_rule(State {}, "leader", db => { db.seasons[0].name = "Mine" })
+    == "only a manager can set things up"
   expect broken_rule(State {}, "leader", db => db.crews.put("tower", tower))
     == "only a manager can set things up"
   expect broken_rule(State {}, "leader", db => db.workers.put("ali", worker("ali")))
@@ -500,6 +502,25 @@ test "a cleared worker stays cleared" {
       db.put_standing(id, "fire", standing(mark, finding: lesson.findings.get(id)))
     }
   }) == "a cleared worker stays cleared"
+}
+
+// ## Seasons
+
+test "a season is never undone" {
+  before = State { seasons: [Season { name: "First" }, Season { name: "Second" }] }
+  expect broken_rule(before, "manager", db => db.seasons.truncate(each(0, 1)))
+    == "a season is never undone"
+}
+
+test "a lesson belongs to the season that it was started in" {
+  rule = "a lesson belongs to the season that it was started in"
+  expect broken_by("leader", ready(), Lesson { ..ready(), season: 1 }) == rule
+
+  var before = with_lesson(signed(checked([:passed, :passed, :passed]), :cleared))
+  before.seasons.push(Season { name: "Second" })
+  added = Lesson { ..ready(), season: each(0, 1, 2), attendees: [], declared: none }
+  expect broken_rule(before, "leader", db => db.add_lesson("2", added))
+    == if added.season == 1 { "" } else { rule }
 }
 
 // ## Invariants

@@ -28,7 +28,7 @@ export mutation start(edit db: State, edit tx: Tx, crew_id: Text, topic_id: Text
   id = tx.new_id()
   round = db.lessons.count_by(it => it.course, (crew_id, topic_id)) + 1
   started = Stamp { by: tx.user_id, at: tx.now }
-  db.add_lesson(id, Lesson { crew_id, topic_id, round, started })
+  db.add_lesson(id, Lesson { crew_id, topic_id, round, season: db.current_season(), started })
   id
 }
 

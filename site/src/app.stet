@@ -11,6 +11,7 @@ import ./layout { Doorway }
 import ./lesson_screen
 import ./people_screen
 import ./reset_screens
+import ./seasons_screen
 import ./sign_in { SignInForm }
 import ./topics_screen
 import ./worker_screen

@@ -17,6 +17,10 @@ pub view OverviewPanel(shown: Overview) {
       </h1>
       <p>"A worker is fully cleared once they're cleared on every topic that their crew needs."</p>
     </hgroup>
+    <div class="row">
+      <span class="badge season"><Icon name={icons.calendar}/><bdi>{shown.season}</bdi></span>
+      if shown.is_manager { <a class="button" href="/seasons">"Seasons"</a> }
+    </div>
   </header>
   if not shown.topics.is_empty() or not shown.tasks.is_empty() {
     <Figures shown={shown}/>
