@@ -1,6 +1,7 @@
-// Two crews learn two topics side by side, while workers move, topics change and the server
-// restarts. After every step, each worker's status is compared with a plain model of NOTES.md. The
-// model also says which requests have to be accepted, which no rule in rules.stet does.
+// Two crews learn two topics side by side, while workers move, topics change, seasons start and the
+// server restarts. After every step, each worker's status is compared with a plain model of
+// NOTES.md. The model also says which requests have to be accepted, which no rule in rules.stet
+// does.
 import calls { Edit, Seen }
 import server/scenarios { kill, start }
 import ../share/stages { Mark, Outcome, Status }
@@ -8,16 +9,25 @@ import ./checking
 import ./hotel { everyone, fire_details, Hotel, open_hotel }
 import ./lesson { Finding }
 import ./main { play }
+import ./seasons { Effects }
+import ./state { Name }
 import ./statuses
 import ./teaching
 import ./topics
+import ./workers
 
 type Team = tower | lobby
 type Subject = fire | beds
 type Place = Int where 0 <= it <= 4
 type Sample = Int where 1 <= it <= 3
 type Steps = Int where 1 <= it <= 3
-type Upset = move(Place, Team?) | swap(Place) | replan(Sample, is_strict: Bool) | restart
+
+type Upset =
+  | move(Place, Team?)
+  | swap(Place)
+  | replan(Sample, is_strict: Bool)
+  | restart
+  | new_season(keeps: [Bool; 2], workers_leave: Bool)
 
 // After any upset, one crew's lesson goes some steps further. Those who stay away aren't ticked,
 // and the manager skips anyone who is called and has no outcome in `would`.
@@ -48,6 +58,8 @@ data Model {
   teams: Map<Text, Team?>,
   marks: Map<(Text, Subject), Mark> = Map(),
   open: Map<(Team, Subject), Class> = Map(),
+  undrawn: Set<(Team, Subject)> = Set(),  // This includes the lessons that nobody is ticked for.
+  season: Int = 0,
 }
 
 test "statuses follow the results, as crews and topics overlap" (turns: [Turn; 10]) with scenarios {
@@ -94,6 +106,7 @@ fn Model.status(self, name: Text, subject: Subject) -> Status {
     some(:cleared) => :cleared
     some(:failed) => :failed
     some(:needs_lesson) => :needs_lesson
+    some(:due_again) => :due_again
     none => :not_taught
   }
 }
@@ -124,6 +137,40 @@ fn Model.suffer(edit self, upset: Upset, subject: Subject) {
       kill()
       start([])
     }
+    :new_season(keeps, workers_leave) => @start_season(keeps, workers_leave)
+  }
+}
+
+fn Model.start_season(edit self, keeps: [Bool; 2], workers_leave: Bool) {
+  name = Name("Season {@season + 1}")
+  kept = Subject.all.filter(it => keeps[Int(it)]).map(it => @topic_ids[Int(it)])
+  if @open.any((_, class) => not class.called.is_empty()) {
+    expect @hotel.start_season(name, kept, workers_leave: workers_leave) fails e
+      and e.message.starts_with("Sign off")
+    return
+  }
+
+  lapsing = @marks.keys().filter(key => @marks[key] is :cleared and not keeps[Int(key.1)])
+  expect @hotel.start_season(name, kept, workers_leave: workers_leave) == Effects {
+    lapsed: lapsing.size,
+    failures: @marks.count((_, mark) => mark is :failed),
+    discarded: @undrawn.size,
+    leaving: @teams.count((_, team) => workers_leave and team is not none),
+  }
+
+  for key in lapsing { @marks[key] = :due_again }
+  @open = Map()
+  @undrawn = Set()
+  @season += 1
+  if not workers_leave { return }
+
+  // All but Emad come back, in other crews.
+  @teams["Emad"] = none
+  for place, worker in everyone[..4] {
+    team = Team.all[(place + @season) % 2]
+    row = "{place + 1}, {worker}"
+    expect @hotel.manager.send(Server.workers.add(@course(team, :fire).tower, row)).came_back == 1
+    @teams[worker] = team
   }
 }
 
@@ -150,6 +197,7 @@ fn Model.teach(edit self, turn: Turn) {
   if uncleared.is_empty() { return }
 
   id = hotel.start()
+  @undrawn.add((turn.team, subject))
   var attendees = List<Text>()
   for place, name in everyone {
     if turn.stays_away == place { continue }
@@ -168,6 +216,7 @@ fn Model.teach(edit self, turn: Turn) {
 
 fn Model.draw(edit self, turn: Turn, class: Class) {
   @hotel.manager.send(Server.checking.draw(@hotel.seen(class.id)))
+  @undrawn.swap_remove((turn.team, turn.subject))
   (called, plan) = (@hotel.called(class.id), copy @plans[Int(turn.subject)])
   owing = class.attendees.filter(name => @marks.get((name, turn.subject)) == :failed)
   expect called.all(name => class.attendees.has(name)) and owing.all(name => called.has(name))

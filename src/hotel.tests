@@ -9,12 +9,15 @@ import ./teaching { Attendance }
 import ./people { invited }
 import ./topics
 import ./workers
-import ../share/stages { Outcome }
+import ../share/stages { Outcome, Status }
 import ./checking { Slot }
 import ./lesson { Finding }
 import ./progress
 import ./worker_accounts
 import ./reset
+import ./seasons { Effects, Plan }
+import ./state { Name }
+import ./statuses
 
 // Layla leads the crew Tower, which has five workers. Rashid leads Lobby, which has none. Both
 // crews need the topic Fire, for which three are drawn and one may fail.
@@ -145,4 +148,25 @@ pub fn Hotel.sign_off(self, lesson_id: Str) {
 pub fn Hotel.cleared(self) -> List<Text> {
   members = copy @manager.send(Server.progress.of_crew(@tower)).members
   members.filter(it => it.statuses[0] is :cleared).map(it => it.name).sorted()
+}
+
+// ## Seasons
+
+// One for each topic on their list.
+pub fn Hotel.statuses(self, name: Str) -> List<Status> {
+  @manager.send(Server.statuses.of_worker(@id_of(name))).map(it => it.status)
+}
+
+// As from a form that's opened now.
+pub fn Hotel.plan(self, name: Name, kept: [Text], workers_leave: Bool = false) -> Plan {
+  opened_in = @manager.send(Server.seasons.list())[0].number
+  Plan { opened_in, name, kept_topics: Set.of(kept), workers_leave }
+}
+
+// Returns what the manager was told would happen.
+pub fn Hotel.start_season(self, name: Name, kept: [Text], workers_leave: Bool = false) -> Effects {
+  plan = @plan(name, kept, workers_leave: workers_leave)
+  effects = @manager.send(Server.seasons.preview(plan))
+  @manager.send(Server.seasons.start(plan, Seen.of(effects)))
+  effects
 }

@@ -11,6 +11,7 @@ pub State is saved_state.Stored {
   fn rules(before: State, after: State, edit tx: saved_state.Tx) {
     State { seasons, names, topics, crews, workers, lessons, standings } = after
     is_manager = tx.role >= Role.manager.rank()
+    starts_season = seasons.size > before.seasons.size
 
     // ## Who may do what
 
@@ -38,7 +39,8 @@ pub State is saved_state.Stored {
       "only its own leader teaches a crew and declares it ready",
       lessons.all_changes(
         before.lessons,
-        (_, was, now) => may_change(before, tx, opened(was), opened(now)),
+        (_, was, now) => may_change(before, tx, opened(was), opened(now))
+          or (starts_season and now is none),
       ),
     )
     proved require kept_teaching
@@ -169,6 +171,25 @@ pub State is saved_state.Stored {
     )
     proved require kept_lesson_seasons
 
+    // A drawn lesson can't be deleted, so this makes a season wait for every check to be signed
+    // off. Only an open lesson can clear anyone, so whichever does was started in the current
+    // season.
+    kept_fresh_start = tx.keeps_rule(
+      "a new season only discards lessons, and leaves none open",
+      not starts_season
+        or (lessons.all_changes(before.lessons, (_, _, now) => now is none)
+          and lessons.all().to_list().all(((_, stored)) => opened(stored)?.sign_off is not none)),
+    )
+    proved require kept_fresh_start
+
+    kept_lapsing = tx.keeps_rule(
+      "a new season lapses every clearance that it doesn't keep",
+      not starts_season or standings.all().to_list().all((((_, topic_id), stored)) => {
+        opened(stored)?.mark != :cleared or keeps_topic(after, topic_id)
+      }),
+    )
+    proved require kept_lapsing
+
     // ## Clearing
 
     kept_final = tx.keeps_rule(
@@ -220,9 +241,10 @@ pub State is saved_state.Stored {
     proved require kept_uncleared
 
     kept_causes = tx.keeps_rule(
-      "a standing changes only as a lesson that the worker attended is signed off",
-      standings.all_changes(before.standings, ((worker_id, topic_id), _, now) => {
+      "a standing changes only as a lesson that the worker attended is signed off, or as it lapses",
+      standings.all_changes(before.standings, ((worker_id, topic_id), was, now) => {
         cause(before, after, worker_id, topic_id, opened(now)) is not none
+          or (starts_season and is_lapse(after, topic_id, opened(was), opened(now)))
       }),
     )
     proved require kept_causes
@@ -237,8 +259,12 @@ pub State is saved_state.Stored {
     proved require kept_earned
 
     // This is proved below, since it only holds if nobody who is cleared is in an open lesson.
-    stays_cleared = standings.all_old_rows(before.standings, was => opened(was)?.mark != :cleared)
-    tx.guard_rule("a cleared worker stays cleared", stays_cleared)
+    stays_cleared = standings.all_changes(before.standings, ((_, topic_id), was, now) => {
+      opened(was)?.mark != :cleared
+        or (starts_season and is_lapse(after, topic_id, opened(was), opened(now)))
+    })
+
+    tx.guard_rule("a cleared worker stays cleared, until a season lapses that", stays_cleared)
 
     // Only tests skip the proof, as package.stet makes sure.
     if not tx.skips_proof {
@@ -440,6 +466,7 @@ pub fn is_earned(before: State, signed: Lesson, worker_id: Str, given: Standing)
     :failed => signed.has_failed(worker_id)
     :cleared => not signed.has_failed(worker_id) and may_clear(signed, worker_id)
     :needs_lesson => not signed.has_failed(worker_id) and not may_clear(signed, worker_id)
+    :due_again => false
   }
 }
 
@@ -458,4 +485,16 @@ fn cause(before: State, after: State, worker_id: Str, topic_id: Str, now: Standi
     and later.topic_id == topic_id
     and later.attendees.has(worker_id)
   if is_cause { later } else { none }
+}
+
+fn keeps_topic(db: State, topic_id: Str) -> Bool {
+  db.seasons.last() is some(season) and season.kept_topics.has(topic_id)
+}
+
+// A lapse changes nothing but the mark, and only of a clearance that the season doesn't keep.
+fn is_lapse(after: State, topic_id: Str, was: Standing?, now: Standing?) -> Bool {
+  was is some(earned)
+    and earned.mark is :cleared
+    and now == Standing { ..earned, mark: :due_again }
+    and not keeps_topic(after, topic_id)
 }

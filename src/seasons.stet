@@ -1,9 +1,9 @@
-// The seasons, and their names.
-import calls { Edit }
+// The seasons: naming one, and starting the next.
+import calls { Edit, Seen }
 import unicode
-import server/backend { Staff }
-import ./access
-import ./state { Name, State }
+import server/backend { Staff, Tx }
+import ./access { Viewer }
+import ./state { Name, Season, Standing, State, Worker }
 
 pub data ListedSeason { key number: Int, name: Name }
 
@@ -29,5 +29,87 @@ fn check_name(db: State, number: Int, name: Name) {
     if other_number != number and unicode.name_key(other.name) == unicode.name_key(name) {
       fail calls.invalid("There's already a season with that name.", field: "name")
     }
+  }
+}
+
+// ## Starting one
+
+// What the manager chooses. `opened_in` is the season that was current when her form was opened.
+pub data Plan { opened_in: Int, name: Name, kept_topics: Set<Text>, workers_leave: Bool }
+
+// How many clearances will lapse, failures stay, lessons be discarded and workers leave.
+pub data Effects { lapsed: Int, failures: Int, discarded: Int, leaving: Int }
+
+// This is refused whenever `start` would be.
+export query preview(staff: Staff, db: State, plan: Plan) -> Effects {
+  manager = access.manager(staff)
+  check_plan(db, manager, plan)
+  effects(db, manager, plan)
+}
+
+export mutation start(_: Staff, edit db: State, edit tx: Tx, plan: Plan, seen: Seen<Effects>) {
+  manager = access.writer(tx)
+  check_plan(db, manager, plan)
+  seen.check_unchanged(
+    effects(db, manager, plan),
+    message: "Those figures have changed, so the season hasn't been started. Look at them again.",
+  )
+
+  discard_undrawn(edit db, manager)
+  lapse_clearances(edit db, manager, plan.kept_topics)
+  if plan.workers_leave { empty_crews(edit db) }
+  db.seasons.push(Season { name: plan.name, kept_topics: plan.kept_topics })
+}
+
+fn check_plan(db: State, manager: Viewer, plan: Plan) {
+  if plan.opened_in != db.current_season() {
+    fail calls.invalid("Another season has been started since this form was opened.")
+  }
+
+  check_name(db, db.seasons.size, plan.name)
+  for id in plan.kept_topics { _ = access.topic(db, id) }
+
+  drawn = access.lessons(db, manager).filter(((_, lesson)) => lesson.stage() is :checking)
+  if drawn.is_empty() { return }
+  courses = drawn.map(((_, lesson)) => {
+    "{access.crew(db, manager, lesson.crew_id).name} ({access.topic(db, lesson.topic_id).title})"
+  })
+
+  fail calls.invalid("Sign off the checks that have been drawn first: {courses.join(", ")}.")
+}
+
+fn effects(db: State, manager: Viewer, plan: Plan) -> Effects {
+  marks = db.standings.all().keys().map(((worker_id, topic_id)) => {
+    (access.mark(db, manager, worker_id, topic_id), plan.kept_topics.has(topic_id))
+  })
+
+  in_crews = access.workers(db, manager).count(((_, worker)) => worker.crew_id is not none)
+  Effects {
+    lapsed: marks.count(((mark, is_kept)) => mark == :cleared and not is_kept),
+    failures: marks.count(((mark, _)) => mark == :failed),
+    discarded: access.lessons(db, manager).count(((_, lesson)) => lesson.draw is none),
+    leaving: if plan.workers_leave { in_crews } else { 0 },
+  }
+}
+
+fn discard_undrawn(edit db: State, manager: Viewer) {
+  for (id, lesson) in access.lessons(db, manager) {
+    if lesson.draw is none { db.lessons.remove(id) }
+  }
+}
+
+fn lapse_clearances(edit db: State, manager: Viewer, kept_topics: Set<Text>) {
+  for (worker_id, topic_id) in db.standings.all().keys() {
+    standing = access.standing(db, manager, worker_id, topic_id) else continue
+    if standing.mark is :cleared and not kept_topics.has(topic_id) {
+      db.put_standing(worker_id, topic_id, Standing { ..standing, mark: :due_again })
+    }
+  }
+}
+
+// No lesson is open by now, so nobody has to be taken off a list.
+fn empty_crews(edit db: State) {
+  for (id, worker) in db.workers.all().to_list() {
+    if worker.crew_id is not none { db.workers.put(id, Worker { ..worker, crew_id: none }) }
   }
 }

@@ -1,7 +1,13 @@
+import tasks
 import test_tabs { css }
-import server/scenarios
-import ./hotel { open_hotel }
+import server/scenarios { kill }
+import ./checking
+import ./hotel { everyone, fire_details, Hotel, open_hotel }
 import ./main { play }
+import ./people { invited }
+import ./statuses
+import ./topics
+import ./workers
 
 with scenarios
 
@@ -37,5 +43,181 @@ test "only a manager renames a season, and only one that exists" {
     expect hotel.manager.send(Server.seasons.rename(each(-1, 1), change)) fails e
       and e.kind is :not_found
     expect hotel.manager.send(Server.seasons.rename(0, change)) == "FIRST SEASON"
+  })
+}
+
+// ## Starting one
+
+// Tower has been cleared on Fire and on Linen, but Bilal failed Fire.
+pub data Past { hotel: Hotel, linen: Text, fire_lesson: Text }
+
+pub fn first_season() -> Past {
+  hotel = open_hotel()
+  linen = hotel.manager.send(Server.topics.add(topics.Details { ..fire_details, title: "Linen" }))
+  _ = hotel.on_topic(linen).checked(everyone, [:passed, :passed, :passed])
+
+  // Nobody can choose who is drawn, so whoever is called first swaps places with Bilal on the
+  // roster.
+  fire_lesson = hotel.drawn(everyone)
+  swap_with_bilal(hotel, hotel.called(fire_lesson)[0])
+  hotel.record(fire_lesson, [:failed, :passed, :passed])
+  hotel.sign_off(fire_lesson)
+  Past { hotel, linen, fire_lesson }
+}
+
+fn swap_with_bilal(hotel: Hotel, name: Str) {
+  (id, bilal) = (hotel.id_of(name), hotel.id_of("Bilal"))
+  (own, bilals) = (details_of(hotel, id), details_of(hotel, bilal))
+  spare = workers.Details { ..bilals, staff_number: "0" }
+  for (worker_id, details) in [(bilal, spare), (id, bilals), (bilal, own)] {
+    _ = hotel.manager.send(
+      Server.workers.update(worker_id, Edit.of(details_of(hotel, worker_id), details))
+    )
+  }
+}
+
+fn details_of(hotel: Hotel, id: Str) -> workers.Details {
+  hotel.manager.send(Server.workers.one(id)).details
+}
+
+fn names(hotel: Hotel) -> List<Text> {
+  hotel.manager.send(Server.seasons.list()).map(it => it.name)
+}
+
+test "a new season lapses the clearances that it doesn't keep, and failures stay" {
+  play(() => {
+    Past { hotel, linen, .. } = first_season()
+    expect hotel.start_season("Hajj 1448", [linen])
+      == Effects { lapsed: 4, failures: 1, discarded: 0, leaving: 0 }
+    if each(false, true) {
+      kill()
+      scenarios.start([])
+    }
+
+    expect names(hotel) == ["Hajj 1448", "First season"]
+    expect hotel.statuses("Ali") == [:due_again, :cleared]
+    expect hotel.statuses("Bilal") == [:failed, :cleared]
+    expect hotel.layla.send(Server.statuses.of_worker(hotel.id_of("Bilal")))[0].failure?.missed
+      == ["Alarm"]
+    expect hotel.layla.send(Server.workers.list()).all(it => it.readiness is not :fully_cleared)
+  })
+}
+
+test "a clearance lapses on a retired topic and for someone who has left, and isn't brought back" {
+  play(() => {
+    Past { hotel, linen, .. } = first_season()
+    hotel.manager.send(Server.topics.set_retired(linen, true))
+    hotel.move("Ali", none)
+    expect hotel.start_season("Second", [copy hotel.fire]).lapsed == 5
+    expect hotel.start_season("Third", [copy hotel.fire, copy linen]).lapsed == 0
+    hotel.manager.send(Server.topics.set_retired(linen, false))
+    expect hotel.statuses(each("Ali", "Citra")) == [:cleared, :due_again]
+  })
+}
+
+test "a season waits for every check that's drawn, and discards the lessons that aren't" {
+  play(() => {
+    Past { hotel, linen, .. } = first_season()
+    three: List<Text> = ["Farid", "Gita", "Hasan"]
+    _ = hotel.manager.send(Server.workers.add(hotel.lobby, "6, Farid\n7, Gita\n8, Hasan"))
+    lobby = Hotel { ..hotel, layla: hotel.rashid, tower: hotel.lobby }
+    plan = hotel.plan("Hajj 1448", [linen])
+    ready = lobby.on_topic(linen).ready(three)
+    (left_open, told) =
+      (hotel.seen(ready), Seen.of(hotel.manager.send(Server.seasons.preview(plan))))
+    drawn = lobby.drawn(three)
+
+    refusal = "Sign off the checks that have been drawn first: Lobby (Fire)."
+    expect hotel.manager.send(Server.seasons.preview(plan)) fails e and e.message == refusal
+    expect hotel.manager.send(Server.seasons.start(plan, told)) fails e and e.message == refusal
+    expect names(hotel) == ["First season"] and hotel.statuses("Ali") == [:cleared, :cleared]
+    expect hotel.page(ready).stage is :ready and hotel.page(drawn).stage is :checking
+
+    hotel.record(drawn, [:passed, :passed, :passed])
+    hotel.sign_off(drawn)
+    expect hotel.start_season("Hajj 1448", [linen])
+      == Effects { lapsed: 7, failures: 1, discarded: 1, leaving: 0 }
+    expect hotel.manager.send(Server.checking.draw(left_open)) fails e
+      and e.message.contains("discarded")
+    for name in three { expect hotel.statuses(name) == [:due_again, :not_taught] }
+  })
+}
+
+test "a start needs a manager, a new name, real topics, and the figures that she was shown" {
+  play(() => {
+    Past { hotel, linen, .. } = first_season()
+    _ = hotel.start_season("Hajj 1448", [copy linen])
+    expect hotel.start_season(each("hajj 1448", "FIRST SEASON"), []) fails e
+      and e.message.contains("already a season")
+    expect hotel.manager.send(
+      Server.seasons.rename(0, Edit.of("First season", "HAJJ 1448"))
+    ) fails e and e.message.contains("already a season")
+    expect hotel.start_season("Umrah", ["nothing"]) fails e and e.kind is :not_found
+
+    plan = hotel.plan("Umrah", [])
+    starting = Server.seasons.start(plan, Seen.of(hotel.manager.send(Server.seasons.preview(plan))))
+    for person in [copy hotel.layla, hotel.worker("Ali")] {
+      expect person.send(Server.seasons.preview(plan)) fails e and e.kind is :forbidden
+      expect person.send(starting) fails e and e.kind is :forbidden
+    }
+
+    _ = hotel.ticked(["Citra"])
+    expect hotel.manager.send(starting) fails e
+      and e.message.starts_with("Those figures have changed")
+    expect names(hotel) == ["Hajj 1448", "First season"]
+  })
+}
+
+test "of two managers who start a season at once, just one does" {
+  play(() => {
+    Past { hotel, linen, .. } = first_season()
+    _ = hotel.start_season("Hajj 1448", [copy linen])
+    managers = [copy hotel.manager, invited("noor", :manager).0]
+    plans =
+      [Name("Umrah"), Name("Ramadan")].map(name => hotel.plan(name, [copy hotel.fire, copy linen]))
+    told = Seen.of(hotel.manager.send(Server.seasons.preview(plans[0])))
+    simulate(only: [], () => {
+      replies = tasks.map_index(2, i => managers[i].post_call(Server.seasons.start(plans[i], told)))
+      expect replies.count(reply => reply.status() == 200) == 1
+      winner = replies.find_where(reply => reply.status() == 200) else panic("one did")
+      expect names(hotel) == [Text(plans[winner].name), "Hajj 1448", "First season"]
+      expect hotel.statuses("Ali") == [:due_again, :cleared]
+    })
+  })
+}
+
+test "a draw that races a start is either kept, or refused" {
+  play(() => {
+    hotel = open_hotel()
+    (id, plan) = (hotel.ready(everyone), hotel.plan("Hajj 1448", []))
+    starting = Server.seasons.start(plan, Seen.of(hotel.manager.send(Server.seasons.preview(plan))))
+    presses = [Server.checking.draw(hotel.seen(id)), starting]
+    simulate(only: [], () => {
+      replies = tasks.map_index(2, i => hotel.manager.post_call(presses[i]))
+      expect replies.count(reply => reply.status() == 200) == 1
+      if replies[0].status() == 200 {
+        expect hotel.page(id).stage is :checking and names(hotel).size == 1
+      } else {
+        expect hotel.page(id) fails e and e.kind is :not_found
+      }
+    })
+  })
+}
+
+test "a start is saved whole or not at all, even if the server crashes or its disk fails" {
+  play(() => {
+    hotel = open_hotel()
+    _ = hotel.checked(["Ali", "Bilal"], [:passed, :passed])
+    _ = hotel.ticked(["Citra"])
+    plan = hotel.plan("Hajj 1448", [], workers_leave: true)
+    starting = Server.seasons.start(plan, Seen.of(hotel.manager.send(Server.seasons.preview(plan))))
+    _ = simulate(() => hotel.manager.post_call(starting))
+
+    left_to_do =
+      hotel.manager.send(Server.seasons.preview(hotel.plan("Umrah", [], workers_leave: true)))
+    expect (names(hotel).size, left_to_do) is (
+      1,
+      Effects { lapsed: 2, failures: 0, discarded: 1, leaving: 5 },
+    ) | (2, Effects { lapsed: 0, failures: 0, discarded: 0, leaving: 0 })
   })
 }

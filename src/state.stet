@@ -116,10 +116,12 @@ pub LessonIndexes is store.Indexes<Text, Private<Lesson>> {
 }
 
 // Where one worker stands on one topic, and the signed-off lesson that left them there. `finding`
-// is their own result in it, or the earlier one that still holds them back.
+// is their own result in it, or the earlier one that still holds them back. When a clearance
+// lapses, only its mark changes, so `at` is then when it was earned.
 pub data Standing { mark: Mark, lesson_id: Text, at: Moment, finding: Finding? }
 
-pub data Season { name: Name }
+// `kept_topics` has the ids of those whose clearances didn't lapse when it started.
+pub data Season { name: Name, kept_topics: Set<Text> = Set() }
 
 pub type State {
   // Oldest first, so the last is the current one. A season's number is its place here.

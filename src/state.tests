@@ -454,8 +454,11 @@ test "anyone who failed stays uncleared until they pass in person" {
   expect broken_rule(before, "manager", db => db.standings.remove(("d", "fire"))) == rule
 }
 
+const needs_cause =
+  "a standing changes only as a lesson that the worker attended is signed off, or as it lapses"
+
 test "a standing changes only as a lesson that the worker attended is signed off" {
-  rule = "a standing changes only as a lesson that the worker attended is signed off"
+  rule = needs_cause
   lesson = signed(checked([:passed, :passed, :passed]), :cleared)
   mark = each(Mark.failed, Mark.needs_lesson)
   expect broken_by_marking(lesson, "absent", mark) == rule
@@ -472,7 +475,8 @@ test "signing off gives every attendee the standing that they earned" {
   rule = "signing off gives every attendee the standing that they earned"
   cleared = signed(checked([:passed, :failed, :passed]), :cleared)
   sent_back = signed(checked([:passed, :failed, :no_show]), :sent_back)
-  expect broken_by_marking(cleared, each("a", "c", "e"), each(:needs_lesson, :failed)) == rule
+  expect broken_by_marking(cleared, each("a", "c", "e"), each(:needs_lesson, :failed, :due_again))
+    == rule
   expect broken_by_marking(sent_back, each("a", "e"), :failed) == rule
 
   lesson = each(cleared, sent_back)
@@ -501,7 +505,7 @@ test "a cleared worker stays cleared" {
       mark = if lesson.has_failed(id) { Mark.failed } else { :needs_lesson }
       db.put_standing(id, "fire", standing(mark, finding: lesson.findings.get(id)))
     }
-  }) == "a cleared worker stays cleared"
+  }) == "a cleared worker stays cleared, until a season lapses that"
 }
 
 // ## Seasons
@@ -521,6 +525,76 @@ test "a lesson belongs to the season that it was started in" {
   added = Lesson { ..ready(), season: each(0, 1, 2), attendees: [], declared: none }
   expect broken_rule(before, "leader", db => db.add_lesson("2", added))
     == if added.season == 1 { "" } else { rule }
+}
+
+// Someone starts a season that keeps Beds, as the app would, and then makes one more edit in the
+// same change. Lesson 1 is on Fire, on which x is cleared and y has failed.
+fn broken_by_starting(user_id: Str, lesson: Lesson, make_edit: fn(edit State)) -> Text {
+  var before = with_lesson(lesson)
+  for topic_id in ["fire", "beds"] { before.put_standing("x", topic_id, standing(:cleared)) }
+  before.put_standing("y", "fire", standing(:failed))
+  broken_rule(before, user_id, db => {
+    db.seasons.push(Season { name: "Second", kept_topics: Set.of([Text("beds")]) })
+    if lesson.draw is none { db.lessons.remove("1") }
+    db.put_standing("x", "fire", standing(:due_again))
+    make_edit(edit db)
+  })
+}
+
+test "only a manager starts a season" {
+  lesson = each(ready(), signed(checked([:passed, :passed, :passed]), :cleared))
+  expect broken_by_starting("manager", lesson, _ => {}) == ""
+  expect broken_by_starting(each("leader", "x"), lesson, _ => {})
+    == "only a manager can set things up"
+}
+
+test "a new season only discards lessons, and leaves none open" {
+  rule = "a new season only discards lessons, and leaves none open"
+  drawn = checked([:passed, :passed, :passed])
+  expect broken_by_starting("manager", ready(), db => db.put_lesson("1", ready())) == rule
+  expect broken_by_starting("manager", drawn, _ => {}) == rule
+  expect broken_by_starting("manager", drawn, db => db.put_lesson("1", signed(drawn, :cleared)))
+    == rule
+  expect broken_by_starting(
+    "manager",
+    each(drawn, signed(drawn, :cleared)),
+    db => db.lessons.remove("1"),
+  ) == "the attendance and the names never change after the draw"
+}
+
+test "a new season lapses every clearance that it doesn't keep, and changes no other standing" {
+  expect broken_by_starting(
+    "manager",
+    ready(),
+    db => db.put_standing("x", "fire", standing(:cleared)),
+  ) == "a new season lapses every clearance that it doesn't keep"
+  expect broken_by_starting(
+    "manager",
+    ready(),
+    db => db.put_standing("y", "fire", standing(:due_again)),
+  ) == "anyone who failed stays uncleared until they pass in person"
+
+  (worker_id, topic_id, given) = each(
+    ("x", "beds", standing(:due_again)),
+    ("x", "fire", standing(:needs_lesson)),
+    ("x", "fire", Standing { ..standing(:due_again), at: Moment.epoch() + 1h }),
+    ("y", "beds", standing(:due_again)),
+  )
+  expect broken_by_starting("manager", ready(), db => db.put_standing(worker_id, topic_id, given))
+    == needs_cause
+}
+
+test "a clearance lapses only as a season starts, and no season brings it back" {
+  var before = State {}
+  before.put_standing("x", "fire", standing(:cleared))
+  expect broken_rule(before, "manager", db => db.put_standing("x", "fire", standing(:due_again)))
+    == needs_cause
+
+  before.put_standing("x", "fire", standing(:due_again))
+  expect broken_rule(before, "manager", db => {
+    db.seasons.push(Season { name: "Second", kept_topics: Set.of([Text("fire")]) })
+    db.put_standing("x", "fire", standing(:cleared))
+  }) == "a worker is cleared only with their crew, or by passing in a check of rechecks"
 }
 
 // ## Invariants

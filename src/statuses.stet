@@ -12,6 +12,7 @@ table status_from(mark: Mark?, is_called: Bool?) -> Status {
   _                   | some(false) => :attended
   some(:failed)       | none        => :failed
   some(:needs_lesson) | none        => :needs_lesson
+  some(:due_again)    | none        => :due_again
   none                | none        => :not_taught
 }
 

@@ -48,6 +48,7 @@ pub table status_look(status: Status) -> (Str, Literal) {
   :needs_lesson => ("Needs lesson", "waiting")
   :failed       => ("Failed", "danger")
   :cleared      => ("Cleared", "success")
+  :due_again    => ("Due again", "waiting")
 }
 
 pub view StatusBadge(status: Status) {

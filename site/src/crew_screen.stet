@@ -84,7 +84,9 @@ view LessonRow(lesson: LessonSummary) {
   <li>
     <div>
       <a href="/lessons/{lesson.id}"><bdi>{lesson.topic}</bdi>", lesson {lesson.round}"</a>
-      <small><bdi>{lesson.season}</bdi>" · {lesson.attended} attended · {locale.date_time(lesson.at)}"</small>
+      <small>
+        <bdi>{lesson.season}</bdi>" · {lesson.attended} attended · {locale.date_time(lesson.at)}"
+      </small>
     </div>
     <StageBadge stage={lesson.stage}/>
   </li>

@@ -15,7 +15,11 @@ view LessonScreen(id: Text) at "/lessons/{id}" in Shell {
   <header>
     <hgroup>
       <h1><bdi>{@page.topic}</bdi></h1>
-      <p><a href="/crews/{@page.crew_id}"><bdi>{@page.crew}</bdi></a>" · Lesson {@page.round} · "<bdi>{@page.season}</bdi></p>
+      <p>
+        <a href="/crews/{@page.crew_id}"><bdi>{@page.crew}</bdi></a>
+        " · Lesson {@page.round} · "
+        <bdi>{@page.season}</bdi>
+      </p>
     </hgroup>
     <StageBadge stage={@page.stage}/>
     if @page.may_teach_again {

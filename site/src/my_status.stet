@@ -35,6 +35,7 @@ table urgency(status: Status) -> Int {
   :needs_lesson => 2
   :attended     => 3
   :not_taught   => 4
+  :due_again    => 4
   :cleared      => 5
 }
 

@@ -25,7 +25,9 @@ view SeasonRow(season: ListedSeason, is_current: Bool) {
     <button class="small" aria-label="Rename {season.name}" on.click={@is_renaming = true}>
       "Rename"
     </button>
-    if @is_renaming { <RenameDialog season={season} on.close={@is_renaming = false}/> }
+    if @is_renaming {
+      <RenameDialog season={season} on.close={@is_renaming = false}/>
+    }
   </li>
 }
 
