@@ -22,9 +22,9 @@ pub fn State.lesson_ids(self, crew_id: Str) -> List<Text> {
   @lessons.all_by(it => it.course).under(crew_id).keys()
 }
 
-// A later id sorts after an earlier one.
+// This leaves out earlier seasons. A later id sorts after an earlier one.
 pub fn State.latest_lesson_id(self, crew_id: Str, topic_id: Str) -> Text? {
-  @lessons.all_with_key(it => it.course, (crew_id, topic_id)).keys().max()
+  @lessons.all_with_key(it => it.season_course, (@current_season(), crew_id, topic_id)).keys().max()
 }
 
 pub fn State.open_lesson_ids(self, crew_id: Str) -> List<Text> {

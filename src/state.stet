@@ -91,6 +91,7 @@ pub WorkerIndexes is store.Indexes<Text, Worker> {
 // open lesson on a topic.
 pub data LessonIndexes {
   course: store.Index<(Text, Text)>,
+  season_course: store.Index<(Int, Text, Text)>,
   open_course: store.Index<(Text, Text)>,
   open_attendee: store.Index<(Text, Text)>,  // by worker and topic
 }
@@ -109,6 +110,7 @@ pub LessonIndexes is store.Indexes<Text, Private<Lesson>> {
 
     lesson = stored.read_for_index(@course)
     @course.add((lesson.crew_id, lesson.topic_id))
+    @season_course.add((lesson.season, lesson.crew_id, lesson.topic_id))
     if not lesson.is_open() { return }
     @open_course.add_unique((lesson.crew_id, lesson.topic_id))
     for worker_id in lesson.attendees { @open_attendee.add_unique((worker_id, lesson.topic_id)) }
