@@ -1,4 +1,5 @@
-// The manager's report on which topics keep failing. It counts only checks that are signed off.
+// The manager's report on which topics keep failing. It counts only checks that are signed off, in
+// one season.
 import server/backend { Staff }
 import ../share/stages { Outcome }
 import ./access
@@ -24,16 +25,22 @@ pub data TopicReport {
   missed: List<MissedPoint>,
 }
 
-// The worst topic comes first. One that's retired, or has had no check, is left out.
-export query report(staff: Staff, db: State) -> List<TopicReport> {
-  manager = access.manager(staff)
-  signed = access.lessons(db, manager).filter(((_, lesson)) => not lesson.is_open())
-  in_use = access.topics(db, manager).filter(((_, topic)) => not topic.is_retired)
-  reports = in_use.map(((id, topic)) => {
+// With no season, it's for the current one. The worst topic comes first. One that's retired, or had
+// nothing signed off in that season, is left out.
+export query report(staff: Staff, db: State, season: Int? = none) -> List<TopicReport> {
+  (manager, number) = (access.manager(staff), season else db.current_season())
+  _ = access.season(db, number)
+  signed = access.lessons(db, manager)
+    .filter(((_, lesson)) => lesson.season == number and not lesson.is_open())
+  listed = access.topics(db, manager).filter(((id, topic)) => {
+    not topic.is_retired and signed.any(((_, lesson)) => lesson.topic_id == id)
+  })
+
+  reports = listed.map(((id, topic)) => {
     on_topic(db, id, topic.title, signed.filter(((_, lesson)) => lesson.topic_id == id))
   })
 
-  reports.filter(it => not it.checks.is_empty()).sorted_by(it => {
+  reports.sorted_by(it => {
     (
       not it.keeps_failing,
       -per_mille(it.sent_back, it.checks.size),

@@ -4,6 +4,7 @@ import server/scenarios { wait }
 import ./checking
 import ./hotel { everyone, fire_details, Hotel, open_hotel }
 import ./main { play }
+import ./seasons { first_season, Past }
 import ./state { Name }
 import ./topics
 
@@ -89,5 +90,49 @@ test "a topic's checks are in the order that they were signed off" {
     _ = hotel.checked(["Ali"], [:passed])
     expect hotel.manager.send(Server.failures.report())[0].checks.map(it => it.crew)
       == ["Lobby", "Tower"]
+  })
+}
+
+// ## Seasons
+
+test "the report opens on the current season, and offers each earlier one" with test_tabs {
+  play(() => {
+    Past { hotel, linen, .. } = first_season()
+    _ = hotel.start_season("Hajj 1448", [linen])
+    _ = hotel.checked(everyone, [:passed, :passed, :passed, :failed])
+    tab = hotel.manager.open_tab("/failures")
+    expect tab.texts(css("option")) == ["Hajj 1448", "First season"] and tab.value("Season") == "1"
+    expect tab.texts(css(".report h2")) == ["Fire"]
+    expect tab.texts(css(".report dd")) == ["0 of 1", "1 of 4", "0"]
+
+    tab.type("Season", "First season")
+    if each(false, true) { tab.reload() }
+    expect tab.texts(css(".report h2")) == ["Fire", "Linen"] and tab.value("Season") == "0"
+    expect tab.texts(css(".report dd")) == ["0 of 1", "1 of 3", "0", "0 of 1", "0 of 3", "0"]
+    expect hotel.manager.send(Server.failures.report(each(-1, 2))) fails e and e.kind is :not_found
+  })
+}
+
+test "a topic that has had only rechecks this season is listed" with test_tabs {
+  play(() => {
+    Past { hotel, linen, .. } = first_season()
+    _ = hotel.start_season("Hajj 1448", [linen])
+    _ = hotel.checked(["Bilal"], [:passed])
+    tab = hotel.manager.open_tab("/failures")
+    expect tab.texts(css(".report h2")) == ["Fire"] and tab.count(css(".checks, .missed")) == 0
+    expect tab.texts(css(".report dd")) == ["0 of 0", "0 of 1", "0"]
+  })
+}
+
+test "a topic keeps failing by one season's checks, and a retired one is in no season's report" {
+  play(() => {
+    hotel = open_hotel()
+    for name in ["Ali", "Bilal"] { _ = hotel.checked([name], [:failed]) }
+    _ = hotel.start_season("Hajj 1448", [])
+    _ = hotel.checked(["Citra"], [:failed])
+    reports = [0, 1].flat_map(season => hotel.manager.send(Server.failures.report(season)))
+    expect reports.map(it => (it.keeps_failing, it.missed[0].times)) == [(true, 2), (false, 1)]
+    hotel.manager.send(Server.topics.set_retired(hotel.fire, true))
+    expect hotel.manager.send(Server.failures.report(each(0, 1))).is_empty()
   })
 }

@@ -3,10 +3,15 @@ import icons { Icon }
 import locale
 import widgets/tooltips
 import ../../src/failures { MissedPoint, PastCheck, TopicReport }
+import ../../src/seasons
 import ./layout { Shell }
 
-view FailuresScreen() at "/failures" in Shell {
-  live reports = await Server.failures.report()
+// With no season in the address, it shows the current one.
+view FailuresScreen(edit season: Int? = none) at "/failures" in Shell {
+  live all_seasons = await Server.seasons.list()
+  live reports = await Server.failures.report(@season)
+  live current = @all_seasons[0].number
+  live shown = @season else @current
 
   <title>"Failures"</title>
   <header>
@@ -16,8 +21,18 @@ view FailuresScreen() at "/failures" in Shell {
         "The worst come first. A topic is flagged once it has sent back two checks or more, and at least one in four."
       </p>
     </hgroup>
+    <label>
+      "Season"
+      <select value={@shown} on.change={@season = if value == @current { none } else { value }}>
+        for choice in @all_seasons { <option value={choice.number}>{choice.name}</option> }
+      </select>
+    </label>
   </header>
-  if @reports.is_empty() { <p class="empty">"This fills in as you sign off checks."</p> }
+  if @reports.is_empty() {
+    <p class="empty">
+      if @shown == @current { "This fills in as you sign off checks." } else { "There's nothing to report for that season." }
+    </p>
+  }
   <div class="stack">
     for report in @reports { <ReportCard report={report}/> }
   </div>
@@ -36,10 +51,14 @@ view ReportCard(report: TopicReport) {
         <div><dt>"Workers who failed"</dt><dd>"{report.failed} of {report.tested}"</dd></div>
         <div><dt>"Didn't come"</dt><dd>"{report.no_shows}"</dd></div>
       </dl>
-      <h3>"Checks, oldest first: a green tick was cleared, and a red cross sent back"</h3>
-      <ol class="checks" aria-label="Checks, oldest first">
-        for check in report.checks { <CheckMark check={check}/> }
-      </ol>
+      if report.checks.is_empty() {
+        <p class="muted">"It has had only rechecks, which give a crew no verdict."</p>
+      } else {
+        <h3>"Checks, oldest first: a green tick was cleared, and a red cross sent back"</h3>
+        <ol class="checks" aria-label="Checks, oldest first">
+          for check in report.checks { <CheckMark check={check}/> }
+        </ol>
+      }
     </div>
     <div class="stack">
       <h3>"Most often missed"</h3>
