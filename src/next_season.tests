@@ -1,6 +1,6 @@
 // What the screens show once a new season has started, and how its lessons go.
 import test_tabs { css }
-import server/scenarios { kill, start }
+import server/scenarios { kill, start, wait }
 import ./hotel { everyone, Hotel, open_hotel }
 import ./main { play }
 import ./seasons { Effects, first_season, Past }
@@ -106,5 +106,33 @@ test "after everyone has left, the next roster brings some of them back" {
 
     expect hotel.manager.send(Server.workers.list()).map(it => "{it.name}: {it.crew}").sorted()
       == ["Ali: Lobby", "Bilal: Lobby", "Citra: ", "Dewi: ", "Emad: ", "Farid: Lobby"]
+  })
+}
+
+test "a worker is told in their own language that they're due again, and when they were cleared"
+    with test_tabs {
+  play(() => {
+    Past { hotel, linen, .. } = first_season()
+    wait(48h)
+    _ = hotel.start_season("Hajj 1448", [linen])
+    ali = hotel.worker("Ali")
+    tab = ali.open_tab("/")
+    expect tab.is_visible("Topics cleared: 1/2")
+    for (language, badge, words) in [
+      ("English", "Due again", "Last cleared on"),
+      ("العربية", "مطلوب من جديد", "تاريخ آخر اعتماد"),
+      ("اردو", "دوبارہ درکار", "پچھلی بار کلیئر ہونے کی تاریخ"),
+      ("Indonesia", "Perlu diperbarui", "Terakhir lulus pada"),
+    ] {
+      tab.click(language)
+      expect tab.texts(css(".badge"))[0] == badge and tab.is_visible("{words}: 2027-03-01")
+    }
+
+    expect hotel.layla.open_tab("/workers/{hotel.id_of("Ali")}").texts(css(".statuses small"))
+      == ["Last cleared Mar 1, 2027", "Last signed off Mar 1, 2027"]
+    for outsider in [ali, copy hotel.rashid] {
+      expect outsider.send(Server.statuses.of_worker(hotel.id_of("Citra"))) fails e
+        and e.kind is :not_found
+    }
   })
 }

@@ -18,8 +18,8 @@ pub data LessonSummary {
   at: Moment,
 }
 
-// One crew and one topic that it needs. `cleared` counts those who are in the crew now, and `latest`
-// is from this season.
+// One crew and one topic that it needs. `cleared` counts those who are in the crew now, and
+// `latest` is from this season.
 pub data Course {
   key topic_id: Text,
   title: Text,

@@ -30,7 +30,11 @@ view FailuresScreen(edit season: Int? = none) at "/failures" in Shell {
   </header>
   if @reports.is_empty() {
     <p class="empty">
-      if @shown == @current { "This fills in as you sign off checks." } else { "There's nothing to report for that season." }
+      if @shown == @current {
+        "This fills in as you sign off checks."
+      } else {
+        "There's nothing to report for that season."
+      }
     </p>
   }
   <div class="stack">

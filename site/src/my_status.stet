@@ -1,4 +1,5 @@
 // A worker's own status, which is all that they see.
+import locale
 import ../../share/stages { Status }
 import ../../src/statuses { OwnStatus, TopicStatus }
 import ./badges
@@ -65,6 +66,12 @@ view TopicCard(topic: TopicStatus, language: Language) {
     </header>
     if topic.status is :failed and topic.failure?.outcome == :no_show {
       <p>{language.say(:no_show)}</p>
+    }
+    // The date is in figures, since a month's name would be in the browser's language.
+    if topic.status is :due_again
+        and topic.decided is some(at)
+        and locale.local_date(at) is some(day) {
+      <p>"{language.say(:was_cleared)}: " <bdi dir="ltr">"{day}"</bdi></p>
     }
     <p>{language.say(:advice(topic.status))}</p>
     if topic.failure is some(finding) {

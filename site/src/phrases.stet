@@ -16,6 +16,7 @@ pub type Phrase =
   | topics_cleared
   | missed
   | no_show
+  | was_cleared
   | what_to_know
 
 pub fn Language.say(self, phrase: Phrase) -> Str {
@@ -46,6 +47,7 @@ table in_english(phrase: Phrase) -> Str {
   :topics_cleared        => "Topics cleared"
   :missed                => "To practice"
   :no_show               => "You didn't come to your check."
+  :was_cleared           => "Last cleared on"
   :what_to_know          => "What to know"
 }
 
@@ -68,6 +70,7 @@ table in_arabic(phrase: Phrase) -> Str {
   :topics_cleared        => "المواضيع المعتمدة"
   :missed                => "تدرّب على"
   :no_show               => "لم تحضر اختبارك."
+  :was_cleared           => "تاريخ آخر اعتماد"
   :what_to_know          => "ما يجب معرفته"
 }
 
@@ -90,6 +93,7 @@ table in_urdu(phrase: Phrase) -> Str {
   :topics_cleared        => "کلیئر موضوعات"
   :missed                => "ان کی مشق کریں"
   :no_show               => "آپ اپنی جانچ کے لیے نہیں آئے۔"
+  :was_cleared           => "پچھلی بار کلیئر ہونے کی تاریخ"
   :what_to_know          => "جاننے کی باتیں"
 }
 
@@ -112,5 +116,6 @@ table in_indonesian(phrase: Phrase) -> Str {
   :topics_cleared        => "Topik yang lulus"
   :missed                => "Perlu dilatih"
   :no_show               => "Anda tidak datang saat dipanggil untuk tes."
+  :was_cleared           => "Terakhir lulus pada"
   :what_to_know          => "Yang perlu diketahui"
 }

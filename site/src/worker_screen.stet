@@ -52,7 +52,8 @@ view TopicRow(topic: TopicStatus) {
       <bdi>{topic.title}</bdi>
       if topic.decided is some(at) {
         <small>
-          "Last signed off {locale.moment_date(at)}"
+          if topic.status is :due_again { "Last cleared " } else { "Last signed off " }
+          "{locale.moment_date(at)}"
           if topic.failure?.outcome == :no_show { " · Didn't come when called" }
         </small>
       }
