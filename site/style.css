@@ -72,6 +72,7 @@ progress { width: 100% }
 .points { margin: 0; padding-inline-start: 1.1rem; list-style: disc }
 .points > li::marker { color: var(--gold) }
 
+.badge.season { white-space: normal; overflow-wrap: anywhere }
 .badge.waiting { background: var(--warning-soft); color: var(--warning) }
 .badge.blank { background: none; color: var(--muted-foreground); font-weight: 400 }
 .badge.nearly { background: none; color: var(--success); box-shadow: inset 0 0 0 1px var(--success-mark) }

@@ -1,6 +1,6 @@
 import tasks
-import test_tabs { css }
-import server/scenarios { kill }
+import test_tabs { BrowserTab, css }
+import server/scenarios { kill, wait }
 import ./checking
 import ./hotel { everyone, fire_details, Hotel, open_hotel }
 import ./main { play }
@@ -219,5 +219,103 @@ test "a start is saved whole or not at all, even if the server crashes or its di
       1,
       Effects { lapsed: 2, failures: 0, discarded: 1, leaving: 5 },
     ) | (2, Effects { lapsed: 0, failures: 0, discarded: 0, leaving: 0 })
+  })
+}
+
+// ## Through the page
+
+fn open_form(hotel: Hotel, name: Str) -> BrowserTab {
+  tab = hotel.manager.open_tab("/seasons")
+  tab.click("Start a new season")
+  tab.type("Name", name)
+  tab
+}
+
+fn asks(tab: BrowserTab, figures: Str) -> Bool { tab.has_text(css("dialog.confirm"), figures) }
+
+test "the manager makes her choices, sees what they'll do, and confirms" with test_tabs {
+  play(() => {
+    Past { hotel, .. } = first_season()
+    tab = open_form(hotel, "Hajj 1448")
+    tab.click("Continue")
+    expect not tab.is_visible("Start the season") and tab.count(css(".field-error")) == 1
+
+    tab.click("Are marked as having left")
+    tab.click("Continue")
+    expect asks(
+      tab,
+      "9 clearances will lapse. 1 failure will stay. 0 lessons will be discarded. 5 workers will leave.",
+    )
+    tab.press("escape")
+    expect names(hotel) == ["First season"]
+
+    tab.click("Linen")
+    tab.click("Stay in their crews")
+    tab.click("Continue")
+    expect asks(
+      tab,
+      "4 clearances will lapse. 1 failure will stay. 0 lessons will be discarded. 0 workers will leave.",
+    )
+    tab.click("Start the season")
+    expect tab.texts(css(".seasons bdi")) == ["Hajj 1448", "First season"]
+    expect tab.texts(css(".seasons li:has(.badge) bdi")) == ["Hajj 1448"]
+    expect hotel.statuses("Ali") == [:due_again, :cleared]
+
+    tab.click("Start a new season")
+    expect not tab.is_checked("Linen")
+  })
+}
+
+test "the form says why a season can't start, and offers retired topics" with test_tabs {
+  play(() => {
+    hotel = open_hotel()
+    _ = hotel.drawn(everyone)
+    hotel.manager.send(Server.topics.set_retired(hotel.fire, true))
+    tab = open_form(hotel, "first season")
+    tab.click("Fire (retired)")
+    tab.click("Stay in their crews")
+    tab.click("Continue")
+    expect tab.is_visible("There's already a season with that name.")
+    tab.type("Name", "Hajj 1448")
+    tab.click("Continue")
+    expect tab.is_visible("Sign off the checks that have been drawn first: Tower (Fire).")
+  })
+}
+
+test "a form that was opened in an earlier season can't start one, however often it's sent"
+    with test_tabs {
+  play(() => {
+    hotel = open_hotel()
+    tab = open_form(hotel, "Umrah")
+    tab.click("Stay in their crews")
+    is_being_asked = each(false, true)
+    if is_being_asked { tab.click("Continue") }
+    _ = hotel.start_season("Hajj 1448", [])
+    wait(15s)
+    if is_being_asked { tab.click("Start the season") }
+    for _ in 0..2 {
+      tab.click("Continue")
+      expect tab.is_visible("Another season has been started since this form was opened.")
+    }
+
+    expect names(hotel) == ["Hajj 1448", "First season"]
+  })
+}
+
+test "if the figures change while she's being asked, she's shown the new ones" with test_tabs {
+  play(() => {
+    hotel = open_hotel()
+    tab = open_form(hotel, "Hajj 1448")
+    tab.click("Stay in their crews")
+    tab.click("Continue")
+    _ = hotel.ticked(["Ali"])
+    tab.click("Start the season")
+    expect tab.has_text(css("body"), "Those figures have changed") and names(hotel).size == 1
+    tab.click("Continue")
+    expect asks(tab, "1 lesson will be discarded.")
+    tab.set_network(each(:ok, :lost_reply(1)))
+    tab.click("Start the season")
+    wait(1m)
+    expect names(hotel) == ["Hajj 1448", "First season"] and tab.count(css("dialog")) == 0
   })
 }

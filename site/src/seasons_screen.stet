@@ -1,19 +1,28 @@
-// The seasons so far.
+// The seasons so far, and the way to the next.
 import editing { Draft }
 import widgets/dialog { Dialog }
 import ../../src/seasons { ListedSeason }
 import ./layout { Field, FormButtons, Shell }
+import ./season_form { NewSeasonDialog }
 
 view SeasonsScreen() at "/seasons" in Shell {
   live all = await Server.seasons.list()
 
+  // The season in which the form was opened. This mustn't follow the query, or a form that was left
+  // open could start one season too many.
+  var opened_in: Int? = none
+
   <title>"Seasons"</title>
   <header>
     <h1>"Seasons"</h1>
+    <button class="primary" on.click={@opened_in = @all[0].number}>"Start a new season"</button>
   </header>
   <ul class="list seasons">
     for i, season in @all { <SeasonRow season={season} is_current={i == 0}/> }
   </ul>
+  if @opened_in is some(number) {
+    <NewSeasonDialog opened_in={number} on.close={@opened_in = none}/>
+  }
 }
 
 view SeasonRow(season: ListedSeason, is_current: Bool) {
