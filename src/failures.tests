@@ -41,7 +41,7 @@ test "the report puts the topic that keeps failing first, with what was missed" 
     expect (tab.attribute(css(".flagged .missed:last-child .bar > div"), "style") else "").contains(
       "50%"
     )
-    expect tab.has_text(css(".flagged h3:has(+ .checks)"), "a red cross sent back")
+    expect tab.has_text(css(".flagged h3:has(+ .checks)"), "red sent it back")
     expect tab.count(css(".flagged .checks .sent-back")) == 2
     expect tab.name_of(css(".flagged .checks li:last-child a")) == "Tower, cleared on Mar 1"
   })

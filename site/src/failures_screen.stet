@@ -58,7 +58,7 @@ view ReportCard(report: TopicReport) {
       if report.checks.is_empty() {
         <p class="muted">"It has had only rechecks, which give a crew no verdict."</p>
       } else {
-        <h3>"Checks, oldest first: a green tick was cleared, and a red cross sent back"</h3>
+        <h3>"Checks, oldest first. Green cleared the crew, and red sent it back."</h3>
         <ol class="checks" aria-label="Checks, oldest first">
           for check in report.checks { <CheckMark check={check}/> }
         </ol>
