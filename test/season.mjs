@@ -1,9 +1,12 @@
 #!/usr/bin/env node
 // Runs a large hotel's season through the built server, with its real random draws and disk, and then
-// checks the figures that the manager sees, and that each screen's data still comes quickly.
+// checks the figures that the manager sees, and that each screen's data still comes quickly. Last, it
+// starts the next season, killing the server as it does, and pastes a roster back.
 import assert from "node:assert/strict";
 import { spawn } from "node:child_process";
 import { randomUUID } from "node:crypto";
+import { once } from "node:events";
+import { cpSync, rmSync } from "node:fs";
 import { setTimeout as sleep } from "node:timers/promises";
 
 const crewCount = 10;
@@ -12,10 +15,20 @@ const topicCount = 12;
 const password = "a-long-password";
 
 const settings = { ADMIN_EMAIL: "manager@example.com", ADMIN_PASSWORD: password, SMTP: "log" };
-const server = spawn(process.env.PROGRAM, { env: { ...process.env, ...settings } });
-process.on("exit", () => server.kill());
+let server;
 let log = "";
-for (const stream of [server.stdout, server.stderr]) stream.on("data", (text) => (log += text));
+process.on("exit", () => server.kill());
+
+async function startServer() {
+  server = spawn(process.env.PROGRAM, { env: { ...process.env, ...settings, DATA: "data" } });
+  for (const stream of [server.stdout, server.stderr]) stream.on("data", (text) => (log += text));
+  await eventually(async () => (await fetch(`${process.env.URL}/healthz`).catch(() => null))?.ok);
+}
+
+async function killServer() {
+  server.kill("SIGKILL");
+  await once(server, "exit");
+}
 
 async function eventually(find) {
   for (let tries = 0; tries < 300; tries++) {
@@ -45,7 +58,6 @@ function newClient() {
 const [manager, leader] = [newClient(), newClient()];
 
 async function signInBoth() {
-  await eventually(() => fetch(`${process.env.URL}/healthz`).catch(() => null));
   await manager("account/sign_in", { email: settings.ADMIN_EMAIL, password });
   await manager("people/invite", { name: "Layla", email: "layla@example.com", role: "leader" });
   const code = await eventually(() => log.match(/reset#([\w-]+)/)?.[1]);
@@ -71,15 +83,16 @@ async function teachAndCheck(crew_id, topic_id, failures) {
   return called.map((summons) => summons.person.id).join();
 }
 
-async function timed(name, args) {
+async function timed(name, args, limit = 5000) {
   const start = performance.now();
   const result = await manager(name, args);
   const ms = Math.round(performance.now() - start);
   console.log(`${name}: ${ms} ms`);
-  assert.ok(ms < 5000, `${name} took ${ms} ms`);
+  assert.ok(ms < limit, `${name} took ${ms} ms`);
   return result;
 }
 
+await startServer();
 await signInBoth();
 const [{ id: leader_id }] = await manager("people/leaders");
 const topics = [];
@@ -88,11 +101,11 @@ for (let t = 0; t < topicCount; t++) {
   topics.push(await manager("topics/add", { details }));
 }
 
+const rosterOf = (c) => Array.from({ length: crewSize }, (_, w) => `${c}-${w}, Worker ${w}`).join("\n");
 const draws = new Set();
 for (let c = 0; c < crewCount; c++) {
   const crew_id = await manager("crews/add", { details: { name: `Crew ${c}`, leader_id } });
-  const lines = Array.from({ length: crewSize }, (_, w) => `${c}-${w}, Worker ${w}`);
-  await manager("workers/add", { crew_id, list: lines.join("\n") });
+  await manager("workers/add", { crew_id, list: rosterOf(c) });
   for (const [t, topic_id] of topics.entries()) {
     draws.add(await teachAndCheck(crew_id, topic_id, t === 0 ? 1 : 0));
   }
@@ -109,4 +122,47 @@ assert.deepEqual([worst.title, worst.failed, worst.tested], ["Topic 0", crewCoun
 await timed("home/show");
 const [first] = await timed("progress/of_crews");
 await timed("progress/of_crew", { id: first.listed.id });
+
+const plan = { opened_in: 0, name: "Hajj 1448", kept_topics: [], workers_leave: true };
+const everyone = crewCount * crewSize;
+const seen = { lapsed: everyone * topicCount - crewCount, failures: crewCount, discarded: 0, leaving: everyone };
+assert.deepEqual(await timed("seasons/preview", { plan }), seen);
+
+// Whether the season has started, which it has to have done whole or not at all.
+async function hasStarted() {
+  const [{ number }] = await manager("seasons/list");
+  const toDo = await manager("seasons/preview", { plan: { ...plan, opened_in: number, name: "Next" } });
+  assert.deepEqual(toDo, number === 0 ? seen : { ...seen, lapsed: 0, leaving: 0 });
+  return number === 1;
+}
+
+await killServer();
+cpSync("data", "first-season", { recursive: true });
+await startServer();
+const began = performance.now();
+await timed("seasons/start", { plan, seen }, 10_000);
+const took = performance.now() - began;
+await killServer();
+await startServer();
+assert.ok(await hasStarted(), "a start that was answered has been lost");
+
+assert.deepEqual(await timed("workers/add", { crew_id: first.listed.id, list: rosterOf(0) }), { added: 0, came_back: crewSize });
+const statuses = (await timed("progress/of_crew", { id: first.listed.id })).members.flatMap((it) => it.statuses);
+assert.equal(statuses.filter((it) => it === "failed").length, 1);
+assert.equal(statuses.filter((it) => it === "due_again").length, crewSize * topicCount - 1);
+
+// Each of these goes back to the first season, and is killed that far into the start.
+for (const share of [0.3, 0.8, 0.9, 1]) {
+  await killServer();
+  rmSync("data", { recursive: true });
+  cpSync("first-season", "data", { recursive: true });
+  await startServer();
+  const starting = manager("seasons/start", { plan, seen }).catch(() => null);
+  await sleep(took * share);
+  await killServer();
+  await starting;
+  await startServer();
+  console.log(`killed at ${share}: ${(await hasStarted()) ? "started" : "not started"}`);
+}
+
 process.exit(0);
