@@ -171,14 +171,18 @@ pub State is saved_state.Stored {
     )
     proved require kept_lesson_seasons
 
+    kept_past = tx.keeps_rule(
+      "a new season edits no lesson, and only discards them",
+      lessons.all_changes(before.lessons, (_, _, now) => not starts_season or opened(now) is none),
+    )
+    proved require kept_past
+
     // A drawn lesson can't be deleted, so this makes a season wait for every check to be signed
-    // off. Only an open lesson can clear anyone, so whichever does was started in the current
-    // season.
+    // off. Only an open lesson can clear anyone, so whichever does was started this season.
     kept_fresh_start = tx.keeps_rule(
-      "a new season only discards lessons, and leaves none open",
+      "a new season leaves no lesson open",
       not starts_season
-        or (lessons.all_changes(before.lessons, (_, _, now) => now is none)
-          and lessons.all().to_list().all(((_, stored)) => opened(stored)?.sign_off is not none)),
+        or lessons.all().keys().all(id => opened(lessons.get(id))?.sign_off is not none),
     )
     proved require kept_fresh_start
 
@@ -339,7 +343,7 @@ fn has_had(worker: Worker, account_id: Str, since: Size) -> Bool {
     or (worker.former_accounts.find_last_where(id => id == account_id) is some(at) and at >= since)
 }
 
-fn remembers_accounts(was: Worker?, now: Worker?) -> Bool {
+pub fn remembers_accounts(was: Worker?, now: Worker?) -> Bool {
   earlier = was else return true
   later = now else return true
   if earlier.account_id is some(lost) and later.account_id != lost {

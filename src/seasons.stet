@@ -59,6 +59,9 @@ export mutation start(_: Staff, edit db: State, edit tx: Tx, plan: Plan, seen: S
   lapse_clearances(edit db, manager, plan.kept_topics)
   if plan.workers_leave { empty_crews(edit db) }
   db.seasons.push(Season { name: plan.name, kept_topics: plan.kept_topics })
+  prove every id: Text {
+    if db.lesson_row(id) is some(lesson) { lesson.sign_off is not none }
+  }
 }
 
 fn check_plan(db: State, manager: Viewer, plan: Plan) {
@@ -68,10 +71,17 @@ fn check_plan(db: State, manager: Viewer, plan: Plan) {
 
   check_name(db, db.seasons.size, plan.name)
   for id in plan.kept_topics { _ = access.topic(db, id) }
+  check_none_drawn(db, manager)
+}
 
-  drawn = access.lessons(db, manager).filter(((_, lesson)) => lesson.stage() is :checking)
-  if drawn.is_empty() { return }
-  courses = drawn.map(((_, lesson)) => {
+fn check_none_drawn(db: State, manager: Viewer) {
+  claim if succeeds {
+    every id: Text { db.lesson_row(id)?.stage() != :checking }
+  }
+
+  lessons = db.lessons.all().keys().map(id => access.lesson(db, manager, id))
+  if lessons.all(lesson => lesson.stage() is not :checking) { return }
+  courses = lessons.filter(lesson => lesson.stage() is :checking).map(lesson => {
     "{access.crew(db, manager, lesson.crew_id).name} ({access.topic(db, lesson.topic_id).title})"
   })
 
@@ -93,17 +103,67 @@ fn effects(db: State, manager: Viewer, plan: Plan) -> Effects {
 }
 
 fn discard_undrawn(edit db: State, manager: Viewer) {
-  for (id, lesson) in access.lessons(db, manager) {
-    if lesson.draw is none { db.lessons.remove(id) }
+  claim if succeeds {
+    every id: Text { is_swept(old db, db, id) }
+  }
+
+  (original, ids) = (copy db, db.lessons.all().keys())
+  for done, id in ids {
+    invariant every key: Text {
+      if ids[..done].has(key) {
+        is_swept(original, db, key)
+      } else {
+        identical(db.lessons.row(key), original.lessons.row(key))
+      }
+    }
+
+    if access.lesson(original, manager, id).draw is none { db.lessons.remove(id) }
+  }
+}
+
+// A lesson that had been drawn is as it was, and any other is gone.
+spec fn is_swept(before: State, after: State, id: Text) -> Bool {
+  if before.lesson_row(id)?.draw is none {
+    after.lessons.row(id) is none
+  } else {
+    identical(after.lessons.row(id), before.lessons.row(id))
   }
 }
 
 fn lapse_clearances(edit db: State, manager: Viewer, kept_topics: Set<Text>) {
-  for (worker_id, topic_id) in db.standings.all().keys() {
-    standing = access.standing(db, manager, worker_id, topic_id) else continue
+  claim if succeeds {
+    every key: (Text, Text) { is_carried_over(old db, db, kept_topics, key) }
+  }
+
+  (original, keys) = (copy db, db.standings.all().keys())
+  for done, (worker_id, topic_id) in keys {
+    invariant every key: (Text, Text) {
+      if keys[..done].has(key) {
+        is_carried_over(original, db, kept_topics, key)
+      } else {
+        identical(db.standings.row(key), original.standings.row(key))
+      }
+    }
+
+    standing = access.standing(original, manager, worker_id, topic_id) else continue
     if standing.mark is :cleared and not kept_topics.has(topic_id) {
       db.put_standing(worker_id, topic_id, Standing { ..standing, mark: :due_again })
     }
+  }
+}
+
+// A clearance that isn't kept is due again, and any other standing is as it was.
+spec fn is_carried_over(
+  before: State,
+  after: State,
+  kept_topics: Set<Text>,
+  key: (Text, Text),
+) -> Bool {
+  if before.standing_row(key) is some(was) and was.mark is :cleared and not kept_topics.has(key.1) {
+    identical(after.standing_row(key), some(Standing { ..was, mark: :due_again }))
+      and after.standings.row(key)?.owner == key.0
+  } else {
+    identical(after.standings.row(key), before.standings.row(key))
   }
 }
 

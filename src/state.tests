@@ -549,12 +549,12 @@ test "only a manager starts a season" {
 }
 
 test "a new season only discards lessons, and leaves none open" {
-  rule = "a new season only discards lessons, and leaves none open"
+  rule = "a new season leaves no lesson open"
   drawn = checked([:passed, :passed, :passed])
   expect broken_by_starting("manager", ready(), db => db.put_lesson("1", ready())) == rule
   expect broken_by_starting("manager", drawn, _ => {}) == rule
   expect broken_by_starting("manager", drawn, db => db.put_lesson("1", signed(drawn, :cleared)))
-    == rule
+    == "a new season edits no lesson, and only discards them"
   expect broken_by_starting(
     "manager",
     each(drawn, signed(drawn, :cleared)),

@@ -94,7 +94,17 @@ Intake is backend.Change {
   fn save(self, staff: Staff, edit db: State, edit tx: Tx) -> Arrivals {
     _ = access.crew(db, access.writer(tx), @crew_id)
     came_back = @lines.count(line => holder_of(db, line.staff_number) is not none)
-    for line in @lines { add_one(staff, edit db, edit tx, @crew_id, line) }
+    for line in @lines {
+      // Whoever has come back is in a crew, so no later line can change their account again.
+      invariant every id: Text {
+        identical(db.workers.row(id), (old db).workers.row(id))
+          or (db.workers.row(id)?.crew_id is not none
+            and state.remembers_accounts((old db).workers.row(id), db.workers.row(id)))
+      }
+
+      add_one(staff, edit db, edit tx, @crew_id, line)
+    }
+
     Arrivals { added: @lines.size - came_back, came_back }
   }
 }
