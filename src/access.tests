@@ -10,6 +10,7 @@ import ./hotel { address_of, everyone, fire_details, Hotel, open_hotel }
 import ./lesson { Finding }
 import ./main { play }
 import ./people { id_of, invited }
+import ./seasons
 import ./state { Name }
 import ./topics
 import ./workers
@@ -110,7 +111,7 @@ test "no request breaks a rule or causes a panic" (seed: request_search.Seed) wi
   request_search.run(play_with_topics, seed, set_up_users, requests: 200)
 }
 
-// Topics are for the whole hotel, so they're made once and not for each user.
+// Topics and seasons are for the whole hotel, so they're made once and not for each user.
 fn play_with_topics(scene: fn()) {
   play(() => {
     manager = signed_in("manager")
@@ -118,6 +119,9 @@ fn play_with_topics(scene: fn()) {
       _ = manager.send(Server.topics.add(topics.Details { ..fire_details, title: Name(title) }))
     }
 
+    plan = seasons.Plan { opened_in: 0, name: "Hajj", kept_topics: Set(), workers_leave: false }
+    manager.send(Server.seasons.start(plan, Seen.of(manager.send(Server.seasons.preview(plan)))))
+    _ = manager.send(Server.seasons.rename(0, Edit.of("First season", "Umrah")))
     scene()
   })
 }
