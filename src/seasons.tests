@@ -3,6 +3,7 @@ import test_tabs { BrowserTab, css }
 import server/scenarios { kill, wait }
 import ./checking
 import ./hotel { everyone, fire_details, Hotel, open_hotel }
+import ./lesson { checked }
 import ./main { play }
 import ./people { invited }
 import ./statuses
@@ -44,6 +45,13 @@ test "only a manager renames a season, and only one that exists" {
       and e.kind is :not_found
     expect hotel.manager.send(Server.seasons.rename(0, change)) == "FIRST SEASON"
   })
+}
+
+// An earlier release saved neither field, so its data is read with their defaults.
+test "records from before there were seasons belong to First season, which is the current one" {
+  (db, lesson) = (State {}, checked([]))
+  expect lesson.season == db.current_season()
+  expect access.season(db, lesson.season).name == "First season"
 }
 
 // ## Starting one
