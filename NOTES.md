@@ -2,7 +2,7 @@
 
 ## Open questions about the spec
 
-- **Should a pasted row bring back someone whose old staff number has no digit?** Today it's refused like any row with no digit, since the heading "ID, Name" would otherwise bring back the worker called Name that it once added. A manager brings such a worker back with "Edit worker".
+- **Should a manager be able to remove someone who attended a lesson whose names have been drawn?** Today that's refused (rule 22). The ticket takes a removed worker off attendance lists and out of every count, but that list is frozen (rules 4 and 11), and removing someone and pasting them again would wipe a failure (rule 14). She can still mark them as having left, and change their staff number to free it.
 
 ## Rules that always hold
 
@@ -10,7 +10,7 @@
 
 | | May see | May do |
 |-|-|-|
-| Training manager | Everything | Set up topics, crews, workers and accounts. Draw names, record results and sign off a check. Start and rename seasons |
+| Training manager | Everything | Set up topics, crews, workers and accounts. Remove a worker. Draw names, record results and sign off a check. Start and rename seasons |
 | Crew leader | The topics, and the workers, lessons and results of the crews that they lead now. If they're on the roster, their own status too | Start a lesson, tick who attended, and declare the crew ready, for those crews |
 | Worker | Their own status and results | Nothing but change their password |
 | Anyone else | The sign-in form | Nothing. Every account is by invitation |
@@ -44,6 +44,12 @@
 19. Neither a new season nor coming back clears anyone or ends a failure.
 20. A new season never undoes a draw, or changes a check that's signed off.
 
+### Removing a worker
+
+21. Only a manager removes a worker, and it happens whole or not at all.
+22. Nobody is removed who is on a frozen list, in any season, whether or not they were called. So nobody with a standing is.
+23. Removing a worker changes nobody else's status.
+
 ## Other rules
 
 - Each topic says how many people are drawn and how many may fail, which has to be fewer. It's for one department, or for every crew.
@@ -61,11 +67,14 @@
 - A worker's standings follow them from crew to crew, and are kept if they leave. Moving or leaving takes them off any list that isn't frozen. A list that's ready stays so unless that empties it, and moving them back doesn't restore their tick. Their account still shows their own status until a manager disables it.
 - A worker is fully cleared when their crew needs at least one topic, and they're cleared on each. Editing a topic doesn't unclear anyone, and a clearance doesn't expire by date.
 - No crew needs a retired topic, and it leaves the failure report, but a lesson that's open can be finished.
-- Topics, crews and workers are never deleted. A crew with no workers is left off the overview's board.
+- Topics and crews are never deleted. A crew with no workers is left off the overview's board. If there are topics, even retired ones, and crews, but every crew is empty, the manager's overview says so and links to Crews. It still lists any check that's waiting.
+- A manager can remove a worker who is in a crew or has left. She's asked first, by their name and staff number, and told that it can't be undone. If their name, number or crew has changed by the time she confirms, she has to look again. She's then returned to Workers and told who was removed, or else is told why not.
+- A removed worker is gone from every list and count, and a link to them says that there's no such worker. A list that's ready stays so unless that empties it. Their account keeps its role, password and name, but is off the roster, and its address can be given to another worker.
+- A manager can't remove her own entry on the roster while she's ticked for an open lesson, but a colleague can.
 - The failure report opens on the current season, offers each earlier one, and counts one season alone. It lists each topic that had a check signed off then, even one of rechecks alone.
 - A topic "keeps failing" once two or more of its signed-off checks in a season, and at least a quarter of them, have sent a crew back. "Rechecks done" isn't one of those checks, but its results and missed points count in the report's other figures. The report counts those who didn't come apart from those who failed.
-- Staff numbers, crews' names, seasons' names and topics' titles are unique, whatever their case. A staff number is free again once its holder's has been changed.
-- A new or changed staff number has at least one digit. A worker who was saved with none can still be renamed, moved or marked as having left.
+- Staff numbers, crews' names, seasons' names and topics' titles are unique, whatever their case. A staff number is free again once its holder's has been changed, or they've been removed. A pasted row with it then adds a new worker, whatever the name.
+- A new or changed staff number has at least one digit. A worker who was saved with none can still be renamed, moved, marked as having left or removed. A pasted row with no digit brings nobody back, so only "Edit worker" does that for them.
 - A pasted list has up to 200 workers, and is added whole or not at all. Its columns are the staff number, the name and perhaps an email address. A row is refused by its line number if either of the first two is blank, its number has no digit, or its name has an @. If it's the first row that has no digit, the refusal also says to leave out any heading.
 - A pasted row with the staff number of someone who has left brings them back into that crew, with their whole record. Its name has to match the saved one, ignoring case, and the saved spellings stay. Otherwise it's refused by its line number, with the saved name. An email address on it works like inviting them, and with none their account stays as it is. The number of someone who is in a crew is refused. The manager is told how many were added and how many came back.
 - A worker needs no account to be trained. Inviting them at a second address takes their status away from the first. An address whose account is disabled is refused until that's enabled. A manager who is on the roster can't do that to themselves while they're ticked for an open lesson, but a colleague can.
