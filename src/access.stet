@@ -98,11 +98,13 @@ pub fn workers(db: State, viewer: Viewer) -> List<(Text, Worker)> {
 
 pub fn worker(db: State, viewer: Viewer, id: Str) -> Worker {
   if db.workers.get(id) is some(found) and viewer.may_see(db, found) { return found }
+  if viewer.role() is :manager { fail calls.not_found("There's no such worker.") }
   fail calls.not_found("That worker doesn't exist, or isn't in one of your crews.")
 }
 
-// A manager who is in a lesson as a trainee leaves their own address for a colleague to correct.
-pub fn worker_to_invite(db: State, viewer: Viewer, id: Str) -> Worker {
+// For a change that can take the worker's account off the roster, as a new address or a removal
+// does. A manager who is in a lesson as a trainee leaves that to a colleague.
+pub fn worker_to_unlink(db: State, viewer: Viewer, id: Str) -> Worker {
   found = worker(db, viewer, id)
   if found.account_id == viewer.id and not db.lesson_ids_attended(id).is_empty() {
     fail calls.forbidden("You're in a lesson as this worker, so another manager has to do that.")
@@ -155,7 +157,7 @@ pub fn Viewer.may_check(self, db: State, lesson: Lesson) -> Bool {
 // Whether the viewer's account has belonged to anyone on the list since they were first ticked.
 fn Viewer.is_listed(self, db: State, lesson: Lesson) -> Bool {
   lesson.attendees.any(id => {
-    worker = db.workers.get(id) else panic("a worker is never removed")
+    worker = db.workers.get(id) else panic("nobody is removed while a lesson lists them")
     first_tick = lesson.first_ticks.get(id) else 0
     worker.account_id == @id or worker.former_accounts[first_tick..].has(@id)
   })

@@ -164,6 +164,9 @@ fn set_up_users(name: Str) -> Customer {
   _ = manager.send(Server.people.rename(spare_id, Edit.of("Spare", "{name} spare")))
   manager.send(Server.people.withdraw(spare_id))
 
+  _ = manager.send(Server.workers.add(crew, "{name}-3rd, {name}-3rd\n{name}-4th, {name}-4th"))
+  hotel.remove("{name}-3rd")
+
   _ = hotel.checked([first], [:failed])
   _ = hotel.ticked([first, second])
   _ = hotel.on_topic(listed[1].id).ready([first, second])

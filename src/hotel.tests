@@ -78,6 +78,13 @@ pub fn Hotel.move(self, name: Str, crew_id: Text?) {
   _ = @manager.send(Server.workers.update(id, Edit.of(was, workers.Details { ..was, crew_id })))
 }
 
+// As from their screen, if it's opened now.
+pub fn Hotel.seen_worker(self, name: Str) -> Seen<workers.WorkerPage> {
+  Seen.of(@manager.send(Server.workers.one(@id_of(name))))
+}
+
+pub fn Hotel.remove(self, name: Str) { @manager.send(Server.workers.remove(@seen_worker(name))) }
+
 // ## Tower's lesson on Fire
 
 // The same hotel, in which these helpers go by another topic.

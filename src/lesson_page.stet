@@ -123,7 +123,7 @@ fn check_of(db: State, lesson_id: Str, lesson: Lesson) -> Check? {
 
 // Whoever may see a lesson may see who was in it, even if they're in another crew by now.
 fn person(db: State, id: Str) -> Person {
-  worker = db.workers.get(id) else panic("a worker is never removed")
+  worker = db.workers.get(id) else panic("nobody is removed while a lesson lists them")
   Person { id, name: worker.name, staff_number: worker.staff_number }
 }
 

@@ -51,6 +51,9 @@ pub fn State.lesson_ids_attended(self, worker_id: Str) -> List<Text> {
   @lessons.all_by(it => it.open_attendee).under(worker_id).keys()
 }
 
+// Whether any check that's signed off has covered the worker.
+pub fn State.has_standing(self, worker_id: Str) -> Bool { @standings.count_under(worker_id) > 0 }
+
 pub fn State.add_lesson(edit self, id: Str, lesson: Lesson) {
   @lessons.insert(id, Private(lesson.crew_id, lesson))
 }

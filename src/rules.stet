@@ -25,13 +25,11 @@ pub State is saved_state.Stored {
     kept_setup = tx.keeps_rule("only a manager can set things up", is_manager or is_setup_unchanged)
     proved require kept_setup
 
-    // Lessons and standings name these by id, and a worker who was added again would lose a
-    // failure.
+    // Lessons and standings name these by id.
     kept_records = tx.keeps_rule(
-      "topics, crews and workers are never deleted",
+      "topics and crews are never deleted",
       topics.all_changes(before.topics, (_, _, now) => now is not none)
-        and crews.all_changes(before.crews, (_, _, now) => now is not none)
-        and workers.all_changes(before.workers, (_, _, now) => now is not none),
+        and crews.all_changes(before.crews, (_, _, now) => now is not none),
     )
     proved require kept_records
 
@@ -270,6 +268,42 @@ pub State is saved_state.Stored {
 
     tx.guard_rule("a cleared worker stays cleared, until a season lapses that", stays_cleared)
 
+    // ## Removing a worker
+
+    // Otherwise they could be pasted in again without their failure.
+    kept_standings = tx.keeps_rule(
+      "nobody who has a standing is removed",
+      workers.all_changes(before.workers, (id, _, now) => {
+        now is not none or after.standings.count_under(id) == 0
+      }),
+    )
+    proved require kept_standings
+
+    // A frozen list can't change, so nobody who is on one can be removed.
+    kept_lists = tx.keeps_rule(
+      "a removed worker is left on no list",
+      workers.all_changes(
+        before.workers,
+        (id, _, now) => now is not none or is_unlisted(after, id),
+      ),
+    )
+    proved require kept_lists
+
+    removes_nobody = workers.all_changes(before.workers, (_, _, now) => now is not none)
+    kept_others = tx.keeps_rule(
+      "removing a worker changes nobody else's status",
+      removes_nobody
+        or (workers.all_changes(before.workers, (_, _, now) => now is none)
+          and topics.all_changes(before.topics, (_, _, _) => false)
+          and crews.all_changes(before.crews, (_, _, _) => false)
+          and standings.all_changes(before.standings, (_, _, _) => false)
+          and lessons.all_changes(
+            before.lessons,
+            (_, was, now) => loses_only_removed(after, opened(was), opened(now)),
+          )),
+    )
+    proved require kept_others
+
     // Only tests skip the proof, as package.stet makes sure.
     if not tx.skips_proof {
       proved require if before.is_valid() { stays_cleared }
@@ -501,4 +535,17 @@ fn is_lapse(after: State, topic_id: Str, was: Standing?, now: Standing?) -> Bool
     and earned.mark is :cleared
     and now == Standing { ..earned, mark: :due_again }
     and not keeps_topic(after, topic_id)
+}
+
+fn is_unlisted(db: State, worker_id: Str) -> Bool {
+  db.lessons.all().keys().all(id => opened(db.lessons.get(id))?.attendees.has(worker_id) != true)
+}
+
+// The list isn't frozen, keeps everyone who is still on the roster, and stays ready unless it's
+// empty.
+fn loses_only_removed(after: State, was: Lesson?, now: Lesson?) -> Bool {
+  (some(earlier), some(later)) = (was, now) else return false
+  later.draw is none
+    and earlier.attendees.all(id => later.attendees.has(id) or not after.workers.has(id))
+    and later.declared == if later.attendees.is_empty() { none } else { earlier.declared }
 }

@@ -49,11 +49,10 @@ test "only a manager can set things up" {
     == "only a manager can set things up"
 }
 
-test "topics, crews and workers are never deleted" {
-  (rule, before) = ("topics, crews and workers are never deleted", with_lesson(checked([])))
+test "topics and crews are never deleted" {
+  (rule, before) = ("topics and crews are never deleted", with_lesson(checked([])))
   expect broken_rule(before, "manager", db => db.topics.remove("fire")) == rule
   expect broken_rule(before, "manager", db => db.crews.remove("tower")) == rule
-  expect broken_rule(before, "manager", db => db.workers.remove("e")) == rule
 }
 
 test "a new or changed staff number has a digit" {
@@ -595,6 +594,47 @@ test "a clearance lapses only as a season starts, and no season brings it back" 
     db.seasons.push(Season { name: "Second", kept_topics: Set.of([Text("fire")]) })
     db.put_standing("x", "fire", standing(:cleared))
   }) == "a worker is cleared only with their crew, or by passing in a check of rechecks"
+}
+
+// ## Removing a worker
+
+// Someone removes e, who is on a list that's ready, as the app would, and then makes one more edit
+// in the same change.
+fn broken_by_removing(user_id: Str, make_edit: fn(edit State)) -> Text {
+  broken_rule(with_lesson(ready()), user_id, db => {
+    db.put_lesson("1", ready().without("e"))
+    db.workers.remove("e")
+    make_edit(edit db)
+  })
+}
+
+test "only a manager removes a worker" {
+  expect broken_by_removing("manager", _ => {}) == ""
+  expect broken_by_removing(each("leader", "e"), _ => {}) == "only a manager can set things up"
+}
+
+test "nobody who has a standing is removed" {
+  var before = State {}
+  for id in ["e", "ee"] { before.workers.put(id, worker(StaffNumber(id))) }
+  before.put_standing("ee", "fire", standing(each(Mark.all)))
+  expect broken_rule(before, "manager", db => db.workers.remove("e")) == ""
+  expect broken_rule(before, "manager", db => db.workers.remove("ee"))
+    == "nobody who has a standing is removed"
+}
+
+test "a removed worker is left on no list" {
+  lesson = each(ready(), checked([]), signed(checked([:passed, :passed, :passed]), :cleared))
+  expect broken_rule(with_lesson(lesson), "manager", db => db.workers.remove(each("a", "e")))
+    == "a removed worker is left on no list"
+}
+
+test "removing a worker changes nobody else's status" {
+  (rule, trimmed) = ("removing a worker changes nobody else's status", ready().without("e"))
+  changed = each(trimmed.without("d"), trimmed.reopened())
+  expect broken_by_removing("manager", db => db.put_lesson("1", changed)) == rule
+  expect broken_by_removing("manager", db => db.workers.put("f", worker("6"))) == rule
+  expect broken_by_removing("manager", db => db.topics.put("beds", fire)) == rule
+  expect broken_by_removing("manager", db => db.crews.put("lobby", tower)) == rule
 }
 
 // ## Invariants

@@ -168,12 +168,12 @@ fn undrawn_lesson(db: State, tx: Tx, id: Str) -> Lesson {
   lesson
 }
 
-// Takes a worker who is leaving their crew off its lists, but for those that are frozen.
-pub fn withdraw(edit db: State, tx: Tx, worker_id: Str) {
+// Takes a worker who is leaving their crew off these lessons' lists, but for those that are frozen.
+pub fn withdraw(edit db: State, tx: Tx, worker_id: Str, lesson_ids: [Text]) {
   claim if succeeds and (old db).is_valid() { db.is_valid() }
 
   (manager, original) = (access.writer(tx), copy db)
-  for id in db.lesson_ids_attended(worker_id) {
+  for id in lesson_ids {
     // Each lesson is as it was, or else is an undrawn one that has only lost attendees.
     invariant every key: Text {
       identical(db.lessons.row(key), original.lessons.row(key))

@@ -37,7 +37,7 @@ Invitation is backend.Change {
 // Gives the worker the account that has this address, in place of any that they had. Unless that's
 // already in use, they're mailed a link with which to choose its password.
 pub fn give_account(staff: Staff, edit db: State, edit tx: Tx, worker_id: Str, email: Email) {
-  worker = access.worker_to_invite(db, access.writer(tx), worker_id)
+  worker = access.worker_to_unlink(db, access.writer(tx), worker_id)
   member = if tx.members.by_name("{email}") is some(existing) and not existing.invited {
     existing
   } else {

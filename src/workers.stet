@@ -1,5 +1,5 @@
 // The roster: who works here, and in which crew.
-import calls { Edit }
+import calls { Edit, Seen }
 import fields
 import unicode
 import server/backend { After, Staff, Tx, User }
@@ -74,7 +74,10 @@ pub fn readiness(marks: [Mark?]) -> Readiness {
 }
 
 export query one(user: User, db: State, id: Text) -> WorkerPage {
-  worker = access.worker(db, access.viewer(user), id)
+  page_of(db, id, access.worker(db, access.viewer(user), id))
+}
+
+fn page_of(db: State, id: Str, worker: Worker) -> WorkerPage {
   WorkerPage { id, details: details_of(worker), crew: db.crew_of(worker)?.name }
 }
 
@@ -121,7 +124,7 @@ fn add_one(staff: Staff, edit db: State, edit tx: Tx, crew_id: Str, line: Line) 
   }
 
   email = line.email else return
-  _ = access.worker_to_invite(db, access.writer(tx), id) catch refused {
+  _ = access.worker_to_unlink(db, access.writer(tx), id) catch refused {
     fail roster_text.refusal(line.number, refused.message)
   }
 
@@ -157,7 +160,10 @@ export mutation update(
   Details { name, staff_number, crew_id } = details
   if crew_id is some(chosen) { _ = access.crew(db, manager, chosen) }
   check_staff_number(db, id, saved, staff_number)
-  if crew_id != saved.crew_id { teaching.withdraw(edit db, tx, id) }
+  if crew_id != saved.crew_id {
+    teaching.withdraw(edit db, tx, id, db.lesson_ids_attended(id))
+  }
+
   if saved.account_id is some(account_id) and name != saved.name { db.names.put(account_id, name) }
   db.workers.put(id, Worker { ..saved, name, staff_number, crew_id })
   details
@@ -171,6 +177,30 @@ fn check_staff_number(db: State, id: Str, saved: Worker, staff_number: StaffNumb
   if holder_of(db, staff_number) is some((holder_id, holder)) and holder_id != id {
     fail calls.invalid(already_taken(holder), field: "staff_number")
   }
+}
+
+// For someone who should never have been on the roster. Their account is left as it is.
+export mutation remove(_: Staff, edit db: State, edit tx: Tx, seen: Seen<WorkerPage>) {
+  take_off_roster(edit db, tx, seen)
+}
+
+fn take_off_roster(edit db: State, tx: Tx, seen: Seen<WorkerPage>) {
+  (id, manager) = (seen.value.id, access.writer(tx))
+  worker = access.worker_to_unlink(db, manager, id)
+  seen.check_unchanged(page_of(db, id, worker))
+
+  // No index has the attendees of a lesson that's signed off.
+  attended = db.lessons.all().keys().filter(it => access.lesson(db, manager, it).attendees.has(id))
+  is_frozen = attended.any(it => access.lesson(db, manager, it).draw is not none)
+  if is_frozen or db.has_standing(id) {
+    fail calls.invalid(
+      "{worker.name} can't be removed, since they're on an attendance list that froze at its draw. "
+        + "Use “Edit worker” to mark them as having left, or to correct their staff number."
+    )
+  }
+
+  teaching.withdraw(edit db, tx, id, attended)
+  db.workers.remove(id)
 }
 
 // Many workers share a name, so it's the number that stops someone from being added again with a

@@ -1,7 +1,9 @@
 import test_tabs { css }
+import server/saved_state
 import server/scenarios
 import ./hotel { open_hotel }
 import ./main { play }
+import ./roles { Role }
 
 with scenarios
 
@@ -65,6 +67,22 @@ test "a worker who was saved with no digit can be edited, and keep their number"
   expect check_staff_number(db, "heading", saved, each("ID", "ID-1")) succeeds
   expect check_staff_number(db, "heading", saved, each("id", "HK")) fails e
     and e.message.contains("digit")
+}
+
+test "a heading that an earlier release saved as a worker can be removed" {
+  saved = Worker { name: "Name", staff_number: "ID", crew_id: each(some(Text("tower")), none) }
+  var before = State {}
+  before.crews.put("tower", state.Crew {
+    name: "Tower",
+    department: :housekeeping,
+    leader_id: none,
+  })
+
+  before.workers.put("heading", saved)
+  var after = copy before, tx = saved_state.fake_tx("manager", Moment.epoch(), Role.manager.rank())
+  take_off_roster(edit after, tx, Seen.of(page_of(before, "heading", saved)))
+  saved_state.run_rules(before, after, edit tx)
+  expect tx.broken_rule is none and after.workers.size() == 0
 }
 
 test "a worker who changes crew is seen by their new leader, and not their old one" with test_tabs {

@@ -1,0 +1,191 @@
+// Removing a worker from the roster, and when that's refused.
+import calls { Edit }
+import test_tabs { css }
+import server/scenarios { kill, start, wait }
+import ./account { signed_in }
+import ./checking
+import ./failures
+import ./home
+import ./hotel { address_of, everyone, Hotel, open_hotel }
+import ./main { play }
+import ./people { invited }
+import ./topics
+import ./worker_accounts
+import ./workers { Arrivals, Details }
+import ./teaching
+
+with scenarios
+
+fn roster(hotel: Hotel) -> List<Text> {
+  hotel.manager.send(Server.workers.list()).map(it => it.name).sorted()
+}
+
+fn attendees(hotel: Hotel, lesson_id: Str) -> List<Text> {
+  hotel.page(lesson_id).roll.filter(it => it.is_present).map(it => it.person.name)
+}
+
+test "removing the last one to catch up clears the crew, and leaves the report alone"
+    with test_tabs {
+  play(() => {
+    hotel = open_hotel()
+    _ = hotel.checked(everyone[..4], [:passed, :passed, :passed])
+    tab = hotel.manager.open_tab("/")
+    expect tab.texts(css(".matrix .badge")) == ["1 to catch up"]
+    hotel.remove("Emad")
+    wait(15s)
+    expect tab.texts(css(".matrix .badge")) == ["Cleared"] and tab.is_visible("4 of 4")
+    expect hotel.manager.send(Server.failures.report()) is [fire]
+      and (fire.checks.size, fire.tested, fire.failed) == (1, 3, 0)
+  })
+}
+
+test "a removed worker's staff number is free at once, whatever the name" {
+  play(() => {
+    hotel = open_hotel()
+    hotel.move("Emad", none)
+    expect hotel.manager.send(Server.workers.add(hotel.lobby, "5, Hasan")) fails e
+      and e.message.contains("belongs to Emad")
+    hotel.remove("Emad")
+    name = each("Hasan", "Emad")
+    expect hotel.manager.send(Server.workers.add(hotel.lobby, "5, {name}"))
+      == Arrivals { added: 1, came_back: 0 }
+    expect hotel.statuses(name) == [:not_taught] and roster(hotel).size == 5
+  })
+}
+
+test "a list that's ready stays so, and the draw goes by those who are left" {
+  play(() => {
+    hotel = open_hotel()
+    id = hotel.ready(everyone)
+    stale = hotel.seen(id)
+    hotel.remove("Emad")
+    expect hotel.page(id).stage is :ready and attendees(hotel, id) == everyone[..4]
+    expect hotel.manager.send(Server.checking.draw(stale)) fails e and e.code == "changed_elsewhere"
+    hotel.manager.send(Server.checking.draw(hotel.seen(id)))
+    expect hotel.called(id).size == 3 and not hotel.called(id).has("Emad")
+  })
+}
+
+test "a removal takes them off every list, and reopens one that it empties" {
+  play(() => {
+    hotel = open_hotel()
+    beds = hotel.on_topic(hotel.manager.send(Server.topics.add(topics.Details { title: "Beds" })))
+    (alone, shared) = (hotel.ready(["Emad"]), beds.ticked(["Ali", "Emad"]))
+    hotel.remove("Emad")
+    expect hotel.page(alone).stage is :teaching
+      and hotel.page(alone).attendance.attendees.is_empty()
+    expect hotel.page(shared).attendance.attendees == [hotel.id_of("Ali")]
+    expect hotel.statuses("Ali") == [:not_taught, :attended]
+    expect hotel.called(hotel.drawn(["Bilal"])) == ["Bilal"]
+  })
+}
+
+test "their account still signs in, and its address can go to another worker" with test_tabs {
+  play(() => {
+    hotel = open_hotel()
+    _ = hotel.checked(["Ali"], [:passed])
+    _ = hotel.worker("Emad")
+    accounts = hotel.manager.send(Server.people.list())
+    hotel.remove("Emad")
+    expect hotel.manager.send(Server.people.list()) == accounts
+    emad = signed_in("emad")
+    expect emad.open_tab("/").has_text(css("main"), "You aren't on the roster")
+
+    hotel.manager.send(Server.worker_accounts.invite(hotel.id_of("Ali"), address_of("emad")))
+    expect emad.send(Server.home.show()) is :own_status(own)
+      and own.name == "Ali"
+      and own.topics[0].status is :cleared
+  })
+}
+
+test "neither a leader nor a worker can remove anyone" {
+  play(() => {
+    hotel = open_hotel()
+    for person in [copy hotel.layla, hotel.worker("Ali"), hotel.worker("Emad")] {
+      expect person.send(Server.workers.remove(hotel.seen_worker("Emad"))) fails e
+        and e.kind is :forbidden
+    }
+
+    expect roster(hotel) == everyone
+  })
+}
+
+test "no screen that was left open brings a removed worker back" {
+  play(() => {
+    hotel = open_hotel()
+    (lesson_id, seen) = (hotel.start(), hotel.seen_worker("Emad"))
+    (id, was) = (seen.value.id, seen.value.details)
+    hotel.remove("Emad")
+    expect hotel.layla.send(Server.teaching.tick(lesson_id, [copy id], true)) fails e
+      and e.message == "That worker isn't in this crew any more."
+    renaming = Edit.of(was, Details { ..was, name: "Imad" })
+    expect hotel.manager.send(Server.workers.update(id, renaming)) fails e and e.kind is :not_found
+    expect hotel.manager.send(Server.worker_accounts.invite(id, address_of("emad"))) fails e
+      and e.kind is :not_found
+    expect roster(hotel) == everyone[..4] and hotel.page(lesson_id).attendance.attendees.is_empty()
+  })
+}
+
+test "a removal is refused if the worker has come back since their screen was opened" {
+  play(() => {
+    hotel = open_hotel()
+    hotel.move("Emad", none)
+    seen = hotel.seen_worker("Emad")
+    _ = hotel.manager.send(Server.workers.add(hotel.lobby, "5, Emad"))
+    expect hotel.manager.send(Server.workers.remove(seen)) fails e and e.code == "changed_elsewhere"
+    expect roster(hotel) == everyone
+  })
+}
+
+// ## What outranks a removal
+
+fn expect_all_kept(hotel: Hotel, lesson_id: Str) {
+  (page, listed) = (hotel.page(lesson_id), hotel.manager.send(Server.workers.list()))
+  for name in everyone {
+    expect hotel.remove(name) fails e and e.message.starts_with("{name} can't be removed, since")
+  }
+
+  expect hotel.page(lesson_id) == page and hotel.manager.send(Server.workers.list()) == listed
+}
+
+test "nobody on a frozen list is removed, whether or not they were called, even seasons later" {
+  play(() => {
+    hotel = open_hotel()
+    id = hotel.drawn(everyone)
+    expect_all_kept(hotel, id)
+    hotel.record(id, [:failed, each(:passed, :no_show), :passed])
+    hotel.sign_off(id)
+    expect_all_kept(hotel, id)
+    _ = hotel.start_season("Hajj 1448", [], workers_leave: true)
+    expect_all_kept(hotel, id)
+  })
+}
+
+test "someone who was unticked before the draw can be removed, and the check goes on" {
+  play(() => {
+    hotel = open_hotel()
+    id = hotel.ticked(everyone)
+    hotel.layla.send(Server.teaching.tick(id, [hotel.id_of("Emad")], false))
+    _ = hotel.drawn([])
+    hotel.remove("Emad")
+    hotel.record(id, [:passed, :passed, :passed])
+    hotel.sign_off(id)
+    expect hotel.cleared() == everyone[..4]
+  })
+}
+
+test "a manager who is ticked for a lesson leaves her own removal to a colleague" {
+  play(() => {
+    hotel = open_hotel()
+    hers = Hotel { ..hotel, manager: invited("noor", :manager).0 }
+    hotel.manager.send(Server.worker_accounts.invite(hotel.id_of("Ali"), address_of("noor")))
+    _ = hotel.ticked(["Ali"])
+    expect hers.remove("Ali") fails e and e.message.contains("another manager has to do that")
+    hotel.remove("Ali")
+
+    // She's still a manager, and can remove her own entry while it's in no lesson.
+    hers.manager.send(Server.worker_accounts.invite(hotel.id_of("Bilal"), address_of("noor")))
+    hers.remove("Bilal")
+    expect roster(hers) == everyone[2..]
+  })
+}
