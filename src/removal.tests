@@ -1,7 +1,7 @@
 // Removing a worker from the roster, and when that's refused.
 import calls { Edit }
-import test_tabs { css }
-import server/scenarios { kill, start, wait }
+import test_tabs { BrowserTab, css }
+import server/scenarios { becomes_true, kill, start, wait }
 import ./account { signed_in }
 import ./checking
 import ./failures
@@ -187,5 +187,129 @@ test "a manager who is ticked for a lesson leaves her own removal to a colleague
     hers.manager.send(Server.worker_accounts.invite(hotel.id_of("Bilal"), address_of("noor")))
     hers.remove("Bilal")
     expect roster(hers) == everyone[2..]
+  })
+}
+
+// ## Through the page
+
+// Opens a worker's screen, and gets as far as the question.
+fn ask_to_remove(hotel: Hotel, name: Str) -> BrowserTab {
+  tab = hotel.manager.open_tab("/workers/{hotel.id_of(name)}")
+  tab.click("Remove worker")
+  tab
+}
+
+test "the manager is asked first, and the worker is then gone for good" with test_tabs {
+  play(() => {
+    hotel = open_hotel()
+    if each(false, true) { hotel.move("Emad", none) }
+    (id, tab) = (hotel.id_of("Emad"), ask_to_remove(hotel, "Emad"))
+    expect tab.is_visible("Remove Emad (No. 5) from the roster?")
+      and tab.is_visible("This can't be undone.")
+    tab.click("Cancel")
+    expect roster(hotel) == everyone
+
+    tab.click("Remove worker")
+    tab.click("Remove")
+    expect tab.address() == "/workers" and tab.is_visible("Removed Emad (No. 5).")
+    expect tab.texts(css("tbody a")) == everyone[..4]
+
+    if each(false, true) {
+      kill()
+      start([])
+    }
+
+    expect hotel.manager.open_tab("/").is_visible("0 of 4")
+    expect hotel.manager.open_tab("/workers").texts(css("tbody a")) == everyone[..4]
+    expect hotel.layla.open_tab("/crews/{hotel.tower}").texts(css(".matrix tbody a"))
+      == everyone[..4]
+    expect hotel.manager.open_tab("/workers/{id}").is_visible("There's no such worker.")
+    expect hotel.layla.open_tab("/workers/{id}").has_text(css("h1"), "That worker doesn't exist")
+  })
+}
+
+test "a leader isn't offered the removal" with test_tabs {
+  play(() => {
+    hotel = open_hotel()
+    tab = hotel.layla.open_tab("/workers/{hotel.id_of("Emad")}")
+    expect tab.is_visible("No. 5 · Tower") and not tab.is_visible("Remove worker")
+  })
+}
+
+test "the screen says why a removal is refused" with test_tabs {
+  play(() => {
+    hotel = open_hotel()
+    tab = ask_to_remove(hotel, "Emad")
+    _ = hotel.drawn(everyone)
+    tab.click("Remove")
+    expect tab.screen().contains("Emad can't be removed, since they're on an attendance list")
+    expect tab.address() == "/workers/{hotel.id_of("Emad")}" and roster(hotel) == everyone
+  })
+}
+
+test "nobody is removed under a name that the question didn't give" with test_tabs {
+  play(() => {
+    hotel = open_hotel()
+    (seen, tab) = (hotel.seen_worker("Emad"), ask_to_remove(hotel, "Emad"))
+    renaming = Edit.of(seen.value.details, Details { ..seen.value.details, name: "Hasan" })
+    _ = hotel.manager.send(Server.workers.update(seen.value.id, renaming))
+    wait(each(0s, 15s))
+    tab.click("Remove")
+    expect roster(hotel).has("Hasan") and tab.screen().contains("changed")
+
+    wait(15s)
+    tab.click("Remove worker")
+    tab.click("Remove")
+    expect tab.is_visible("Removed Hasan (No. 5).")
+  })
+}
+
+test "a manager whose colleague got there first is told that there's no such worker"
+    with test_tabs {
+  play(() => {
+    hotel = open_hotel()
+    noor = invited("noor", :manager).0
+    (seen, tab) = (hotel.seen_worker("Emad"), ask_to_remove(hotel, "Emad"))
+    tab.set_network(:late_request(5s))
+    tab.click("Remove")
+    noor.send(Server.workers.remove(seen))
+    tab.set_network(:ok)
+    wait(6s)
+    expect tab.screen().contains("There's no such worker.") and not tab.screen().contains("Removed")
+  })
+}
+
+test "a lesson's screen and an editor that were left open are refused" with test_tabs {
+  play(() => {
+    hotel = open_hotel()
+    (lesson_id, seen) = (hotel.start(), hotel.seen_worker("Emad"))
+    editor = hotel.manager.open_tab("/workers/{seen.value.id}")
+    editor.click("Edit worker")
+    editor.type("Name", "Imad")
+    lesson = hotel.layla.open_tab("/lessons/{lesson_id}")
+
+    // Both presses are made before the removal, and arrive after it.
+    for tab in [copy editor, copy lesson] { tab.set_network(:offline) }
+    lesson.click("Emad")
+    editor.click("Save")
+    hotel.remove("Emad")
+    for tab in [copy editor, copy lesson] { tab.set_network(:ok) }
+    wait(15s)
+    expect lesson.screen().contains("That worker isn't in this crew any more.")
+    expect editor.screen().contains("There's no such worker.")
+    expect roster(hotel) == everyone[..4] and attendees(hotel, lesson_id).is_empty()
+  })
+}
+
+test "a removal whose reply is slow or lost still ends at Workers" with test_tabs {
+  play(() => {
+    hotel = open_hotel()
+    tab = ask_to_remove(hotel, "Emad")
+    tab.set_network(each(:lost_reply(1), :lost_reply(3), :late_reply(1500ms), :late_reply(10s)))
+    tab.click("Remove")
+    expect becomes_true(30s, () => tab.is_visible("Removed Emad (No. 5)."))
+    wait(1s)
+    expect tab.address() == "/workers" and tab.texts(css("tbody a")) == everyone[..4]
+    expect not tab.screen().contains("There's no")
   })
 }

@@ -11,8 +11,9 @@ import ./state { database, State, Worker }
 
 pub data Account { email: Text, is_invited: Bool, is_disabled: Bool }
 
+// A removed worker has none. Their screen may still ask, and would show a refusal as an error.
 export query of_worker(_: Staff, id: Text) -> Account? {
-  worker = database.state().workers.get(id) else fail calls.not_found()
+  worker = try database.state().workers.get(id)
   member = try database.members().get(try worker.account_id)
   Account { email: member.name, is_invited: member.invited, is_disabled: member.disabled }
 }

@@ -1,8 +1,12 @@
 // One worker, as their leader or the manager sees them.
+import calls
 import locale
+import router
+import widgets/dialog
+import widgets/toasts
 import ../../src/account
 import ../../src/statuses { TopicStatus }
-import ../../src/workers
+import ../../src/workers { WorkerPage }
 import ./badges { StatusBadge }
 import ./called_row { Feedback }
 import ./layout { Shell }
@@ -28,7 +32,10 @@ view WorkerScreen(id: Text) at "/workers/{id}" in Shell {
       </p>
     </hgroup>
     if @me.role is :manager {
-      <button on.click={@is_editing = true}>"Edit worker"</button>
+      <div class="row">
+        <button on.click={@is_editing = true}>"Edit worker"</button>
+        <RemoveButton worker={@worker}/>
+      </div>
     }
   </header>
   <div class="with-aside">
@@ -44,6 +51,29 @@ view WorkerScreen(id: Text) at "/workers/{id}" in Shell {
   if @is_editing {
     <WorkerEditor worker={@worker} on.close={@is_editing = false}/>
   }
+}
+
+view RemoveButton(worker: WorkerPage) {
+  live decision = calls.deciding_on(worker)
+
+  <button
+    class="ghost"
+    on.click={
+      who = "{worker.details.name} (No. {worker.details.staff_number})"
+      if await dialog.confirm(
+        "Remove {who} from the roster?",
+        detail: "This can't be undone.",
+        accept: "Remove",
+        is_destructive: true,
+      ) {
+        await Server.workers.remove(@decision.seen)
+        router.replace("/workers")
+        toasts.show("Removed {who}.", kind: :success)
+      }
+    }
+  >
+    "Remove worker"
+  </button>
 }
 
 view TopicRow(topic: TopicStatus) {
