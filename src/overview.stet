@@ -11,6 +11,7 @@ pub data TopicHeading { id: Text, title: Text }
 pub data Overview {
   is_manager: Bool,
   season: Text,
+  has_topics: Bool,
   crews: List<CrewProgress>,
   topics: List<TopicHeading>,
   tasks: List<Task>,
@@ -19,7 +20,8 @@ pub data Overview {
 pub fn overview(db: State, viewer: Viewer) -> Overview {
   crews = progress.of_each(db, viewer)
   is_manager = viewer.role() is :manager
-  needed = access.topics(db, viewer).filter(((id, _)) => {
+  all_topics = access.topics(db, viewer)
+  needed = all_topics.filter(((id, _)) => {
     crews.any(crew => crew.size > 0 and crew.courses.any(course => course.topic_id == id))
   })
 
@@ -31,6 +33,7 @@ pub fn overview(db: State, viewer: Viewer) -> Overview {
   Overview {
     is_manager,
     season: access.season(db, db.current_season()).name,
+    has_topics: not all_topics.is_empty(),
     crews,
     topics: needed.map(((id, topic)) => TopicHeading { id, title: topic.title }),
     tasks: tasks.sorted_by(task => task.lesson.at),

@@ -1,6 +1,7 @@
 import test_tabs { BrowserTab, css }
 import server/scenarios { wait }
 import ./account { signed_in }
+import ./crews
 import ./hotel { everyone, open_hotel }
 import ./main { play }
 import ./people { invited }
@@ -19,6 +20,51 @@ test "a new hotel tells its manager where to begin, and its leaders to wait" wit
     expect invited("layla", :leader).0
       .open_tab("/")
       .has_text(css("main"), "hasn't given you a crew")
+  })
+}
+
+const crews_are_empty = "The crews are empty."
+
+test "once everyone has left, the manager is sent to Crews, and not to write topics"
+    with test_tabs {
+  play(() => {
+    hotel = open_hotel()
+    _ = hotel.start_season("Hajj 1448", [], workers_leave: true)
+    hotel.manager.send(Server.topics.set_retired(hotel.fire, each(false, true)))
+    tab = hotel.manager.open_tab("/")
+    expect tab.texts(css(".season")) == ["Hajj 1448"] and tab.has_text(css("main"), crews_are_empty)
+    expect not tab.is_visible("1. Write the topics")
+    tab.click("Go to Crews")
+    expect tab.address() == "/crews"
+    expect hotel.layla.open_tab("/").has_text(css("main"), "hasn't given you a crew")
+  })
+}
+
+test "a hotel that lacks either topics or crews still gets the three steps" with test_tabs {
+  play(() => {
+    manager = signed_in("manager")
+    if each(true, false) {
+      _ = manager.send(Server.topics.add(topics.Details { title: "Beds" }))
+    } else {
+      _ = manager.send(Server.crews.add(crews.Details { name: "Tower" }))
+    }
+
+    tab = manager.open_tab("/")
+    expect tab.count(css(".tiles a")) == 3 and not tab.has_text(css("main"), crews_are_empty)
+  })
+}
+
+test "the crews aren't called empty until the last worker has gone, and a check still waits"
+    with test_tabs {
+  play(() => {
+    hotel = open_hotel()
+    _ = hotel.drawn(["Ali"])
+    for name in everyone[1..] { hotel.remove(name) }
+    expect not hotel.manager.open_tab("/").has_text(css("main"), crews_are_empty)
+    hotel.move("Ali", none)
+    tab = hotel.manager.open_tab("/")
+    expect tab.has_text(css("main"), crews_are_empty)
+      and tab.texts(css(".tasks b")) == ["Tower · Fire"]
   })
 }
 

@@ -8,6 +8,8 @@ import ./board { Board }
 
 pub view OverviewPanel(shown: Overview) {
   live staffed = shown.crews.filter(crew => crew.size > 0)
+  live needs_workers =
+    shown.is_manager and shown.has_topics and not shown.crews.is_empty() and @staffed.is_empty()
 
   <title>"Overview"</title>
   <header>
@@ -37,8 +39,10 @@ pub view OverviewPanel(shown: Overview) {
     </section>
     <section>
       <h2>"Crews and topics"</h2>
-      <Board crews={@staffed} topics={shown.topics}/>
+      if @needs_workers { <EmptyCrews/> } else { <Board crews={@staffed} topics={shown.topics}/> }
     </section>
+  } else if @needs_workers {
+    <EmptyCrews/>
   } else if shown.is_manager {
     <FirstSteps/>
   } else {
@@ -98,6 +102,13 @@ view TaskRow(task: Task, is_manager: Bool) {
     <span class="wide-only"><StageBadge stage={@lesson.stage}/></span>
     <a class="button" href="/lessons/{@lesson.id}">{next_step(@lesson.stage, is_manager)}</a>
   </li>
+}
+
+view EmptyCrews() {
+  <div class="empty">
+    <p>"The crews are empty. Open a crew to paste in its workers."</p>
+    <a class="button" href="/crews">"Go to Crews"</a>
+  </div>
 }
 
 view FirstSteps() {
