@@ -1,7 +1,7 @@
-// Two crews learn two topics side by side, while workers move, topics change, seasons start and the
-// server restarts. After every step, each worker's status is compared with a plain model of
-// NOTES.md. The model also says which requests have to be accepted, which no rule in rules.stet
-// does.
+// Two crews learn two topics side by side, while workers move or are removed, topics change,
+// seasons start and the server restarts. After every step, each worker's status is compared with a
+// plain model of NOTES.md. The model also says which requests have to be accepted, which no rule in
+// rules.stet does.
 import calls { Edit, Seen }
 import server/scenarios { kill, start }
 import ../share/stages { Mark, Outcome, Status }
@@ -25,6 +25,7 @@ type Steps = Int where 1 <= it <= 3
 type Upset =
   | move(Place, Team?)
   | swap(Place)
+  | remove(Place)
   | replan(Sample, is_strict: Bool)
   | restart
   | new_season(keeps: [Bool; 2], workers_leave: Bool)
@@ -59,6 +60,7 @@ data Model {
   marks: Map<(Text, Subject), Mark> = Map(),
   open: Map<(Team, Subject), Class> = Map(),
   undrawn: Set<(Team, Subject)> = Set(),  // This includes the lessons that nobody is ticked for.
+  on_frozen_list: Set<Text> = Set(),
   season: Int = 0,
 }
 
@@ -122,6 +124,7 @@ fn Model.suffer(edit self, upset: Upset, subject: Subject) {
     :move(place, team) => @move(everyone[place], team)
     :swap(place) =>
       @move(everyone[place], if @teams[everyone[place]] == :tower { :lobby } else { :tower })
+    :remove(place) => @remove(place)
     :replan(sample_size, is_strict) => {
       was = copy @plans[Int(subject)]
       plan = topics.Details {
@@ -178,6 +181,24 @@ fn Model.move(edit self, name: Text, team: Team?) {
   @hotel.move(name, team.map(it => @course(it, :fire).tower))
   if @teams[name] == team { return }
   @teams[name] = team
+  @untick(name)
+}
+
+// A namesake then takes their number, in Tower.
+fn Model.remove(edit self, place: Place) {
+  name = everyone[place]
+  if @on_frozen_list.has(name) {
+    expect @hotel.remove(name) fails e and e.message.contains("can't be removed")
+    return
+  }
+
+  @hotel.remove(name)
+  @untick(name)
+  expect @hotel.manager.send(Server.workers.add(@hotel.tower, "{place + 1}, {name}")).added == 1
+  @teams[name] = :tower
+}
+
+fn Model.untick(edit self, name: Text) {
   for key in @open.keys() {
     var class = copy @open[key]
     if class.called.is_empty() { class.attendees.retain(it => it != name) }
@@ -217,6 +238,7 @@ fn Model.teach(edit self, turn: Turn) {
 fn Model.draw(edit self, turn: Turn, class: Class) {
   @hotel.manager.send(Server.checking.draw(@hotel.seen(class.id)))
   @undrawn.swap_remove((turn.team, turn.subject))
+  for name in class.attendees { @on_frozen_list.add(name) }
   (called, plan) = (@hotel.called(class.id), copy @plans[Int(turn.subject)])
   owing = class.attendees.filter(name => @marks.get((name, turn.subject)) == :failed)
   expect called.all(name => class.attendees.has(name)) and owing.all(name => called.has(name))

@@ -1,5 +1,6 @@
 // Removing a worker from the roster, and when that's refused.
 import calls { Edit }
+import tasks
 import test_tabs { BrowserTab, css }
 import server/scenarios { becomes_true, kill, start, wait }
 import ./account { signed_in }
@@ -187,6 +188,54 @@ test "a manager who is ticked for a lesson leaves her own removal to a colleague
     hers.manager.send(Server.worker_accounts.invite(hotel.id_of("Bilal"), address_of("noor")))
     hers.remove("Bilal")
     expect roster(hers) == everyone[2..]
+  })
+}
+
+// ## Races and crashes
+
+test "of two managers who remove a worker at once, just one does" {
+  play(() => {
+    hotel = open_hotel()
+    managers = [copy hotel.manager, invited("noor", :manager).0]
+    removing = Server.workers.remove(hotel.seen_worker("Emad"))
+    simulate(only: [], () => {
+      replies = tasks.map_index(2, i => managers[i].post_call(removing))
+      expect replies.map(reply => reply.status()).sorted() == [200, 404]
+      expect roster(hotel) == everyone[..4]
+    })
+  })
+}
+
+test "of a draw and a removal that race, just one is taken" {
+  play(() => {
+    hotel = open_hotel()
+    id = hotel.ready(everyone)
+    presses = [
+      Server.checking.draw(hotel.seen(id)),
+      Server.workers.remove(hotel.seen_worker("Emad")),
+    ]
+    simulate(only: [], () => {
+      replies = tasks.map_index(2, i => hotel.manager.post_call(presses[i]))
+      expect replies.count(reply => reply.status() == 200) == 1
+      expect (replies[0].status() == 200, hotel.page(id).stage, roster(hotel).size) is (
+        true,
+        :checking,
+        5,
+      ) | (false, :ready, 4)
+      expect attendees(hotel, id) == roster(hotel)
+    })
+  })
+}
+
+test "a removal is saved whole or not at all, even if the server crashes or its disk fails" {
+  play(() => {
+    hotel = open_hotel()
+    id = hotel.ready(["Emad"])
+    removing = Server.workers.remove(hotel.seen_worker("Emad"))
+    _ = simulate(() => hotel.manager.post_call(removing))
+    page = hotel.page(id)
+    expect (roster(hotel).size, page.attendance.attendees.size, page.stage) is (5, 1, :ready)
+      | (4, 0, :teaching)
   })
 }
 

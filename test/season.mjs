@@ -1,7 +1,7 @@
 #!/usr/bin/env node
 // Runs a large hotel's season through the built server, with its real random draws and disk, and then
-// checks the figures that the manager sees, and that each screen's data still comes quickly. Last, it
-// starts the next season, killing the server as it does, and pastes a roster back.
+// checks the figures that the manager sees, and that each screen's data still comes quickly. It then
+// removes a worker, starts the next season, killing the server as it does, and pastes a roster back.
 import assert from "node:assert/strict";
 import { spawn } from "node:child_process";
 import { randomUUID } from "node:crypto";
@@ -123,16 +123,28 @@ await timed("home/show");
 const [first] = await timed("progress/of_crews");
 await timed("progress/of_crew", { id: first.listed.id });
 
+// A late hire is ticked for every topic, and then removed. The lessons that they leave empty stay open.
+await manager("workers/add", { crew_id: first.listed.id, list: "late-1, Late Hire" });
+const hire = (await manager("workers/list")).find((it) => it.name === "Late Hire");
+for (const topic_id of topics) {
+  const lesson_id = await leader("teaching/start", { crew_id: first.listed.id, topic_id });
+  await leader("teaching/tick", { lesson_id, worker_ids: [hire.id], is_present: true });
+}
+await timed("workers/remove", { seen: await manager("workers/one", { id: hire.id }) });
+const failed = await manager("workers/one", { id: workers.find((it) => it.readiness === "has_failure").id });
+await assert.rejects(manager("workers/remove", { seen: failed }), /can't be removed/);
+assert.deepEqual(await manager("workers/list"), workers);
+
 const plan = { opened_in: 0, name: "Hajj 1448", kept_topics: [], workers_leave: true };
 const everyone = crewCount * crewSize;
-const seen = { lapsed: everyone * topicCount - crewCount, failures: crewCount, discarded: 0, leaving: everyone };
+const seen = { lapsed: everyone * topicCount - crewCount, failures: crewCount, discarded: topicCount, leaving: everyone };
 assert.deepEqual(await timed("seasons/preview", { plan }), seen);
 
 // Whether the season has started, which it has to have done whole or not at all.
 async function hasStarted() {
   const [{ number }] = await manager("seasons/list");
   const toDo = await manager("seasons/preview", { plan: { ...plan, opened_in: number, name: "Next" } });
-  assert.deepEqual(toDo, number === 0 ? seen : { ...seen, lapsed: 0, leaving: 0 });
+  assert.deepEqual(toDo, number === 0 ? seen : { ...seen, lapsed: 0, discarded: 0, leaving: 0 });
   return number === 1;
 }
 
