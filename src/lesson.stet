@@ -107,6 +107,7 @@ pub fn Lesson.reopened(self) -> Lesson {
 // A crew with nobody left on its list is no longer ready.
 pub fn Lesson.without(self, worker_id: Str) -> Lesson {
   claim if @draw is none { result.is_trimmed_from(self) }
+  claim result.has_lost_only(self, worker_id)
 
   var first_ticks = copy @first_ticks
   if @first_tick(worker_id) is some(count) { first_ticks[worker_id] = count }
@@ -127,6 +128,12 @@ pub spec fn Lesson.is_trimmed_from(self, was: Lesson) -> Bool {
     and (every id, _ in was.first_ticks { @first_ticks.has(id) })
     and (if was.attendees.all_distinct(id => id) { @attendees.all_distinct(id => id) })
     and every id in @attendees { was.attendees.has(id) }
+}
+
+pub spec fn Lesson.has_lost_only(self, was: Lesson, worker_id: Text) -> Bool {
+  not @attendees.has(worker_id)
+    and (every id in was.attendees { id == worker_id or @attendees.has(id) })
+    and @declared == if @attendees.is_empty() { none } else { was.declared }
 }
 
 // Someone who was called twice would have one pass count for two.

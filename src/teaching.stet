@@ -173,14 +173,20 @@ pub fn withdraw(edit db: State, tx: Tx, worker_id: Str, lesson_ids: [Text]) {
   claim if succeeds and (old db).is_valid() { db.is_valid() }
 
   (manager, original) = (access.writer(tx), copy db)
-  for id in lesson_ids {
+  for done, id in lesson_ids {
     // Each lesson is as it was, or else is an undrawn one that has only lost attendees.
     invariant every key: Text {
       identical(db.lessons.row(key), original.lessons.row(key))
         or (original.lesson_row(key) is some(was)
           and db.lesson_row(key) is some(now)
           and db.lessons.row(key)?.owner == now.crew_id
-          and now.is_trimmed_from(was))
+          and now.is_trimmed_from(was)
+          and now.has_lost_only(was, worker_id))
+    }
+
+    // So far, only a frozen list still has the worker.
+    invariant every key in lesson_ids[..done] {
+      db.lesson_row(key) is some(now) and (now.draw is not none or not now.attendees.has(worker_id))
     }
 
     lesson = access.lesson(original, manager, id)
@@ -189,5 +195,6 @@ pub fn withdraw(edit db: State, tx: Tx, worker_id: Str, lesson_ids: [Text]) {
     prove original.lesson_row(id) is some(was)
       and db.lesson_row(id) is some(now)
       and now.is_trimmed_from(was)
+      and now.has_lost_only(was, worker_id)
   }
 }
