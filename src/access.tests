@@ -103,6 +103,9 @@ test "a leader can't tell how someone did after moving to another crew" with sce
     )
 
     hotel.sign_off(id)
+
+    // The test can't make up this request by itself.
+    _ = hotel.layla.post_call(Server.workers.remove(hotel.seen_worker("Ali")))
   })
 }
 
