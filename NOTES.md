@@ -2,7 +2,7 @@
 
 ## Open questions about the spec
 
-- **Should a manager be able to remove someone who attended a lesson whose names have been drawn?** Today that's refused (rule 22). The ticket takes a removed worker off attendance lists and out of every count, but that list is frozen (rules 4 and 11), and removing someone and pasting them again would wipe a failure (rule 14). She can still mark them as having left, and change their staff number to free it.
+There are none.
 
 ## Rules that always hold
 
