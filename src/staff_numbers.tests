@@ -1,0 +1,62 @@
+// Staff numbers that differ only in leading zeros, which a spreadsheet may add or drop.
+import calls { Edit }
+import test_tabs { css }
+import server/scenarios
+import ./hotel { Hotel, open_hotel }
+import ./main { play }
+import ./state { StaffNumber }
+import ./workers { Arrivals, Details }
+
+with scenarios
+
+fn paste(hotel: Hotel, list: Str) -> Arrivals {
+  hotel.manager.send(Server.workers.add(hotel.lobby, list))
+}
+
+fn details_of(hotel: Hotel, name: Str) -> Details { hotel.seen_worker(name).value.details }
+
+fn renumber(hotel: Hotel, name: Str, staff_number: StaffNumber) {
+  was = details_of(hotel, name)
+  change = Edit.of(was, Details { ..was, staff_number })
+  _ = hotel.manager.send(Server.workers.update(hotel.id_of(name), change))
+}
+
+fn hotel_with_0412() -> Hotel {
+  hotel = open_hotel()
+  renumber(hotel, "Ali", "0412")
+  hotel
+}
+
+test "someone whose number has lost its zeros comes back with their failure" with test_tabs {
+  play(() => {
+    hotel = hotel_with_0412()
+    _ = hotel.checked(["Ali"], [:failed])
+    hotel.move("Ali", none)
+    expect paste(hotel, "00412, Hasan") fails e
+      and e.message
+        == "Line 1: Staff number 0412 already belongs to Ali. Use that name to bring them back."
+    expect paste(hotel, "412, ali") == Arrivals { added: 0, came_back: 1 }
+
+    tab = hotel.manager.open_tab("/workers/{hotel.id_of("Ali")}")
+    expect tab.texts(css("h1")) == ["Ali"] and tab.is_visible("No. 0412 · Lobby")
+    expect hotel.statuses("Ali") == [:failed]
+    lobby = Hotel { ..hotel, layla: hotel.rashid, tower: hotel.lobby }
+    expect lobby.check(lobby.drawn(["Ali"])).called.map(it => it.is_recheck) == [true]
+  })
+}
+
+test "nobody else is given a number under another spelling, but its holder may respell it" {
+  play(() => {
+    hotel = hotel_with_0412()
+    taken = "Staff number 0412 already belongs to Ali."
+    expect paste(hotel, "412, Ali") fails e and e.message == "Line 1: {taken}"
+    expect renumber(hotel, "Bilal", "412") fails e and e.message == taken
+    renumber(hotel, "Ali", "412")
+    expect details_of(hotel, "Ali").staff_number == "412"
+
+    expect paste(hotel, "07, Farid\n7, Gita") fails e
+      and e.message == "Line 2: Staff number 07 already belongs to Farid."
+    expect hotel.rashid.send(Server.workers.list()).is_empty()
+    expect paste(hotel, "A-07, Farid\nA-7, Gita\n20, Hasan").added == 3
+  })
+}
