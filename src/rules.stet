@@ -106,6 +106,16 @@ pub State is saved_state.Stored {
     )
     proved require kept_digits
 
+    // A second record would have none of the first one's failures.
+    tx.guard_rule(
+      "a new or changed staff number is nobody else's, however it's spelled",
+      workers.all_new_values(
+        before.workers,
+        worker => worker.staff_number,
+        number => workers.count_by(it => it.number_key, number_key(number)) <= 1,
+      ),
+    )
+
     // ## The draw
 
     kept_fair = tx.keeps_rule(

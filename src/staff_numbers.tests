@@ -60,3 +60,74 @@ test "nobody else is given a number under another spelling, but its holder may r
     expect paste(hotel, "A-07, Farid\nA-7, Gita\n20, Hasan").added == 3
   })
 }
+
+// ## Any spellings, in any order
+
+table Digits | text: Str {
+  zero       | "0"
+  seven      | "7"
+  seventy    | "70"
+  lettered   | "7A"
+  longest    | "99999999999999997"
+}
+
+type Zeros = Int where 0 <= it <= 3
+
+data Spelling { zeros: Zeros, digits: Digits }
+
+fn Spelling.text(self) -> StaffNumber { StaffNumber("0".repeat(@zeros) + @digits.text) }
+
+fn Spelling.is_same_number(self, other: Spelling) -> Bool {
+  @digits == other.digits and (@digits is not :lettered or @zeros == other.zeros)
+}
+
+type Step = paste(Spelling) | renumber(place: u8, Spelling) | leave(place: u8)
+
+data Record { name: Text, spelling: Spelling, has_left: Bool = false }
+
+test "a staff number has one record, whatever zeros it's written with" (steps: [Step; 12]) {
+  set_time_limit(2m)
+  play(() => {
+    hotel = open_hotel()
+    var records = List<Record>()
+    for step in steps {
+      match step {
+        :paste(spelling) => if edit records.first_where(it => it.spelling.is_same_number(spelling))
+            is some(holder) {
+          row = "{spelling.text()}, {holder.name}"
+          if holder.has_left {
+            expect paste(hotel, row) == Arrivals { added: 0, came_back: 1 }
+          } else {
+            expect paste(hotel, row) fails e and e.message.contains(holder.name)
+          }
+
+          holder.has_left = false
+        } else {
+          name = "Worker {records.size}"
+          expect paste(hotel, "{spelling.text()}, {name}") == Arrivals { added: 1, came_back: 0 }
+          records.push(Record { name, spelling })
+        }
+        :renumber(place, spelling) if not records.is_empty() => {
+          at = Int(place) % records.size
+          name = copy records[at].name
+          if records.any(it => it.name != name and it.spelling.is_same_number(spelling)) {
+            expect renumber(hotel, name, spelling.text()) fails e
+              and e.message.contains("already belongs")
+          } else {
+            renumber(hotel, name, spelling.text())
+            records[at].spelling = spelling
+          }
+        }
+        :leave(place) if not records.is_empty() => {
+          edit leaver = records[Int(place) % records.size]
+          hotel.move(leaver.name, none)
+          leaver.has_left = true
+        }
+        else => {}
+      }
+    }
+
+    listed = hotel.manager.send(Server.workers.list()).filter(it => it.crew != "Tower")
+    expect listed.map(it => it.staff_number) == records.map(it => Text(it.spelling.text()))
+  })
+}

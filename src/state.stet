@@ -25,6 +25,16 @@ pub type StaffNumber = Text
 // What a worker may be given today. Some were saved before a digit was needed.
 pub type NewStaffNumber = StaffNumber where it.bytes.any(byte => byte.is_digit())
 
+// Two spellings with the same key are one staff number. Case doesn't count, and nor do the leading
+// zeros of one that's all digits, which a spreadsheet adds and drops.
+pub fn number_key(number: StaffNumber) -> Text {
+  if number.bytes.all(byte => byte.is_digit()) {
+    number.pad_start(20, fill: '0')
+  } else {
+    number.upper_ascii()
+  }
+}
+
 // One point to a line.
 pub type Checklist = Text where it.char_count() <= 2_000, "Keep the list to 2,000 characters."
 
@@ -73,15 +83,18 @@ pub fn Worker.with_account(self, account_id: Text?) -> Worker {
   Worker { ..self, account_id, former_accounts }
 }
 
+// `number_key` isn't unique, since earlier releases could save "09" and "9" as two workers.
 pub data WorkerIndexes {
   crew: store.Index<Text>,
   staff_number: store.Index<Text>,
+  number_key: store.Index<Text>,
   account: store.Index<Text>,
 }
 
 pub WorkerIndexes is store.Indexes<Text, Worker> {
   fn add_keys(edit self, _id: Text, worker: Worker) {
     @staff_number.add_unique(worker.staff_number.upper_ascii())
+    @number_key.add(number_key(worker.staff_number))
     if worker.crew_id is some(crew_id) { @crew.add(crew_id) }
     if worker.account_id is some(account_id) { @account.add_unique(account_id) }
   }

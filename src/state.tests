@@ -64,6 +64,21 @@ test "a new or changed staff number has a digit" {
   expect broken_rule(before, "manager", db => db.workers.put("e", kept)) == ""
 }
 
+test "a new or changed staff number is nobody else's, however it's spelled" {
+  rule = "a new or changed staff number is nobody else's, however it's spelled"
+  var before = State {}
+  for id in ["09", "9", "0412", "5"] { before.workers.put(id, worker(StaffNumber(id))) }
+  for id in ["new", "5", "09"] {
+    expect broken_rule(before, "manager", db => db.workers.put(id, worker(each("412", "009"))))
+      == rule
+    expect broken_rule(before, "manager", db => db.workers.put(id, worker("90"))) == ""
+  }
+
+  expect broken_rule(before, "manager", db => db.workers.put("0412", worker("412"))) == ""
+  kept = Worker { ..worker("09"), name: "Farid", crew_id: none }
+  expect broken_rule(before, "manager", db => db.workers.put("09", kept)) == ""
+}
+
 test "a checklist's points leave out blank lines and repeats" {
   topic = Topic { ..fire, checklist: " Exits \r\n\nAlarm\nExits" }
   expect topic.points() == ["Exits", "Alarm"]
