@@ -50,6 +50,10 @@ There are none.
 22. Nobody is removed who is on a frozen list, in any season, whether or not they were called. So nobody with a standing is.
 23. Removing a worker changes nobody else's status.
 
+### Staff numbers
+
+24. An all-digit staff number never gets a second record by losing or gaining leading zeros.
+
 ## Other rules
 
 - Each topic says how many people are drawn and how many may fail, which has to be fewer. It's for one department, or for every crew.
@@ -74,6 +78,7 @@ There are none.
 - The failure report opens on the current season, offers each earlier one, and counts one season alone. It lists each topic that had a check signed off then, even one of rechecks alone.
 - A topic "keeps failing" once two or more of its signed-off checks in a season, and at least a quarter of them, have sent a crew back. "Rechecks done" isn't one of those checks, but its results and missed points count in the report's other figures. The report counts those who didn't come apart from those who failed.
 - Staff numbers, crews' names, seasons' names and topics' titles are unique, whatever their case. A staff number is free again once its holder's has been changed, or they've been removed. A pasted row with it then adds a new worker, whatever the name.
+- Staff numbers that are all digits, and differ only in leading zeros, are one number, in a pasted list and in "Edit worker". Its holder's spelling can be changed there. Workers who were already saved under several spellings all stay, and can be renamed, moved or given a free number, but not another spelling of the one that they share. A pasted row goes to the one that it spells exactly, and any other spelling is refused, naming them all.
 - A new or changed staff number has at least one digit. A worker who was saved with none can still be renamed, moved, marked as having left or removed. A pasted row with no digit brings nobody back, so only "Edit worker" does that for them.
 - A pasted list has up to 200 workers, and is added whole or not at all. Its columns are the staff number, the name and perhaps an email address. A row is refused by its line number if either of the first two is blank, its number has no digit, or its name has an @. If it's the first row that has no digit, the refusal also says to leave out any heading.
 - A pasted row with the staff number of someone who has left brings them back into that crew, with their whole record. Its name has to match the saved one, ignoring case, and the saved spellings stay. Otherwise it's refused by its line number, with the saved name. An email address on it works like inviting them, and with none their account stays as it is. The number of someone who is in a crew is refused. The manager is told how many were added and how many came back.

@@ -11,6 +11,11 @@ pub fn State.worker_with_account(self, account_id: Str) -> (Text, Worker)? {
   @workers.find(it => it.account, account_id)
 }
 
+// There's at most one, unless an earlier release saved the number under several spellings.
+pub fn State.holders_of(self, number: StaffNumber) -> List<(Text, Worker)> {
+  @workers.all_with_key(it => it.number_key, number_key(number)).to_list()
+}
+
 pub fn State.crew_of(self, worker: Worker) -> Crew? { @crews.get(try worker.crew_id) }
 
 // The topics that a crew needs, by id, oldest first.

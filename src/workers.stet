@@ -96,7 +96,7 @@ data Intake { crew_id: Text, lines: List<Line> }
 Intake is backend.Change {
   fn save(self, staff: Staff, edit db: State, edit tx: Tx) -> Arrivals {
     _ = access.crew(db, access.writer(tx), @crew_id)
-    came_back = @lines.count(line => holder_of(db, line.staff_number) is not none)
+    came_back = @lines.count(line => not db.holders_of(line.staff_number).is_empty())
     for line in @lines {
       // Whoever has come back is in a crew, so no later line can change their account again.
       invariant every id: Text {
@@ -113,16 +113,7 @@ Intake is backend.Change {
 }
 
 fn add_one(staff: Staff, edit db: State, edit tx: Tx, crew_id: Str, line: Line) {
-  id = if holder_of(db, line.staff_number) is some((holder_id, holder)) {
-    check_can_come_back(holder, line)
-    db.workers.put(holder_id, Worker { ..holder, crew_id })
-    holder_id
-  } else {
-    new_id = tx.new_id()
-    db.workers.insert(new_id, Worker { name: line.name, staff_number: line.staff_number, crew_id })
-    new_id
-  }
-
+  id = put_in_crew(edit db, edit tx, crew_id, line)
   email = line.email else return
   _ = access.worker_to_unlink(db, access.writer(tx), id) catch refused {
     fail roster_text.refusal(line.number, refused.message)
@@ -133,6 +124,32 @@ fn add_one(staff: Staff, edit db: State, edit tx: Tx, crew_id: Str, line: Line) 
   }
 
   worker_accounts.give_account(staff, edit db, edit tx, id, email)
+}
+
+// Returns the worker's id.
+fn put_in_crew(edit db: State, edit tx: Tx, crew_id: Str, line: Line) -> Text {
+  if holder_meant_by(db, line) is some((holder_id, holder)) {
+    check_can_come_back(holder, line)
+    db.workers.put(holder_id, Worker { ..holder, crew_id })
+    return holder_id
+  }
+
+  id = tx.new_id()
+  db.workers.insert(id, Worker { name: line.name, staff_number: line.staff_number, crew_id })
+  id
+}
+
+// Many workers share a name, so it's the number that stops someone from being added again with a
+// clean record. If it has several holders, only its spelling can tell them apart.
+fn holder_meant_by(db: State, line: Line) -> (Text, Worker)? {
+  holders = db.holders_of(line.staff_number)
+  if holders.size <= 1 { return holders.first() }
+  meant = holders.first_where(((_, holder)) => holder.staff_number == line.staff_number)
+    else fail roster_text.refusal(
+      line.number,
+      "{all_taken(holders)} Write the number exactly as it's saved.",
+    )
+  meant
 }
 
 // The name has to match, or a newcomer with a reused number would get someone else's record.
@@ -170,13 +187,13 @@ export mutation update(
 }
 
 fn check_staff_number(db: State, id: Str, saved: Worker, staff_number: StaffNumber) {
-  if staff_number != saved.staff_number and NewStaffNumber.of(staff_number) is none {
+  if staff_number == saved.staff_number { return }
+  if NewStaffNumber.of(staff_number) is none {
     fail calls.invalid(roster_text.needs_digit, field: "staff_number")
   }
 
-  if holder_of(db, staff_number) is some((holder_id, holder)) and holder_id != id {
-    fail calls.invalid(already_taken(holder), field: "staff_number")
-  }
+  others = db.holders_of(staff_number).filter(((holder_id, _)) => holder_id != id)
+  if not others.is_empty() { fail calls.invalid(all_taken(others), field: "staff_number") }
 }
 
 // For someone who should never have been on the roster. Their account is left as it is.
@@ -231,12 +248,10 @@ fn frozen_refusal(worker: Worker) -> calls.CallError {
   )
 }
 
-// Many workers share a name, so it's the number that stops someone from being added again with a
-// clean record.
-fn holder_of(db: State, staff_number: StaffNumber) -> (Text, Worker)? {
-  db.workers.find(it => it.staff_number, staff_number.upper_ascii())
-}
-
 fn already_taken(holder: Worker) -> Text {
   "Staff number {holder.staff_number} already belongs to {holder.name}."
+}
+
+fn all_taken(holders: [(Text, Worker)]) -> Text {
+  holders.map(((_, holder)) => already_taken(holder)).join(" ")
 }

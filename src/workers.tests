@@ -79,10 +79,56 @@ test "a heading that an earlier release saved as a worker can be removed" {
   })
 
   before.workers.put("heading", saved)
-  var after = copy before, tx = saved_state.fake_tx("manager", Moment.epoch(), Role.manager.rank())
+  var after = copy before, tx = manager_tx()
   take_off_roster(edit after, tx, Seen.of(page_of(before, "heading", saved)))
   saved_state.run_rules(before, after, edit tx)
   expect tx.broken_rule is none and after.workers.size() == 0
+}
+
+// An earlier release saved "09, Farid" and "9, Gita", who have both left.
+fn with_two_spellings() -> State {
+  var db = State {}
+  db.crews.put("lobby", state.Crew { name: "Lobby", department: :front_desk, leader_id: none })
+  db.workers.put("farid", Worker { name: "Farid", staff_number: "09", crew_id: none })
+  db.workers.put("gita", Worker { name: "Gita", staff_number: "9", crew_id: none })
+  db
+}
+
+fn manager_tx() -> Tx {
+  saved_state.fake_tx("manager", Moment.epoch(), Role.manager.rank())
+}
+
+// Pastes one row into Lobby, and returns the names of those who are then in it.
+fn paste_row(edit db: State, row: Str) -> List<Text> {
+  var tx = manager_tx()
+  before = copy db
+  _ = put_in_crew(edit db, edit tx, "lobby", roster_text.parse(row)[0])
+  saved_state.run_rules(before, db, edit tx)
+  expect tx.broken_rule is none
+  db.worker_ids("lobby").map(id => Text(db.workers.get(id)?.name else ""))
+}
+
+const both_taken =
+  "Staff number 09 already belongs to Farid. Staff number 9 already belongs to Gita."
+
+test "of two who were saved with one number, a row brings back the one that it spells exactly" {
+  var db = with_two_spellings()
+  expect paste_row(edit db, "009, Farid") fails e
+    and e.message == "Line 1: {both_taken} Write the number exactly as it's saved."
+  expect paste_row(edit db, "9, Farid") fails e and e.message.contains("belongs to Gita")
+  expect paste_row(edit db, "9, Gita") == ["Gita"]
+  expect paste_row(edit db, "009, Farid") fails e and e.message.contains(both_taken)
+  expect paste_row(edit db, "09, Farid") == ["Farid", "Gita"]
+}
+
+test "two who were saved with one number can each be edited, but it gets no third spelling" {
+  db = with_two_spellings()
+  (id, other) = each(("farid", "Gita"), ("gita", "Farid"))
+  saved = db.workers.get(id) else panic("both are saved")
+  expect check_staff_number(db, id, saved, each(saved.staff_number, "10")) succeeds
+  expect check_staff_number(db, id, saved, "009") fails e and e.message.ends_with("to {other}.")
+  expect check_staff_number(db, "ali", Worker { ..saved, staff_number: "1" }, "9") fails e
+    and e.message == both_taken
 }
 
 test "a worker who changes crew is seen by their new leader, and not their old one" with test_tabs {
