@@ -1,11 +1,12 @@
 // Two crews learn two topics side by side, while workers move or are removed, topics change,
-// seasons start and the server restarts. After every step, each worker's status is compared with a
-// plain model of NOTES.md. The model also says which requests have to be accepted, which no rule in
-// rules.stet does.
+// seasons start and the server restarts. After every step, each worker's status, the board and the
+// leaders' tasks are compared with a plain model of NOTES.md. The model also says which requests
+// have to be accepted, which no rule in rules.stet does.
 import calls { Edit, Seen }
 import server/scenarios { kill, start }
-import ../share/stages { Mark, Outcome, Status }
+import ../share/stages { CourseState, Mark, Outcome, Status }
 import ./checking
+import ./home
 import ./hotel { everyone, fire_details, Hotel, open_hotel }
 import ./lesson { Finding }
 import ./main { play }
@@ -52,6 +53,9 @@ data Class {
   results: Map<Text, Outcome> = Map(),
 }
 
+// A check that was signed off this season.
+data Signed { id: Text, team: Team, subject: Subject, is_sent_back: Bool, is_rechecks: Bool }
+
 data Model {
   hotel: Hotel,
   topic_ids: [Text; 2],
@@ -61,6 +65,7 @@ data Model {
   open: Map<(Team, Subject), Class> = Map(),
   undrawn: Set<(Team, Subject)> = Set(),  // This includes the lessons that nobody is ticked for.
   on_frozen_list: Set<Text> = Set(),
+  signed: List<Signed> = [],
   season: Int = 0,
 }
 
@@ -87,6 +92,8 @@ test "statuses follow the results, as crews and topics overlap" (turns: [Turn; 1
         expect shown.map(it => it.status)
           == expected.filter(it => is_listed or it is not :not_taught)
       }
+
+      for team in Team.all { model.check_overview(team) }
     }
   })
 }
@@ -111,6 +118,34 @@ fn Model.status(self, name: Text, subject: Subject) -> Status {
     some(:due_again) => :due_again
     none => :not_taught
   }
+}
+
+fn Model.board(self, team: Team, subject: Subject) -> CourseState {
+  if @open.get((team, subject)) is some(class) {
+    return if class.called.is_empty() { :ready } else { :checking }
+  }
+
+  if @undrawn.has((team, subject)) { return :teaching }
+  crew = everyone.filter(name => @teams[name] == team).map(name => @status(name, subject))
+  checks = @signed.filter(it => it.team == team and it.subject == subject)
+  if crew.is_empty() { return :not_taught }
+  if crew.all(status => status is :cleared) { return :cleared }
+  if checks.any(it => it.is_sent_back) and crew.has(:needs_lesson) { return :sent_back }
+  if checks.last()?.is_sent_back == true { return :sent_back }
+  if crew.has(:cleared) or checks.last()?.is_rechecks == true { :catching_up } else { :not_taught }
+}
+
+fn Model.check_overview(self, team: Team) {
+  :overview(shown) =
+    @course(team, :fire).layla.send(Server.home.show()) else panic("a leader gets the overview")
+  expect shown.crews[0].courses.map(it => it.state) == Subject.all.map(it => @board(team, it))
+
+  to_teach_again = Subject.all.filter(it => @board(team, it) is :sent_back).filter_map(subject => {
+    @signed.last_where(it => it.team == team and it.subject == subject and it.is_sent_back)?.id
+  })
+
+  closed = shown.tasks.filter(task => task.lesson.stage is not :teaching | :ready | :checking)
+  expect closed.map(task => task.lesson.id).sorted() == to_teach_again.sorted()
 }
 
 // The hotel, with its helpers set to one crew and one topic.
@@ -164,6 +199,7 @@ fn Model.start_season(edit self, keeps: [Bool; 2], workers_leave: Bool) {
   for key in lapsing { @marks[key] = :due_again }
   @open = Map()
   @undrawn = Set()
+  @signed = []
   @season += 1
   if not workers_leave { return }
 
@@ -268,6 +304,14 @@ fn Model.check(edit self, turn: Turn, take class: Class) {
 
   @hotel.sign_off(class.id)
   @open.swap_remove((turn.team, turn.subject))
+  @signed.push(Signed {
+    id: class.id,
+    team: turn.team,
+    subject: turn.subject,
+    is_sent_back,
+    is_rechecks: class.at_random.is_empty(),
+  })
+
   for name in class.attendees {
     has_failure = if class.results.get(name) is some(outcome) {
       outcome is not :passed
