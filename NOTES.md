@@ -61,7 +61,8 @@ There are none.
 - Nobody takes the place of a drawn worker who can't be found. The manager records "Didn't come", which is a failure. A drawn worker who leaves the hotel counts against the crew in the same way.
 - A result can be corrected until the sign-off. Workers aren't told theirs before then.
 - Those who failed before attend another lesson, and are called to its check on top of the random sample. A class that's smaller than the sample is all called. Only those drawn at random count toward the limit, which is lowered if all of them could otherwise fail. The check's screen shows which failures count.
-- If every attendee is a recheck, there's no verdict on the crew. The check is signed off once each has a result, and is shown as "Rechecks done". The board then shows the crew as cleared if everyone is, and otherwise how many are left to catch up.
+- If every attendee is a recheck, there's no verdict on the crew. The check is signed off once each has a result, and is shown as "Rechecks done". Unless the crew is still "Teach again", the board then shows it as cleared if everyone is, and otherwise how many are left to catch up.
+- Once a crew has been sent back on a topic this season, it's "Teach again" for as long as anyone who is in it now shows as "Needs lesson" on that topic, even someone who has moved in since. It's also "Teach again" while its latest lesson is one that was sent back, and anyone is uncleared. That goes for the board, "Lessons to teach again" and the leader's task. The board and the task open the latest lesson that was sent back, which offers "Teach it again". An open lesson shows in its place.
 - A check that was signed off while rechecks still counted keeps its verdict, on its own screen, on the board and in the failure report, even if it had only rechecks. One that had only been drawn goes by today's rules.
 - A crew can be sent back as soon as it's over the limit, without checking the rest. That clears nobody, but someone who passed a recheck no longer has a failure.
 - Someone who missed a lesson, or joined later, isn't cleared with the crew. The leader teaches them in a further lesson, which has its own draw.

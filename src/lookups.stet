@@ -27,9 +27,9 @@ pub fn State.lesson_ids(self, crew_id: Str) -> List<Text> {
   @lessons.all_by(it => it.course).under(crew_id).keys()
 }
 
-// This leaves out earlier seasons. A later id sorts after an earlier one.
-pub fn State.latest_lesson_id(self, crew_id: Str, topic_id: Str) -> Text? {
-  @lessons.all_with_key(it => it.season_course, (@current_season(), crew_id, topic_id)).keys().max()
+// Oldest first, since a later id sorts after an earlier one.
+pub fn State.lesson_ids_this_season(self, crew_id: Str, topic_id: Str) -> List<Text> {
+  @lessons.all_with_key(it => it.season_course, (@current_season(), crew_id, topic_id)).keys()
 }
 
 pub fn State.open_lesson_ids(self, crew_id: Str) -> List<Text> {

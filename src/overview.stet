@@ -51,5 +51,5 @@ fn to_check(db: State, viewer: Viewer, crew: CrewProgress) -> List<LessonSummary
 
 fn to_teach(db: State, viewer: Viewer, crew: CrewProgress) -> List<LessonSummary> {
   sent_back = crew.courses.filter(course => course.state is :sent_back)
-  open_lessons(db, viewer, crew) + sent_back.filter_map(course => course.latest)
+  open_lessons(db, viewer, crew) + sent_back.filter_map(course => course.lesson)
 }

@@ -19,14 +19,14 @@ pub data LessonSummary {
 }
 
 // One crew and one topic that it needs. `cleared` counts those who are in the crew now, and
-// `latest` is from this season.
+// `lesson` is the one that its state goes by.
 pub data Course {
   key topic_id: Text,
   title: Text,
   state: CourseState,
   cleared: Int,
   size: Int,
-  latest: LessonSummary?,
+  lesson: LessonSummary?,
   may_start: Bool,
 }
 
@@ -87,22 +87,38 @@ export query of_crew(user: User, db: State, id: Text) -> CrewPage {
 fn courses(db: State, viewer: Viewer, crew_id: Str, crew: Crew) -> List<Course> {
   worker_ids = db.worker_ids(crew_id)
   db.topics_for(crew).map(((topic_id, topic)) => {
-    latest = db.latest_lesson_id(crew_id, topic_id).map(id => summary(db, viewer, id))
+    lesson = deciding_lesson_id(db, viewer, crew_id, topic_id).map(id => summary(db, viewer, id))
     cleared = worker_ids.count(id => access.mark(db, viewer, id, topic_id) == :cleared)
     Course {
       topic_id,
       title: topic.title,
       state: course_state(
-        latest?.stage,
+        lesson?.stage,
         is_anyone_cleared: cleared > 0,
         is_anyone_left: cleared < worker_ids.size,
       ),
       cleared,
       size: worker_ids.size,
-      latest,
+      lesson,
       may_start: may_start(db, viewer, crew_id, crew, topic_id),
     }
   })
+}
+
+// A course goes by this season's latest lesson. But while anyone still needs a lesson and none is
+// open, it goes by the latest that was sent back, so teaching a few doesn't hide the rest.
+pub fn deciding_lesson_id(db: State, viewer: Viewer, crew_id: Str, topic_id: Str) -> Text? {
+  ids = db.lesson_ids_this_season(crew_id, topic_id)
+  if ids.size > 1
+      and db.open_lesson_id(crew_id, topic_id) is none
+      and ids.last_where(id => access.lesson(db, viewer, id).stage() is :sent_back)
+        is some(sent_back)
+      and db.worker_ids(crew_id)
+        .any(id => statuses.status(db, viewer, id, topic_id) is :needs_lesson) {
+    return sent_back
+  }
+
+  ids.last()
 }
 
 // Whether to offer the viewer a new lesson. `teaching.start` decides, and says why not.
@@ -114,7 +130,7 @@ pub fn may_start(db: State, viewer: Viewer, crew_id: Str, crew: Crew, topic_id: 
 }
 
 // People come and go, so the last verdict alone doesn't say whether today's crew is cleared.
-table course_state(latest: Stage?, is_anyone_cleared: Bool, is_anyone_left: Bool) -> CourseState {
+table course_state(stage: Stage?, is_anyone_cleared: Bool, is_anyone_left: Bool) -> CourseState {
   some(:teaching)      | _     | _     => :teaching
   some(:ready)         | _     | _     => :ready
   some(:checking)      | _     | _     => :checking
@@ -126,8 +142,8 @@ table course_state(latest: Stage?, is_anyone_cleared: Bool, is_anyone_left: Bool
 }
 
 // The table never calls a crew cleared while anyone is left. Counting who is left is only tested.
-claim every latest: Stage? {
-  every is_anyone_cleared: Bool { course_state(latest, is_anyone_cleared, true) != :cleared }
+claim every stage: Stage? {
+  every is_anyone_cleared: Bool { course_state(stage, is_anyone_cleared, true) != :cleared }
 }
 
 fn members(db: State, viewer: Viewer, crew_id: Str, crew: Crew) -> List<Member> {

@@ -31,8 +31,8 @@ pub view Board(crews: List<CrewProgress>, topics: List<TopicHeading>) {
 }
 
 view Cell(crew_id: Text, course: Course) {
-  if course.latest is some(latest) and course.state is not :not_taught {
-    <a href="/lessons/{latest.id}"><CourseBadge course={course}/></a>
+  if course.lesson is some(lesson) and course.state is not :not_taught {
+    <a href="/lessons/{lesson.id}"><CourseBadge course={course}/></a>
   } else {
     <a href="/crews/{crew_id}"><CourseBadge course={course}/></a>
   }

@@ -72,8 +72,8 @@ view CourseRow(crew_id: Text, course: Course) {
       >
         "Teach"
       </button>
-    } else if course.latest is some(latest) {
-      <a class="button ghost" href="/lessons/{latest.id}" aria-label="Open {course.title}">
+    } else if course.lesson is some(lesson) {
+      <a class="button ghost" href="/lessons/{lesson.id}" aria-label="Open {course.title}">
         "Open"
       </a>
     }
