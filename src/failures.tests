@@ -6,6 +6,7 @@ import ./hotel { everyone, fire_details, Hotel, open_hotel }
 import ./main { play }
 import ./seasons { first_season, Past }
 import ./state { Name }
+import ./teach_again { SentBack }
 import ./topics
 
 with scenarios
@@ -90,6 +91,52 @@ test "a topic's checks are in the order that they were signed off" {
     _ = hotel.checked(["Ali"], [:passed])
     expect hotel.manager.send(Server.failures.report())[0].checks.map(it => it.crew)
       == ["Lobby", "Tower"]
+  })
+}
+
+// ## Workers who failed
+
+fn figures(hotel: Hotel, query: Str = "") -> List<Text> {
+  hotel.manager.open_tab("/failures{query}").texts(css(".report dd"))
+}
+
+test "a worker is counted once, but their absences and missed points each time" with test_tabs {
+  play(() => {
+    hotel = open_hotel()
+    for outcome in [Outcome.failed, :no_show, :failed, :no_show, :failed] {
+      _ = hotel.checked(["Ali"], [outcome])
+    }
+
+    expect figures(hotel) == ["1 of 1", "1 of 1", "2"]
+    tab = hotel.manager.open_tab("/failures")
+    expect tab.texts(css(".missed b")) == ["3"]
+    expect (tab.attribute(css(".missed .bar > div"), "style") else "").contains("100%")
+  })
+}
+
+test "someone who failed still counts once they've passed, and from a later season" with test_tabs {
+  play(() => {
+    SentBack { hotel, failed, passed, undrawn, .. } = teach_again.sent_back()
+    _ = hotel.checked(failed[..1], [:failed])
+    _ = hotel.checked([passed], [:passed])
+    _ = hotel.checked(undrawn, [:passed, :passed])
+    expect figures(hotel) == ["1 of 3", "2 of 5", "0"]
+    _ = hotel.checked(failed[..1], [:passed])
+    expect figures(hotel) == ["1 of 3", "2 of 5", "0"]
+    _ = hotel.start_season("Hajj 1448", [])
+    expect figures(hotel, "?season=0") == ["1 of 3", "2 of 5", "0"]
+  })
+}
+
+test "one worker's failed rechecks don't move a topic up the report" {
+  play(() => {
+    hotel = open_hotel()
+    _ = hotel.checked(everyone[..3], [:failed, :passed, :passed])
+    failed = everyone[..3].filter(name => not hotel.cleared().has(name))
+    for _ in 0..2 { _ = hotel.checked(failed, [:failed]) }
+    beds = hotel.manager.send(Server.topics.add(topics.Details { ..fire_details, title: "Beds" }))
+    _ = hotel.on_topic(beds).checked(everyone[..2], [:failed, :passed])
+    expect hotel.manager.send(Server.failures.report()).map(it => it.title) == ["Beds", "Fire"]
   })
 }
 

@@ -7,7 +7,7 @@ import ./main { play }
 with scenarios
 
 // Tower has been sent back on Fire. Of the three who were drawn, two `failed` and one `passed`.
-data SentBack {
+pub data SentBack {
   hotel: Hotel,
   lesson_id: Text,
   failed: List<Text>,
@@ -15,7 +15,7 @@ data SentBack {
   undrawn: List<Text>,
 }
 
-fn sent_back() -> SentBack {
+pub fn sent_back() -> SentBack {
   hotel = open_hotel()
   lesson_id = hotel.checked(everyone, [:failed, :failed, :passed])
   called = hotel.called(lesson_id)
