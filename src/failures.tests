@@ -3,9 +3,10 @@ import test_tabs { css }
 import server/scenarios { wait }
 import ./checking
 import ./hotel { everyone, fire_details, Hotel, open_hotel }
+import ./lesson { checked, signed, with_rechecks }
 import ./main { play }
 import ./seasons { first_season, Past }
-import ./state { Name }
+import ./state { Crew, Name }
 import ./teach_again { SentBack }
 import ./topics
 
@@ -182,4 +183,33 @@ test "a topic keeps failing by one season's checks, and a retired one is in no s
     hotel.manager.send(Server.topics.set_retired(hotel.fire, true))
     expect hotel.manager.send(Server.failures.report(each(0, 1))).is_empty()
   })
+}
+
+// ## Any checks at all
+
+const trio: List<Text> = ["a", "b", "c"]
+
+// All of the trio are called. This says how each did, and whether it was a recheck.
+data Sitting { outcomes: [Outcome?; 3], is_recheck: [Bool; 3] }
+
+// Returns none if it couldn't have been signed off.
+fn Sitting.lesson(self) -> Lesson? {
+  rechecks = [0, 1, 2].filter(i => @is_recheck[i]).map(i => trio[i])
+  lesson = with_rechecks(checked(@outcomes), rechecks)
+  signed(lesson, try lesson.verdict())
+}
+
+fn report_on(sittings: [Sitting]) -> TopicReport {
+  var db = State {}
+  db.crews.put("tower", Crew { name: "Tower", department: :housekeeping, leader_id: none })
+  on_topic(db, "fire", "Fire", sittings.filter_map(it => (Text("id"), try it.lesson())))
+}
+
+test "the report counts people, however often each was checked" (sittings: List<Sitting>) {
+  done = sittings.filter(it => it.lesson() is not none)
+  histories = [0, 1, 2].map(i => done.filter_map(it => it.outcomes[i]))
+  shown = report_on(done)
+  expect shown.tested == histories.count(own => own.has(:passed) or own.has(:failed))
+  expect shown.failed == histories.count(own => own.has(:failed))
+  expect shown.no_shows == histories.sum(own => own.count(outcome => outcome is :no_show))
 }
