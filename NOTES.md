@@ -77,7 +77,9 @@ There are none.
 - A removed worker is gone from every list and count, and a link to them says that there's no such worker. A list that's ready stays so unless that empties it. Their account keeps its role, password and name, but is off the roster, and its address can be given to another worker.
 - A manager can't remove her own entry on the roster while she's ticked for an open lesson, but a colleague can.
 - The failure report opens on the current season, offers each earlier one, and counts one season alone. It lists each topic that had a check signed off then, even one of rechecks alone.
-- A topic "keeps failing" once two or more of its signed-off checks in a season, and at least a quarter of them, have sent a crew back. "Rechecks done" isn't one of those checks, but its results and missed points count in the report's other figures. The report counts those who didn't come apart from those who failed.
+- A topic "keeps failing" once two or more of its signed-off checks in a season, and at least a quarter of them, have sent a crew back. "Rechecks done" isn't one of those checks, but its results and missed points count in the report's other figures.
+- "Workers who failed" counts each worker who was tested on the topic that season once, and as having failed if they failed at all, even if they passed later. "Didn't come" is counted apart, and it and the missed points count each time. A missed point's bar is its share of the failed results.
+- The report puts flagged topics first, and then goes by the share of checks sent back, and then by the share of workers who failed.
 - Staff numbers, crews' names, seasons' names and topics' titles are unique, whatever their case. A staff number is free again once its holder's has been changed, or they've been removed. A pasted row with it then adds a new worker, whatever the name.
 - Staff numbers that are all digits, and differ only in leading zeros, are one number, in a pasted list and in "Edit worker". Its holder's spelling can be changed there. Workers who were already saved under several spellings all stay, and can be renamed, moved or given a free number, but not another spelling of the one that they share. A pasted row goes to the one that it spells exactly, and any other spelling is refused, naming them all.
 - A new or changed staff number has at least one digit. A worker who was saved with none can still be renamed, moved, marked as having left or removed. A pasted row with no digit brings nobody back, so only "Edit worker" does that for them.

@@ -11,8 +11,8 @@ pub data PastCheck { key lesson_id: Text, crew: Text, is_sent_back: Bool, at: Mo
 pub data MissedPoint { key point: Text, times: Int }
 
 // `checks` has those that gave a crew a verdict, oldest first. The other figures cover rechecks
-// too. Those who didn't come aren't among the `tested` or the `failed`, since they say nothing
-// about what was learned.
+// too. `tested` and `failed` count each worker once, and the rest count each time. Not coming
+// doesn't put someone among those two, since it says nothing about what was learned.
 pub data TopicReport {
   key topic_id: Text,
   title: Text,
@@ -21,6 +21,7 @@ pub data TopicReport {
   keeps_failing: Bool,
   tested: Int,
   failed: Int,
+  failed_results: Int,
   no_shows: Int,
   missed: List<MissedPoint>,
 }
@@ -66,11 +67,24 @@ fn on_topic(db: State, topic_id: Str, title: Str, lessons: [(Text, Lesson)]) -> 
     checks: checks.sorted_by(check => check.at),
     sent_back,
     keeps_failing: keeps_failing(sent_back, checks.size),
-    tested: findings.count(finding => finding.outcome is not :no_show),
-    failed: findings.count(finding => finding.outcome is :failed),
+    tested: count_workers(lessons, outcome => outcome is not :no_show),
+    failed: count_workers(lessons, outcome => outcome is :failed),
+    failed_results: findings.count(finding => finding.outcome is :failed),
     no_shows: findings.count(finding => finding.outcome is :no_show),
     missed: most_missed(findings),
   }
+}
+
+// How many workers had such an outcome at least once.
+fn count_workers(lessons: [(Text, Lesson)], is_counted: fn(Outcome) -> Bool) -> Int {
+  var worker_ids = Set<Text>()
+  for (_, lesson) in lessons {
+    for id, finding in lesson.findings {
+      if is_counted(finding.outcome) { worker_ids.add(id) }
+    }
+  }
+
+  worker_ids.size
 }
 
 // Once may be bad luck, and so may twice among dozens of checks.

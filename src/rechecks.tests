@@ -110,7 +110,7 @@ test "a lesson with only rechecks clears those who pass, and has no verdict" wit
 
     // The rechecks aren't checks of the crew, but their results and missed points count.
     report = copy hotel.manager.send(Server.failures.report())[0]
-    expect (report.checks.size, report.sent_back, report.tested, report.failed) == (1, 1, 10, 7)
+    expect (report.checks.size, report.sent_back, report.tested, report.failed) == (1, 1, 3, 3)
     expect report.missed.map(it => it.times) == [7] and not report.keeps_failing
   })
 }

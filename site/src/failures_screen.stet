@@ -68,7 +68,7 @@ view ReportCard(report: TopicReport) {
       <h3>"Most often missed"</h3>
       if report.missed.is_empty() { <p class="muted">"No missed points have been recorded."</p> }
       for missed in report.missed[..min(4, report.missed.size)] {
-        <MissedBar missed={missed} failed={report.failed}/>
+        <MissedBar missed={missed} failed_results={report.failed_results}/>
       }
     </div>
   </article>
@@ -85,11 +85,11 @@ view CheckMark(check: PastCheck) {
   </li>
 }
 
-// The bar's length is the share of those who failed that missed this point.
-view MissedBar(missed: MissedPoint, failed: Int) {
+// The bar's length is the share of the failed results in which this point was missed.
+view MissedBar(missed: MissedPoint, failed_results: Int) {
   <div class="missed">
     <bdi>{missed.point}</bdi>
     <b>"{missed.times}"</b>
-    <div class="bar"><div style.width="{missed.times * 100 / max(failed, 1)}%"></div></div>
+    <div class="bar"><div style.width="{missed.times * 100 / max(failed_results, 1)}%"></div></div>
   </div>
 }
