@@ -9,6 +9,7 @@ import ./seasons { first_season, Past }
 import ./state { Crew, Name }
 import ./teach_again { SentBack }
 import ./topics
+import ./workers
 
 with scenarios
 
@@ -138,6 +139,34 @@ test "one worker's failed rechecks don't move a topic up the report" {
     beds = hotel.manager.send(Server.topics.add(topics.Details { ..fire_details, title: "Beds" }))
     _ = hotel.on_topic(beds).checked(everyone[..2], [:failed, :passed])
     expect hotel.manager.send(Server.failures.report()).map(it => it.title) == ["Beds", "Fire"]
+  })
+}
+
+// ## The flag
+
+test "absences send a crew back, but only failures flag the topic" with test_tabs {
+  play(() => {
+    hotel = open_hotel()
+    linen = hotel.manager.send(Server.topics.add(topics.Details {
+      ..fire_details,
+      title: "Linen",
+      failure_limit: 0,
+    }))
+
+    _ = hotel.manager.send(Server.workers.add(hotel.lobby, "6, Farid\n7, Gita\n8, Hasan"))
+    tower = hotel.on_topic(linen)
+    lobby = Hotel { ..tower, layla: hotel.rashid, tower: hotel.lobby }
+    failures = each(0, 1, 2)
+    _ = tower.checked(everyone, [:no_show, :passed, if failures > 0 { :failed } else { :passed }])
+    _ = lobby.checked(
+      ["Farid", "Gita", "Hasan"],
+      [:no_show, :passed, if failures > 1 { :failed } else { :passed }],
+    )
+
+    expect figures(hotel) == ["2 of 2", "{failures} of 4", "2"]
+    tab = hotel.manager.open_tab("/failures")
+    expect tab.is_visible("Keeps failing") == (failures == 2)
+    expect tab.has_text(css("hgroup"), "counted toward its limit was tested and failed")
   })
 }
 
