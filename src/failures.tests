@@ -3,7 +3,7 @@ import test_tabs { css }
 import server/scenarios { wait }
 import ./checking
 import ./hotel { everyone, fire_details, Hotel, open_hotel }
-import ./lesson { checked, signed, with_rechecks }
+import ./lesson { checked, signed, SignOff, stamp, with_rechecks }
 import ./main { play }
 import ./seasons { first_season, Past }
 import ./state { Crew, Name }
@@ -218,14 +218,16 @@ test "a topic keeps failing by one season's checks, and a retired one is in no s
 
 const trio: List<Text> = ["a", "b", "c"]
 
-// All of the trio are called. This says how each did, and whether it was a recheck.
-data Sitting { outcomes: [Outcome?; 3], is_recheck: [Bool; 3] }
+// All of the trio are called. This says how each did, and whether it was a recheck. An old one was
+// signed off while rechecks still counted toward the limit.
+data Sitting { outcomes: [Outcome?; 3], is_recheck: [Bool; 3], is_old: Bool = false }
 
 // Returns none if it couldn't have been signed off.
 fn Sitting.lesson(self) -> Lesson? {
   rechecks = [0, 1, 2].filter(i => @is_recheck[i]).map(i => trio[i])
   lesson = with_rechecks(checked(@outcomes), rechecks)
-  signed(lesson, try lesson.verdict())
+  if not @is_old { return signed(lesson, try lesson.verdict()) }
+  Lesson { ..lesson, sign_off: SignOff { verdict: try checked(@outcomes).verdict(), stamp } }
 }
 
 fn report_on(sittings: [Sitting]) -> TopicReport {
@@ -241,4 +243,36 @@ test "the report counts people, however often each was checked" (sittings: List<
   expect shown.tested == histories.count(own => own.has(:passed) or own.has(:failed))
   expect shown.failed == histories.count(own => own.has(:failed))
   expect shown.no_shows == histories.sum(own => own.count(outcome => outcome is :no_show))
+}
+
+test "a topic is flagged by the checks that a counted failure sent back" (sittings: List<Sitting>) {
+  shown = report_on(sittings)
+  if shown.keeps_failing { expect shown.failed > 0 }
+
+  with_verdict = sittings.filter(it => it.lesson()?.stage() is some(:cleared) | some(:sent_back))
+  sent_back = sittings.filter(it => it.lesson()?.stage() == :sent_back)
+  for_failing = sent_back.count(it => {
+    [0, 1, 2].any(i => it.outcomes[i] == :failed and (it.is_old or not it.is_recheck[i]))
+  })
+
+  expect (shown.sent_back, shown.checks.size) == (sent_back.size, with_verdict.size)
+  expect shown.keeps_failing == (for_failing >= max(2, with_verdict.size.ceil_div(4)))
+}
+
+test "a check that absences sent back is among those that the quarter is taken of" {
+  failing = Sitting { outcomes: [:failed, :no_show, none], is_recheck: [false; 3] }
+  absent = Sitting { ..failing, outcomes: [:no_show, :no_show, none] }
+  expect report_on([failing, failing] + List.filled(6, absent)).keeps_failing
+  expect not report_on([failing, failing] + List.filled(7, absent)).keeps_failing
+}
+
+test "a failed recheck counts for the flag only if it counted toward the limit" {
+  is_old = each(false, true)
+  sitting = Sitting {
+    outcomes: [:no_show, :no_show, :failed],
+    is_recheck: [false, false, true],
+    is_old,
+  }
+
+  expect report_on([sitting, sitting]).keeps_failing == is_old
 }
