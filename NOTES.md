@@ -77,7 +77,7 @@ There are none.
 - A removed worker is gone from every list and count, and a link to them says that there's no such worker. A list that's ready stays so unless that empties it. Their account keeps its role, password and name, but is off the roster, and its address can be given to another worker.
 - A manager can't remove her own entry on the roster while she's ticked for an open lesson, but a colleague can.
 - The failure report opens on the current season, offers each earlier one, and counts one season alone. It lists each topic that had a check signed off then, even one of rechecks alone.
-- A topic "keeps failing" once two or more of its signed-off checks in a season, and at least a quarter of them, have sent a crew back. "Rechecks done" isn't one of those checks, but its results and missed points count in the report's other figures.
+- A topic "keeps failing" once two or more of its signed-off checks in a season, and at least a quarter of them, have sent a crew back with a failure: someone who counted toward the limit was tested and failed. That includes a recheck only in a check that was signed off while rechecks still counted. One that absences alone sent back is still among the checks that the quarter is taken of, and among "Checks sent back". "Rechecks done" isn't one of those checks, but its results and missed points count in the report's other figures.
 - "Workers who failed" counts each worker who was tested on the topic that season once, and as having failed if they failed at all, even if they passed later. "Didn't come" is counted apart, and it and the missed points count each time. A missed point's bar is its share of the failed results.
 - The report puts flagged topics first, and then goes by the share of checks sent back, and then by the share of workers who failed.
 - Staff numbers, crews' names, seasons' names and topics' titles are unique, whatever their case. A staff number is free again once its holder's has been changed, or they've been removed. A pasted row with it then adds a new worker, whatever the name.

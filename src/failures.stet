@@ -59,14 +59,14 @@ fn on_topic(db: State, topic_id: Str, title: Str, lessons: [(Text, Lesson)]) -> 
     at: lesson.last_step().at,
   })
 
-  sent_back = checks.count(check => check.is_sent_back)
+  failing = lessons.count(((_, lesson)) => is_failing(lesson))
   findings = lessons.flat_map(((_, lesson)) => lesson.findings.values())
   TopicReport {
     topic_id,
     title,
     checks: checks.sorted_by(check => check.at),
-    sent_back,
-    keeps_failing: keeps_failing(sent_back, checks.size),
+    sent_back: checks.count(check => check.is_sent_back),
+    keeps_failing: keeps_failing(failing, checks.size),
     tested: count_workers(lessons, outcome => outcome is not :no_show),
     failed: count_workers(lessons, outcome => outcome is :failed),
     failed_results: findings.count(finding => finding.outcome is :failed),
@@ -87,10 +87,14 @@ fn count_workers(lessons: [(Text, Lesson)], is_counted: fn(Outcome) -> Bool) -> 
   worker_ids.size
 }
 
-// Once may be bad luck, and so may twice among dozens of checks.
-fn keeps_failing(sent_back: Size, checks: Size) -> Bool {
-  sent_back >= 2 and sent_back * 4 >= checks
+// Absences can send a crew back too, but say nothing about the topic.
+fn is_failing(lesson: Lesson) -> Bool {
+  lesson.stage() is :sent_back
+    and lesson.counted().any(id => lesson.findings.get(id)?.outcome == :failed)
 }
+
+// Once may be bad luck, and so may twice among dozens of checks.
+fn keeps_failing(failing: Size, checks: Size) -> Bool { failing >= 2 and failing * 4 >= checks }
 
 expect keeps_failing(2, 8) and not keeps_failing(2, 9) and not keeps_failing(1, 1)
 

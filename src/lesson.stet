@@ -146,6 +146,12 @@ pub fn Lesson.is_called(self, worker_id: Str) -> Bool {
   @draw is some(draw) and draw.called.has(worker_id)
 }
 
+// Those whose results count toward the limit, or did when it was signed off.
+pub fn Lesson.counted(self) -> List<Text> {
+  draw = @draw else return []
+  if @sign_off?.counted_rechecks == true { draw.called } else { draw.sample() }
+}
+
 pub fn Lesson.has_passed(self, worker_id: Str) -> Bool {
   claim result == (@findings.get(worker_id) is some(finding) and finding.outcome is :passed)
 

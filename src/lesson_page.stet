@@ -114,7 +114,7 @@ fn frozen_entry(db: State, lesson: Lesson, draw: Draw, id: Str) -> RollEntry {
 
 fn check_of(db: State, lesson_id: Str, lesson: Lesson) -> Check? {
   draw = try lesson.draw
-  counted = if lesson.sign_off?.counted_rechecks == true { copy draw.called } else { draw.sample() }
+  counted = lesson.counted()
   Check {
     called: draw.called.map(id => Summons {
       person: person(db, id),

@@ -18,7 +18,8 @@ view FailuresScreen(edit season: Int? = none) at "/failures" in Shell {
     <hgroup>
       <h1>"Which topics keep failing?"</h1>
       <p>
-        "The worst come first. A topic is flagged once it has sent back two checks or more, and at least one in four."
+        "The worst come first. A topic is flagged once it has sent back two checks or more, and at least one in four. "
+        "For the flag, a check counts as sent back only if someone who counted toward its limit was tested and failed, so absences alone don't flag a topic."
       </p>
     </hgroup>
     <label>
