@@ -3,97 +3,17 @@
 // checks the figures that the manager sees, and that each screen's data still comes quickly. It then
 // removes a worker, starts the next season, killing the server as it does, and pastes a roster back.
 import assert from "node:assert/strict";
-import { spawn } from "node:child_process";
-import { randomUUID } from "node:crypto";
-import { once } from "node:events";
 import { cpSync, rmSync } from "node:fs";
 import { setTimeout as sleep } from "node:timers/promises";
+import { invite, killServer, manager, signInManager, startServer, teachAndCheck, timed } from "./support/server.mjs";
 
 const crewCount = 10;
 const crewSize = 200; // The most that can be pasted at once.
 const topicCount = 12;
-const password = "a-long-password";
-
-const settings = { ADMIN_EMAIL: "manager@example.com", ADMIN_PASSWORD: password, SMTP: "log" };
-let server;
-let log = "";
-process.on("exit", () => server.kill());
-
-async function startServer() {
-  server = spawn(process.env.PROGRAM, { env: { ...process.env, ...settings, DATA: "data" } });
-  for (const stream of [server.stdout, server.stderr]) stream.on("data", (text) => (log += text));
-  await eventually(async () => (await fetch(`${process.env.URL}/healthz`).catch(() => null))?.ok);
-}
-
-async function killServer() {
-  server.kill("SIGKILL");
-  await once(server, "exit");
-}
-
-async function eventually(find) {
-  for (let tries = 0; tries < 300; tries++) {
-    const found = await find();
-    if (found) return found;
-    await sleep(100);
-  }
-  assert.fail(`Gave up waiting. The log ends with: ${log.slice(-1000)}`);
-}
-
-// Returns a function that calls an export, and keeps its session's cookie.
-function newClient() {
-  let cookie = "";
-  return async (name, args = {}) => {
-    const reply = await fetch(`${process.env.URL}/_calls/${name}`, {
-      method: "POST",
-      headers: { "content-type": "application/json", "idempotency-key": randomUUID(), origin: process.env.URL, cookie },
-      body: JSON.stringify(args),
-    });
-    cookie = reply.headers.get("set-cookie")?.split(";")[0] ?? cookie;
-    const text = await reply.text();
-    assert.ok(reply.ok, `${name} got ${reply.status}: ${text}`);
-    return text ? JSON.parse(text) : null;
-  };
-}
-
-const [manager, leader] = [newClient(), newClient()];
-
-async function signInBoth() {
-  await manager("account/sign_in", { email: settings.ADMIN_EMAIL, password });
-  await manager("people/invite", { name: "Layla", email: "layla@example.com", role: "leader" });
-  const code = await eventually(() => log.match(/reset#([\w-]+)/)?.[1]);
-  await leader("reset/set_password", { code, password });
-  await leader("account/sign_in", { email: "layla@example.com", password });
-}
-
-// Everyone attends. The first `failures` of those who are called fail, and the rest pass.
-async function teachAndCheck(crew_id, topic_id, failures) {
-  const id = await leader("teaching/start", { crew_id, topic_id });
-  const show = () => manager("lesson_page/show", { id });
-  const worker_ids = (await show()).roll.map((entry) => entry.person.id);
-  await leader("teaching/tick", { lesson_id: id, worker_ids, is_present: true });
-  const seen = { lesson_id: id, attendees: worker_ids };
-  await leader("teaching/declare_ready", { seen });
-  await manager("checking/draw", { seen });
-  const { called } = (await show()).check;
-  for (const [i, { slot }] of called.entries()) {
-    const finding = { outcome: i < failures ? "failed" : "passed", missed: [], note: "" };
-    await manager("checking/record", { seen: slot, finding });
-  }
-  await manager("checking/sign_off", { seen: (await show()).check.tally });
-  return called.map((summons) => summons.person.id).join();
-}
-
-async function timed(name, args, limit = 5000) {
-  const start = performance.now();
-  const result = await manager(name, args);
-  const ms = Math.round(performance.now() - start);
-  console.log(`${name}: ${ms} ms`);
-  assert.ok(ms < limit, `${name} took ${ms} ms`);
-  return result;
-}
 
 await startServer();
-await signInBoth();
+await signInManager();
+const leader = await invite("Layla", "leader");
 const [{ id: leader_id }] = await manager("people/leaders");
 const topics = [];
 for (let t = 0; t < topicCount; t++) {
@@ -107,7 +27,7 @@ for (let c = 0; c < crewCount; c++) {
   const crew_id = await manager("crews/add", { details: { name: `Crew ${c}`, leader_id } });
   await manager("workers/add", { crew_id, list: rosterOf(c) });
   for (const [t, topic_id] of topics.entries()) {
-    draws.add(await teachAndCheck(crew_id, topic_id, t === 0 ? 1 : 0));
+    draws.add(await teachAndCheck({ manager, leader }, crew_id, topic_id, t === 0 ? 1 : 0));
   }
 }
 
