@@ -2,7 +2,7 @@
 // one season.
 import server/backend { Staff }
 import ../share/stages { Outcome }
-import ./access
+import ./access { Viewer }
 import ./lesson { Finding, Lesson }
 import ./state { State }
 
@@ -29,7 +29,10 @@ pub data TopicReport {
 // With no season, it's for the current one. The worst topic comes first. One that's retired, or had
 // nothing signed off in that season, is left out.
 export query report(staff: Staff, db: State, season: Int? = none) -> List<TopicReport> {
-  (manager, number) = (access.manager(staff), season else db.current_season())
+  of_season(db, access.manager(staff), season else db.current_season())
+}
+
+fn of_season(db: State, manager: Viewer, number: Int) -> List<TopicReport> {
   _ = access.season(db, number)
   signed = access.lessons(db, manager)
     .filter(((_, lesson)) => lesson.season == number and not lesson.is_open())

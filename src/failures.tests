@@ -2,6 +2,7 @@ import calls { Seen }
 import test_tabs { css }
 import server/scenarios { wait }
 import ./checking
+import ./history
 import ./hotel { everyone, fire_details, Hotel, open_hotel }
 import ./lesson { checked, signed, SignOff, stamp, with_rechecks }
 import ./main { play }
@@ -211,6 +212,14 @@ test "a topic keeps failing by one season's checks, and a retired one is in no s
     expect reports.map(it => (it.keeps_failing, it.missed[0].times)) == [(true, 2), (false, 1)]
     hotel.manager.send(Server.topics.set_retired(hotel.fire, true))
     expect hotel.manager.send(Server.failures.report(each(0, 1))).is_empty()
+  })
+}
+
+test "a season's report is no more work for there being other seasons" {
+  is_first = each(true, false)
+  history.check_ignores_past(db => {
+    shown = of_season(db, history.manager(), if is_first { 0 } else { db.current_season() })
+    expect shown.map(it => (it.title, it.checks.size)) == [("Beds", 1), ("Fire", 1)]
   })
 }
 

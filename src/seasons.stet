@@ -48,6 +48,10 @@ export query preview(staff: Staff, db: State, plan: Plan) -> Effects {
 }
 
 export mutation start(_: Staff, edit db: State, edit tx: Tx, plan: Plan, seen: Seen<Effects>) {
+  begin_season(edit db, tx, plan, seen)
+}
+
+fn begin_season(edit db: State, tx: Tx, plan: Plan, seen: Seen<Effects>) {
   manager = access.writer(tx)
   check_plan(db, manager, plan)
   seen.check_unchanged(

@@ -2,6 +2,7 @@ import tasks
 import test_tabs { BrowserTab, css }
 import server/scenarios { kill, wait }
 import ./checking
+import ./history
 import ./hotel { everyone, fire_details, Hotel, open_hotel }
 import ./lesson { checked }
 import ./main { play }
@@ -227,6 +228,21 @@ test "a start is saved whole or not at all, even if the server crashes or its di
       1,
       Effects { lapsed: 2, failures: 0, discarded: 1, leaving: 5 },
     ) | (2, Effects { lapsed: 0, failures: 0, discarded: 0, leaving: 0 })
+  })
+}
+
+test "a start and its rules are no more work for there being earlier seasons" {
+  history.check_change_ignores_past((db, tx) => {
+    plan = Plan {
+      opened_in: db.current_season(),
+      name: "Next",
+      kept_topics: Set(),
+      workers_leave: true,
+    }
+
+    told = effects(db, history.manager(), plan)
+    expect told is Effects { lapsed: 8, discarded: 0, leaving: 5, .. }
+    begin_season(edit db, tx, plan, Seen.of(told))
   })
 }
 

@@ -1,0 +1,92 @@
+// Nothing is ever deleted, so a request that goes through earlier seasons sooner or later runs out
+// of memory or time. These helpers try a request on a short past and a long one, and count its
+// work.
+import runtime
+import server/backend { Tx }
+import server/saved_state
+import ../share/stages { Mark }
+import ./access { Viewer }
+import ./lesson { checked, Lesson, signed }
+import ./overview
+import ./roles { Role }
+import ./state { Crew, Name, Season, StaffNumber, Standing, State, Topic, Worker }
+
+// The first season and the current one have had one class each, and the one between had `classes`.
+fn hotel_with_past(classes: Int) -> State {
+  var db = State { seasons: List.filled_by(3, i => Season { name: Name("Season {i}") }) }
+  db.crews.put("tower", Crew { name: "Tower", department: :housekeeping, leader_id: none })
+  for title in [Name("Beds"), Name("Fire")] {
+    db.topics.put(title, Topic {
+      title,
+      department: none,
+      checklist: "",
+      sample_size: 3,
+      failure_limit: 1,
+    })
+  }
+
+  for season, count in [1, classes, 1] {
+    for class in 0..count { add_class(edit db, season, "{season}-{class}") }
+  }
+
+  db
+}
+
+// Five new workers are cleared on each topic, but for one who fails. If that season is over, they
+// have left, and their clearances have lapsed.
+fn add_class(edit db: State, season: Int, class_id: Str) {
+  is_over = season < db.current_season()
+  worker_ids = List.filled_by(5, i => "{class_id}-{i}")
+  for id in worker_ids {
+    crew_id: Text? = if is_over { none } else { "tower" }
+    db.workers.put(id, Worker { name: "Someone", staff_number: StaffNumber(id), crew_id })
+  }
+
+  for topic_id in db.topics.all().keys() {
+    lesson_id = "{class_id}-{topic_id}"
+    done = signed(checked([:failed, :passed, :passed]), :cleared)
+    db.add_lesson(lesson_id, Lesson { ..done, topic_id, season })
+    for i, id in worker_ids {
+      mark: Mark = if i == 0 { :failed } else if is_over { :due_again } else { :cleared }
+      db.put_standing(id, topic_id, Standing { mark, lesson_id, at: Moment.epoch(), finding: none })
+    }
+  }
+}
+
+fn manager_tx() -> Tx {
+  saved_state.fake_tx("manager", Moment.epoch(), Role.manager.rank())
+}
+
+pub fn manager() -> Viewer { access.writer(manager_tx()) }
+
+fn steps_so_far() -> Int {
+  runtime.read(:test_steps) else panic("a test counts its steps")
+}
+
+fn steps_to_save(before: State, change: fn(edit State, Tx)) -> Int {
+  var after = copy before, tx = manager_tx()
+  began = steps_so_far()
+  change(edit after, tx)
+  saved_state.run_rules(before, after, edit tx)
+  expect tx.broken_rule is none
+  steps_so_far() - began
+}
+
+// Outside a real store, the rules go through every row even if nothing has changed, so that much is
+// taken off. A lookup takes longer in a larger table, but nothing like a thousand times as long.
+pub fn check_change_ignores_past(change: fn(edit State, Tx)) {
+  steps = [1, 1_000].map(classes => {
+    db = hotel_with_past(classes)
+    steps_to_save(db, change) - steps_to_save(db, (_, _) => {})
+  })
+
+  expect steps[1] < 3 * steps[0]
+}
+
+pub fn check_ignores_past(query: fn(State)) { check_change_ignores_past((db, _) => query(db)) }
+
+test "the overview is no more work for there being earlier seasons" {
+  check_ignores_past(db => {
+    expect overview.overview(db, manager()).crews[0].fully_cleared == 4
+  })
+}
