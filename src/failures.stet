@@ -34,14 +34,12 @@ export query report(staff: Staff, db: State, season: Int? = none) -> List<TopicR
 
 fn of_season(db: State, manager: Viewer, number: Int) -> List<TopicReport> {
   _ = access.season(db, number)
-  signed = access.lessons(db, manager)
-    .filter(((_, lesson)) => lesson.season == number and not lesson.is_open())
-  listed = access.topics(db, manager).filter(((id, topic)) => {
-    not topic.is_retired and signed.any(((_, lesson)) => lesson.topic_id == id)
-  })
-
-  reports = listed.map(((id, topic)) => {
-    on_topic(db, id, topic.title, signed.filter(((_, lesson)) => lesson.topic_id == id))
+  reports = access.topics(db, manager).filter_map(((topic_id, topic)) => {
+    if topic.is_retired { return none }
+    lessons =
+      db.lesson_ids_on_topic(number, topic_id).map(id => (id, access.lesson(db, manager, id)))
+    signed = lessons.filter(((_, lesson)) => not lesson.is_open())
+    if signed.is_empty() { none } else { on_topic(db, topic_id, topic.title, signed) }
   })
 
   reports.sorted_by(it => {

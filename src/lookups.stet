@@ -29,7 +29,12 @@ pub fn State.lesson_ids(self, crew_id: Str) -> List<Text> {
 
 // Oldest first, since a later id sorts after an earlier one.
 pub fn State.lesson_ids_this_season(self, crew_id: Str, topic_id: Str) -> List<Text> {
-  @lessons.all_with_key(it => it.season_course, (@current_season(), crew_id, topic_id)).keys()
+  @lessons.all_with_key(it => it.season_course, (@current_season(), topic_id, crew_id)).keys()
+}
+
+// Every crew's, oldest first.
+pub fn State.lesson_ids_on_topic(self, season: Int, topic_id: Str) -> List<Text> {
+  @lessons.all_by(it => it.season_course).under((season, topic_id)).keys().sorted()
 }
 
 pub fn State.open_lesson_ids(self, crew_id: Str) -> List<Text> {

@@ -104,7 +104,7 @@ pub WorkerIndexes is store.Indexes<Text, Worker> {
 // open lesson on a topic.
 pub data LessonIndexes {
   course: store.Index<(Text, Text)>,
-  season_course: store.Index<(Int, Text, Text)>,
+  season_course: store.Index<(Int, Text, Text)>,  // by season, topic and crew
   open_course: store.Index<(Text, Text)>,
   open_attendee: store.Index<(Text, Text)>,  // by worker and topic
 }
@@ -123,7 +123,7 @@ pub LessonIndexes is store.Indexes<Text, Private<Lesson>> {
 
     lesson = stored.read_for_index(@course)
     @course.add((lesson.crew_id, lesson.topic_id))
-    @season_course.add((lesson.season, lesson.crew_id, lesson.topic_id))
+    @season_course.add((lesson.season, lesson.topic_id, lesson.crew_id))
     if not lesson.is_open() { return }
     @open_course.add_unique((lesson.crew_id, lesson.topic_id))
     for worker_id in lesson.attendees { @open_attendee.add_unique((worker_id, lesson.topic_id)) }
