@@ -27,6 +27,10 @@ fn Viewer.refuse_workers(self) {
   }
 }
 
+fn Viewer.refuse_all_but_managers(self) {
+  if @role() is not :manager { fail calls.forbidden("That's only for managers.") }
+}
+
 // ## Seasons
 
 // A season has nothing private in it.
@@ -126,11 +130,6 @@ pub fn read_lesson(db: State, viewer: Viewer, stored: Private<Lesson>) -> Lesson
   stored.read(private_rows.read_as(stored.owner))
 }
 
-// The lessons that the viewer may see, by id.
-pub fn lessons(db: State, viewer: Viewer) -> List<(Text, Lesson)> {
-  db.lessons.all().to_list().filter_map(((id, stored)) => (id, try read_lesson(db, viewer, stored)))
-}
-
 pub fn lesson(db: State, viewer: Viewer, id: Str) -> Lesson {
   if db.lessons.get(id) is some(stored) and read_lesson(db, viewer, stored) is some(found) {
     return found
@@ -213,4 +212,19 @@ pub fn mark(db: State, viewer: Viewer, worker_id: Str, topic_id: Str) -> Mark? {
   claim if succeeds { result == state.saved_mark(db, worker_id, topic_id) }
 
   standing(db, viewer, worker_id, topic_id)?.mark
+}
+
+// These two cover every worker, so they're only for a manager.
+pub fn clearances_outside(db: State, viewer: Viewer, topic_ids: Set<Text>) -> List<(Text, Text)> {
+  claim if succeeds { viewer.rank >= Role.manager.rank() }
+
+  viewer.refuse_all_but_managers()
+  db.clearances_outside(topic_ids)
+}
+
+pub fn failure_count(db: State, viewer: Viewer) -> Int {
+  claim if succeeds { viewer.rank >= Role.manager.rank() }
+
+  viewer.refuse_all_but_managers()
+  db.failure_count()
 }

@@ -72,18 +72,27 @@ fn steps_to_save(before: State, change: fn(edit State, Tx)) -> Int {
   steps_so_far() - began
 }
 
-// Outside a real store, the rules go through every row even if nothing has changed, so that much is
-// taken off. A lookup takes longer in a larger table, but nothing like a thousand times as long.
-pub fn check_change_ignores_past(change: fn(edit State, Tx)) {
-  steps = [1, 1_000].map(classes => {
-    db = hotel_with_past(classes)
-    steps_to_save(db, change) - steps_to_save(db, (_, _) => {})
-  })
-
-  expect steps[1] < 3 * steps[0]
+// A lookup takes longer in a larger table, but nothing like a thousand times as long.
+fn check_steps_are_level(steps_for: fn(State) -> Int) {
+  (short, long) = (steps_for(hotel_with_past(1)), steps_for(hotel_with_past(1_000)))
+  expect 0 < long < 3 * short
 }
 
-pub fn check_ignores_past(query: fn(State)) { check_change_ignores_past((db, _) => query(db)) }
+// Outside a real store, the rules go through every row to see what has changed. So this takes off
+// what they spend on the least of changes.
+pub fn check_change_ignores_past(change: fn(edit State, Tx)) {
+  check_steps_are_level(before => {
+    steps_to_save(before, change) - steps_to_save(before, (db, _) => { db.seasons[0].name = "New" })
+  })
+}
+
+pub fn check_ignores_past(query: fn(State)) {
+  check_steps_are_level(db => {
+    began = steps_so_far()
+    query(db)
+    steps_so_far() - began
+  })
+}
 
 test "the overview is no more work for there being earlier seasons" {
   check_ignores_past(db => {

@@ -7,6 +7,9 @@ pub fn State.worker_ids(self, crew_id: Str) -> List<Text> {
   @workers.all_with_key(it => it.crew, crew_id).keys()
 }
 
+// Everyone who hasn't left.
+pub fn State.worker_ids_in_crews(self) -> List<Text> { @workers.all_by(it => it.crew).keys() }
+
 pub fn State.worker_with_account(self, account_id: Str) -> (Text, Worker)? {
   @workers.find(it => it.account, account_id)
 }
@@ -37,6 +40,15 @@ pub fn State.lesson_ids_on_topic(self, season: Int, topic_id: Str) -> List<Text>
   @lessons.all_by(it => it.season_course).under((season, topic_id)).keys().sorted()
 }
 
+// Every crew's, oldest first.
+pub fn State.all_open_lesson_ids(self) -> List<Text> {
+  claim every id: Text {
+    result.has(id) == (@lesson_row(id) is some(lesson) and lesson.is_open())
+  }
+
+  @lessons.all_by(it => it.open_course).keys().sorted()
+}
+
 pub fn State.open_lesson_ids(self, crew_id: Str) -> List<Text> {
   @lessons.all_by(it => it.open_course).under(crew_id).keys()
 }
@@ -63,6 +75,23 @@ pub fn State.lesson_ids_attended(self, worker_id: Str) -> List<Text> {
 
 // Whether any check that's signed off has covered the worker.
 pub fn State.has_standing(self, worker_id: Str) -> Bool { @standings.count_under(worker_id) > 0 }
+
+// The keys of the standings that are cleared, on any topic but these.
+pub fn State.clearances_outside(self, topic_ids: Set<Text>) -> List<(Text, Text)> {
+  claim every key: (Text, Text) {
+    result.has(key) == (@standing_row(key)?.mark == :cleared and not topic_ids.has(key.1))
+  }
+
+  var keys = List<(Text, Text)>()
+  for row in @standings.all_by(it => it.cleared) {
+    key = row.key()
+    if not topic_ids.has(key.1) { keys.push(key) }
+  }
+
+  keys
+}
+
+pub fn State.failure_count(self) -> Int { @standings.all_by(it => it.failed).count() }
 
 pub fn State.add_lesson(edit self, id: Str, lesson: Lesson) {
   @lessons.insert(id, Private(lesson.crew_id, lesson))

@@ -28,6 +28,14 @@ claim never uses private_rows.read_as except [
   state.State.invariants,
 ]
 
+// Nor can anything else learn who is cleared or has failed from the standings' indexes.
+claim never uses state.State.clearances_outside except [
+  access.clearances_outside,
+  state.State.rules,
+]
+
+claim never uses state.State.failure_count except [access.failure_count]
+
 // Someone who is given another role has to stop leading their crews.
 claim never uses members.set_role except [people.give_role]
 

@@ -189,16 +189,13 @@ pub State is saved_state.Stored {
     // off. Only an open lesson can clear anyone, so whichever does was started this season.
     kept_fresh_start = tx.keeps_rule(
       "a new season leaves no lesson open",
-      not starts_season
-        or lessons.all().keys().all(id => opened(lessons.get(id))?.sign_off is not none),
+      not starts_season or after.all_open_lesson_ids().is_empty(),
     )
     proved require kept_fresh_start
 
     kept_lapsing = tx.keeps_rule(
       "a new season lapses every clearance that it doesn't keep",
-      not starts_season or standings.all().to_list().all((((_, topic_id), stored)) => {
-        opened(stored)?.mark != :cleared or keeps_topic(after, topic_id)
-      }),
+      not starts_season or after.clearances_outside(kept_topics(after)).is_empty(),
     )
     proved require kept_lapsing
 
@@ -535,16 +532,14 @@ fn cause(before: State, after: State, worker_id: Str, topic_id: Str, now: Standi
   if is_cause { later } else { none }
 }
 
-fn keeps_topic(db: State, topic_id: Str) -> Bool {
-  db.seasons.last() is some(season) and season.kept_topics.has(topic_id)
-}
+fn kept_topics(db: State) -> Set<Text> { db.seasons.last()?.kept_topics else Set() }
 
 // A lapse changes nothing but the mark, and only of a clearance that the season doesn't keep.
 fn is_lapse(after: State, topic_id: Str, was: Standing?, now: Standing?) -> Bool {
   was is some(earned)
     and earned.mark is :cleared
     and now == Standing { ..earned, mark: :due_again }
-    and not keeps_topic(after, topic_id)
+    and not kept_topics(after).has(topic_id)
 }
 
 fn is_unlisted(db: State, worker_id: Str) -> Bool {

@@ -83,7 +83,7 @@ fn check_none_drawn(db: State, manager: Viewer) {
     every id: Text { db.lesson_row(id)?.stage() != :checking }
   }
 
-  lessons = db.lessons.all().keys().map(id => access.lesson(db, manager, id))
+  lessons = db.all_open_lesson_ids().map(id => access.lesson(db, manager, id))
   if lessons.all(lesson => lesson.stage() is not :checking) { return }
   courses = lessons.filter(lesson => lesson.stage() is :checking).map(lesson => {
     "{access.crew(db, manager, lesson.crew_id).name} ({access.topic(db, lesson.topic_id).title})"
@@ -93,17 +93,16 @@ fn check_none_drawn(db: State, manager: Viewer) {
 }
 
 fn effects(db: State, manager: Viewer, plan: Plan) -> Effects {
-  marks = db.standings.all().keys().map(((worker_id, topic_id)) => {
-    (access.mark(db, manager, worker_id, topic_id), plan.kept_topics.has(topic_id))
-  })
-
-  in_crews = access.workers(db, manager).count(((_, worker)) => worker.crew_id is not none)
   Effects {
-    lapsed: marks.count(((mark, is_kept)) => mark == :cleared and not is_kept),
-    failures: marks.count(((mark, _)) => mark == :failed),
-    discarded: access.lessons(db, manager).count(((_, lesson)) => lesson.draw is none),
-    leaving: if plan.workers_leave { in_crews } else { 0 },
+    lapsed: access.clearances_outside(db, manager, plan.kept_topics).size,
+    failures: access.failure_count(db, manager),
+    discarded: undrawn_ids(db, manager).size,
+    leaving: if plan.workers_leave { db.worker_ids_in_crews().size } else { 0 },
   }
+}
+
+fn undrawn_ids(db: State, manager: Viewer) -> List<Text> {
+  db.all_open_lesson_ids().filter(id => access.lesson(db, manager, id).draw is none)
 }
 
 fn discard_undrawn(edit db: State, manager: Viewer) {
@@ -111,17 +110,17 @@ fn discard_undrawn(edit db: State, manager: Viewer) {
     every id: Text { is_swept(old db, db, id) }
   }
 
-  (original, ids) = (copy db, db.lessons.all().keys())
+  ids = undrawn_ids(db, manager)
   for done, id in ids {
     invariant every key: Text {
       if ids[..done].has(key) {
-        is_swept(original, db, key)
+        is_swept(old db, db, key)
       } else {
-        identical(db.lessons.row(key), original.lessons.row(key))
+        identical(db.lessons.row(key), (old db).lessons.row(key))
       }
     }
 
-    if access.lesson(original, manager, id).draw is none { db.lessons.remove(id) }
+    db.lessons.remove(id)
   }
 }
 
@@ -139,20 +138,18 @@ fn lapse_clearances(edit db: State, manager: Viewer, kept_topics: Set<Text>) {
     every key: (Text, Text) { is_carried_over(old db, db, kept_topics, key) }
   }
 
-  (original, keys) = (copy db, db.standings.all().keys())
+  keys = access.clearances_outside(db, manager, kept_topics)
   for done, (worker_id, topic_id) in keys {
     invariant every key: (Text, Text) {
       if keys[..done].has(key) {
-        is_carried_over(original, db, kept_topics, key)
+        is_carried_over(old db, db, kept_topics, key)
       } else {
-        identical(db.standings.row(key), original.standings.row(key))
+        identical(db.standings.row(key), (old db).standings.row(key))
       }
     }
 
-    standing = access.standing(original, manager, worker_id, topic_id) else continue
-    if standing.mark is :cleared and not kept_topics.has(topic_id) {
-      db.put_standing(worker_id, topic_id, Standing { ..standing, mark: :due_again })
-    }
+    standing = access.standing(db, manager, worker_id, topic_id) else panic("it was just found")
+    db.put_standing(worker_id, topic_id, Standing { ..standing, mark: :due_again })
   }
 }
 
@@ -173,7 +170,7 @@ spec fn is_carried_over(
 
 // No lesson is open by now, so nobody has to be taken off a list.
 fn empty_crews(edit db: State) {
-  for (id, worker) in db.workers.all().to_list() {
-    if worker.crew_id is not none { db.workers.put(id, Worker { ..worker, crew_id: none }) }
+  for id in db.worker_ids_in_crews() {
+    _ = db.workers.update(id, worker => { worker.crew_id = none })
   }
 }

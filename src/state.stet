@@ -135,6 +135,18 @@ pub LessonIndexes is store.Indexes<Text, Private<Lesson>> {
 // lapses, only its mark changes, so `at` is then when it was earned.
 pub data Standing { mark: Mark, lesson_id: Text, at: Moment, finding: Finding? }
 
+// These let a season's start leave out all that has lapsed before. Each key is a topic's id. They
+// give away what's in private rows, so no other module may use them.
+data StandingIndexes { cleared: store.Index<Text>, failed: store.Index<Text> }
+
+StandingIndexes is store.Indexes<(Text, Text), Private<Standing>> {
+  fn add_keys(edit self, key: (Text, Text), stored: Private<Standing>) {
+    mark = stored.read_for_index(@cleared).mark
+    if mark is :cleared { @cleared.add(key.1) }
+    if mark is :failed { @failed.add(key.1) }
+  }
+}
+
 // `kept_topics` has the ids of those whose clearances didn't lapse when it started.
 pub data Season { name: Name, kept_topics: Set<Text> = Set() }
 
@@ -151,7 +163,8 @@ pub type State {
   pub lessons: store.Table<Text, Private<Lesson>, store.InMemory, LessonIndexes> = store.Table(),
 
   // By worker and topic, and private to the worker.
-  pub standings: store.Table<(Text, Text), Private<Standing>> = store.Table(),
+  pub standings: store.Table<(Text, Text), Private<Standing>, store.InMemory, StandingIndexes> =
+    store.Table(),
 }
 
 pub State is store.Tables
