@@ -195,7 +195,8 @@ pub State is saved_state.Stored {
 
     kept_lapsing = tx.keeps_rule(
       "a new season lapses every clearance that it doesn't keep",
-      not starts_season or after.clearances_outside(kept_topics(after)).is_empty(),
+      not starts_season
+        or after.clearances_outside(seasons[seasons.size - 1].kept_topics).is_empty(),
     )
     proved require kept_lapsing
 
@@ -252,8 +253,8 @@ pub State is saved_state.Stored {
     kept_causes = tx.keeps_rule(
       "a standing changes only as a lesson that the worker attended is signed off, or as it lapses",
       standings.all_changes(before.standings, ((worker_id, topic_id), was, now) => {
-        cause(before, after, worker_id, topic_id, opened(now)) is not none
-          or (starts_season and is_lapse(after, topic_id, opened(was), opened(now)))
+        (starts_season and is_lapse(after, topic_id, opened(was), opened(now)))
+          or cause(before, after, worker_id, topic_id, opened(now)) is not none
       }),
     )
     proved require kept_causes
@@ -532,14 +533,16 @@ fn cause(before: State, after: State, worker_id: Str, topic_id: Str, now: Standi
   if is_cause { later } else { none }
 }
 
-fn kept_topics(db: State) -> Set<Text> { db.seasons.last()?.kept_topics else Set() }
+fn keeps_topic(db: State, topic_id: Str) -> Bool {
+  db.seasons.last() is some(season) and season.kept_topics.has(topic_id)
+}
 
 // A lapse changes nothing but the mark, and only of a clearance that the season doesn't keep.
 fn is_lapse(after: State, topic_id: Str, was: Standing?, now: Standing?) -> Bool {
   was is some(earned)
     and earned.mark is :cleared
     and now == Standing { ..earned, mark: :due_again }
-    and not kept_topics(after).has(topic_id)
+    and not keeps_topic(after, topic_id)
 }
 
 fn is_unlisted(db: State, worker_id: Str) -> Bool {
