@@ -46,7 +46,7 @@ pub fn State.all_open_lesson_ids(self) -> List<Text> {
     result.has(id) == (@lesson_row(id) is some(lesson) and lesson.is_open())
   }
 
-  @lessons.all_by(it => it.open_course).keys().sorted()
+  @lessons.all_with_key(it => it.is_open, true).keys()
 }
 
 pub fn State.open_lesson_ids(self, crew_id: Str) -> List<Text> {
@@ -78,12 +78,14 @@ pub fn State.has_standing(self, worker_id: Str) -> Bool { @standings.count_under
 
 // The keys of the standings that are cleared, on any topic but these.
 pub fn State.clearances_outside(self, topic_ids: Set<Text>) -> List<(Text, Text)> {
-  claim every key: (Text, Text) {
-    result.has(key) == (@standing_row(key)?.mark == :cleared and not topic_ids.has(key.1))
-  }
+  claim every key: (Text, Text) { result.has(key) == @is_cleared_outside(topic_ids, key) }
 
   var keys = List<(Text, Text)>()
-  for row in @standings.all_by(it => it.cleared) {
+  for row in @standings.all_with_key(it => it.mark, Mark.cleared.name) {
+    invariant every it: (Text, Text) {
+      keys.has(it) == (@is_cleared_outside(topic_ids, it) and _rest.rows_left().get(it) is none)
+    }
+
     key = row.key()
     if not topic_ids.has(key.1) { keys.push(key) }
   }
@@ -91,7 +93,7 @@ pub fn State.clearances_outside(self, topic_ids: Set<Text>) -> List<(Text, Text)
   keys
 }
 
-pub fn State.failure_count(self) -> Int { @standings.all_by(it => it.failed).count() }
+pub fn State.failure_count(self) -> Int { @standings.count_by(it => it.mark, Mark.failed.name) }
 
 pub fn State.add_lesson(edit self, id: Str, lesson: Lesson) {
   @lessons.insert(id, Private(lesson.crew_id, lesson))
@@ -109,6 +111,10 @@ pub fn State.put_standing(edit self, worker_id: Str, topic_id: Str, standing: St
 pub spec fn State.lesson_row(self, id: Text) -> Lesson? { opened(@lessons.row(id)) }
 
 pub spec fn State.standing_row(self, key: (Text, Text)) -> Standing? { opened(@standings.row(key)) }
+
+pub spec fn State.is_cleared_outside(self, topic_ids: Set<Text>, key: (Text, Text)) -> Bool {
+  @standing_row(key)?.mark == :cleared and not topic_ids.has(key.1)
+}
 
 // Whether the worker is in no open lesson on the topic.
 pub spec fn State.is_free(self, worker_id: Text, topic_id: Text) -> Bool {

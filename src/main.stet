@@ -28,7 +28,7 @@ claim never uses private_rows.read_as except [
   state.State.invariants,
 ]
 
-// Nor can anything else learn who is cleared or has failed from the standings' indexes.
+// Nor can anything else learn who is cleared or has failed from the standings' index.
 claim never uses state.State.clearances_outside except [
   access.clearances_outside,
   state.State.rules,

@@ -102,7 +102,23 @@ fn effects(db: State, manager: Viewer, plan: Plan) -> Effects {
 }
 
 fn undrawn_ids(db: State, manager: Viewer) -> List<Text> {
-  db.all_open_lesson_ids().filter(id => access.lesson(db, manager, id).draw is none)
+  claim if succeeds {
+    every id: Text {
+      result.has(id) == (db.lesson_row(id) is some(lesson) and lesson.draw is none)
+    }
+  }
+
+  var undrawn = List<Text>()
+  ids = db.all_open_lesson_ids()
+  for done, id in ids {
+    invariant every key: Text {
+      undrawn.has(key) == (ids[..done].has(key) and db.lesson_row(key)?.draw is none)
+    }
+
+    if access.lesson(db, manager, id).draw is none { undrawn.push(id) }
+  }
+
+  undrawn
 }
 
 fn discard_undrawn(edit db: State, manager: Viewer) {

@@ -105,6 +105,7 @@ pub WorkerIndexes is store.Indexes<Text, Worker> {
 pub data LessonIndexes {
   course: store.Index<(Text, Text)>,
   season_course: store.Index<(Int, Text, Text)>,  // by season, topic and crew
+  is_open: store.Index<Bool>,
   open_course: store.Index<(Text, Text)>,
   open_attendee: store.Index<(Text, Text)>,  // by worker and topic
 }
@@ -121,10 +122,13 @@ pub LessonIndexes is store.Indexes<Text, Private<Lesson>> {
         == ((old self).open_course.has(key) or is_open_for(opened(stored), key.0, key.1))
     }
 
+    claim @is_open.has(true) == ((old self).is_open.has(true) or opened(stored)?.is_open() == true)
+
     lesson = stored.read_for_index(@course)
     @course.add((lesson.crew_id, lesson.topic_id))
     @season_course.add((lesson.season, lesson.topic_id, lesson.crew_id))
     if not lesson.is_open() { return }
+    @is_open.add(true)
     @open_course.add_unique((lesson.crew_id, lesson.topic_id))
     for worker_id in lesson.attendees { @open_attendee.add_unique((worker_id, lesson.topic_id)) }
   }
@@ -135,15 +139,14 @@ pub LessonIndexes is store.Indexes<Text, Private<Lesson>> {
 // lapses, only its mark changes, so `at` is then when it was earned.
 pub data Standing { mark: Mark, lesson_id: Text, at: Moment, finding: Finding? }
 
-// These let a season's start leave out all that has lapsed before. Each key is a topic's id. They
-// give away what's in private rows, so no other module may use them.
-data StandingIndexes { cleared: store.Index<Text>, failed: store.Index<Text> }
+// This has only clearances and failures, so that a season's start can leave out all that has lapsed
+// before. It gives away what's in private rows, so no other module may use it.
+data StandingIndexes { mark: store.Index<Text> }
 
 StandingIndexes is store.Indexes<(Text, Text), Private<Standing>> {
-  fn add_keys(edit self, key: (Text, Text), stored: Private<Standing>) {
-    mark = stored.read_for_index(@cleared).mark
-    if mark is :cleared { @cleared.add(key.1) }
-    if mark is :failed { @failed.add(key.1) }
+  fn add_keys(edit self, _key: (Text, Text), stored: Private<Standing>) {
+    mark = stored.read_for_index(@mark).mark
+    if mark is :cleared | :failed { @mark.add(mark.name) }
   }
 }
 
