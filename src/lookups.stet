@@ -16,6 +16,12 @@ pub fn State.worker_with_account(self, account_id: Str) -> (Text, Worker)? {
 
 // There's at most one, unless an earlier release saved the number under several spellings.
 pub fn State.holders_of(self, number: StaffNumber) -> List<(Text, Worker)> {
+  claim every id: Text {
+    result.any(((holder_id, _)) => holder_id == id) == @holds(id, number)
+  }
+
+  claim every (id, holder) in result { identical(@workers.row(id), some(holder)) }
+
   @workers.all_with_key(it => it.number_key, number_key(number)).to_list()
 }
 
@@ -111,6 +117,10 @@ pub fn State.put_standing(edit self, worker_id: Str, topic_id: Str, standing: St
 pub spec fn State.lesson_row(self, id: Text) -> Lesson? { opened(@lessons.row(id)) }
 
 pub spec fn State.standing_row(self, key: (Text, Text)) -> Standing? { opened(@standings.row(key)) }
+
+pub spec fn State.holds(self, worker_id: Text, number: StaffNumber) -> Bool {
+  @workers.row(worker_id) is some(worker) and number_key(worker.staff_number) == number_key(number)
+}
 
 pub spec fn State.is_cleared_outside(self, topic_ids: Set<Text>, key: (Text, Text)) -> Bool {
   @standing_row(key)?.mark == :cleared and not topic_ids.has(key.1)

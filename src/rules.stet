@@ -107,14 +107,15 @@ pub State is saved_state.Stored {
     proved require kept_digits
 
     // A second record would have none of the first one's failures.
-    tx.guard_rule(
+    kept_numbers = tx.keeps_rule(
       "a new or changed staff number is nobody else's, however it's spelled",
-      workers.all_new_values(
-        before.workers,
-        worker => worker.staff_number,
-        number => workers.count_by(it => it.number_key, number_key(number)) <= 1,
-      ),
+      workers.all_changes(before.workers, (id, was, now) => {
+        number = now?.staff_number else return true
+        was?.staff_number == number
+          or after.holders_of(number).all(((holder_id, _)) => holder_id == id)
+      }),
     )
+    proved require kept_numbers
 
     // ## The draw
 

@@ -66,6 +66,8 @@ fn begin_season(edit db: State, tx: Tx, plan: Plan, seen: Seen<Effects>) {
   prove every id: Text {
     if db.lesson_row(id) is some(lesson) { lesson.sign_off is not none }
   }
+
+  prove every key: (Text, Text) { not db.is_cleared_outside(plan.kept_topics, key) }
 }
 
 fn check_plan(db: State, manager: Viewer, plan: Plan) {
@@ -187,6 +189,10 @@ spec fn is_carried_over(
 // No lesson is open by now, so nobody has to be taken off a list.
 fn empty_crews(edit db: State) {
   for id in db.worker_ids_in_crews() {
+    invariant every key: Text {
+      db.workers.row(key)?.staff_number == (old db).workers.row(key)?.staff_number
+    }
+
     _ = db.workers.update(id, worker => { worker.crew_id = none })
   }
 }

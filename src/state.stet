@@ -35,6 +35,11 @@ pub fn number_key(number: StaffNumber) -> Text {
   }
 }
 
+pub proof fn leading_zero_keeps_key(bare: StaffNumber, padded: StaffNumber) {
+  require bare.bytes.all(byte => byte is '0'..='9'), padded == "0{bare}"
+  claim number_key(padded) == number_key(bare)
+}
+
 // One point to a line.
 pub type Checklist = Text where it.char_count() <= 2_000, "Keep the list to 2,000 characters."
 

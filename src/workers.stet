@@ -105,6 +105,14 @@ Intake is backend.Change {
             and state.remembers_accounts((old db).workers.row(id), db.workers.row(id)))
       }
 
+      // Each worker has the number that they had, or one that's nobody else's.
+      invariant every id: Text {
+        if db.workers.row(id) is some(worker) {
+          (old db).workers.row(id)?.staff_number == worker.staff_number
+            or every other: Text { other == id or not db.holds(other, worker.staff_number) }
+        }
+      }
+
       add_one(staff, edit db, edit tx, @crew_id, line)
     }
 
