@@ -88,7 +88,8 @@ pub fn Worker.with_account(self, account_id: Text?) -> Worker {
   Worker { ..self, account_id, former_accounts }
 }
 
-// `number_key` isn't unique, since earlier releases could save "09" and "9" as two workers.
+// Only a number's spelling is unique here, and not its `number_key`, since earlier releases could
+// save "09" and "9" as two workers. A rule stops any more from being saved.
 pub data WorkerIndexes {
   crew: store.Index<Text>,
   staff_number: store.Index<Text>,
