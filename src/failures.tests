@@ -117,6 +117,35 @@ test "a worker is counted once, but their absences and missed points each time" 
   })
 }
 
+test "the four points that were missed most are shown, each with its share of the failures"
+    with test_tabs {
+  play(() => {
+    hotel = open_hotel()
+    points: List<Text> = ["A", "B", "C", "D", "E"]
+    linen = hotel.on_topic(hotel.manager.send(Server.topics.add(topics.Details {
+      ..fire_details,
+      title: "Linen",
+      checklist: points.join("\n"),
+    })))
+
+    for count in reverse 1..=5 {
+      id = linen.drawn(["Ali"])
+      failure = Finding { outcome: :failed, missed: points[..count] }
+      hotel.manager.send(Server.checking.record(Seen.of(hotel.slots(id)[0]), failure))
+      hotel.sign_off(id)
+    }
+
+    tab = hotel.manager.open_tab("/failures")
+    expect figures(hotel) == ["1 of 1", "1 of 1", "0"] and not tab.is_visible("Keeps failing")
+    expect tab.texts(css(".missed bdi")) == points[..4]
+    expect tab.texts(css(".missed b")) == ["5", "4", "3", "2"]
+    for i, width in [100, 80, 60, 40] {
+      bar = css(".missed:nth-of-type({i + 1}) .bar > div")
+      expect (tab.attribute(bar, "style") else "").contains("{width}%")
+    }
+  })
+}
+
 test "someone who failed still counts once they've passed, and from a later season" with test_tabs {
   play(() => {
     SentBack { hotel, failed, passed, undrawn, .. } = teach_again.sent_back()

@@ -99,6 +99,24 @@ test "the board follows a crew through each step" with test_tabs {
   })
 }
 
+test "an emptied catch-up lesson is still being taught, until its leader discards it"
+    with test_tabs {
+  play(() => {
+    hotel = open_hotel()
+    _ = hotel.checked(everyone[..4], [:passed, :passed, :passed])
+    id = hotel.ready(["Emad"])
+    hotel.move("Emad", none)
+    tab = hotel.layla.open_tab("/")
+    expect board(tab) == ["Being taught"]
+      and tab.attribute(css(".tasks a"), "href") == "/lessons/{id}"
+
+    discarding = Server.teaching.discard(hotel.seen(id))
+    expect hotel.manager.send(discarding) fails e and e.kind is :forbidden
+    hotel.layla.send(discarding)
+    expect board(tab) == ["Cleared"] and tab.is_visible("Nothing is waiting.")
+  })
+}
+
 test "the manager's figures cover the hotel, and a leader's just their crews" with test_tabs {
   play(() => {
     hotel = open_hotel()

@@ -61,6 +61,23 @@ test "nobody else is given a number under another spelling, but its holder may r
   })
 }
 
+test "a number that its holder has given up starts a clean record, even under their name"
+    with test_tabs {
+  play(() => {
+    hotel = open_hotel()
+    _ = hotel.checked(["Ali"], [:failed])
+    renumber(hotel, "Ali", "71")
+    expect paste(hotel, "01, Ali") == Arrivals { added: 1, came_back: 0 }
+
+    tab = hotel.manager.open_tab("/workers")
+    for (number, readiness) in [("71", "Has a failure"), ("01", "In training")] {
+      expect tab.texts(css("tbody tr")).filter(row => row.contains(number)) is [found]
+        and found.contains("Ali")
+        and found.contains(readiness)
+    }
+  })
+}
+
 // ## Any spellings, in any order
 
 table Digits | text: Str {

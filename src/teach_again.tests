@@ -61,6 +61,27 @@ test "that ends if those who need a lesson leave, or a new season starts" with t
   })
 }
 
+test "it comes back with a worker who needs a lesson, but doesn't follow her to another crew"
+    with test_tabs {
+  play(() => {
+    hotel = open_hotel()
+    first = hotel.drawn(everyone[..3])
+    hotel.record(first, hotel.called(first)
+      .map(name => if name == "Citra" { :passed } else { :failed }))
+    hotel.sign_off(first)
+    teach_again = (Text("Teach again"), Text("1"), some("/lessons/{first}"))
+
+    hotel.move("Citra", hotel.lobby)
+    expect hotel.statuses("Citra") == [:needs_lesson]
+    expect hotel.rashid.open_tab("/").texts(css(".matrix .badge")) == ["Not taught"]
+    expect shown(hotel) == teach_again
+    _ = hotel.checked(["Dewi", "Emad"], [:passed, :passed])
+    expect shown(hotel) == ("2 to catch up", "0", none)
+    hotel.move("Citra", hotel.tower)
+    expect shown(hotel) == teach_again
+  })
+}
+
 test "the task and the board open the latest lesson that was sent back, to teach it again"
     with test_tabs {
   play(() => {

@@ -24,6 +24,19 @@ test "a pasted list is added whole, or not at all" with test_tabs {
   })
 }
 
+test "a pasted list has up to 200 workers, and its blank lines don't count" {
+  play(() => {
+    hotel = open_hotel()
+    rows = List.filled_by(201, i => "{i + 6}, Worker {i + 6}")
+    expect hotel.manager.send(Server.workers.add(hotel.lobby, rows.join("\n\n"))) fails e
+      and e.message == "Add up to 200 workers at a time."
+    expect hotel.rashid.send(Server.workers.list()).is_empty()
+    expect hotel.manager.send(Server.workers.add(hotel.lobby, rows[..200].join("\n\n")))
+      == Arrivals { added: 200, came_back: 0 }
+    expect hotel.rashid.send(Server.workers.list()).size == 200
+  })
+}
+
 test "a pasted row that lacks its staff number or its name is refused" {
   play(() => {
     hotel = open_hotel()
@@ -43,6 +56,15 @@ test "a pasted heading or a swapped row is refused, and nobody is added" {
     expect hotel.manager.send(Server.workers.add(hotel.lobby, "801, Ali\nFarid, 104")) fails e
       and e.message.starts_with("Line 2: ")
       and not e.message.contains("heading")
+    expect hotel.rashid.send(Server.workers.list()).is_empty()
+  })
+}
+
+test "a staff number in Arabic digits is refused, and nobody is added" {
+  play(() => {
+    hotel = open_hotel()
+    expect hotel.manager.send(Server.workers.add(hotel.lobby, "6, Farid\n٧, Gita")) fails e
+      and e.message == "Line 2: A staff number has up to 20 letters, digits or hyphens."
     expect hotel.rashid.send(Server.workers.list()).is_empty()
   })
 }
