@@ -2,6 +2,14 @@
 part invariants
 part lookups
 part rules
+part rules/setup
+part rules/roster
+part rules/seasons
+part rules/teaching
+part rules/draw
+part rules/impartiality
+part rules/results
+part rules/standings
 
 import unicode
 import server/members
