@@ -167,10 +167,6 @@ fn mark_attendees(edit db: State, manager: Viewer, lesson_id: Str, signed: Lesso
       db.standing_row((id, topic_id)) is some(now) and state.is_earned(old db, signed, id, now)
     }
 
-    invariant every id in signed.attendees[..done] {
-      if signed.has_failed(id) { db.standing_row((id, topic_id))?.mark == :failed }
-    }
-
     invariant if (old db).is_ready_to_mark(signed) { db.is_ready_to_mark(signed) }
 
     spec unmarked = db

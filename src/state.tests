@@ -424,12 +424,11 @@ test "signing off changes no result" {
 }
 
 test "signing off marks everyone who failed" {
+  rule = "signing off gives every attendee the standing that they earned"
   lesson = signed(checked([:passed, each(:failed, :no_show), :passed]), :cleared)
   expect broken_by_marking(lesson, "b", :failed) == ""
-  expect broken_by_marking(lesson, "b", each(:cleared, :needs_lesson))
-    == "signing off marks everyone who failed"
-  expect broken_by_signing(lesson, db => db.standings.remove(("b", "fire")))
-    == "signing off marks everyone who failed"
+  expect broken_by_marking(lesson, "b", each(:cleared, :needs_lesson)) == rule
+  expect broken_by_signing(lesson, db => db.standings.remove(("b", "fire"))) == rule
 }
 
 test "a worker is cleared only with their crew, or by passing in a check of rechecks" {

@@ -5,12 +5,6 @@ fn check_standings(before: State, after: State, edit tx: saved_state.Tx) {
   State { lessons, standings, .. } = after
   starts_season = has_new_season(before, after)
 
-  kept_failures = tx.keeps_rule(
-    "signing off marks everyone who failed",
-    lessons.all_changes(before.lessons, (_, _, now) => marks_failures(after, opened(now))),
-  )
-  proved require kept_failures
-
   kept_clearing = tx.keeps_rule(
     "a worker is cleared only with their crew, or by passing in a check of rechecks",
     standings.all_changes(before.standings, ((worker_id, topic_id), _, now) => {
@@ -58,13 +52,6 @@ fn check_standings(before: State, after: State, edit tx: saved_state.Tx) {
   if not tx.skips_proof {
     proved require if before.is_valid() { stays_cleared }
   }
-}
-
-fn marks_failures(after: State, now: Lesson?) -> Bool {
-  lesson = now else return true
-  lesson.is_open() or lesson.attendees.all(id => {
-    not lesson.has_failed(id) or opened(after.standings.get((id, lesson.topic_id)))?.mark == :failed
-  })
 }
 
 // The lesson that a new standing names, provided that this change signs it off, that it's on the
@@ -119,4 +106,10 @@ pub fn is_earned(before: State, signed: Lesson, worker_id: Str, given: Standing)
     :needs_lesson => not signed.has_failed(worker_id) and not may_clear(signed, worker_id)
     :due_again => false
   }
+}
+
+// So no sign-off that obeys that rule lets a failure go unmarked.
+pub proof fn failure_is_marked(before: State, signed: Lesson, worker_id: Text, given: Standing) {
+  require is_earned(before, signed, worker_id, given), signed.has_failed(worker_id)
+  claim given.mark is :failed
 }
