@@ -6,7 +6,7 @@ import server/two_worlds
 import ./account { signed_in }
 import ./checking
 import ./crews
-import ./hotel { address_of, everyone, fire_details, Hotel, open_hotel }
+import ./hotel { address_of, Classroom, everyone, fire_details, open_hotel, Setting }
 import ./lesson { Finding }
 import ./main { play }
 import ./people { id_of, invited }
@@ -92,7 +92,7 @@ test "a leader can't tell how someone did after moving to another crew" with sce
     hotel = open_hotel()
     _ = hotel.checked(["Ali"], [:failed])
     hotel.move("Ali", hotel.lobby)
-    lobby = Hotel { ..hotel, layla: hotel.rashid, tower: hotel.lobby }
+    lobby = hotel.lobby_on(hotel.fire)
     id = lobby.drawn(["Ali"])
     seen = Seen.of(hotel.slots(id)[0])
     _ = worlds.secretly_either(
@@ -157,10 +157,12 @@ fn set_up_users(name: Str) -> Customer {
   crew = manager.send(Server.crews.add(crews.Details { name: "{name} crew", leader_id }))
   (first, second) = ("{name}-1st", "{name}-2nd")
   _ = manager.send(Server.workers.add(crew, "{first}, {first}\n{second}, {second}"))
-  listed = leader.send(Server.topics.list())
-  topic = copy listed[0].id
-  hotel = Hotel { manager, layla: leader, rashid: leader, tower: crew, lobby: crew, fire: topic }
-  worker = hotel.worker(first)
+  classrooms = leader.send(Server.topics.list()).map(topic => {
+    Classroom { manager, leader, crew_id: crew, topic_id: topic.id }
+  })
+
+  (fire, beds, keys) = (classrooms[0], classrooms[1], classrooms[2])
+  worker = fire.worker(first)
 
   // The search only finds how to rename and withdraw by copying these.
   spare_id = id_of(manager, "spare-{name}")
@@ -168,12 +170,11 @@ fn set_up_users(name: Str) -> Customer {
   manager.send(Server.people.withdraw(spare_id))
 
   _ = manager.send(Server.workers.add(crew, "{name}-3rd, {name}-3rd\n{name}-4th, {name}-4th"))
-  hotel.remove("{name}-3rd")
+  fire.remove("{name}-3rd")
 
-  _ = hotel.checked([first], [:failed])
-  _ = hotel.ticked([first, second])
-  _ = hotel.on_topic(listed[1].id).ready([first, second])
-  keys = hotel.on_topic(listed[2].id)
+  _ = fire.checked([first], [:failed])
+  _ = fire.ticked([first, second])
+  _ = beds.ready([first, second])
   keys.record(keys.drawn([first]), [:failed])
 
   Customer {

@@ -3,7 +3,7 @@ import tasks
 import test_tabs { css }
 import server/scenarios { kill, start, wait }
 import ./crews
-import ./hotel { everyone, fire_details, open_hotel }
+import ./hotel { everyone, fire_details, open_hotel, Setting }
 import ./main { play }
 import ./people { id_of, invited }
 import ./topics

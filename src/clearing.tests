@@ -5,7 +5,7 @@ import test_tabs { BrowserTab, css }
 import server/scenarios { wait }
 import ../share/stages { Outcome }
 import ./checking { Slot }
-import ./hotel { everyone, open_hotel }
+import ./hotel { everyone, open_hotel, Setting }
 import ./lesson { Finding }
 import ./main { play }
 import ./people { invited }

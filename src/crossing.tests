@@ -7,7 +7,7 @@ import server/scenarios { kill, start }
 import ../share/stages { CourseState, Mark, Outcome, Status }
 import ./checking
 import ./home
-import ./hotel { everyone, fire_details, Hotel, open_hotel }
+import ./hotel { Classroom, everyone, fire_details, Hotel, open_hotel, Setting }
 import ./lesson { Finding }
 import ./main { play }
 import ./seasons { Effects }
@@ -137,7 +137,7 @@ fn Model.board(self, team: Team, subject: Subject) -> CourseState {
 
 fn Model.check_overview(self, team: Team) {
   :overview(shown) =
-    @course(team, :fire).layla.send(Server.home.show()) else panic("a leader gets the overview")
+    @classroom(team, :fire).leader.send(Server.home.show()) else panic("a leader gets the overview")
   expect shown.crews[0].courses.map(it => it.state) == Subject.all.map(it => @board(team, it))
 
   to_teach_again = Subject.all.filter(it => @board(team, it) is :sent_back).filter_map(subject => {
@@ -148,10 +148,9 @@ fn Model.check_overview(self, team: Team) {
   expect closed.map(task => task.lesson.id).sorted() == to_teach_again.sorted()
 }
 
-// The hotel, with its helpers set to one crew and one topic.
-fn Model.course(self, team: Team, subject: Subject) -> Hotel {
-  hotel = @hotel.on_topic(@topic_ids[Int(subject)])
-  if team is :tower { hotel } else { Hotel { ..hotel, layla: hotel.rashid, tower: hotel.lobby } }
+fn Model.classroom(self, team: Team, subject: Subject) -> Classroom {
+  topic_id = @topic_ids[Int(subject)]
+  if team is :tower { @hotel.tower_on(topic_id) } else { @hotel.lobby_on(topic_id) }
 }
 
 fn Model.suffer(edit self, upset: Upset, subject: Subject) {
@@ -208,13 +207,14 @@ fn Model.start_season(edit self, keeps: [Bool; 2], workers_leave: Bool) {
   for place, worker in everyone[..4] {
     team = Team.all[(place + @season) % 2]
     row = "{place + 1}, {worker}"
-    expect @hotel.manager.send(Server.workers.add(@course(team, :fire).tower, row)).came_back == 1
+    expect @hotel.manager.send(Server.workers.add(@classroom(team, :fire).crew_id, row)).came_back
+      == 1
     @teams[worker] = team
   }
 }
 
 fn Model.move(edit self, name: Text, team: Team?) {
-  @hotel.move(name, team.map(it => @course(it, :fire).tower))
+  @hotel.move(name, team.map(it => @classroom(it, :fire).crew_id))
   if @teams[name] == team { return }
   @teams[name] = team
   @untick(name)
@@ -248,26 +248,26 @@ fn Model.advance(edit self, turn: Turn) {
 }
 
 fn Model.teach(edit self, turn: Turn) {
-  (hotel, subject) = (@course(turn.team, turn.subject), turn.subject)
+  (classroom, subject) = (@classroom(turn.team, turn.subject), turn.subject)
   uncleared =
     everyone.filter(name => @teams[name] == turn.team and @marks.get((name, subject)) != :cleared)
   if uncleared.is_empty() { return }
 
-  id = hotel.start()
+  id = classroom.start()
   @undrawn.add((turn.team, subject))
   var attendees = List<Text>()
   for place, name in everyone {
     if turn.stays_away == place { continue }
     if uncleared.has(name) and @class_of(name, subject) is none {
-      hotel.tick(id, [name])
+      classroom.tick(id, [name])
       attendees.push(name)
     } else {
-      expect hotel.tick(id, [name]) fails e and e.kind is :invalid
+      expect classroom.tick(id, [name]) fails e and e.kind is :invalid
     }
   }
 
   if attendees.is_empty() { return }
-  hotel.layla.send(Server.teaching.declare_ready(hotel.seen(id)))
+  classroom.leader.send(Server.teaching.declare_ready(classroom.seen(id)))
   @open[(turn.team, subject)] = Class { id, attendees }
 }
 

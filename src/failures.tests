@@ -3,7 +3,7 @@ import test_tabs { css }
 import server/scenarios { wait }
 import ./checking
 import ./history
-import ./hotel { everyone, fire_details, Hotel, open_hotel }
+import ./hotel { everyone, fire_details, Hotel, open_hotel, Setting }
 import ./lesson { checked, signed, SignOff, stamp, with_rechecks }
 import ./main { play }
 import ./seasons { first_season, Past }
@@ -19,7 +19,7 @@ test "the report puts the topic that keeps failing first, with what was missed" 
     hotel = open_hotel()
     _ = hotel.checked(["Ali"], [:failed])
 
-    beds = hotel.on_topic(hotel.manager.send(Server.topics.add(topics.Details {
+    beds = hotel.tower_on(hotel.manager.send(Server.topics.add(topics.Details {
       ..fire_details,
       title: "Beds",
     })))
@@ -64,7 +64,7 @@ test "topics that aren't flagged go by how often they send a crew back, then by 
         title: Name(title),
       }))
 
-      _ = hotel.on_topic(id).checked(everyone, outcomes)
+      _ = hotel.tower_on(id).checked(everyone, outcomes)
     }
 
     expect hotel.manager.send(Server.failures.report()).map(it => it.title)
@@ -87,7 +87,7 @@ test "a topic's checks are in the order that they were signed off" {
   play(() => {
     hotel = open_hotel()
     hotel.move("Emad", hotel.lobby)
-    lobby = Hotel { ..hotel, layla: hotel.rashid, tower: hotel.lobby }
+    lobby = hotel.lobby_on(hotel.fire)
     _ = hotel.start()
     _ = lobby.checked(["Emad"], [:passed])
     wait(1h)
@@ -122,7 +122,7 @@ test "the four points that were missed most are shown, each with its share of th
   play(() => {
     hotel = open_hotel()
     points: List<Text> = ["A", "B", "C", "D", "E"]
-    linen = hotel.on_topic(hotel.manager.send(Server.topics.add(topics.Details {
+    linen = hotel.tower_on(hotel.manager.send(Server.topics.add(topics.Details {
       ..fire_details,
       title: "Linen",
       checklist: points.join("\n"),
@@ -167,7 +167,7 @@ test "one worker's failed rechecks don't move a topic up the report" {
     failed = everyone[..3].filter(name => not hotel.cleared().has(name))
     for _ in 0..2 { _ = hotel.checked(failed, [:failed]) }
     beds = hotel.manager.send(Server.topics.add(topics.Details { ..fire_details, title: "Beds" }))
-    _ = hotel.on_topic(beds).checked(everyone[..2], [:failed, :passed])
+    _ = hotel.tower_on(beds).checked(everyone[..2], [:failed, :passed])
     expect hotel.manager.send(Server.failures.report()).map(it => it.title) == ["Beds", "Fire"]
   })
 }
@@ -184,8 +184,7 @@ test "absences send a crew back, but only failures flag the topic" with test_tab
     }))
 
     _ = hotel.manager.send(Server.workers.add(hotel.lobby, "6, Farid\n7, Gita\n8, Hasan"))
-    tower = hotel.on_topic(linen)
-    lobby = Hotel { ..tower, layla: hotel.rashid, tower: hotel.lobby }
+    (tower, lobby) = (hotel.tower_on(linen), hotel.lobby_on(linen))
     failures = each(0, 1, 2)
     _ = tower.checked(everyone, [:no_show, :passed, if failures > 0 { :failed } else { :passed }])
     _ = lobby.checked(

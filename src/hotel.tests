@@ -1,4 +1,4 @@
-// The small hotel that most scenes start from.
+// The small hotel that most scenes start from, and the helpers with which they act in it.
 import calls { Edit, Seen }
 import email { Email }
 import server/scenarios { TestClient, anonymous, checkpoint }
@@ -54,8 +54,37 @@ pub fn open_hotel() -> Hotel {
   Hotel { manager, layla, rashid, tower, lobby, fire }
 }
 
-pub fn Hotel.id_of(self, name: Str) -> Text {
-  all = @manager.send(Server.workers.list())
+// ## Other crews, topics and people
+
+// One crew and one topic, with who teaches it and who checks it.
+pub data Classroom { manager: TestClient, leader: TestClient, crew_id: Text, topic_id: Text }
+
+pub fn Hotel.tower_on(self, topic_id: Str) -> Classroom {
+  Classroom { manager: @manager, leader: @layla, crew_id: @tower, topic_id }
+}
+
+pub fn Hotel.lobby_on(self, topic_id: Str) -> Classroom {
+  Classroom { manager: @manager, leader: @rashid, crew_id: @lobby, topic_id }
+}
+
+// The helpers below work on a Classroom, or on the Hotel, where the lessons are Tower's on Fire.
+// A file has to import this trait to call them.
+pub trait Setting { classroom(self) -> Classroom }
+
+pub Classroom is Setting {
+  fn classroom(self) -> Classroom { self }
+}
+
+pub Hotel is Setting {
+  fn classroom(self) -> Classroom { @tower_on(@fire) }
+}
+
+fn Setting.manager(self) -> TestClient { copy @classroom().manager }
+
+// ## The roster
+
+pub fn Setting.id_of(self, name: Str) -> Text {
+  all = @manager().send(Server.workers.list())
   copy (all.first_where(worker => worker.name == name) else panic("no such worker")).id
 }
 
@@ -64,94 +93,101 @@ pub fn address_of(name: Str) -> Email {
 }
 
 // Invites one of the workers, and signs them in.
-pub fn Hotel.worker(self, name: Str) -> TestClient {
+pub fn Setting.worker(self, name: Str) -> TestClient {
   since = checkpoint()
-  @manager.send(Server.worker_accounts.invite(@id_of(name), address_of(name)))
+  @manager().send(Server.worker_accounts.invite(@id_of(name), address_of(name)))
   anonymous().send(Server.reset.set_password(mailed_code(name, since), "a-password"))
   signed_in(name.lower_ascii())
 }
 
 // With no crew, they have left.
-pub fn Hotel.move(self, name: Str, crew_id: Text?) {
+pub fn Setting.move(self, name: Str, crew_id: Text?) {
   id = @id_of(name)
-  was = @manager.send(Server.workers.one(id)).details
-  _ = @manager.send(Server.workers.update(id, Edit.of(was, workers.Details { ..was, crew_id })))
+  was = @manager().send(Server.workers.one(id)).details
+  _ = @manager().send(Server.workers.update(id, Edit.of(was, workers.Details { ..was, crew_id })))
 }
 
 // As from their screen, if it's opened now.
-pub fn Hotel.seen_worker(self, name: Str) -> Seen<workers.WorkerPage> {
-  Seen.of(@manager.send(Server.workers.one(@id_of(name))))
+pub fn Setting.seen_worker(self, name: Str) -> Seen<workers.WorkerPage> {
+  Seen.of(@manager().send(Server.workers.one(@id_of(name))))
 }
 
-pub fn Hotel.remove(self, name: Str) { @manager.send(Server.workers.remove(@seen_worker(name))) }
-
-// ## Tower's lesson on Fire
-
-// The same hotel, in which these helpers go by another topic.
-pub fn Hotel.on_topic(self, topic_id: Str) -> Hotel { Hotel { ..self, fire: topic_id } }
-
-pub fn Hotel.page(self, lesson_id: Str) -> LessonPage {
-  @manager.send(Server.lesson_page.show(lesson_id))
+pub fn Setting.remove(self, name: Str) {
+  @manager().send(Server.workers.remove(@seen_worker(name)))
 }
 
-pub fn Hotel.seen(self, lesson_id: Str) -> Seen<Attendance> { Seen.of(@page(lesson_id).attendance) }
+// ## Lessons
 
-pub fn Hotel.start(self) -> Text { @layla.send(Server.teaching.start(@tower, @fire)) }
+pub fn Setting.page(self, lesson_id: Str) -> LessonPage {
+  @manager().send(Server.lesson_page.show(lesson_id))
+}
 
-pub fn Hotel.tick(self, lesson_id: Str, names: [Text]) {
-  @layla.send(Server.teaching.tick(lesson_id, names.map(name => @id_of(name)), true))
+pub fn Setting.seen(self, lesson_id: Str) -> Seen<Attendance> {
+  Seen.of(@page(lesson_id).attendance)
+}
+
+pub fn Setting.start(self) -> Text {
+  Classroom { leader, crew_id, topic_id, .. } = @classroom()
+  leader.send(Server.teaching.start(crew_id, topic_id))
+}
+
+pub fn Setting.tick(self, lesson_id: Str, names: [Text]) {
+  @classroom().leader.send(Server.teaching.tick(lesson_id, names.map(name => @id_of(name)), true))
 }
 
 // Each of these starts a lesson that `names` attend, takes it that far, and returns its id.
-pub fn Hotel.ticked(self, names: [Text]) -> Text {
+pub fn Setting.ticked(self, names: [Text]) -> Text {
   id = @start()
   @tick(id, names)
   id
 }
 
-pub fn Hotel.ready(self, names: [Text]) -> Text {
+pub fn Setting.ready(self, names: [Text]) -> Text {
   id = @ticked(names)
-  @layla.send(Server.teaching.declare_ready(@seen(id)))
+  @classroom().leader.send(Server.teaching.declare_ready(@seen(id)))
   id
 }
 
-pub fn Hotel.drawn(self, names: [Text]) -> Text {
+pub fn Setting.drawn(self, names: [Text]) -> Text {
   id = @ready(names)
-  @manager.send(Server.checking.draw(@seen(id)))
+  @manager().send(Server.checking.draw(@seen(id)))
   id
 }
 
 // `outcomes` go to those who were called, in their order.
-pub fn Hotel.checked(self, names: [Text], outcomes: [Outcome]) -> Text {
+pub fn Setting.checked(self, names: [Text], outcomes: [Outcome]) -> Text {
   id = @drawn(names)
   @record(id, outcomes)
   @sign_off(id)
   id
 }
 
-pub fn Hotel.check(self, lesson_id: Str) -> Check { @page(lesson_id).check else panic("not drawn") }
+pub fn Setting.check(self, lesson_id: Str) -> Check {
+  @page(lesson_id).check else panic("not drawn")
+}
 
-pub fn Hotel.called(self, lesson_id: Str) -> List<Text> {
+pub fn Setting.called(self, lesson_id: Str) -> List<Text> {
   @check(lesson_id).called.map(it => it.person.name)
 }
 
-pub fn Hotel.slots(self, lesson_id: Str) -> List<Slot> {
+pub fn Setting.slots(self, lesson_id: Str) -> List<Slot> {
   @check(lesson_id).called.map(it => it.slot)
 }
 
 // Whoever fails has missed the point "Alarm".
-pub fn Hotel.record(self, lesson_id: Str, outcomes: [Outcome]) {
+pub fn Setting.record(self, lesson_id: Str, outcomes: [Outcome]) {
   slots = @slots(lesson_id)
   for i, outcome in outcomes {
-    @manager.send(Server.checking.record(Seen.of(slots[i]), Finding { outcome, missed: ["Alarm"] }))
+    @manager()
+      .send(Server.checking.record(Seen.of(slots[i]), Finding { outcome, missed: ["Alarm"] }))
   }
 }
 
-pub fn Hotel.sign_off(self, lesson_id: Str) {
-  @manager.send(Server.checking.sign_off(Seen.of(@check(lesson_id).tally)))
+pub fn Setting.sign_off(self, lesson_id: Str) {
+  @manager().send(Server.checking.sign_off(Seen.of(@check(lesson_id).tally)))
 }
 
-// The names of those in Tower who are cleared.
+// The names of those in Tower who are cleared on Fire.
 pub fn Hotel.cleared(self) -> List<Text> {
   members = copy @manager.send(Server.progress.of_crew(@tower)).members
   members.filter(it => it.statuses[0] is :cleared).map(it => it.name).sorted()
@@ -160,20 +196,25 @@ pub fn Hotel.cleared(self) -> List<Text> {
 // ## Seasons
 
 // One for each topic on their list.
-pub fn Hotel.statuses(self, name: Str) -> List<Status> {
-  @manager.send(Server.statuses.of_worker(@id_of(name))).map(it => it.status)
+pub fn Setting.statuses(self, name: Str) -> List<Status> {
+  @manager().send(Server.statuses.of_worker(@id_of(name))).map(it => it.status)
 }
 
 // As from a form that's opened now.
-pub fn Hotel.plan(self, name: Name, kept: [Text], workers_leave: Bool = false) -> Plan {
-  opened_in = @manager.send(Server.seasons.list())[0].number
+pub fn Setting.plan(self, name: Name, kept: [Text], workers_leave: Bool = false) -> Plan {
+  opened_in = @manager().send(Server.seasons.list())[0].number
   Plan { opened_in, name, kept_topics: Set.of(kept), workers_leave }
 }
 
 // Returns what the manager was told would happen.
-pub fn Hotel.start_season(self, name: Name, kept: [Text], workers_leave: Bool = false) -> Effects {
+pub fn Setting.start_season(
+  self,
+  name: Name,
+  kept: [Text],
+  workers_leave: Bool = false,
+) -> Effects {
   plan = @plan(name, kept, workers_leave: workers_leave)
-  effects = @manager.send(Server.seasons.preview(plan))
-  @manager.send(Server.seasons.start(plan, Seen.of(effects)))
+  effects = @manager().send(Server.seasons.preview(plan))
+  @manager().send(Server.seasons.start(plan, Seen.of(effects)))
   effects
 }

@@ -5,7 +5,7 @@ import test_tabs
 import server/scenarios { TestClient, kill, start }
 import ./checking
 import ./crews
-import ./hotel { address_of, everyone, Hotel, open_hotel }
+import ./hotel { address_of, Classroom, everyone, Hotel, open_hotel, Setting }
 import ./lesson { Finding }
 import ./main { play }
 import ./people { id_of, invited }
@@ -37,7 +37,7 @@ fn expect_barred(hotel: Hotel, person: TestClient, id: Str) {
 
 fn expect_allowed(hotel: Hotel, person: TestClient, id: Str) {
   person.send(Server.checking.draw(hotel.seen(id)))
-  theirs = Hotel { ..hotel, manager: person }
+  theirs = Classroom { ..hotel.classroom(), manager: person }
   theirs.record(id, hotel.slots(id).map(_ => :passed))
   theirs.sign_off(id)
 }
@@ -62,7 +62,7 @@ test "a promoted leader can't check the lesson that they started, but can check 
     (omar, _) = invited("omar", :leader)
     _ = hotel.manager.send(Server.workers.add(hotel.tower, "6, Farid"))
     hand_tower_to(hotel, "omar")
-    id = Hotel { ..hotel, layla: omar }.ticked(everyone)
+    id = Classroom { ..hotel.classroom(), leader: omar }.ticked(everyone)
     promote(hotel, "omar")
     hand_tower_to(hotel, "layla")
     hotel.layla.send(Server.teaching.declare_ready(hotel.seen(id)))
@@ -222,7 +222,7 @@ fn Model.take_step(
   match step {
     :tick(place, is_present, by) => {
       ticking = Server.teaching.tick(id, [hotel.id_of(everyone[place])], is_present)
-      as_leader(hotel, managers, by, led => led.layla.send(ticking))
+      as_leader(hotel, managers, by, led => led.leader.send(ticking))
       if by is some(person) and is_present != @listed.has(place) { @teachers.add(person) }
       if is_present { @list(place) } else { @listed.swap_remove(place) }
     }
@@ -237,7 +237,7 @@ fn Model.take_step(
         hotel,
         managers,
         by,
-        led => led.layla.send(Server.teaching.declare_ready(led.seen(id))),
+        led => led.leader.send(Server.teaching.declare_ready(led.seen(id))),
       )
       hotel.layla.send(Server.teaching.reopen(id))
       if by is some(person) { @teachers.add(person) }
@@ -256,11 +256,11 @@ fn Model.take_step(
   }
 }
 
-fn as_leader(hotel: Hotel, managers: Map<Person, TestClient>, by: Person?, act: fn(Hotel)) {
-  person = by else return act(hotel)
+fn as_leader(hotel: Hotel, managers: Map<Person, TestClient>, by: Person?, act: fn(Classroom)) {
+  person = by else return act(hotel.classroom())
   hotel.manager.send(Server.people.set_role(id_of(hotel.manager, person.name), :leader))
   hand_tower_to(hotel, person.name)
-  act(Hotel { ..hotel, layla: managers[person] })
+  act(Classroom { ..hotel.classroom(), leader: managers[person] })
   promote(hotel, person.name)
   hand_tower_to(hotel, "layla")
 }

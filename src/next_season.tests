@@ -1,7 +1,7 @@
 // What the screens show once a new season has started, and how its lessons go.
 import test_tabs { css }
 import server/scenarios { kill, start, wait }
-import ./hotel { everyone, Hotel, open_hotel }
+import ./hotel { everyone, Hotel, open_hotel, Setting }
 import ./main { play }
 import ./seasons { Effects, first_season, Past }
 import ./statuses

@@ -2,7 +2,7 @@ import test_tabs { BrowserTab, css }
 import server/scenarios { wait }
 import ./account { signed_in }
 import ./crews
-import ./hotel { everyone, open_hotel }
+import ./hotel { everyone, open_hotel, Setting }
 import ./main { play }
 import ./people { invited }
 import ./topics
@@ -147,7 +147,7 @@ test "the longest wait comes first, even if its topic has been retired" with tes
     hotel = open_hotel()
     beds = hotel.manager.send(Server.topics.add(topics.Details { title: "Beds" }))
     _ = hotel.ticked(["Ali"])
-    _ = hotel.on_topic(beds).ready(["Ali"])
+    _ = hotel.tower_on(beds).ready(["Ali"])
     wait(1h)
     _ = hotel.ready([])
     hotel.manager.send(Server.topics.set_retired(beds, true))

@@ -4,7 +4,7 @@ import test_tabs { css }
 import server/scenarios
 import ../share/stages { Outcome, Status }
 import ./failures
-import ./hotel { everyone, fire_details, Hotel, open_hotel }
+import ./hotel { everyone, fire_details, Hotel, open_hotel, Setting }
 import ./main { play }
 import ./progress
 import ./state { FailureLimit, SampleSize }

@@ -7,7 +7,7 @@ import ./account { signed_in }
 import ./checking
 import ./failures
 import ./home
-import ./hotel { address_of, everyone, Hotel, open_hotel }
+import ./hotel { address_of, everyone, Hotel, open_hotel, Setting }
 import ./main { play }
 import ./people { invited }
 import ./topics
@@ -70,7 +70,7 @@ test "a list that's ready stays so, and the draw goes by those who are left" {
 test "a removal takes them off every list, and reopens one that it empties" {
   play(() => {
     hotel = open_hotel()
-    beds = hotel.on_topic(hotel.manager.send(Server.topics.add(topics.Details { title: "Beds" })))
+    beds = hotel.tower_on(hotel.manager.send(Server.topics.add(topics.Details { title: "Beds" })))
     (alone, shared) = (hotel.ready(["Emad"]), beds.ticked(["Ali", "Emad"]))
     hotel.remove("Emad")
     expect hotel.page(alone).stage is :teaching

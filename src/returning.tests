@@ -3,7 +3,7 @@ import tasks
 import test_tabs { css }
 import server/scenarios
 import ./home
-import ./hotel { address_of, Hotel, open_hotel }
+import ./hotel { address_of, Hotel, open_hotel, Setting }
 import ./main { play }
 import ./people { id_of, invited }
 import ./statuses

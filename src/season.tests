@@ -1,7 +1,7 @@
 // Plays out a random season of lessons, and compares who is cleared with a plain model of the spec.
 import server/scenarios
 import ../share/stages { Outcome }
-import ./hotel { everyone, open_hotel }
+import ./hotel { everyone, open_hotel, Setting }
 import ./main { play }
 
 // For each of the five workers: whether they attend, and how they'd do if they were called.

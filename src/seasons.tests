@@ -3,7 +3,7 @@ import test_tabs { BrowserTab, css }
 import server/scenarios { kill, wait }
 import ./checking
 import ./history
-import ./hotel { everyone, fire_details, Hotel, open_hotel }
+import ./hotel { everyone, fire_details, Hotel, open_hotel, Setting }
 import ./lesson { checked }
 import ./main { play }
 import ./people { invited }
@@ -63,7 +63,7 @@ pub data Past { hotel: Hotel, linen: Text, fire_lesson: Text }
 pub fn first_season() -> Past {
   hotel = open_hotel()
   linen = hotel.manager.send(Server.topics.add(topics.Details { ..fire_details, title: "Linen" }))
-  _ = hotel.on_topic(linen).checked(everyone, [:passed, :passed, :passed])
+  _ = hotel.tower_on(linen).checked(everyone, [:passed, :passed, :passed])
 
   // Nobody can choose who is drawn, so whoever is called first swaps places with Bilal on the
   // roster.
@@ -129,12 +129,11 @@ test "a season waits for every check that's drawn, and discards the lessons that
     Past { hotel, linen, .. } = first_season()
     three: List<Text> = ["Farid", "Gita", "Hasan"]
     _ = hotel.manager.send(Server.workers.add(hotel.lobby, "6, Farid\n7, Gita\n8, Hasan"))
-    lobby = Hotel { ..hotel, layla: hotel.rashid, tower: hotel.lobby }
     plan = hotel.plan("Hajj 1448", [linen])
-    ready = lobby.on_topic(linen).ready(three)
+    ready = hotel.lobby_on(linen).ready(three)
     (left_open, told) =
       (hotel.seen(ready), Seen.of(hotel.manager.send(Server.seasons.preview(plan))))
-    drawn = lobby.drawn(three)
+    drawn = hotel.lobby_on(hotel.fire).drawn(three)
 
     refusal = "Sign off the checks that have been drawn first: Lobby (Fire)."
     expect hotel.manager.send(Server.seasons.preview(plan)) fails e and e.message == refusal

@@ -2,7 +2,7 @@
 import calls { Edit }
 import test_tabs { css }
 import server/scenarios
-import ./hotel { Hotel, open_hotel }
+import ./hotel { Hotel, open_hotel, Setting }
 import ./main { play }
 import ./state { StaffNumber }
 import ./workers { Arrivals, Details }
@@ -40,7 +40,7 @@ test "someone whose number has lost its zeros comes back with their failure" wit
     tab = hotel.manager.open_tab("/workers/{hotel.id_of("Ali")}")
     expect tab.texts(css("h1")) == ["Ali"] and tab.is_visible("No. 0412 · Lobby")
     expect hotel.statuses("Ali") == [:failed]
-    lobby = Hotel { ..hotel, layla: hotel.rashid, tower: hotel.lobby }
+    lobby = hotel.lobby_on(hotel.fire)
     expect lobby.check(lobby.drawn(["Ali"])).called.map(it => it.is_recheck) == [true]
   })
 }

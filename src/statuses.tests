@@ -1,6 +1,6 @@
 import test_tabs { css }
 import server/scenarios
-import ./hotel { everyone, open_hotel }
+import ./hotel { everyone, open_hotel, Setting }
 import ./main { play }
 import ./topics
 import ./workers

@@ -1,7 +1,7 @@
 // How long a crew that was sent back stays on the board, and on its leader's tasks.
 import test_tabs { css }
 import server/scenarios
-import ./hotel { everyone, Hotel, open_hotel }
+import ./hotel { everyone, Hotel, open_hotel, Setting }
 import ./main { play }
 
 with scenarios

@@ -1,7 +1,7 @@
 import calls { Edit }
 import test_tabs { css }
 import server/scenarios { wait }
-import ./hotel { everyone, open_hotel }
+import ./hotel { everyone, open_hotel, Setting }
 import ./main { play }
 import ./crews
 import ./people { id_of }

@@ -2,7 +2,7 @@ import calls { Edit }
 import test_tabs { css }
 import server/scenarios { anonymous, checkpoint, wait }
 import ./account { mailed_code, signed_in }
-import ./hotel { address_of, everyone, Hotel, open_hotel }
+import ./hotel { address_of, everyone, Hotel, open_hotel, Setting }
 import ./main { play }
 import ./people { id_of, invited }
 import ./topics
@@ -46,7 +46,7 @@ test "a worker sees what's urgent first, in the language that they chose last ti
     hotel = open_hotel()
     _ = hotel.checked(["Ali"], [:passed])
     beds = hotel.manager.send(Server.topics.add(topics.Details { title: "Beds" }))
-    _ = hotel.on_topic(beds).checked(["Ali"], [:no_show])
+    _ = hotel.tower_on(beds).checked(["Ali"], [:no_show])
     tab = hotel.worker("Ali").open_tab("/")
     expect tab.texts(css("h2")) == ["Beds", "Fire"]
       and tab.is_visible("You didn't come to your check.")

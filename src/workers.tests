@@ -1,7 +1,7 @@
 import test_tabs { css }
 import server/saved_state
 import server/scenarios
-import ./hotel { open_hotel }
+import ./hotel { open_hotel, Setting }
 import ./main { play }
 import ./roles { Role }
 
