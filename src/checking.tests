@@ -102,7 +102,7 @@ test "a worker who is moved during the draw is either frozen on the list, or off
   play(() => {
     hotel = open_hotel()
     (id, ali) = (hotel.ready(["Ali", "Bilal"]), hotel.id_of("Ali"))
-    was = hotel.manager.send(Server.workers.one(ali)).details
+    was = hotel.details_of("Ali")
     drawing = Server.checking.draw(hotel.seen(id))
     moving =
       Server.workers.update(ali, Edit.of(was, workers.Details { ..was, crew_id: hotel.lobby }))

@@ -15,7 +15,6 @@ import ./state { Name }
 import ./statuses
 import ./teaching
 import ./topics
-import ./workers
 
 type Team = tower | lobby
 type Subject = fire | beds
@@ -207,8 +206,7 @@ fn Model.start_season(edit self, keeps: [Bool; 2], workers_leave: Bool) {
   for place, worker in everyone[..4] {
     team = Team.all[(place + @season) % 2]
     row = "{place + 1}, {worker}"
-    expect @hotel.manager.send(Server.workers.add(@classroom(team, :fire).crew_id, row)).came_back
-      == 1
+    expect @hotel.paste(@classroom(team, :fire).crew_id, row).came_back == 1
     @teams[worker] = team
   }
 }
@@ -230,7 +228,7 @@ fn Model.remove(edit self, place: Place) {
 
   @hotel.remove(name)
   @untick(name)
-  expect @hotel.manager.send(Server.workers.add(@hotel.tower, "{place + 1}, {name}")).added == 1
+  expect @hotel.paste(@hotel.tower, "{place + 1}, {name}").added == 1
   @teams[name] = :tower
 }
 

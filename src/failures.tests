@@ -10,7 +10,6 @@ import ./seasons { first_season, Past }
 import ./state { Crew, Name }
 import ./teach_again { SentBack }
 import ./topics
-import ./workers
 
 with scenarios
 
@@ -183,7 +182,7 @@ test "absences send a crew back, but only failures flag the topic" with test_tab
       failure_limit: 0,
     }))
 
-    _ = hotel.manager.send(Server.workers.add(hotel.lobby, "6, Farid\n7, Gita\n8, Hasan"))
+    _ = hotel.paste(hotel.lobby, "6, Farid\n7, Gita\n8, Hasan")
     (tower, lobby) = (hotel.tower_on(linen), hotel.lobby_on(linen))
     failures = each(0, 1, 2)
     _ = tower.checked(everyone, [:no_show, :passed, if failures > 0 { :failed } else { :passed }])

@@ -1,6 +1,7 @@
 // The small hotel that most scenes start from, and the helpers with which they act in it.
 import calls { Edit, Seen }
 import email { Email }
+import test_tabs { BrowserTab, css }
 import server/scenarios { TestClient, anonymous, checkpoint }
 import ./account { mailed_code, signed_in }
 import ./crews
@@ -8,7 +9,7 @@ import ./lesson_page { Check, LessonPage }
 import ./teaching { Attendance }
 import ./people { invited }
 import ./topics
-import ./workers
+import ./workers { Arrivals, Details, WorkerPage }
 import ../share/stages { Outcome, Status }
 import ./checking { Slot }
 import ./lesson { Finding }
@@ -16,7 +17,7 @@ import ./progress
 import ./worker_accounts
 import ./reset
 import ./seasons { Effects, Plan }
-import ./state { Name }
+import ./state { Name, StaffNumber }
 import ./statuses
 
 // Layla leads the crew Tower, which has five workers. Rashid leads Lobby, which has none. Both
@@ -100,15 +101,33 @@ pub fn Setting.worker(self, name: Str) -> TestClient {
   signed_in(name.lower_ascii())
 }
 
+pub fn Setting.paste(self, crew_id: Str, list: Str) -> Arrivals {
+  @manager().send(Server.workers.add(crew_id, list))
+}
+
+pub fn Setting.details_of(self, name: Str) -> Details { @seen_worker(name).value.details }
+
+// Opens "Edit worker", and saves what `change` makes of the form.
+pub fn Setting.edit_worker(self, name: Str, change: fn(Details) -> Details) {
+  WorkerPage { id, details, .. } = @seen_worker(name).value
+  _ = @manager().send(Server.workers.update(id, Edit.of(details, change(details))))
+}
+
 // With no crew, they have left.
 pub fn Setting.move(self, name: Str, crew_id: Text?) {
-  id = @id_of(name)
-  was = @manager().send(Server.workers.one(id)).details
-  _ = @manager().send(Server.workers.update(id, Edit.of(was, workers.Details { ..was, crew_id })))
+  @edit_worker(name, was => Details { ..was, crew_id })
+}
+
+pub fn Setting.renumber(self, name: Str, staff_number: StaffNumber) {
+  @edit_worker(name, was => Details { ..was, staff_number })
+}
+
+pub fn Setting.rename(self, name: Str, new_name: Name) {
+  @edit_worker(name, was => Details { ..was, name: new_name })
 }
 
 // As from their screen, if it's opened now.
-pub fn Setting.seen_worker(self, name: Str) -> Seen<workers.WorkerPage> {
+pub fn Setting.seen_worker(self, name: Str) -> Seen<WorkerPage> {
   Seen.of(@manager().send(Server.workers.one(@id_of(name))))
 }
 
@@ -187,18 +206,26 @@ pub fn Setting.sign_off(self, lesson_id: Str) {
   @manager().send(Server.checking.sign_off(Seen.of(@check(lesson_id).tally)))
 }
 
+// ## Where everyone stands
+
+// One for each topic on their list.
+pub fn Setting.statuses(self, name: Str) -> List<Status> {
+  @manager().send(Server.statuses.of_worker(@id_of(name))).map(it => it.status)
+}
+
 // The names of those in Tower who are cleared on Fire.
 pub fn Hotel.cleared(self) -> List<Text> {
   members = copy @manager.send(Server.progress.of_crew(@tower)).members
   members.filter(it => it.statuses[0] is :cleared).map(it => it.name).sorted()
 }
 
-// ## Seasons
+// The manager's, in a new tab.
+pub fn Setting.overview(self) -> BrowserTab { @manager().open_tab("/") }
 
-// One for each topic on their list.
-pub fn Setting.statuses(self, name: Str) -> List<Status> {
-  @manager().send(Server.statuses.of_worker(@id_of(name))).map(it => it.status)
-}
+// The badges on the overview's board.
+pub fn board(overview: BrowserTab) -> List<Text> { overview.texts(css(".matrix .badge")) }
+
+// ## Seasons
 
 // As from a form that's opened now.
 pub fn Setting.plan(self, name: Name, kept: [Text], workers_leave: Bool = false) -> Plan {

@@ -12,7 +12,6 @@ import ./people { id_of, invited }
 import ./progress
 import ./teaching
 import ./worker_accounts
-import ./workers
 import ./lesson_page
 
 with scenarios
@@ -60,7 +59,7 @@ test "a promoted leader can't check the lesson that they started, but can check 
   play(() => {
     hotel = open_hotel()
     (omar, _) = invited("omar", :leader)
-    _ = hotel.manager.send(Server.workers.add(hotel.tower, "6, Farid"))
+    _ = hotel.paste(hotel.tower, "6, Farid")
     hand_tower_to(hotel, "omar")
     id = Classroom { ..hotel.classroom(), leader: omar }.ticked(everyone)
     promote(hotel, "omar")

@@ -1,7 +1,7 @@
 // What the screens show once a new season has started, and how its lessons go.
 import test_tabs { css }
 import server/scenarios { kill, start, wait }
-import ./hotel { everyone, Hotel, open_hotel, Setting }
+import ./hotel { board, everyone, Hotel, open_hotel, Setting }
 import ./main { play }
 import ./seasons { Effects, first_season, Past }
 import ./statuses
@@ -16,8 +16,6 @@ fn hajj() -> Past {
   past
 }
 
-fn board(hotel: Hotel) -> List<Text> { hotel.manager.open_tab("/").texts(css(".matrix .badge")) }
-
 test "the board starts afresh, and an old lesson still shows whom it cleared" with test_tabs {
   play(() => {
     Past { hotel, fire_lesson, .. } = hajj()
@@ -29,7 +27,7 @@ test "the board starts afresh, and an old lesson still shows whom it cleared" wi
     tab = hotel.layla.open_tab("/")
     expect tab.texts(css(".season")) == ["Hajj 1448"]
     expect tab.texts(css(".stats dt + dd")) == ["0 of 5", "0", "0", "1"]
-    expect tab.texts(css(".matrix .badge")) == ["Not taught", "Cleared"]
+    expect board(tab) == ["Not taught", "Cleared"]
 
     tab.visit("/lessons/{fire_lesson}")
     expect tab.is_visible("Tower · Lesson 1 · First season")
@@ -48,7 +46,7 @@ test "last season's lessons leave the tasks, and those who needed a lesson still
     expect hotel.layla.open_tab("/").texts(css(".tasks b")) == ["Tower · Fire"]
     expect hotel.start_season("Hajj 1448", []).failures == 2
     expect hotel.layla.open_tab("/").is_visible("Nothing is waiting.")
-      and board(hotel) == ["Not taught"]
+      and board(hotel.overview()) == ["Not taught"]
     expect hotel.statuses(hotel.called(id)[2]) == [:needs_lesson]
   })
 }
@@ -61,7 +59,7 @@ test "those who are due again are drawn like newcomers, and a failure is still r
     expect hotel.check(id).called.map(it => it.is_recheck) == [false, false, false, true]
     expect hotel.called(id)[3] == "Bilal"
     expect hotel.cleared() == ["Ali", "Citra", "Dewi", "Emad"]
-    expect board(hotel) == ["1 to catch up", "Cleared"]
+    expect board(hotel.overview()) == ["1 to catch up", "Cleared"]
 
     tab = hotel.layla.open_tab("/crews/{hotel.tower}")
     expect tab.texts(css(".lessons a")) == ["Fire, lesson 2", "Fire, lesson 1", "Linen, lesson 1"]
@@ -73,7 +71,7 @@ test "passing a recheck clears nobody who is due again" with test_tabs {
   play(() => {
     Past { hotel, .. } = hajj()
     expect hotel.page(hotel.checked(["Bilal"], [:passed])).stage is :rechecks_done
-    expect board(hotel) == ["4 to catch up", "Cleared"]
+    expect board(hotel.overview()) == ["4 to catch up", "Cleared"]
     tab = hotel.layla.open_tab("/crews/{hotel.tower}")
     expect tab.texts(css(".matrix td:nth-child(2) .badge"))
       == ["Due again", "Cleared", "Due again", "Due again", "Due again"]
@@ -88,7 +86,7 @@ test "after everyone has left, the next roster brings some of them back" {
     bilal = hotel.worker("Bilal")
     expect hotel.start_season("Hajj 1448", [], workers_leave: true)
       == Effects { lapsed: 9, failures: 1, discarded: 0, leaving: 5 }
-    expect hotel.manager.send(Server.workers.add(hotel.lobby, "2, bilal\n1, Ali\n6, Farid"))
+    expect hotel.paste(hotel.lobby, "2, bilal\n1, Ali\n6, Farid")
       == Arrivals { added: 1, came_back: 2 }
     expect bilal.send(Server.statuses.of_worker(hotel.id_of("Bilal"))).map(it => it.status)
       == [:failed, :due_again]
@@ -100,8 +98,7 @@ test "after everyone has left, the next roster brings some of them back" {
       (copy hotel.tower, "1, Ali", "Line 1: Staff number 1 already belongs to Ali."),
       (copy hotel.lobby, "3, Citra\n3, Citra", "Line 2: Staff number 3 already belongs to Citra."),
     ] {
-      expect hotel.manager.send(Server.workers.add(crew_id, list)) fails e
-        and e.message.starts_with(reason)
+      expect hotel.paste(crew_id, list) fails e and e.message.starts_with(reason)
     }
 
     expect hotel.manager.send(Server.workers.list()).map(it => "{it.name}: {it.crew}").sorted()

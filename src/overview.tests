@@ -2,13 +2,12 @@ import test_tabs { BrowserTab, css }
 import server/scenarios { wait }
 import ./account { signed_in }
 import ./crews
-import ./hotel { everyone, open_hotel, Setting }
+import ./hotel { board, everyone, open_hotel, Setting }
 import ./main { play }
 import ./people { invited }
 import ./topics
 import ./teaching
 import ./checking
-import ./workers
 
 with scenarios
 
@@ -69,33 +68,33 @@ test "the crews aren't called empty until the last worker has gone, and a check 
 }
 
 // The page follows other people's changes within a few seconds.
-fn board(tab: BrowserTab) -> List<Text> {
+fn caught_up(tab: BrowserTab) -> BrowserTab {
   wait(15s)
-  tab.texts(css(".matrix .badge"))
+  tab
 }
 
 test "the board follows a crew through each step" with test_tabs {
   play(() => {
     hotel = open_hotel()
     tab = hotel.manager.open_tab("/")
-    expect board(tab) == ["Not taught"]
+    expect board(caught_up(tab)) == ["Not taught"]
     id = hotel.ticked(everyone)
-    expect board(tab) == ["Being taught"]
+    expect board(caught_up(tab)) == ["Being taught"]
     hotel.layla.send(Server.teaching.declare_ready(hotel.seen(id)))
-    expect board(tab) == ["Ready for check"]
+    expect board(caught_up(tab)) == ["Ready for check"]
     hotel.manager.send(Server.checking.draw(hotel.seen(id)))
-    expect board(tab) == ["Being checked"]
+    expect board(caught_up(tab)) == ["Being checked"]
     hotel.record(id, [:failed, :failed])
     hotel.sign_off(id)
-    expect board(tab) == ["Teach again"]
+    expect board(caught_up(tab)) == ["Teach again"]
     second = hotel.checked(everyone, [:passed, :passed, :passed, :passed, :failed])
-    expect board(tab) == ["1 to catch up"]
+    expect board(caught_up(tab)) == ["1 to catch up"]
     _ = hotel.checked(hotel.called(second)[4..], [:passed])
-    expect board(tab) == ["Cleared"]
+    expect board(caught_up(tab)) == ["Cleared"]
 
     // A newcomer isn't cleared by a lesson from before they came.
-    _ = hotel.manager.send(Server.workers.add(hotel.tower, "6, Farid\n7, Ghada"))
-    expect board(tab) == ["2 to catch up"]
+    _ = hotel.paste(hotel.tower, "6, Farid\n7, Ghada")
+    expect board(caught_up(tab)) == ["2 to catch up"]
   })
 }
 
@@ -107,13 +106,13 @@ test "an emptied catch-up lesson is still being taught, until its leader discard
     id = hotel.ready(["Emad"])
     hotel.move("Emad", none)
     tab = hotel.layla.open_tab("/")
-    expect board(tab) == ["Being taught"]
+    expect board(caught_up(tab)) == ["Being taught"]
       and tab.attribute(css(".tasks a"), "href") == "/lessons/{id}"
 
     discarding = Server.teaching.discard(hotel.seen(id))
     expect hotel.manager.send(discarding) fails e and e.kind is :forbidden
     hotel.layla.send(discarding)
-    expect board(tab) == ["Cleared"] and tab.is_visible("Nothing is waiting.")
+    expect board(caught_up(tab)) == ["Cleared"] and tab.is_visible("Nothing is waiting.")
   })
 }
 

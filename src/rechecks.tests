@@ -4,12 +4,11 @@ import test_tabs { css }
 import server/scenarios
 import ../share/stages { Outcome, Status }
 import ./failures
-import ./hotel { everyone, fire_details, Hotel, open_hotel, Setting }
+import ./hotel { board, everyone, fire_details, Hotel, open_hotel, Setting }
 import ./main { play }
 import ./progress
 import ./state { FailureLimit, SampleSize }
 import ./topics
-import ./workers
 
 with scenarios
 
@@ -24,7 +23,7 @@ fn hotel_that_draws(sample_size: SampleSize, failure_limit: FailureLimit) -> Hot
 fn fill_crew(hotel: Hotel) -> List<Text> {
   numbers = List.filled_by(25, i => i + 6)
   rows = numbers.map(number => "{number}, Worker {number}")
-  _ = hotel.manager.send(Server.workers.add(hotel.tower, rows.join("\n")))
+  _ = hotel.paste(hotel.tower, rows.join("\n"))
   everyone + numbers.map(number => "Worker {number}")
 }
 
@@ -32,8 +31,6 @@ fn names_with(hotel: Hotel, status: Status) -> List<Text> {
   members = copy hotel.manager.send(Server.progress.of_crew(hotel.tower)).members
   members.filter(it => it.statuses[0] == status).map(it => it.name)
 }
-
-fn board(hotel: Hotel) -> List<Text> { hotel.manager.open_tab("/").texts(css(".matrix .badge")) }
 
 // The newest comes first.
 fn lesson_badges(hotel: Hotel) -> List<Text> {
@@ -75,7 +72,7 @@ test "one worker's missed rechecks don't send a crew back, or flag the topic" wi
     hotel = hotel_that_draws(5, 1)
     first = hotel.checked(fill_crew(hotel), [:failed, :passed, :passed, :passed, :passed])
     for _ in 0..2 { _ = hotel.checked(hotel.called(first)[..1], [:no_show]) }
-    expect board(hotel) == ["1 to catch up"]
+    expect board(hotel.overview()) == ["1 to catch up"]
     expect lesson_badges(hotel) == ["Rechecks done", "Rechecks done", "Cleared"]
 
     report = hotel.manager.open_tab("/failures")
@@ -96,15 +93,15 @@ test "a lesson with only rechecks clears those who pass, and has no verdict" wit
     expect hotel.sign_off(second) fails e and e.message.contains("needs a result")
     hotel.record(second, [:failed, :failed, :failed])
     hotel.sign_off(second)
-    expect board(hotel) == ["3 to catch up"] and names_with(hotel, :failed) == three
+    expect board(hotel.overview()) == ["3 to catch up"] and names_with(hotel, :failed) == three
     expect not hotel.manager.open_tab("/lessons/{second}").screen().lower_ascii().contains("clear")
 
     _ = hotel.checked(three, [:passed, :failed, :passed])
     expect hotel.cleared() == ["Ali", "Citra"] and names_with(hotel, :failed) == ["Bilal"]
-    expect board(hotel) == ["1 to catch up"]
+    expect board(hotel.overview()) == ["1 to catch up"]
 
     _ = hotel.checked(["Bilal"], [:passed])
-    expect board(hotel) == ["Cleared"]
+    expect board(hotel.overview()) == ["Cleared"]
     expect lesson_badges(hotel)
       == ["Rechecks done", "Rechecks done", "Rechecks done", "Teach again"]
 
@@ -176,7 +173,7 @@ test "the manager finishes a check of rechecks, and the leader teaches the rest"
     tab.click("Sign off")
     expect tab.texts(css(".verdict h2")) == ["Rechecks done"]
     expect tab.has_text(css(".verdict"), "1 of 2 passed. There's no verdict on the crew.")
-    expect board(hotel) == ["4 to catch up"]
+    expect board(hotel.overview()) == ["4 to catch up"]
     expect hotel.layla.open_tab("/lessons/{id}").is_enabled("Teach the rest")
   })
 }

@@ -7,7 +7,7 @@ import ./account { signed_in }
 import ./checking
 import ./failures
 import ./home
-import ./hotel { address_of, everyone, Hotel, open_hotel, Setting }
+import ./hotel { address_of, board, everyone, Hotel, open_hotel, Setting }
 import ./main { play }
 import ./people { invited }
 import ./topics
@@ -31,10 +31,10 @@ test "removing the last one to catch up clears the crew, and leaves the report a
     hotel = open_hotel()
     _ = hotel.checked(everyone[..4], [:passed, :passed, :passed])
     tab = hotel.manager.open_tab("/")
-    expect tab.texts(css(".matrix .badge")) == ["1 to catch up"]
+    expect board(tab) == ["1 to catch up"]
     hotel.remove("Emad")
     wait(15s)
-    expect tab.texts(css(".matrix .badge")) == ["Cleared"] and tab.is_visible("4 of 4")
+    expect board(tab) == ["Cleared"] and tab.is_visible("4 of 4")
     expect hotel.manager.send(Server.failures.report()) is [fire]
       and (fire.checks.size, fire.tested, fire.failed) == (1, 3, 0)
   })
@@ -44,12 +44,10 @@ test "a removed worker's staff number is free at once, whatever the name" {
   play(() => {
     hotel = open_hotel()
     hotel.move("Emad", none)
-    expect hotel.manager.send(Server.workers.add(hotel.lobby, "5, Hasan")) fails e
-      and e.message.contains("belongs to Emad")
+    expect hotel.paste(hotel.lobby, "5, Hasan") fails e and e.message.contains("belongs to Emad")
     hotel.remove("Emad")
     name = each("Hasan", "Emad")
-    expect hotel.manager.send(Server.workers.add(hotel.lobby, "5, {name}"))
-      == Arrivals { added: 1, came_back: 0 }
+    expect hotel.paste(hotel.lobby, "5, {name}") == Arrivals { added: 1, came_back: 0 }
     expect hotel.statuses(name) == [:not_taught] and roster(hotel).size == 5
   })
 }
@@ -132,7 +130,7 @@ test "a removal is refused if the worker has come back since their screen was op
     hotel = open_hotel()
     hotel.move("Emad", none)
     seen = hotel.seen_worker("Emad")
-    _ = hotel.manager.send(Server.workers.add(hotel.lobby, "5, Emad"))
+    _ = hotel.paste(hotel.lobby, "5, Emad")
     expect hotel.manager.send(Server.workers.remove(seen)) fails e and e.code == "changed_elsewhere"
     expect roster(hotel) == everyone
   })
@@ -299,9 +297,8 @@ test "the screen says why a removal is refused" with test_tabs {
 test "nobody is removed under a name that the question didn't give" with test_tabs {
   play(() => {
     hotel = open_hotel()
-    (seen, tab) = (hotel.seen_worker("Emad"), ask_to_remove(hotel, "Emad"))
-    renaming = Edit.of(seen.value.details, Details { ..seen.value.details, name: "Hasan" })
-    _ = hotel.manager.send(Server.workers.update(seen.value.id, renaming))
+    tab = ask_to_remove(hotel, "Emad")
+    hotel.rename("Emad", "Hasan")
     wait(each(0s, 15s))
     tab.click("Remove")
     expect roster(hotel).has("Hasan") and tab.screen().contains("changed")

@@ -12,10 +12,6 @@ import ./workers { Arrivals }
 
 with scenarios
 
-fn paste(hotel: Hotel, list: Str) -> Arrivals {
-  hotel.manager.send(Server.workers.add(hotel.lobby, list))
-}
-
 fn in_lobby(hotel: Hotel) -> List<Text> {
   hotel.rashid.send(Server.workers.list()).map(it => "{it.staff_number} {it.name}").sorted()
 }
@@ -48,9 +44,9 @@ test "a pasted row brings someone back, with their whole record" with test_tabs 
 test "case is ignored in the number and in any alphabet, and the saved spellings stay" {
   play(() => {
     hotel = open_hotel()
-    _ = paste(hotel, "HK-7, Émile")
+    _ = hotel.paste(hotel.lobby, "HK-7, Émile")
     hotel.move("Émile", none)
-    expect paste(hotel, "hk-7, éMILE") == Arrivals { added: 0, came_back: 1 }
+    expect hotel.paste(hotel.lobby, "hk-7, éMILE") == Arrivals { added: 0, came_back: 1 }
     expect in_lobby(hotel) == ["HK-7 Émile"]
   })
 }
@@ -65,7 +61,7 @@ test "a wrong name, a repeat or a number that's in a crew refuses the whole list
       ("3, Citra\n3, Citra", "3 already belongs to Citra."),
       ("3, Citra\n1, Ali", "1 already belongs to Ali."),
     )
-    expect paste(hotel, list) fails e and e.message == "Line 2: Staff number {reason}"
+    expect hotel.paste(hotel.lobby, list) fails e and e.message == "Line 2: Staff number {reason}"
     expect in_lobby(hotel).is_empty()
   })
 }
@@ -75,10 +71,10 @@ test "an address on the row invites them at it, in place of the account that the
     hotel = open_hotel()
     (ali, _) = (hotel.worker("Ali"), hotel.worker("Bilal"))
     for name in ["Ali", "Bilal", "Citra"] { hotel.move(name, none) }
-    expect paste(hotel, "1, Ali\n3, Citra, bilal@example.com") fails e
+    expect hotel.paste(hotel.lobby, "1, Ali\n3, Citra, bilal@example.com") fails e
       and e.message == "Line 2: That address already belongs to Bilal."
 
-    _ = paste(hotel, "1, ALI, new@example.com\n2, Bilal, bilal@example.com")
+    _ = hotel.paste(hotel.lobby, "1, ALI, new@example.com\n2, Bilal, bilal@example.com")
     expect account_of(hotel, "Ali") is some(it) and it.email == "new@example.com" and it.is_invited
     expect hotel.manager.send(Server.people.list()).count(it => it.name == "Ali") == 2
     expect ali.send(Server.home.show()) is :unlisted
@@ -92,9 +88,10 @@ test "coming back doesn't enable an account" {
     _ = hotel.worker("Ali")
     hotel.move("Ali", none)
     hotel.manager.send(Server.people.set_disabled(id_of(hotel.manager, "ali"), true))
-    expect paste(hotel, "1, Ali, ali@example.com") fails e
+    expect hotel.paste(hotel.lobby, "1, Ali, ali@example.com") fails e
       and e.message.starts_with("Line 1: That address's account is disabled.")
-    expect paste(hotel, "1, Ali").came_back == 1 and account_of(hotel, "Ali")?.is_disabled == true
+    expect hotel.paste(hotel.lobby, "1, Ali").came_back == 1
+      and account_of(hotel, "Ali")?.is_disabled == true
   })
 }
 

@@ -75,18 +75,11 @@ pub fn first_season() -> Past {
 }
 
 fn swap_with_bilal(hotel: Hotel, name: Str) {
-  (id, bilal) = (hotel.id_of(name), hotel.id_of("Bilal"))
-  (own, bilals) = (details_of(hotel, id), details_of(hotel, bilal))
-  spare = workers.Details { ..bilals, staff_number: "0" }
-  for (worker_id, details) in [(bilal, spare), (id, bilals), (bilal, own)] {
-    _ = hotel.manager.send(
-      Server.workers.update(worker_id, Edit.of(details_of(hotel, worker_id), details))
-    )
-  }
-}
-
-fn details_of(hotel: Hotel, id: Str) -> workers.Details {
-  hotel.manager.send(Server.workers.one(id)).details
+  if name == "Bilal" { return }
+  (own, bilals) = (hotel.details_of(name), hotel.details_of("Bilal"))
+  hotel.edit_worker("Bilal", was => workers.Details { ..was, name: "Spare", staff_number: "0" })
+  hotel.edit_worker(name, _ => bilals)
+  hotel.edit_worker("Spare", _ => own)
 }
 
 fn names(hotel: Hotel) -> List<Text> {
@@ -128,7 +121,7 @@ test "a season waits for every check that's drawn, and discards the lessons that
   play(() => {
     Past { hotel, linen, .. } = first_season()
     three: List<Text> = ["Farid", "Gita", "Hasan"]
-    _ = hotel.manager.send(Server.workers.add(hotel.lobby, "6, Farid\n7, Gita\n8, Hasan"))
+    _ = hotel.paste(hotel.lobby, "6, Farid\n7, Gita\n8, Hasan")
     plan = hotel.plan("Hajj 1448", [linen])
     ready = hotel.lobby_on(linen).ready(three)
     (left_open, told) =

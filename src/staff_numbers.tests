@@ -1,29 +1,16 @@
 // Staff numbers that differ only in leading zeros, which a spreadsheet may add or drop.
-import calls { Edit }
 import test_tabs { css }
 import server/scenarios
 import ./hotel { Hotel, open_hotel, Setting }
 import ./main { play }
 import ./state { StaffNumber }
-import ./workers { Arrivals, Details }
+import ./workers { Arrivals }
 
 with scenarios
 
-fn paste(hotel: Hotel, list: Str) -> Arrivals {
-  hotel.manager.send(Server.workers.add(hotel.lobby, list))
-}
-
-fn details_of(hotel: Hotel, name: Str) -> Details { hotel.seen_worker(name).value.details }
-
-fn renumber(hotel: Hotel, name: Str, staff_number: StaffNumber) {
-  was = details_of(hotel, name)
-  change = Edit.of(was, Details { ..was, staff_number })
-  _ = hotel.manager.send(Server.workers.update(hotel.id_of(name), change))
-}
-
 fn hotel_with_0412() -> Hotel {
   hotel = open_hotel()
-  renumber(hotel, "Ali", "0412")
+  hotel.renumber("Ali", "0412")
   hotel
 }
 
@@ -32,10 +19,10 @@ test "someone whose number has lost its zeros comes back with their failure" wit
     hotel = hotel_with_0412()
     _ = hotel.checked(["Ali"], [:failed])
     hotel.move("Ali", none)
-    expect paste(hotel, "00412, Hasan") fails e
+    expect hotel.paste(hotel.lobby, "00412, Hasan") fails e
       and e.message
         == "Line 1: Staff number 0412 already belongs to Ali. Use that name to bring them back."
-    expect paste(hotel, "412, ali") == Arrivals { added: 0, came_back: 1 }
+    expect hotel.paste(hotel.lobby, "412, ali") == Arrivals { added: 0, came_back: 1 }
 
     tab = hotel.manager.open_tab("/workers/{hotel.id_of("Ali")}")
     expect tab.texts(css("h1")) == ["Ali"] and tab.is_visible("No. 0412 · Lobby")
@@ -49,15 +36,15 @@ test "nobody else is given a number under another spelling, but its holder may r
   play(() => {
     hotel = hotel_with_0412()
     taken = "Staff number 0412 already belongs to Ali."
-    expect paste(hotel, "412, Ali") fails e and e.message == "Line 1: {taken}"
-    expect renumber(hotel, "Bilal", "412") fails e and e.message == taken
-    renumber(hotel, "Ali", "412")
-    expect details_of(hotel, "Ali").staff_number == "412"
+    expect hotel.paste(hotel.lobby, "412, Ali") fails e and e.message == "Line 1: {taken}"
+    expect hotel.renumber("Bilal", "412") fails e and e.message == taken
+    hotel.renumber("Ali", "412")
+    expect hotel.details_of("Ali").staff_number == "412"
 
-    expect paste(hotel, "07, Farid\n7, Gita") fails e
+    expect hotel.paste(hotel.lobby, "07, Farid\n7, Gita") fails e
       and e.message == "Line 2: Staff number 07 already belongs to Farid."
     expect hotel.rashid.send(Server.workers.list()).is_empty()
-    expect paste(hotel, "A-07, Farid\nA-7, Gita\n20, Hasan").added == 3
+    expect hotel.paste(hotel.lobby, "A-07, Farid\nA-7, Gita\n20, Hasan").added == 3
   })
 }
 
@@ -66,8 +53,8 @@ test "a number that its holder has given up starts a clean record, even under th
   play(() => {
     hotel = open_hotel()
     _ = hotel.checked(["Ali"], [:failed])
-    renumber(hotel, "Ali", "71")
-    expect paste(hotel, "01, Ali") == Arrivals { added: 1, came_back: 0 }
+    hotel.renumber("Ali", "71")
+    expect hotel.paste(hotel.lobby, "01, Ali") == Arrivals { added: 1, came_back: 0 }
 
     tab = hotel.manager.open_tab("/workers")
     for (number, readiness) in [("71", "Has a failure"), ("01", "In training")] {
@@ -113,25 +100,26 @@ test "a staff number has one record, whatever zeros it's written with" (steps: [
             is some(holder) {
           row = "{spelling.text()}, {holder.name}"
           if holder.has_left {
-            expect paste(hotel, row) == Arrivals { added: 0, came_back: 1 }
+            expect hotel.paste(hotel.lobby, row) == Arrivals { added: 0, came_back: 1 }
           } else {
-            expect paste(hotel, row) fails e and e.message.contains(holder.name)
+            expect hotel.paste(hotel.lobby, row) fails e and e.message.contains(holder.name)
           }
 
           holder.has_left = false
         } else {
           name = "Worker {records.size}"
-          expect paste(hotel, "{spelling.text()}, {name}") == Arrivals { added: 1, came_back: 0 }
+          expect hotel.paste(hotel.lobby, "{spelling.text()}, {name}")
+            == Arrivals { added: 1, came_back: 0 }
           records.push(Record { name, spelling })
         }
         :renumber(place, spelling) if not records.is_empty() => {
           at = Int(place) % records.size
           name = copy records[at].name
           if records.any(it => it.name != name and it.spelling.is_same_number(spelling)) {
-            expect renumber(hotel, name, spelling.text()) fails e
+            expect hotel.renumber(name, spelling.text()) fails e
               and e.message.contains("already belongs")
           } else {
-            renumber(hotel, name, spelling.text())
+            hotel.renumber(name, spelling.text())
             records[at].spelling = spelling
           }
         }

@@ -1,7 +1,7 @@
 // How long a crew that was sent back stays on the board, and on its leader's tasks.
 import test_tabs { css }
 import server/scenarios
-import ./hotel { everyone, Hotel, open_hotel, Setting }
+import ./hotel { board, everyone, Hotel, open_hotel, Setting }
 import ./main { play }
 
 with scenarios
@@ -27,7 +27,7 @@ pub fn sent_back() -> SentBack {
 fn shown(hotel: Hotel) -> (Text, Text, Text?) {
   tab = hotel.layla.open_tab("/")
   task = if tab.count(css(".tasks a")) == 0 { none } else { tab.attribute(css(".tasks a"), "href") }
-  (tab.texts(css(".matrix .badge"))[0], tab.texts(css(".stats dt + dd"))[2], task)
+  (board(tab)[0], tab.texts(css(".stats dt + dd"))[2], task)
 }
 
 test "a crew is to be taught again for as long as anyone in it needs a lesson" with test_tabs {
@@ -73,7 +73,7 @@ test "it comes back with a worker who needs a lesson, but doesn't follow her to 
 
     hotel.move("Citra", hotel.lobby)
     expect hotel.statuses("Citra") == [:needs_lesson]
-    expect hotel.rashid.open_tab("/").texts(css(".matrix .badge")) == ["Not taught"]
+    expect board(hotel.rashid.open_tab("/")) == ["Not taught"]
     expect shown(hotel) == teach_again
     _ = hotel.checked(["Dewi", "Emad"], [:passed, :passed])
     expect shown(hotel) == ("2 to catch up", "0", none)

@@ -77,9 +77,9 @@ test "a pasted list invites those who have an address" with test_tabs {
   play(() => {
     (hotel, since) = (open_hotel(), checkpoint())
     twice = "6, Farid, farid@example.com\n7, Ghada, FARID@example.com"
-    expect hotel.manager.send(Server.workers.add(hotel.lobby, twice)) fails e
+    expect hotel.paste(hotel.lobby, twice) fails e
       and e.message == "Line 2: That address already belongs to Farid."
-    _ = hotel.manager.send(Server.workers.add(hotel.lobby, "6, Farid, farid@example.com\n7, Ghada"))
+    _ = hotel.paste(hotel.lobby, "6, Farid, farid@example.com\n7, Ghada")
     anonymous().send(Server.reset.set_password(mailed_code("farid", since), "a-password"))
     expect signed_in("farid").open_tab("/").texts(css("h1")) == ["Farid"]
   })
@@ -180,13 +180,8 @@ test "a manager who invites a returning worker is told that their account is dis
 test "correcting a worker's name corrects their account's too" {
   play(() => {
     hotel = open_hotel()
-    (ali, id) = (hotel.worker("Ali"), hotel.id_of("Ali"))
-    was = hotel.manager.send(Server.workers.one(id)).details
-    _ = hotel.manager.send(Server.workers.update(id, Edit.of(was, workers.Details {
-      ..was,
-      name: "Aly",
-    })))
-
+    ali = hotel.worker("Ali")
+    hotel.rename("Ali", "Aly")
     expect ali.send(Server.account.me()).name == "Aly"
   })
 }
@@ -250,7 +245,7 @@ test "an invitation lets the worker see their status, or else says why it can't"
 
 fn invite_farid(hotel: Hotel, is_pasted: Bool) {
   row = if is_pasted { "6, Farid, farid@example.com" } else { "6, Farid" }
-  _ = hotel.manager.send(Server.workers.add(hotel.lobby, row))
+  _ = hotel.paste(hotel.lobby, row)
   if not is_pasted {
     hotel.manager.send(Server.worker_accounts.invite(hotel.id_of("Farid"), address_of("farid")))
   }

@@ -28,10 +28,10 @@ test "a pasted list has up to 200 workers, and its blank lines don't count" {
   play(() => {
     hotel = open_hotel()
     rows = List.filled_by(201, i => "{i + 6}, Worker {i + 6}")
-    expect hotel.manager.send(Server.workers.add(hotel.lobby, rows.join("\n\n"))) fails e
+    expect hotel.paste(hotel.lobby, rows.join("\n\n")) fails e
       and e.message == "Add up to 200 workers at a time."
     expect hotel.rashid.send(Server.workers.list()).is_empty()
-    expect hotel.manager.send(Server.workers.add(hotel.lobby, rows[..200].join("\n\n")))
+    expect hotel.paste(hotel.lobby, rows[..200].join("\n\n"))
       == Arrivals { added: 200, came_back: 0 }
     expect hotel.rashid.send(Server.workers.list()).size == 200
   })
@@ -41,8 +41,7 @@ test "a pasted row that lacks its staff number or its name is refused" {
   play(() => {
     hotel = open_hotel()
     row = each("\tGhada\tghada@example.com", "7\t\tghada@example.com", "7, ghada@example.com")
-    expect hotel.manager.send(Server.workers.add(hotel.lobby, "6\tFarid\n{row}")) fails e
-      and e.message.starts_with("Line 2: ")
+    expect hotel.paste(hotel.lobby, "6\tFarid\n{row}") fails e and e.message.starts_with("Line 2: ")
     expect hotel.rashid.send(Server.workers.list()).is_empty()
   })
 }
@@ -50,10 +49,10 @@ test "a pasted row that lacks its staff number or its name is refused" {
 test "a pasted heading or a swapped row is refused, and nobody is added" {
   play(() => {
     hotel = open_hotel()
-    expect hotel.manager.send(Server.workers.add(hotel.lobby, "ID, Name\n801, Ali")) fails e
+    expect hotel.paste(hotel.lobby, "ID, Name\n801, Ali") fails e
       and e.message.starts_with("Line 1: ")
       and e.message.contains("heading")
-    expect hotel.manager.send(Server.workers.add(hotel.lobby, "801, Ali\nFarid, 104")) fails e
+    expect hotel.paste(hotel.lobby, "801, Ali\nFarid, 104") fails e
       and e.message.starts_with("Line 2: ")
       and not e.message.contains("heading")
     expect hotel.rashid.send(Server.workers.list()).is_empty()
@@ -63,7 +62,7 @@ test "a pasted heading or a swapped row is refused, and nobody is added" {
 test "a staff number in Arabic digits is refused, and nobody is added" {
   play(() => {
     hotel = open_hotel()
-    expect hotel.manager.send(Server.workers.add(hotel.lobby, "6, Farid\n٧, Gita")) fails e
+    expect hotel.paste(hotel.lobby, "6, Farid\n٧, Gita") fails e
       and e.message == "Line 2: A staff number has up to 20 letters, digits or hyphens."
     expect hotel.rashid.send(Server.workers.list()).is_empty()
   })
@@ -72,7 +71,7 @@ test "a staff number in Arabic digits is refused, and nobody is added" {
 test "a staff number can't be changed to one with no digit" with test_tabs {
   play(() => {
     hotel = open_hotel()
-    expect hotel.manager.send(Server.workers.add(hotel.lobby, "HK-7, Sara")).added == 1
+    expect hotel.paste(hotel.lobby, "HK-7, Sara").added == 1
     tab = hotel.manager.open_tab("/workers/{hotel.id_of("Sara")}")
     tab.click("Edit worker")
     tab.type("Staff number", "HK")
@@ -183,12 +182,11 @@ test "only the manager still sees someone who has left" {
 test "nobody is put in a crew that doesn't exist, or moved back by a screen that's out of date" {
   play(() => {
     hotel = open_hotel()
-    expect hotel.manager.send(Server.workers.add("nowhere", "6, Farid")) fails e
-      and e.kind is :not_found
+    expect hotel.paste("nowhere", "6, Farid") fails e and e.kind is :not_found
     expect hotel.move("Ali", "nowhere") fails e and e.kind is :not_found
 
     ali = hotel.id_of("Ali")
-    was = hotel.manager.send(Server.workers.one(ali)).details
+    was = hotel.details_of("Ali")
     hotel.move("Ali", hotel.lobby)
     late = Edit.of(was, Details { ..was, name: "Aly" })
     expect hotel.manager.send(Server.workers.update(ali, late)) fails e
