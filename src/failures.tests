@@ -6,8 +6,9 @@ import ./history
 import ./hotel { everyone, fire_details, Hotel, open_hotel, Setting }
 import ./lesson { checked, signed, SignOff, stamp, with_rechecks }
 import ./main { play }
+import ./saved_rows
 import ./seasons { first_season, Past }
-import ./state { Crew, Name }
+import ./state { Name }
 import ./teach_again { SentBack }
 import ./topics
 
@@ -245,7 +246,7 @@ test "a topic keeps failing by one season's checks, and a retired one is in no s
 test "a season's report is no more work for there being other seasons" {
   is_first = each(true, false)
   history.check_ignores_past(db => {
-    shown = of_season(db, history.manager(), if is_first { 0 } else { db.current_season() })
+    shown = of_season(db, saved_rows.manager(), if is_first { 0 } else { db.current_season() })
     expect shown.map(it => (it.title, it.checks.size)) == [("Beds", 1), ("Fire", 1)]
   })
 }
@@ -267,8 +268,7 @@ fn Sitting.lesson(self) -> Lesson? {
 }
 
 fn report_on(sittings: [Sitting]) -> TopicReport {
-  var db = State {}
-  db.crews.put("tower", Crew { name: "Tower", department: :housekeeping, leader_id: none })
+  db = saved_rows.tower_with([])
   on_topic(db, "fire", "Fire", sittings.filter_map(it => (Text("id"), try it.lesson())))
 }
 

@@ -5,26 +5,16 @@ import runtime
 import server/backend { Tx }
 import server/saved_state
 import ../share/stages { Mark }
-import ./access { Viewer }
 import ./lesson { checked, Lesson, signed }
 import ./overview
-import ./roles { Role }
-import ./state { Crew, Name, Season, StaffNumber, Standing, State, Topic, Worker }
+import ./saved_rows { fire, manager, manager_tx, tower_with, worker }
+import ./state { Name, Season, StaffNumber, Standing, State, Topic, Worker }
 
 // The first season and the current one have had one class each, and the one between had `classes`.
 fn hotel_with_past(classes: Int) -> State {
-  var db = State { seasons: List.filled_by(3, i => Season { name: Name("Season {i}") }) }
-  db.crews.put("tower", Crew { name: "Tower", department: :housekeeping, leader_id: none })
-  for title in [Name("Beds"), Name("Fire")] {
-    db.topics.put(title, Topic {
-      title,
-      department: none,
-      checklist: "",
-      sample_size: 3,
-      failure_limit: 1,
-    })
-  }
-
+  var db = tower_with([])
+  db.seasons = List.filled_by(3, i => Season { name: Name("Season {i}") })
+  db.topics.put("beds", Topic { ..fire, title: "Beds" })
   for season, count in [1, classes, 1] {
     for class in 0..count { add_class(edit db, season, "{season}-{class}") }
   }
@@ -39,7 +29,7 @@ fn add_class(edit db: State, season: Int, class_id: Str) {
   worker_ids = List.filled_by(5, i => "{class_id}-{i}")
   for id in worker_ids {
     crew_id: Text? = if is_over { none } else { "tower" }
-    db.workers.put(id, Worker { name: "Someone", staff_number: StaffNumber(id), crew_id })
+    db.workers.put(id, Worker { ..worker(StaffNumber(id)), crew_id })
   }
 
   for topic_id in db.topics.all().keys() {
@@ -52,12 +42,6 @@ fn add_class(edit db: State, season: Int, class_id: Str) {
     }
   }
 }
-
-fn manager_tx() -> Tx {
-  saved_state.fake_tx("manager", Moment.epoch(), Role.manager.rank())
-}
-
-pub fn manager() -> Viewer { access.writer(manager_tx()) }
 
 fn steps_so_far() -> Int {
   runtime.read(:test_steps) else panic("a test counts its steps")

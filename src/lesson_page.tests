@@ -1,18 +1,9 @@
 // Checks that were saved while rechecks still counted toward the limit.
 import ./lesson { checked, SignOff, stamp, with_rechecks }
-import ./state { Worker }
+import ./saved_rows { tower_with }
 
 fn shown(lesson: Lesson) -> Check {
-  var db = State {}
-  for i, id in lesson.attendees {
-    db.workers.put(id, Worker {
-      name: "Someone",
-      staff_number: state.StaffNumber("{i}"),
-      crew_id: "tower",
-    })
-  }
-
-  check_of(db, "1", lesson) else panic("it has been drawn")
+  check_of(tower_with(lesson.attendees), "1", lesson) else panic("it has been drawn")
 }
 
 test "a check that an earlier release signed off is shown as it was judged" {

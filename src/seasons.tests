@@ -7,6 +7,7 @@ import ./hotel { everyone, fire_details, Hotel, open_hotel, Setting }
 import ./lesson { checked }
 import ./main { play }
 import ./people { invited }
+import ./saved_rows
 import ./statuses
 import ./topics
 import ./workers
@@ -232,7 +233,7 @@ test "a start and its rules are no more work for there being earlier seasons" {
       workers_leave: true,
     }
 
-    told = effects(db, history.manager(), plan)
+    told = effects(db, saved_rows.manager(), plan)
     expect told is Effects { lapsed: 8, discarded: 0, leaving: 5, .. }
     begin_season(edit db, tx, plan, Seen.of(told))
   })

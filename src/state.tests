@@ -2,20 +2,7 @@
 // nothing else would notice if a rule were weakened or removed.
 
 import ./lesson { Stamp, checked, signed, SignOff, stamp, with_rechecks }
-
-const fire = Topic {
-  title: "Fire",
-  department: none,
-  checklist: "",
-  sample_size: 3,
-  failure_limit: 1,
-}
-
-const tower = Crew { name: "Tower", department: :housekeeping, leader_id: "leader" }
-
-fn worker(id: StaffNumber) -> Worker {
-  Worker { name: "Someone", staff_number: id, crew_id: "tower" }
-}
+import ./saved_rows { fire, tower, tower_with, worker }
 
 table rank_of(user_id: Str) -> Int {
   "manager"           => Role.manager.rank()
@@ -33,10 +20,7 @@ fn broken_rule(before: State, user_id: Str, make_edit: fn(edit State)) -> Text {
 
 // The crew Tower and the topic Fire, with one lesson whose id is "1".
 fn with_lesson(lesson: Lesson) -> State {
-  var db = State {}
-  db.crews.put("tower", tower)
-  db.topics.put("fire", fire)
-  for id in ["a", "b", "c", "d", "e"] { db.workers.put(id, worker(StaffNumber(id))) }
+  var db = tower_with(["a", "b", "c", "d", "e"])
   db.add_lesson("1", lesson)
   db
 }
@@ -109,8 +93,7 @@ test "a new or changed staff number has a digit" {
 
 test "a new or changed staff number is nobody else's, however it's spelled" {
   rule = "a new or changed staff number is nobody else's, however it's spelled"
-  var before = State {}
-  for id in ["09", "9", "0412", "5"] { before.workers.put(id, worker(StaffNumber(id))) }
+  before = tower_with(["09", "9", "0412", "5"])
   for id in ["new", "5", "09"] {
     expect broken_rule(before, "manager", db => db.workers.put(id, worker(each("412", "009"))))
       == rule
@@ -140,8 +123,7 @@ test "only a manager removes a worker" {
 }
 
 test "nobody who has a standing is removed" {
-  var before = State {}
-  for id in ["e", "ee"] { before.workers.put(id, worker(StaffNumber(id))) }
+  var before = tower_with(["e", "ee"])
   before.put_standing("ee", "fire", standing(each(Mark.all)))
   expect broken_rule(before, "manager", db => db.workers.remove("e")) == ""
   expect broken_rule(before, "manager", db => db.workers.remove("ee"))

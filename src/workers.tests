@@ -3,7 +3,7 @@ import server/saved_state
 import server/scenarios
 import ./hotel { open_hotel, Setting }
 import ./main { play }
-import ./roles { Role }
+import ./saved_rows { manager_tx, tower_with }
 
 with scenarios
 
@@ -92,13 +92,7 @@ test "a worker who was saved with no digit can be edited, and keep their number"
 
 test "a heading that an earlier release saved as a worker can be removed" {
   saved = Worker { name: "Name", staff_number: "ID", crew_id: each(some(Text("tower")), none) }
-  var before = State {}
-  before.crews.put("tower", state.Crew {
-    name: "Tower",
-    department: :housekeeping,
-    leader_id: none,
-  })
-
+  var before = tower_with([])
   before.workers.put("heading", saved)
   var after = copy before, tx = manager_tx()
   take_off_roster(edit after, tx, Seen.of(page_of(before, "heading", saved)))
@@ -108,25 +102,20 @@ test "a heading that an earlier release saved as a worker can be removed" {
 
 // An earlier release saved "09, Farid" and "9, Gita", who have both left.
 fn with_two_spellings() -> State {
-  var db = State {}
-  db.crews.put("lobby", state.Crew { name: "Lobby", department: :front_desk, leader_id: none })
+  var db = tower_with([])
   db.workers.put("farid", Worker { name: "Farid", staff_number: "09", crew_id: none })
   db.workers.put("gita", Worker { name: "Gita", staff_number: "9", crew_id: none })
   db
 }
 
-fn manager_tx() -> Tx {
-  saved_state.fake_tx("manager", Moment.epoch(), Role.manager.rank())
-}
-
-// Pastes one row into Lobby, and returns the names of those who are then in it.
+// Pastes one row into Tower, and returns the names of those who are then in it.
 fn paste_row(edit db: State, row: Str) -> List<Text> {
   var tx = manager_tx()
   before = copy db
-  _ = put_in_crew(edit db, edit tx, "lobby", roster_text.parse(row)[0])
+  _ = put_in_crew(edit db, edit tx, "tower", roster_text.parse(row)[0])
   saved_state.run_rules(before, db, edit tx)
   expect tx.broken_rule is none
-  db.worker_ids("lobby").map(id => Text(db.workers.get(id)?.name else ""))
+  db.worker_ids("tower").map(id => Text(db.workers.get(id)?.name else ""))
 }
 
 const both_taken =
