@@ -2,10 +2,10 @@ import calls { Seen }
 import test_tabs { css }
 import server/scenarios { wait }
 import ./checking
-import ./history
 import ./hotel { everyone, fire_details, Hotel, open_hotel, Setting }
 import ./lesson { checked, signed, SignOff, stamp, with_rechecks }
 import ./main { play }
+import ./request_cost
 import ./saved_rows
 import ./seasons { first_season, Past }
 import ./state { Name }
@@ -245,7 +245,7 @@ test "a topic keeps failing by one season's checks, and a retired one is in no s
 
 test "a season's report is no more work for there being other seasons" {
   is_first = each(true, false)
-  history.check_ignores_past(db => {
+  request_cost.check_ignores_past(db => {
     shown = of_season(db, saved_rows.manager(), if is_first { 0 } else { db.current_season() })
     expect shown.map(it => (it.title, it.checks.size)) == [("Beds", 1), ("Fire", 1)]
   })

@@ -2,11 +2,11 @@ import tasks
 import test_tabs { BrowserTab, css }
 import server/scenarios { kill, wait }
 import ./checking
-import ./history
 import ./hotel { everyone, fire_details, Hotel, open_hotel, Setting }
 import ./lesson { checked }
 import ./main { play }
 import ./people { invited }
+import ./request_cost
 import ./saved_rows
 import ./statuses
 import ./topics
@@ -225,7 +225,7 @@ test "a start is saved whole or not at all, even if the server crashes or its di
 }
 
 test "a start and its rules are no more work for there being earlier seasons" {
-  history.check_change_ignores_past((db, tx) => {
+  request_cost.check_change_ignores_past((db, tx) => {
     plan = Plan {
       opened_in: db.current_season(),
       name: "Next",

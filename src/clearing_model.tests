@@ -1,4 +1,4 @@
-// Plays out a random season of lessons, and compares who is cleared with a plain model of the spec.
+// Plays out one crew's random lessons, and compares who is cleared with a plain model of the spec.
 import server/scenarios
 import ../share/stages { Outcome }
 import ./hotel { everyone, open_hotel, Setting }
