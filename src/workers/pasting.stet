@@ -16,7 +16,7 @@ data Intake { crew_id: Text, lines: List<Line> }
 Intake is backend.Change {
   fn save(self, staff: Staff, edit db: State, edit tx: Tx) -> Arrivals {
     _ = access.crew(db, access.writer(tx), @crew_id)
-    came_back = @lines.count(line => not db.holders_of(line.staff_number).is_empty())
+    var came_back = 0
     for line in @lines {
       // Whoever has come back is in a crew, so no later line can change their account again.
       invariant every id: Text {
@@ -33,38 +33,27 @@ Intake is backend.Change {
         }
       }
 
-      add_one(staff, edit db, edit tx, @crew_id, line)
+      placed = put_in_crew(edit db, edit tx, @crew_id, line)
+      if placed.came_back { came_back += 1 }
+      invite_if_addressed(staff, edit db, edit tx, placed.worker_id, line)
     }
 
     Arrivals { added: @lines.size - came_back, came_back }
   }
 }
 
-fn add_one(staff: Staff, edit db: State, edit tx: Tx, crew_id: Str, line: Line) {
-  id = put_in_crew(edit db, edit tx, crew_id, line)
-  email = line.email else return
-  _ = access.worker_to_unlink(db, access.writer(tx), id) catch refused {
-    fail roster_text.refusal(line.number, refused.message)
-  }
+data Placed { worker_id: Text, came_back: Bool }
 
-  if worker_accounts.objection(db, tx, id, email) is some(reason) {
-    fail roster_text.refusal(line.number, reason)
-  }
-
-  worker_accounts.give_account(staff, edit db, edit tx, id, email)
-}
-
-// Returns the worker's id.
-fn put_in_crew(edit db: State, edit tx: Tx, crew_id: Str, line: Line) -> Text {
+fn put_in_crew(edit db: State, edit tx: Tx, crew_id: Str, line: Line) -> Placed {
   if holder_meant_by(db, line) is some((holder_id, holder)) {
     check_can_come_back(holder, line)
     db.workers.put(holder_id, Worker { ..holder, crew_id })
-    return holder_id
+    return Placed { worker_id: holder_id, came_back: true }
   }
 
   id = tx.new_id()
   db.workers.insert(id, Worker { name: line.name, staff_number: line.staff_number, crew_id })
-  id
+  Placed { worker_id: id, came_back: false }
 }
 
 // Many workers share a name, so it's the number that stops someone from being added again with a
@@ -90,4 +79,17 @@ fn check_can_come_back(holder: Worker, line: Line) {
       "{already_taken(holder)} Use that name to bring them back.",
     )
   }
+}
+
+fn invite_if_addressed(staff: Staff, edit db: State, edit tx: Tx, id: Str, line: Line) {
+  email = line.email else return
+  _ = access.worker_to_unlink(db, access.writer(tx), id) catch refused {
+    fail roster_text.refusal(line.number, refused.message)
+  }
+
+  if worker_accounts.objection(db, tx, id, email) is some(reason) {
+    fail roster_text.refusal(line.number, reason)
+  }
+
+  worker_accounts.give_account(staff, edit db, edit tx, id, email)
 }

@@ -6,11 +6,16 @@ export mutation remove(_: Staff, edit db: State, edit tx: Tx, seen: Seen<WorkerP
   take_off_roster(edit db, tx, seen)
 }
 
+// This is apart from its export so that a test can run it on a row that only an earlier release
+// could save. A test has no way to make a `Staff`.
 fn take_off_roster(edit db: State, tx: Tx, seen: Seen<WorkerPage>) {
   (id, manager) = (seen.value.id, access.writer(tx))
   worker = access.worker_to_unlink(db, manager, id)
   seen.check_unchanged(page_of(db, id, worker))
 
+  // Anyone who has a standing is on a frozen list, so the second test would refuse them too. But a
+  // proof starts from any rows at all, and needs the first to show that no standing loses its
+  // worker. That one also saves reading every lesson.
   if db.has_standing(id) { fail frozen_refusal(worker) }
   attended = undrawn_lessons_of(db, manager, id) else fail frozen_refusal(worker)
   teaching.withdraw(edit db, tx, id, attended)
