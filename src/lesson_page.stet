@@ -65,7 +65,7 @@ export query show(user: User, db: State, id: Text) -> LessonPage {
     check: check_of(db, id, lesson),
     events: events(db, lesson),
     may_teach: viewer.leads(crew),
-    may_teach_again: progress.may_start(db, viewer, lesson.crew_id, crew, lesson.topic_id)
+    may_teach_again: teaching.may_start(db, viewer, lesson.crew_id, crew, lesson.topic_id)
       and is_current(db, viewer, id, lesson),
     may_check: may_check and lesson.is_open(),
     needs_another_manager: viewer.role() is :manager

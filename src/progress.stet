@@ -6,6 +6,7 @@ import ./access { Viewer }
 import ./crews { ListedCrew }
 import ./state { Crew, State }
 import ./statuses
+import ./teaching
 import ./workers
 
 pub data LessonSummary {
@@ -88,19 +89,16 @@ fn courses(db: State, viewer: Viewer, crew_id: Str, crew: Crew) -> List<Course> 
   worker_ids = db.worker_ids(crew_id)
   db.topics_for(crew).map(((topic_id, topic)) => {
     lesson = deciding_lesson_id(db, viewer, crew_id, topic_id).map(id => summary(db, viewer, id))
-    cleared = worker_ids.count(id => access.mark(db, viewer, id, topic_id) == :cleared)
+    left = teaching.count_left(db, viewer, worker_ids, topic_id)
+    cleared = worker_ids.size - left
     Course {
       topic_id,
       title: topic.title,
-      state: course_state(
-        lesson?.stage,
-        is_anyone_cleared: cleared > 0,
-        is_anyone_left: cleared < worker_ids.size,
-      ),
+      state: course_state(lesson?.stage, is_anyone_cleared: cleared > 0, is_anyone_left: left > 0),
       cleared,
       size: worker_ids.size,
       lesson,
-      may_start: may_start(db, viewer, crew_id, crew, topic_id),
+      may_start: teaching.may_start(db, viewer, crew_id, crew, topic_id),
     }
   })
 }
@@ -119,14 +117,6 @@ pub fn deciding_lesson_id(db: State, viewer: Viewer, crew_id: Str, topic_id: Str
   }
 
   ids.last()
-}
-
-// Whether to offer the viewer a new lesson. `teaching.start` decides, and says why not.
-pub fn may_start(db: State, viewer: Viewer, crew_id: Str, crew: Crew, topic_id: Str) -> Bool {
-  viewer.leads(crew)
-    and crew.needs(access.topic(db, topic_id))
-    and db.open_lesson_id(crew_id, topic_id) is none
-    and db.worker_ids(crew_id).any(id => access.mark(db, viewer, id, topic_id) != :cleared)
 }
 
 // People come and go, so the last verdict alone doesn't say whether today's crew is cleared.

@@ -1,9 +1,9 @@
 // What a crew leader does: start a lesson, tick who attended, and declare the crew ready.
 import calls { Seen }
 import server/backend { Tx }
-import ./access
+import ./access { Viewer }
 import ./lesson { Lesson, Stamp }
-import ./state { State }
+import ./state { Crew, State }
 
 // The attendance as someone saw it when they chose to act on it.
 pub data Attendance { lesson_id: Text, attendees: List<Text> }
@@ -13,23 +13,50 @@ export mutation start(edit db: State, edit tx: Tx, crew_id: Text, topic_id: Text
   leader = access.writer(tx)
   crew = access.crew_to_teach(db, leader, crew_id)
   if db.open_lesson_id(crew_id, topic_id) is some(id) { return id }
-  if not crew.needs(access.topic(db, topic_id)) {
-    fail calls.invalid("This crew no longer needs that topic.")
-  }
-
-  if db.worker_ids(crew_id).is_empty() {
-    fail calls.invalid("There's nobody in this crew to teach.")
-  }
-
-  if db.worker_ids(crew_id).all(id => access.mark(db, leader, id, topic_id) == :cleared) {
-    fail calls.invalid("Everyone in this crew is already cleared on that topic.")
-  }
+  if objection(db, leader, crew_id, crew, topic_id) is some(reason) { fail calls.invalid(reason) }
 
   id = tx.new_id()
   round = db.lessons.count_by(it => it.course, (crew_id, topic_id)) + 1
   started = Stamp { by: tx.user_id, at: tx.now }
   db.add_lesson(id, Lesson { crew_id, topic_id, round, season: db.current_season(), started })
   id
+}
+
+// Whether `start` would give the viewer a new lesson.
+pub fn may_start(db: State, viewer: Viewer, crew_id: Str, crew: Crew, topic_id: Str) -> Bool {
+  viewer.leads(crew)
+    and db.open_lesson_id(crew_id, topic_id) is none
+    and objection(db, viewer, crew_id, crew, topic_id) is none
+}
+
+// Why the crew can't be taught the topic, or none if it can.
+fn objection(db: State, leader: Viewer, crew_id: Str, crew: Crew, topic_id: Str) -> Text? {
+  if not crew.needs(access.topic(db, topic_id)) { return "This crew no longer needs that topic." }
+  worker_ids = db.worker_ids(crew_id)
+  if worker_ids.is_empty() { return "There's nobody in this crew to teach." }
+  if count_left(db, leader, worker_ids, topic_id, up_to: 1) == 0 {
+    return "Everyone in this crew is already cleared on that topic."
+  }
+
+  none
+}
+
+// How many of these workers are left to teach, which is all who aren't cleared on the topic. It
+// reads no more standings once it has counted `up_to`.
+pub fn count_left(
+  db: State,
+  viewer: Viewer,
+  worker_ids: [Text],
+  topic_id: Str,
+  up_to: Int = Int.max_value(),
+) -> Int {
+  var left = 0
+  for id in worker_ids {
+    if left == up_to { break }
+    if access.mark(db, viewer, id, topic_id) != :cleared { left += 1 }
+  }
+
+  left
 }
 
 export mutation tick(
