@@ -65,20 +65,12 @@ export query show(user: User, db: State, id: Text) -> LessonPage {
     check: check_of(db, id, lesson),
     events: events(db, lesson),
     may_teach: viewer.leads(crew),
-    may_teach_again: teaching.may_start(db, viewer, lesson.crew_id, crew, lesson.topic_id)
-      and is_current(db, viewer, id, lesson),
+    may_teach_again: progress.offers_next_lesson(db, viewer, id, lesson, crew),
     may_check: may_check and lesson.is_open(),
     needs_another_manager: viewer.role() is :manager
       and not may_check
       and lesson.stage() is :ready | :checking,
   }
-}
-
-// Whether it's the crew's latest on its topic, or the one that its leader's task opens.
-fn is_current(db: State, viewer: Viewer, id: Str, lesson: Lesson) -> Bool {
-  Lesson { crew_id, topic_id, .. } = lesson
-  db.lesson_ids_this_season(crew_id, topic_id).last() == id
-    or progress.deciding_lesson_id(db, viewer, crew_id, topic_id) == id
 }
 
 // The whole crew until the draw, and after that the frozen list, whoever has come or gone since.
