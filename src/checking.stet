@@ -36,12 +36,7 @@ DrawRequest is backend.Change {
     @seen.check_unchanged(Attendance { lesson_id: id, attendees: lesson.attendees })
 
     names = draw_for(db, manager, lesson, @seed, Stamp { by: tx.user_id, at: tx.now })
-    spec was = lesson
-    drawn = Lesson { ..lesson, draw: names }
-    db.put_lesson(id, drawn)
-    prove if (old db).is_valid() { db.is_valid() } by {
-      if (old db).is_valid() { state.editing_keeps_valid(old db, db, id, was, drawn) }
-    }
+    db.put_edited_lesson(id, Lesson { ..lesson, draw: names })
   }
 }
 
@@ -100,14 +95,7 @@ export mutation record(_: Staff, edit db: State, edit tx: Tx, seen: Seen<Slot>, 
   missed = draw.points.filter(point => finding.outcome is :failed and finding.missed.has(point))
   var findings = copy lesson.findings
   findings[worker_id] = Finding { ..finding, missed }
-  spec was = lesson
-  recorded = Lesson { ..lesson, findings }
-  db.put_lesson(lesson_id, recorded)
-  prove if (old db).is_valid() { db.is_valid() } by {
-    if (old db).is_valid() {
-      state.editing_keeps_valid(old db, db, lesson_id, was, recorded)
-    }
-  }
+  db.put_edited_lesson(lesson_id, Lesson { ..lesson, findings })
 }
 
 // ## Signing off

@@ -147,16 +147,25 @@ pub spec fn replaces_lesson(
     }
 }
 
-pub proof fn editing_keeps_valid(before: State, after: State, id: Text, was: Lesson, now: Lesson) {
-  require before.is_valid(), replaces_lesson(before, after, id, was, now)
-  require identical(after.standings, before.standings)
-  require now.has_no_repeats(), has_no_strays(now)
-  require every worker_id in now.attendees {
-    was.attendees.has(worker_id)
-      or (saved_mark(before, worker_id, was.topic_id) != :cleared
-        and before.is_free(worker_id, was.topic_id))
-  }
+// Whether the lesson is open, and `now` is a sound one for the same crew and topic. Anyone that it
+// adds to the list has to be uncleared, and in no other open lesson.
+pub spec fn State.is_sound_edit(self, id: Text, now: Lesson) -> Bool {
+  @lesson_row(id) is some(was)
+    and was.is_open()
+    and now.crew_id == was.crew_id
+    and now.topic_id == was.topic_id
+    and now.has_no_repeats()
+    and has_no_strays(now)
+    and every worker_id in now.attendees {
+      was.attendees.has(worker_id)
+        or (saved_mark(self, worker_id, was.topic_id) != :cleared
+          and @is_free(worker_id, was.topic_id))
+    }
+}
 
+proof fn editing_keeps_valid(before: State, after: State, id: Text, was: Lesson, now: Lesson) {
+  require before.is_valid(), replaces_lesson(before, after, id, was, now)
+  require identical(after.standings, before.standings), before.is_sound_edit(id, now)
   claim after.is_valid()
 
   prove after.has_right_owners()

@@ -109,6 +109,20 @@ pub fn State.put_lesson(edit self, id: Str, lesson: Lesson) {
   @lessons.put(id, Private(lesson.crew_id, lesson))
 }
 
+// This is `put_lesson` for an edit to an open lesson's list, draw or results. It carries the proof
+// that the state stays valid, which the prover can't find alone.
+pub fn State.put_edited_lesson(edit self, id: Str, edited: Lesson) {
+  proved require if @is_valid() { @is_sound_edit(id, edited) }
+  claim if (old self).is_valid() { @is_valid() }
+
+  @put_lesson(id, edited)
+  prove if (old self).is_valid() { @is_valid() } by {
+    if (old self).is_valid() and (old self).lesson_row(id) is some(was) {
+      editing_keeps_valid(old self, self, id, was, edited)
+    }
+  }
+}
+
 pub fn State.put_standing(edit self, worker_id: Str, topic_id: Str, standing: Standing) {
   @standings.put((worker_id, topic_id), Private(worker_id, standing))
 }

@@ -103,12 +103,7 @@ export mutation tick(
   }
 
   prove state.remembers_first_ticks(db, was, ticked)
-  db.put_lesson(lesson_id, ticked)
-  prove if (old db).is_valid() { db.is_valid() } by {
-    if (old db).is_valid() {
-      state.editing_keeps_valid(old db, db, lesson_id, was, ticked)
-    }
-  }
+  db.put_edited_lesson(lesson_id, ticked)
 }
 
 // The lesson's `first_ticks`, once these workers have been ticked or unticked.
@@ -165,12 +160,8 @@ export mutation declare_ready(edit db: State, edit tx: Tx, seen: Seen<Attendance
   seen.check_unchanged(Attendance { lesson_id: id, attendees: lesson.attendees })
   if lesson.attendees.is_empty() { fail calls.invalid("Tick who attended first.") }
   if lesson.declared is not none { return }
-  spec was = lesson
-  declared = Lesson { ..lesson, declared: Stamp { by: tx.user_id, at: tx.now } }
-  db.put_lesson(id, declared)
-  prove if (old db).is_valid() { db.is_valid() } by {
-    if (old db).is_valid() { state.editing_keeps_valid(old db, db, id, was, declared) }
-  }
+  declared = Stamp { by: tx.user_id, at: tx.now }
+  db.put_edited_lesson(id, Lesson { ..lesson, declared })
 }
 
 // Takes back the declaration, so that the list can be corrected.
