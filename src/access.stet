@@ -157,7 +157,7 @@ pub fn Viewer.may_check(self, db: State, lesson: Lesson) -> Bool {
 fn Viewer.is_listed(self, db: State, lesson: Lesson) -> Bool {
   lesson.attendees.any(id => {
     worker = db.workers.get(id) else panic("nobody is removed while a lesson lists them")
-    first_tick = lesson.first_ticks.get(id) else 0
+    first_tick = lesson.first_tick_of_attendee(id)
     worker.account_id == @id or worker.former_accounts[first_tick..].has(@id)
   })
 }

@@ -2,6 +2,8 @@
 // values, which know nothing of the store or of who is asking.
 must only panic explicitly
 
+part first_ticks
+
 import ../share/stages { Mark, Outcome, Stage }
 
 // Who did something, by account id, and when.
@@ -39,7 +41,7 @@ pub data SignOff { verdict: Verdict, stamp: Stamp, counted_rechecks: Bool = true
 // Workers go by their ids. `round` counts the crew's lessons on this topic, from 1, in all seasons.
 // `season` is the number of the one that it was started in.
 // `tickers` has the accounts that have ticked or unticked anyone, and `former_declarers` those
-// whose declarations have been taken back. `first_ticks` is read by `first_tick`.
+// whose declarations have been taken back. first_ticks.stet explains `first_ticks`.
 pub data Lesson {
   crew_id: Text,
   topic_id: Text,
@@ -88,14 +90,6 @@ pub fn Lesson.has_teachers_of(self, was: Lesson) -> Bool {
     and (if was.declared is some(stamp) { @was_taught_by(stamp.by) } else { true })
 }
 
-// Where a worker's first tick falls in the history of their accounts: how many former ones they had
-// by then. It's none if they've never been ticked. Most have had none, and need no entry while
-// they're on the list.
-pub fn Lesson.first_tick(self, worker_id: Str) -> Size? {
-  if @first_ticks.get(worker_id) is some(count) { return count }
-  if @attendees.has(worker_id) { 0 } else { none }
-}
-
 // Takes back the declaration, if there is one.
 pub fn Lesson.reopened(self) -> Lesson {
   stamp = @declared else return self
@@ -109,8 +103,7 @@ pub fn Lesson.without(self, worker_id: Str) -> Lesson {
   claim if @draw is none { result.is_trimmed_from(self) }
   claim result.has_lost_only(self, worker_id)
 
-  var first_ticks = copy @first_ticks
-  if @first_tick(worker_id) is some(count) { first_ticks[worker_id] = count }
+  first_ticks = @first_ticks_after_unticking([Text(worker_id)])
   trimmed = Lesson { ..self, attendees: @attendees.filter(id => id != worker_id), first_ticks }
   if trimmed.attendees.is_empty() { trimmed.reopened() } else { trimmed }
 }

@@ -98,7 +98,7 @@ export mutation tick(
   ticked = Lesson {
     ..lesson,
     attendees,
-    first_ticks: first_ticks(db, lesson, worker_ids, is_present),
+    first_ticks: first_ticks_after(db, lesson, worker_ids, is_present),
     tickers,
   }
 
@@ -107,27 +107,23 @@ export mutation tick(
 }
 
 // The lesson's `first_ticks`, once these workers have been ticked or unticked.
-fn first_ticks(db: State, lesson: Lesson, worker_ids: [Text], is_present: Bool) -> Map<Text, Size> {
+fn first_ticks_after(
+  db: State,
+  lesson: Lesson,
+  worker_ids: [Text],
+  is_present: Bool,
+) -> Map<Text, Size> {
   claim every id, _ in lesson.first_ticks { result.has(id) }
   claim every id, count in result { count == state.first_tick_by_now(db, lesson, id) }
   claim every id in worker_ids {
     is_present or lesson.first_tick(id) is none or result.has(id)
   }
 
-  var counts = copy lesson.first_ticks
-  for id in worker_ids {
-    invariant every it, count in counts { count == state.first_tick_by_now(db, lesson, it) }
-
-    if lesson.first_tick(id) is some(count) {
-      if not is_present { counts[id] = count }
-    } else if is_present
-        and db.workers.get(id) is some(worker)
-        and not worker.former_accounts.is_empty() {
-      counts[id] = worker.former_accounts.size
-    }
-  }
-
-  counts
+  if not is_present { return lesson.first_ticks_after_unticking(worker_ids) }
+  lesson.first_ticks_after_ticking(
+    worker_ids,
+    id => db.workers.get(id)?.former_accounts.size else 0,
+  )
 }
 
 fn check_can_attend(db: State, tx: Tx, lesson: Lesson, worker_id: Str) {

@@ -68,6 +68,7 @@ fn remembers_teachers(tx: saved_state.Tx, was: Lesson?, now: Lesson?) -> Bool {
   later.has_teachers_of(earlier) and (not is_ticking or later.was_taught_by(tx.user_id))
 }
 
+// This doesn't call `Lesson.first_tick_of_attendee`, or a slip there would change the rule too.
 pub fn has_attended(db: State, account_id: Str, lesson: Lesson) -> Bool {
   lesson.attendees.any(id => {
     db.workers.get(id) is some(worker)
