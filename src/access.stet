@@ -150,11 +150,11 @@ pub fn Viewer.may_check(self, db: State, lesson: Lesson) -> Bool {
       and not lesson.was_taught_by(@id)
       and not state.has_attended(db, @id, lesson))
 
-  @role() is :manager and not lesson.was_taught_by(@id) and not @is_listed(db, lesson)
+  @role() is :manager and not lesson.was_taught_by(@id) and not @has_attended(db, lesson)
 }
 
 // Whether the viewer's account has belonged to anyone on the list since they were first ticked.
-fn Viewer.is_listed(self, db: State, lesson: Lesson) -> Bool {
+fn Viewer.has_attended(self, db: State, lesson: Lesson) -> Bool {
   lesson.attendees.any(id => {
     worker = db.workers.get(id) else panic("nobody is removed while a lesson lists them")
     first_tick = lesson.first_tick_of_attendee(id)

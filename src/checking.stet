@@ -3,7 +3,7 @@ import calls { Seen }
 import server/backend { After, Staff, Tx }
 import ../share/stages { Outcome }
 import ./access { Viewer }
-import ./drawing { Plan }
+import ./drawing { Terms }
 import ./lesson { Draw, Finding, Lesson, SignOff, Stamp }
 import ./state { Standing, State }
 import ./teaching { Attendance }
@@ -50,7 +50,7 @@ fn draw_for(db: State, manager: Viewer, lesson: Lesson, seed: u64, stamp: Stamp)
   claim if succeeds and lesson.has_no_repeats() { result.called.all_distinct(id => id) }
 
   topic = access.topic(db, lesson.topic_id)
-  plan = Plan {
+  terms = Terms {
     sample_size: topic.sample_size,
     failure_limit: topic.failure_limit,
     points: topic.points(),
@@ -69,7 +69,7 @@ fn draw_for(db: State, manager: Viewer, lesson: Lesson, seed: u64, stamp: Stamp)
   }
 
   prove if lesson.has_no_repeats() { drawing.are_different(pool, rechecks) }
-  drawing.draw(pool, rechecks, plan, seed, stamp)
+  drawing.draw(pool, rechecks, terms, seed, stamp)
     else fail calls.invalid("Nobody attended this lesson.")
 }
 

@@ -26,7 +26,7 @@ type Upset =
   | move(Place, Team?)
   | swap(Place)
   | remove(Place)
-  | replan(Sample, is_strict: Bool)
+  | edit_topic(Sample, is_strict: Bool)
   | restart
   | new_season(keeps: [Bool; 2], workers_leave: Bool)
 
@@ -58,7 +58,7 @@ data Signed { id: Text, team: Team, subject: Subject, is_sent_back: Bool, is_rec
 data Model {
   hotel: Hotel,
   topic_ids: [Text; 2],
-  plans: [topics.Details; 2],
+  topics: [topics.Details; 2],
   teams: Map<Text, Team?>,
   marks: Map<(Text, Subject), Mark> = Map(),
   open: Map<(Team, Subject), Class> = Map(),
@@ -76,7 +76,7 @@ test "statuses follow the results, as crews and topics overlap" (turns: [Turn; 1
     var model = Model {
       hotel,
       topic_ids: [copy hotel.fire, hotel.manager.send(Server.topics.add(beds))],
-      plans: [fire_details, beds],
+      topics: [fire_details, beds],
       teams: Map.of(everyone, name => (name, some(Team.tower))),
     }
 
@@ -87,9 +87,9 @@ test "statuses follow the results, as crews and topics overlap" (turns: [Turn; 1
       for name in everyone {
         shown = hotel.manager.send(Server.statuses.of_worker(hotel.id_of(name)))
         expected = Subject.all.map(subject => model.status(name, subject))
-        is_listed = model.teams[name] is not none
+        is_in_a_crew = model.teams[name] is not none
         expect shown.map(it => it.status)
-          == expected.filter(it => is_listed or it is not :not_taught)
+          == expected.filter(it => is_in_a_crew or it is not :not_taught)
       }
 
       for team in Team.all { model.check_overview(team) }
@@ -158,16 +158,16 @@ fn Model.suffer(edit self, upset: Upset, subject: Subject) {
     :swap(place) =>
       @move(everyone[place], if @teams[everyone[place]] == :tower { :lobby } else { :tower })
     :remove(place) => @remove(place)
-    :replan(sample_size, is_strict) => {
-      was = copy @plans[Int(subject)]
-      plan = topics.Details {
+    :edit_topic(sample_size, is_strict) => {
+      was = copy @topics[Int(subject)]
+      topic = topics.Details {
         ..was,
         sample_size,
         failure_limit: if is_strict { 0 } else { sample_size - 1 },
       }
 
-      @plans[Int(subject)] =
-        @hotel.manager.send(Server.topics.update(@topic_ids[Int(subject)], Edit.of(was, plan)))
+      @topics[Int(subject)] =
+        @hotel.manager.send(Server.topics.update(@topic_ids[Int(subject)], Edit.of(was, topic)))
     }
     :restart => {
       kill()
@@ -273,12 +273,12 @@ fn Model.draw(edit self, turn: Turn, class: Class) {
   @hotel.manager.send(Server.checking.draw(@hotel.seen(class.id)))
   @undrawn.swap_remove((turn.team, turn.subject))
   for name in class.attendees { @on_frozen_list.add(name) }
-  (called, plan) = (@hotel.called(class.id), copy @plans[Int(turn.subject)])
+  (called, topic) = (@hotel.called(class.id), copy @topics[Int(turn.subject)])
   owing = class.attendees.filter(name => @marks.get((name, turn.subject)) == :failed)
   expect called.all(name => class.attendees.has(name)) and owing.all(name => called.has(name))
-  expect called.size == min(plan.sample_size, class.attendees.size - owing.size) + owing.size
+  expect called.size == min(topic.sample_size, class.attendees.size - owing.size) + owing.size
   at_random = called.filter(name => not owing.has(name))
-  limit = min(plan.failure_limit, at_random.size - 1)
+  limit = min(topic.failure_limit, at_random.size - 1)
   @open[(turn.team, turn.subject)] = Class { ..class, called, at_random, limit }
 }
 

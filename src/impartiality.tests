@@ -155,33 +155,33 @@ test "the lesson's screen tells a manager who took part, and nobody else" with t
 
 // ## Any history
 
-type Person = noor | omar | sara | yusuf
+type Colleague = noor | omar | sara | yusuf
 type Place = Int where 0 <= it <= 1
 
 // What a leader does is done by Layla, or else by a manager who leads the crew for just that step.
 type Step =
-  | tick(Place, is_present: Bool, by: Person?)
+  | tick(Place, is_present: Bool, by: Colleague?)
   | tick_both
-  | declare_and_reopen(by: Person?)
-  | give_account(Place, Person)
+  | declare_and_reopen(by: Colleague?)
+  | give_account(Place, Colleague)
   | move_and_return(Place)
 
-data History { starter: Person?, steps: [Step; 10] }
+data History { starter: Colleague?, steps: [Step; 10] }
 
 // The ticket's words, for one lesson. `since_ticked` has everyone who has been ticked for it, with
 // each account that they've had since.
 data Model {
-  owners: Map<Place, Person> = Map(),
-  teachers: Set<Person> = Set(),
-  listed: Set<Place> = Set(),
-  since_ticked: Map<Place, Set<Person>> = Map(),
+  owners: Map<Place, Colleague> = Map(),
+  teachers: Set<Colleague> = Set(),
+  ticked: Set<Place> = Set(),
+  since_ticked: Map<Place, Set<Colleague>> = Map(),
 }
 
 test "a manager may check a lesson exactly if they had no part in it" (histories: [History; 4]) {
   set_time_limit(2m)
   play(() => {
     hotel = open_hotel()
-    managers = Map.of(Person.all, person => (person, invited(person.name, :manager).0))
+    managers = Map.of(Colleague.all, person => (person, invited(person.name, :manager).0))
     var model = Model {}
     for history in histories {
       model = Model { owners: model.owners }
@@ -200,13 +200,13 @@ test "a manager may check a lesson exactly if they had no part in it" (histories
   })
 }
 
-fn Model.took_part(self, person: Person) -> Bool {
+fn Model.took_part(self, person: Colleague) -> Bool {
   @teachers.has(person)
-    or @since_ticked.any((place, accounts) => @listed.has(place) and accounts.has(person))
+    or @since_ticked.any((place, accounts) => @ticked.has(place) and accounts.has(person))
 }
 
-fn Model.list(edit self, place: Place) {
-  @listed.add(place)
+fn Model.tick(edit self, place: Place) {
+  @ticked.add(place)
   edit accounts = @since_ticked.get_or_insert(place, Set())
   if @owners.get(place) is some(owner) { accounts.add(owner) }
 }
@@ -214,7 +214,7 @@ fn Model.list(edit self, place: Place) {
 fn Model.take_step(
   edit self,
   hotel: Hotel,
-  managers: Map<Person, TestClient>,
+  managers: Map<Colleague, TestClient>,
   id: Str,
   step: Step,
 ) {
@@ -222,16 +222,16 @@ fn Model.take_step(
     :tick(place, is_present, by) => {
       ticking = Server.teaching.tick(id, [hotel.id_of(everyone[place])], is_present)
       as_leader(hotel, managers, by, led => led.leader.send(ticking))
-      if by is some(person) and is_present != @listed.has(place) { @teachers.add(person) }
-      if is_present { @list(place) } else { @listed.swap_remove(place) }
+      if by is some(person) and is_present != @ticked.has(place) { @teachers.add(person) }
+      if is_present { @tick(place) } else { @ticked.swap_remove(place) }
     }
     :tick_both => {
       hotel.tick(id, everyone[..2])
-      @list(0)
-      @list(1)
+      @tick(0)
+      @tick(1)
     }
     :declare_and_reopen(by) => {
-      if @listed.is_empty() { return }
+      if @ticked.is_empty() { return }
       as_leader(
         hotel,
         managers,
@@ -250,12 +250,17 @@ fn Model.take_step(
     :move_and_return(place) => {
       hotel.move(everyone[place], hotel.lobby)
       hotel.move(everyone[place], hotel.tower)
-      @listed.swap_remove(place)
+      @ticked.swap_remove(place)
     }
   }
 }
 
-fn as_leader(hotel: Hotel, managers: Map<Person, TestClient>, by: Person?, act: fn(Classroom)) {
+fn as_leader(
+  hotel: Hotel,
+  managers: Map<Colleague, TestClient>,
+  by: Colleague?,
+  act: fn(Classroom),
+) {
   person = by else return act(hotel.classroom())
   hotel.manager.send(Server.people.set_role(id_of(hotel.manager, person.name), :leader))
   hand_tower_to(hotel, person.name)

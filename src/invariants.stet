@@ -85,11 +85,11 @@ fn check_invariants(before: State, after: State, edit checks: saved_state.Checks
     "until the draw, a list has only the crew's own workers",
     lessons.all_changes(before.lessons, (_, _, now) => {
       lesson = opened(now) else return true
-      lesson.attendees.all(id => may_stay_listed(after, id, lesson))
+      lesson.attendees.all(id => may_stay_ticked(after, id, lesson))
     })
       and workers.all_changes(before.workers, (id, _, _) => {
         after.lesson_ids_attended(id).all(lesson_id => {
-          may_stay_listed(after, id, opened(lessons.get(lesson_id)) else return true)
+          may_stay_ticked(after, id, opened(lessons.get(lesson_id)) else return true)
         })
       }),
   )
@@ -117,7 +117,7 @@ fn has_no_strays(lesson: Lesson) -> Bool {
     and lesson.findings.all((id, _) => draw.called.has(id))
 }
 
-fn may_stay_listed(db: State, worker_id: Str, lesson: Lesson) -> Bool {
+fn may_stay_ticked(db: State, worker_id: Str, lesson: Lesson) -> Bool {
   lesson.draw is not none or db.workers.get(worker_id)?.crew_id == lesson.crew_id
 }
 

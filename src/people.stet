@@ -28,7 +28,7 @@ pub fn add_first_manager() {
   )
 }
 
-pub data Person {
+pub data ListedAccount {
   key id: Text,
   name: Name,
   email: Text,
@@ -38,10 +38,10 @@ pub data Person {
   may_change: Bool,
 }
 
-pub Person is fields.Fields
+pub ListedAccount is fields.Fields
 
-export query list(staff: Staff) -> List<Person> {
-  database.members().list().items.map(member => Person {
+export query list(staff: Staff) -> List<ListedAccount> {
+  database.members().list().items.map(member => ListedAccount {
     id: member.id,
     name: database.state().names.get(member.id) else "Unnamed",
     email: member.name,

@@ -77,7 +77,7 @@ test "an address on the row invites them at it, in place of the account that the
     _ = hotel.paste(hotel.lobby, "1, ALI, new@example.com\n2, Bilal, bilal@example.com")
     expect account_of(hotel, "Ali") is some(it) and it.email == "new@example.com" and it.is_invited
     expect hotel.manager.send(Server.people.list()).count(it => it.name == "Ali") == 2
-    expect ali.send(Server.home.show()) is :unlisted
+    expect ali.send(Server.home.show()) is :not_on_roster
     expect account_of(hotel, "Bilal") is some(it) and not it.is_invited
   })
 }

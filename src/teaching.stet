@@ -183,7 +183,7 @@ fn undrawn_lesson(db: State, tx: Tx, id: Str) -> Lesson {
 }
 
 // Takes a worker who is leaving their crew off these lessons' lists, but for those that are frozen.
-pub fn withdraw(edit db: State, tx: Tx, worker_id: Str, lesson_ids: [Text]) {
+pub fn take_off_lists(edit db: State, tx: Tx, worker_id: Str, lesson_ids: [Text]) {
   claim if succeeds and (old db).is_valid() { db.is_valid() }
 
   (manager, original) = (access.writer(tx), copy db)

@@ -95,7 +95,7 @@ test "an invitation to the wrong address is replaced, and the wrong person sees 
     tab.type("Email", "ali.khan@example.com")
     tab.click("Send invitation")
     expect tab.is_visible("Invited at ali.khan@example.com, but hasn't chosen a password yet.")
-    expect stranger.send(Server.home.show()) is :unlisted
+    expect stranger.send(Server.home.show()) is :not_on_roster
 
     hotel.manager.send(Server.people.withdraw(id_of(hotel.manager, "ali.khan")))
     expect hotel.manager.send(Server.worker_accounts.of_worker(hotel.id_of("Ali"))) is none

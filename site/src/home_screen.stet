@@ -9,7 +9,7 @@ view HomeScreen() at "/" in Shell {
 
   match @shown {
     :own_status(own) => <MyStatus own={own}/>
-    :unlisted => <p class="empty">
+    :not_on_roster => <p class="empty">
       "You aren't on the roster yet. Ask the training manager to add you."
     </p>
     :overview(overview) => <OverviewPanel shown={overview}/>

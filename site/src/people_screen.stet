@@ -5,7 +5,7 @@ import icons { Icon }
 import extra/data_table { DataTable, FilterOption }
 import widgets/dialog { Dialog }
 import widgets/menus { Menu, MenuItem }
-import ../../src/people { Person }
+import ../../src/people { ListedAccount }
 import ../../src/roles { Role }
 import ./layout { Field, FormButtons, Shell }
 
@@ -27,7 +27,7 @@ view PeopleScreen() at "/people" in Shell {
     data_table.actions_column("Actions"),
   ]
   live table =
-    data_table.table(@everyone, person => person.id, @columns, default_sort: "-role,name")
+    data_table.table(@everyone, account => account.id, @columns, default_sort: "-role,name")
   var is_inviting = false
 
   <title>"Accounts"</title>
@@ -41,51 +41,51 @@ view PeopleScreen() at "/people" in Shell {
     </button>
   </header>
   <DataTable table={@table} label="Accounts">
-    view cell(person, field) {
+    view cell(account, field) {
       match field {
-        "name" => <NameCell person={person}/>
-        "role" => "{role_name(person.role)}"
-        "actions" => <Actions person={person}/>
-        else => "{@table.cell_text(person, field)}"
+        "name" => <NameCell account={account}/>
+        "role" => "{role_name(account.role)}"
+        "actions" => <Actions account={account}/>
+        else => "{@table.cell_text(account, field)}"
       }
     }
   </DataTable>
   if @is_inviting { <InviteDialog on.close={@is_inviting = false}/> }
 }
 
-view NameCell(person: Person) {
-  <bdi>{person.name}</bdi>
-  if person.is_disabled {
+view NameCell(account: ListedAccount) {
+  <bdi>{account.name}</bdi>
+  if account.is_disabled {
     " " <span class="badge danger">"Disabled"</span>
-  } else if person.is_invited {
+  } else if account.is_invited {
     " " <span class="badge">"Invited"</span>
   }
 }
 
-view Actions(person: Person) {
+view Actions(account: ListedAccount) {
   var is_renaming = false
 
-  <Menu class="ghost icon" aria-label="Change {person.email}">
+  <Menu class="ghost icon" aria-label="Change {account.email}">
     view label() { <Icon name={icons.ellipsis}/> }
     <MenuItem on.click={@is_renaming = true}>"Rename"</MenuItem>
-    if person.may_change {
-      for role in Role.all.filter(it => it != person.role) key role {
-        <MenuItem on.click={await Server.people.set_role(person.id, role)}>
+    if account.may_change {
+      for role in Role.all.filter(it => it != account.role) key role {
+        <MenuItem on.click={await Server.people.set_role(account.id, role)}>
           "Make {role_name(role).lower_ascii()}"
         </MenuItem>
       }
-      <MenuItem on.click={await Server.people.set_disabled(person.id, not person.is_disabled)}>
-        if person.is_disabled { "Enable" } else { "Disable" }
+      <MenuItem on.click={await Server.people.set_disabled(account.id, not account.is_disabled)}>
+        if account.is_disabled { "Enable" } else { "Disable" }
       </MenuItem>
-      if person.is_invited {
-        <MenuItem on.click={await Server.people.withdraw(person.id)}>
+      if account.is_invited {
+        <MenuItem on.click={await Server.people.withdraw(account.id)}>
           "Withdraw invitation"
         </MenuItem>
       }
     }
   </Menu>
   if @is_renaming {
-    <RenameDialog person={person} on.close={@is_renaming = false}/>
+    <RenameDialog account={account} on.close={@is_renaming = false}/>
   }
 }
 
@@ -116,16 +116,16 @@ view InviteDialog(on.close) {
   </Dialog>
 }
 
-view RenameDialog(person: Person, on.close) {
-  var draft = Draft.of(person.name)
+view RenameDialog(account: ListedAccount, on.close) {
+  var draft = Draft.of(account.name)
 
   <Dialog aria-label="Rename" on.close={on.close()}>
     <h2>"Rename"</h2>
     <form
       edits={edit @draft}
-      key={person.id}
+      key={account.id}
       on.submit={
-        await Server.people.rename(person.id, form)
+        await Server.people.rename(account.id, form)
         on.close()
       }
     >

@@ -25,14 +25,14 @@ fn check_draws(before: State, after: State, edit tx: saved_state.Tx) {
   )
   proved require kept_rechecks
 
-  kept_plan = tx.keeps_rule(
+  kept_terms = tx.keeps_rule(
     "a draw has its topic's sample size, limit and checklist",
     lessons.all_changes(before.lessons, (_, was, now) => {
       draw = new_draw(opened(was), opened(now)) else return true
       opened(now) is some(lesson) and follows_topic(before, lesson, draw)
     }),
   )
-  proved require kept_plan
+  proved require kept_terms
 }
 
 fn is_fair_draw(was: Lesson?, now: Lesson?) -> Bool {

@@ -46,7 +46,10 @@ fn check_removals(before: State, after: State, edit tx: saved_state.Tx) {
   // A frozen list can't change, so nobody who is on one can be removed.
   kept_lists = tx.keeps_rule(
     "a removed worker is left on no list",
-    workers.all_changes(before.workers, (id, _, now) => now is not none or is_unlisted(after, id)),
+    workers.all_changes(
+      before.workers,
+      (id, _, now) => now is not none or is_on_no_list(after, id),
+    ),
   )
   proved require kept_lists
 
@@ -66,7 +69,7 @@ fn check_removals(before: State, after: State, edit tx: saved_state.Tx) {
   proved require kept_others
 }
 
-fn is_unlisted(db: State, worker_id: Str) -> Bool {
+fn is_on_no_list(db: State, worker_id: Str) -> Bool {
   db.lessons.all().keys().all(id => opened(db.lessons.get(id))?.attendees.has(worker_id) != true)
 }
 

@@ -15,7 +15,7 @@ export mutation update(
   if crew_id is some(chosen) { _ = access.crew(db, manager, chosen) }
   check_staff_number(db, id, saved, staff_number)
   if crew_id != saved.crew_id {
-    teaching.withdraw(edit db, tx, id, db.lesson_ids_attended(id))
+    teaching.take_off_lists(edit db, tx, id, db.lesson_ids_attended(id))
   }
 
   if saved.account_id is some(account_id) and name != saved.name { db.names.put(account_id, name) }

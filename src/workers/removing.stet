@@ -18,7 +18,7 @@ fn take_off_roster(edit db: State, tx: Tx, seen: Seen<WorkerPage>) {
   // worker. That one also saves reading every lesson.
   if db.has_standing(id) { fail frozen_refusal(worker) }
   attended = undrawn_lessons_of(db, manager, id) else fail frozen_refusal(worker)
-  teaching.withdraw(edit db, tx, id, attended)
+  teaching.take_off_lists(edit db, tx, id, attended)
   prove every key: Text { db.lesson_row(key)?.attendees.has(id) != true }
   db.workers.remove(id)
 }
