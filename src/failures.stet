@@ -32,6 +32,8 @@ export query report(staff: Staff, db: State, season: Int? = none) -> List<TopicR
   of_season(db, access.manager(staff), season else db.current_season())
 }
 
+// This is apart from its export so that a test can count its steps. The export takes a `Staff`,
+// which only a server can make.
 fn of_season(db: State, manager: Viewer, number: Int) -> List<TopicReport> {
   _ = access.season(db, number)
   reports = access.topics(db, manager).filter_map(((topic_id, topic)) => {

@@ -1,5 +1,8 @@
-// Finding rows by their indexes, and saving the private ones. Nothing here looks inside those.
+// Finding rows by their indexes, and saving the private ones. No code here opens a private row, but
+// an index is made from what's in them, so these lookups tell a little of that.
 part of state
+
+// ## Ids, and rows that aren't private
 
 pub fn State.current_season(self) -> Int { @seasons.size - 1 }
 
@@ -82,6 +85,11 @@ pub fn State.lesson_ids_attended(self, worker_id: Str) -> List<Text> {
 // Whether any check that's signed off has covered the worker.
 pub fn State.has_standing(self, worker_id: Str) -> Bool { @standings.count_under(worker_id) > 0 }
 
+// ## Who is cleared, and how many have failed
+
+// These two tell what's in the standings, so claims in main.stet keep them for access.stet, which
+// only answers a manager, and for the rules.
+
 // The keys of the standings that are cleared, on any topic but these.
 pub fn State.clearances_outside(self, topic_ids: Set<Text>) -> List<(Text, Text)> {
   claim every key: (Text, Text) { result.has(key) == @is_cleared_outside(topic_ids, key) }
@@ -100,6 +108,8 @@ pub fn State.clearances_outside(self, topic_ids: Set<Text>) -> List<(Text, Text)
 }
 
 pub fn State.failure_count(self) -> Int { @standings.count_by(it => it.mark, Mark.failed.name) }
+
+// ## Saving private rows
 
 pub fn State.add_lesson(edit self, id: Str, lesson: Lesson) {
   @lessons.insert(id, Private(lesson.crew_id, lesson))
@@ -127,7 +137,8 @@ pub fn State.put_standing(edit self, worker_id: Str, topic_id: Str, standing: St
   @standings.put((worker_id, topic_id), Private(worker_id, standing))
 }
 
-// The rest are only for proofs, which may look inside any row since they never run.
+// ## For proofs, which may look inside any row since they never run
+
 pub spec fn State.lesson_row(self, id: Text) -> Lesson? { opened(@lessons.row(id)) }
 
 pub spec fn State.standing_row(self, key: (Text, Text)) -> Standing? { opened(@standings.row(key)) }

@@ -51,6 +51,8 @@ export mutation start(_: Staff, edit db: State, edit tx: Tx, plan: Plan, seen: S
   begin_season(edit db, tx, plan, seen)
 }
 
+// This is apart from its export so that a test can count its steps. The export takes a `Staff`,
+// which only a server can make.
 fn begin_season(edit db: State, tx: Tx, plan: Plan, seen: Seen<Effects>) {
   manager = access.writer(tx)
   check_plan(db, manager, plan)

@@ -7,7 +7,7 @@ export mutation remove(_: Staff, edit db: State, edit tx: Tx, seen: Seen<WorkerP
 }
 
 // This is apart from its export so that a test can run it on a row that only an earlier release
-// could save. A test has no way to make a `Staff`.
+// could save. The export takes a `Staff`, which only a server can make.
 fn take_off_roster(edit db: State, tx: Tx, seen: Seen<WorkerPage>) {
   (id, manager) = (seen.value.id, access.writer(tx))
   worker = access.worker_to_unlink(db, manager, id)
