@@ -163,7 +163,7 @@ pub spec fn State.is_sound_edit(self, id: Text, now: Lesson) -> Bool {
     }
 }
 
-proof fn editing_keeps_valid(before: State, after: State, id: Text, was: Lesson, now: Lesson) {
+pub proof fn editing_keeps_valid(before: State, after: State, id: Text, was: Lesson, now: Lesson) {
   require before.is_valid(), replaces_lesson(before, after, id, was, now)
   require identical(after.standings, before.standings), before.is_sound_edit(id, now)
   claim after.is_valid()

@@ -2,8 +2,6 @@
 // an index is made from what's in them, so these lookups tell a little of that.
 part of state
 
-// ## Ids, and rows that aren't private
-
 pub fn State.current_season(self) -> Int { @seasons.size - 1 }
 
 pub fn State.worker_ids(self, crew_id: Str) -> List<Text> {
