@@ -2,8 +2,11 @@
 // saved. For each `keeps_rule`, `stet prove` also shows that no mutation can break it. state.tests
 // breaks each on purpose.
 //
-// Each subject has a file in rules/, with its rules and then their helpers, in the same order. The
+// Each subject has a function in rules/, which is followed by its helpers in the same order. The
 // `pub` helpers are for other files' claims. Their code can't call one that opens a row.
+//
+// A rule's result is given a name, and required on the next line, since that's the only way to ask
+// for its proof. A function with such lines can't be passed or stored, so each is called by name.
 part of state
 
 pub State is saved_state.Stored {
